@@ -1,0 +1,23 @@
+# Notes
+
+## Open questions about the spec
+- **What are "the loads on it"?** The spec asks for no structural analysis, so a load is taken to be
+  the axial force, shear and moment in one member of the intact frame. Loads at joints aren't read.
+- **May loads cancel?** A sign depends on which way a member was drawn, so adding one member's signed
+  load to another's could relieve it by accident. The safer reading is used: a member's own loads
+  are added with their signs, and from then on only the size of each force counts.
+- **Do the three forces interact?** Each is compared with its own capacity, and utilization is the
+  largest of the three ratios. A design code's combined check would be stricter.
+- **What if a loaded member has no neighbor left?** Its load would vanish, so the command stops
+  before that step, as it does for an overload. A plan therefore can't clear a loaded frame entirely.
+- **Must what's left stay attached to the ground?** The spec has no supports, so nothing checks that.
+
+## Rules that must always hold
+1. No step that I'm shown has a member above capacity.
+2. If a removal would overload a member, the command stops before that step, and names the step and
+   the member. It doesn't stop a plan that is safe.
+3. My removal order is accepted only if it names known members, each at most once.
+4. A member that has been removed carries no load in any later step.
+5. No load is lost or made up: a step's shares add up to what the removed member carried, within the
+   stated tolerance.
+6. A removed member's load goes to its standing neighbors alone, in proportion to their stiffness.
