@@ -1,0 +1,58 @@
+// Divides a removed member's load among its neighbors, in proportion to their stiffness.
+import math
+import ./load { Force, Load }
+import ./plan { Member }
+
+// How far the shares of a force may be from adding up to it, as a part of that force.
+pub const relative_tolerance: F64 = 1e-9
+
+// This is allowed as well, since a share that's close to the smallest float has few digits.
+const absolute_tolerance: F64 = 1e-300
+
+// What one neighbor takes. `member` is its position in the plan's members.
+pub data Share { member: Size, fraction: F64, load: Load }
+
+// Each sum here is rounded only once, so that its error doesn't grow with the number of neighbors.
+fn total_stiffness(members: [Member], neighbors: [Size]) -> F64 {
+  math.exact_sum(neighbors.map(at => F64(members[at].stiffness)))
+}
+
+pub fn total_load(shares: [Share]) -> Load {
+  Load {
+    axial: math.exact_sum(shares.map(share => share.load.axial)),
+    shear: math.exact_sum(shares.map(share => share.load.shear)),
+    moment: math.exact_sum(shares.map(share => share.load.moment)),
+  }
+}
+
+pub fn adds_up(shares: [Share], carried: Load) -> Bool {
+  error = (total_load(shares) - carried).abs()
+  allowed = carried.abs() * relative_tolerance
+  Force.all.all(force => error.force(force) <= allowed.force(force) + absolute_tolerance)
+}
+
+// With no neighbors, `carried` has to be zero.
+pub fn share_out(carried: Load, members: [Member], neighbors: [Size]) -> List<Share> {
+  claim adds_up(result, carried)
+  claim result.size == neighbors.size
+  claim every at, share in result {
+    share.member == neighbors[at]
+      and identical(
+        share.fraction,
+        members[share.member].stiffness / total_stiffness(members, neighbors),
+      )
+      and identical(share.load, carried * share.fraction)
+  }
+
+  total = total_stiffness(members, neighbors)
+  shares = neighbors.map(member => {
+    fraction = members[member].stiffness / total
+    Share { member, fraction, load: carried * fraction }
+  })
+
+  if not adds_up(shares, carried) {
+    panic("the shares don't add up to the removed member's load")
+  }
+
+  shares
+}
