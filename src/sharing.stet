@@ -13,7 +13,7 @@ const absolute_tolerance: F64 = 1e-300
 pub data Share { member: Size, fraction: F64, load: Load }
 
 // Each sum here is rounded only once, so that its error doesn't grow with the number of neighbors.
-fn total_stiffness(members: [Member], neighbors: [Size]) -> F64 {
+pub fn total_stiffness(members: [Member], neighbors: [Size]) -> F64 {
   math.exact_sum(neighbors.map(at => F64(members[at].stiffness)))
 }
 

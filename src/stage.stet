@@ -1,7 +1,8 @@
 // Takes a plan's members out one at a time, for as long as the frame stays safe.
 import ./load { Load, no_load }
+import ./names { has_no_repeats }
 import ./plan { Member, Plan }
-import ./sharing { Share, share_out }
+import ./sharing { Share, adds_up, share_out, total_stiffness }
 
 // The frame after some of its plan's removals. Tables and pictures are made from a Stage, so these
 // claims hold for every step that is shown.
@@ -36,6 +37,11 @@ pub data Overload { member: Size, load: Load }
 
 fn find_overloads(members: [Member], loads: [Load]) -> List<Overload> {
   claim result.is_empty() == every at, load in loads { load.is_within(members[at].capacity) }
+  claim every overload in result {
+    overload.member < loads.size
+      and identical(overload.load, loads[overload.member])
+      and not overload.load.is_within(members[overload.member].capacity)
+  }
 
   var overloads = List<Overload>()
   for at, load in loads {
@@ -46,6 +52,13 @@ fn find_overloads(members: [Member], loads: [Load]) -> List<Overload> {
 }
 
 pub fn Stage.intact(take plan: Plan) -> Stage {
+  claim succeeds == every member in plan.members { member.initial_load.is_within(member.capacity) }
+  claim if succeeds {
+    result.step == 0
+      and identical(result.plan, plan)
+      and every at, load in result.loads { identical(load, plan.members[at].initial_load) }
+  }
+
   loads = plan.members.map(member => member.initial_load)
   overloads = find_overloads(plan.members, loads)
   if not overloads.is_empty() { fail Halt { step: 0, danger: :overloaded(overloads) } }
@@ -56,11 +69,37 @@ pub fn Stage.intact(take plan: Plan) -> Stage {
 
 pub fn Stage.is_last(self) -> Bool { @step == @plan.order.size }
 
-// The members that are still standing and share a joint with this one.
+// A member's neighbors are the others that are still standing and share a joint with it.
+spec fn Stage.is_neighbor(self, at: Int, of: Int) -> Bool {
+  a = @plan.members.get(at) else return false
+  b = @plan.members.get(of) else return false
+  at != of
+    and @is_standing[at]
+    and (a.from == b.from or a.from == b.to or a.to == b.from or a.to == b.to)
+}
+
+// Whether `found` lists all of a member's neighbors, once each, and nothing else.
+spec fn Stage.are_neighbors(self, found: [Size], of: Int) -> Bool {
+  has_no_repeats(found)
+    and (every at in found { @is_neighbor(at, of) })
+    and every at in 0..@loads.size {
+      if @is_neighbor(at, of) { found.has(at) }
+    }
+}
+
 fn Stage.neighbors(self, of: Size) -> List<Size> {
+  claim every at in result { @is_neighbor(at, of) }
+  claim every at in 0..@loads.size {
+    if @is_neighbor(at, of) { result.has(at) }
+  }
+
+  claim has_no_repeats(result)
+
   ends = [@plan.members[of].from, @plan.members[of].to]
   var neighbors = List<Size>()
   for at, member in @plan.members {
+    invariant every found in neighbors { found < at }
+
     if at != of and @is_standing[at] and (ends.has(member.from) or ends.has(member.to)) {
       neighbors.push(at)
     }
@@ -69,33 +108,80 @@ fn Stage.neighbors(self, of: Size) -> List<Size> {
   neighbors
 }
 
-fn loads_after(loads: [Load], handover: Handover) -> List<Load> {
-  claim result.size == loads.size
-  claim identical(result[handover.removed], no_load)
-  claim every at, load in loads {
-    if at != handover.removed and not handover.shares.any(share => share.member == at) {
-      identical(result[at], load)
+// What a member would carry once `removed` is out, whose neighbors' stiffnesses add up to `total`.
+spec fn Stage.load_without(self, removed: Size, total: F64, at: Size) -> Load {
+  if at == removed or at >= @loads.size { return no_load }
+  if not @is_neighbor(at, removed) { return @loads[at] }
+  @loads[at] + @loads[removed] * (@plan.members[at].stiffness / total)
+}
+
+// Works out a removal, whether or not it's safe, and returns each member's load after it.
+fn Stage.try_removal(self, removed: Size, neighbors: [Size]) -> (Handover, List<Load>) {
+  proved require removed < @loads.size and @are_neighbors(neighbors, removed)
+  spec total = total_stiffness(@plan.members, neighbors)
+  claim result.0.removed == removed and identical(result.0.carried, @loads[removed])
+  claim adds_up(result.0.shares, result.0.carried)
+  claim result.1.size == @loads.size
+  claim every at, load in result.1 { identical(load, @load_without(removed, total, at)) }
+
+  carried = @loads[removed]
+  shares = share_out(carried, @plan.members, neighbors)
+  var loads = copy @loads
+  for done, share in shares {
+    invariant loads.size == @loads.size
+    invariant every at, load in loads {
+      identical(
+        load,
+        if neighbors[..done].has(at) { @load_without(removed, total, at) } else { @loads[at] },
+      )
     }
+
+    loads[share.member] += share.load
   }
 
-  var after = copy loads
-  for share in handover.shares { after[share.member] += share.load }
-  after[handover.removed] = no_load
-  after
+  loads[removed] = no_load
+  (Handover { removed, carried, shares }, loads)
 }
 
 // Removes the next member. If that isn't safe, it fails and changes nothing.
 pub fn Stage.advance(edit self) -> Handover {
   require not @is_last()
 
+  spec before = old self
+  spec next = before.plan.order[before.step]
+  spec total = total_stiffness(before.plan.members, before.neighbors(next))
+  claim if fails { identical(self, before) }
+  claim if succeeds {
+    identical(@plan, before.plan)
+      and @step == before.step + 1
+      and result.removed == next
+      and identical(result.carried, before.loads[next])
+      and adds_up(result.shares, result.carried)
+      and every at, load in @loads { identical(load, before.load_without(next, total, at)) }
+  }
+
+  // It only halts for a danger that is real, and says which.
+  claim if fails Halt { step, danger } {
+    step == before.step + 1 and match danger {
+      :overloaded(overloads) => not overloads.is_empty() and every overload in overloads {
+        overload.member < before.loads.size
+          and identical(overload.load, before.load_without(next, total, overload.member))
+          and not overload.load.is_within(before.plan.members[overload.member].capacity)
+      }
+      :stranded(load) => identical(load, before.loads[next])
+        and load != no_load
+        and every at in 0..before.loads.size { not before.is_neighbor(at, next) }
+    }
+  }
+
   step = @step + 1
   removed = @plan.order[@step]
-  carried = @loads[removed]
   neighbors = @neighbors(removed)
-  if neighbors.is_empty() and carried != no_load { fail Halt { step, danger: :stranded(carried) } }
+  if neighbors.is_empty() and @loads[removed] != no_load {
+    fail Halt { step, danger: :stranded(@loads[removed]) }
+  }
 
-  handover = Handover { removed, carried, shares: share_out(carried, @plan.members, neighbors) }
-  loads = loads_after(@loads, handover)
+  (handover, loads) = @try_removal(removed, neighbors)
   overloads = find_overloads(@plan.members, loads)
   if not overloads.is_empty() { fail Halt { step, danger: :overloaded(overloads) } }
 
