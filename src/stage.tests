@@ -1,3 +1,4 @@
+import ./load { Force }
 import ./plan { parse }
 import ./samples { two_bays_json }
 
@@ -75,4 +76,84 @@ test "a member with no load needs no neighbor" {
     `)
   expect stage.advance().shares == []
   expect stage.is_standing == [false]
+}
+
+// The frames below have five joints, so that members often meet, and sometimes at both ends.
+type Corner = Int where 0 <= it < 5
+type Offset = Int where 1 <= it < 5
+type Small = Int where 1 <= it <= 9
+type Amount = Int where -60 <= it <= 60
+
+data Bar { from: Corner, offset: Offset, stiffness: Small, forces: [Amount; 3], rank: u8 }
+type Bars = List<Bar> where 1 <= it.size <= 9
+
+// No sum of shares comes within rounding of these, so the model and the code have to agree.
+const limits: [F64; 3] = [100.00001234, 90.00001234, 80.00001234]
+
+fn Bar.ends(self) -> [Int; 2] { [@from, (@from + @offset) % 5] }
+
+fn plan_json(bars: [Bar], order: [Int]) -> Text {
+  joints = List.filled_by(5, at => "\{\"name\": \"j{at}\", \"x\": {at}, \"y\": {at * at}}")
+  capacity = "\{\"axial\": {limits[0]}, \"shear\": {limits[1]}, \"moment\": {limits[2]}}"
+  var members = List<Text>(), loads = List<Text>()
+  for at, bar in bars {
+    ends = "\"from\": \"j{bar.ends()[0]}\", \"to\": \"j{bar.ends()[1]}\""
+    strength = "\"stiffness\": {bar.stiffness}, \"capacity\": {capacity}"
+    members.push("\{\"name\": \"m{at}\", {ends}, {strength}}")
+    forces = "\"axial\": {bar.forces[0]}, \"shear\": {bar.forces[1]}, \"moment\": {bar.forces[2]}"
+    loads.push("\{\"member\": \"m{at}\", {forces}}")
+  }
+
+  removals = order.map(at => "\"m{at}\"")
+  """
+    \{"joints": [{joints.join(",")}], "members": [{members.join(",")}],
+     "loads": [{loads.join(",")}], "order": [{removals.join(",")}]}
+    """
+}
+
+test "a demolition agrees with a plain model" (bars: Bars) {
+  order = List.filled_by(bars.size, at => Int(at)).sorted_by(at => bars[at].rank)
+  var stage = intact(plan_json(bars, order))
+
+  // The model has the forces of each member that is standing.
+  var model = Map<Int, List<F64>>()
+  for at, bar in bars { model[at] = bar.forces.map(force => F64(force.abs())) }
+
+  for done, removed in order {
+    carried = model.swap_remove(removed) else panic("each member comes out once")
+    near = model.keys().filter(at => bars[at].ends().any(end => bars[removed].ends().has(end)))
+    if near.is_empty() and carried.any(force => force != 0) {
+      halt = halt_of(edit stage)
+      expect halt.step == done + 1 and halt.danger is :stranded(_)
+      return
+    }
+
+    total = near.sum(at => bars[at].stiffness)
+    var over = Set<Int>()
+    for at in near {
+      for force in 0..3 {
+        model[at][force] += carried[force] * F64(bars[at].stiffness) / F64(total)
+        if model[at][force] > limits[force] { over.add(at) }
+      }
+    }
+
+    if not over.is_empty() {
+      Halt { step, danger: :overloaded(named) } = halt_of(edit stage) else panic("wrong danger")
+      expect step == done + 1
+      expect named.map(overload => Int(overload.member)) == over.keys().sorted()
+      return
+    }
+
+    before = stage.loads
+    _ = stage.advance()
+    for at, actual in stage.loads {
+      expected = model.get(at) else [0.0, 0.0, 0.0]
+      for index, force in Force.all {
+        expect (actual.force(force) - expected[index]).abs() <= 1e-10
+
+        // A removal never makes a member that stays look safer than it was.
+        if model.has(at) { expect actual.force(force) >= before[at].force(force) }
+      }
+    }
+  }
 }
