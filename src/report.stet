@@ -1,0 +1,116 @@
+// The text that the command prints.
+import unicode
+import ./load { Force, Load }
+import ./plan { Plan }
+import ./sharing { relative_tolerance, total_load }
+import ./stage { Halt, Handover, Overload, Stage }
+
+pub fn percent(ratio: F64) -> Text { "{(ratio * 100).to_fixed(1)}%" }
+
+fn amount(force: F64) -> Text { force.to_fixed(3) }
+
+fn cells(load: Load) -> List<Text> { Force.all.map(force => amount(load.force(force))) }
+
+pub fn heading(plan: Plan) -> Text {
+  """
+    {plan.title}
+    The shares of each removed load add up to it, within a relative tolerance of {relative_tolerance}.
+
+    """
+}
+
+// As in "2 of 5: remove B1".
+pub fn step_title(plan: Plan, step: Size) -> Text {
+  action = if step == 0 { "intact frame" } else { "remove {removed_name(plan, step)}" }
+  "{step} of {plan.order.size}: {action}"
+}
+
+fn removed_name(plan: Plan, step: Size) -> Text { plan.members[plan.order[step - 1]].name }
+
+// `handover` is the one that led to this stage, and is none for the intact frame.
+pub fn step_text(stage: Stage, handover: Handover?) -> Text {
+  var text = "\n== Step {step_title(stage.plan, stage.step)}\n"
+  if handover is some(made) { text += "\n{handover_table(stage.plan, made)}" }
+  "{text}\n{utilization_table(stage)}"
+}
+
+fn handover_table(plan: Plan, handover: Handover) -> Text {
+  var rows: List<List<Text>> = [["handed to", "share", "axial", "shear", "moment"]]
+  for share in handover.shares {
+    rows.push([plan.members[share.member].name, percent(share.fraction)] + cells(share.load))
+  }
+
+  rows.push(["(sum of shares)", ""] + cells(total_load(handover.shares)))
+  rows.push(["(removed load)", ""] + cells(handover.carried))
+  unicode.format_table(rows, [:left, :right, :right, :right, :right])
+}
+
+fn utilization_table(stage: Stage) -> Text {
+  var rows: List<List<Text>> = [["member", "axial", "shear", "moment", "utilization", "set by"]]
+  for at, member in stage.plan.members {
+    used = stage.loads[at].utilization(member.capacity)
+    verdict: List<Text> = if not stage.is_standing[at] {
+      ["removed"]
+    } else if used.ratio == 0 {
+      [percent(0)]
+    } else {
+      [percent(used.ratio), used.force.name]
+    }
+
+    rows.push([member.name] + cells(stage.loads[at]) + verdict)
+  }
+
+  unicode.format_table(rows, [:left, :right, :right, :right, :right])
+}
+
+pub const finished = "\nDone. No member is above capacity at any step.\n"
+
+// The end of the report when a step can't be taken.
+pub fn halt_text(plan: Plan, halt: Halt) -> Text {
+  details = match halt.danger {
+    :overloaded(overloads) => overloads.flat_map(overload => overload_lines(plan, overload))
+    :stranded(load) => Force.all.filter(force => load.force(force) > 0).map(force => {
+      "No standing neighbor can take its {force.name} load of {amount(load.force(force))}."
+    })
+  }
+
+  "\n== HALTED before step {step_title(plan, halt.step)}\n\n{details.join("\n")}\n"
+}
+
+// One line for each force that is above its capacity.
+fn overload_lines(plan: Plan, overload: Overload) -> List<Text> {
+  member = plan.members[overload.member]
+  Force.all.filter_map(force => {
+    carried = overload.load.force(force)
+    capacity = member.capacity.force(force)
+    if carried <= capacity { return none }
+
+    // Rounding mustn't make an overload look like a load that just fits.
+    comparison = if amount(carried) == amount(capacity) {
+      "{carried} > {capacity}"
+    } else {
+      "{amount(carried)} > {amount(capacity)}"
+    }
+
+    used = percent(carried / capacity)
+    shown = if used == percent(1) { "just over 100%" } else { used }
+    some("{member.name} would be at {shown} of its {force.name} capacity: {comparison}")
+  })
+}
+
+// The same in one line, for standard error.
+pub fn halt_summary(plan: Plan, halt: Halt) -> Text {
+  cause = if halt.step == 0 {
+    "the intact frame's loads"
+  } else {
+    "removing {removed_name(plan, halt.step)}"
+  }
+
+  effect = match halt.danger {
+    :overloaded(overloads) =>
+      "overload {overloads.map(overload => plan.members[overload.member].name).join(", ")}"
+    :stranded(_) => "leave its load with no neighbor to take it"
+  }
+
+  "halted before step {halt.step}: {cause} would {effect}"
+}

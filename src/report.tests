@@ -1,0 +1,66 @@
+import ./plan { parse }
+import ./samples { two_bays_json }
+
+// The end of the report, and its summary, for a plan that halts.
+fn halt_messages(source: Str) -> (Text, Text) {
+  plan = parse(source)
+  {
+    var stage = Stage.intact(plan)
+    while not stage.is_last() { _ = stage.advance() }
+  } catch halt {
+    return (halt_text(plan, halt), halt_summary(plan, halt))
+  }
+
+  panic("the plan didn't halt")
+}
+
+test "a step shows where the load went, and each member's utilization" {
+  var stage = Stage.intact(parse(two_bays_json(["left"])))
+  handover = stage.advance()
+  expect step_text(stage, handover) == """
+
+    == Step 1 of 1: remove left
+
+    handed to        share  axial   shear  moment
+    west             25.0%  2.000   5.000  10.000
+    middle           50.0%  4.000  10.000  20.000
+    right            25.0%  2.000   5.000  10.000
+    (sum of shares)         8.000  20.000  40.000
+    (removed load)          8.000  20.000  40.000
+
+    member    axial   shear  moment  utilization  set by
+    west    102.000   5.000  10.000        51.0%  axial
+    middle  204.000  10.000  20.000        51.0%  axial
+    east    100.000   0.000   0.000        62.5%  axial
+    left      0.000   0.000   0.000      removed
+    right     2.000  25.000  50.000        62.5%  shear
+
+    """
+}
+
+test "a halt names the step and every overloaded member" {
+  (text, summary) = halt_messages(two_bays_json(["middle"]))
+  expect summary == "halted before step 1: removing middle would overload left"
+  expect text == """
+
+    == HALTED before step 1 of 1: remove middle
+
+    left would be at 158.0% of its axial capacity: 158.000 > 100.000
+
+    """
+
+  expect halt_messages(two_bays_json([]).replace(`"shear": 20`, `"shear": 41`)).1
+    == "halted before step 0: the intact frame's loads would overload left, right"
+}
+
+test "the smallest overload still reads as one" {
+  (text, _) = halt_messages(two_bays_json([]).replace("-200", "400.00001"))
+  expect text.contains("middle would be at just over 100% of its axial capacity: 400.00001 > 400\n")
+}
+
+test "a load that has nowhere to go is reported" {
+  (text, summary) = halt_messages(two_bays_json(["left", "west"]))
+  expect summary
+    == "halted before step 2: removing west would leave its load with no neighbor to take it"
+  expect text.contains("No standing neighbor can take its axial load of 102.000.\n")
+}
