@@ -1,0 +1,110 @@
+// Where a frame's joints and labels go in a picture, in pixels from its top left. One layout serves
+// all of a plan's steps, so that nothing moves between them.
+import unicode
+import vectors { vec2 }
+import ./plan { Plan }
+
+pub type Point = vectors.Vec2<F64>
+
+// The frame is scaled to give a typical member this length, within these bounds on its longer side.
+const typical_member: F64 = 170
+const smallest_frame: F64 = 520
+const largest_frame: F64 = 40_000
+
+const label_height: F64 = 32
+
+pub data Label { center: Point, size: Point }
+
+pub data Layout {
+  size: Point,
+  joints: List<Point>,
+  // One for each member, which is none if there's no room for it.
+  labels: List<Label?>,
+}
+
+// A generous guess, since the viewer chooses the font.
+pub fn text_width(text: Str, font_size: F64) -> F64 {
+  F64(unicode.display_width(text)) * font_size * 0.64
+}
+
+fn label_size(name: Str) -> Point { vec2(max(text_width(name, 11), 52) + 10, label_height) }
+
+pub fn Layout.new(plan: Plan) -> Layout {
+  unit_joints = in_unit_square(plan)
+  lengths = plan.members.map(member => (unit_joints[member.to] - unit_joints[member.from]).length())
+  median = lengths.sorted_by(length => length)[lengths.size / 2]
+  scale = (typical_member / median).clamp(smallest_frame, largest_frame)
+
+  var margin = vec2(50.0, 30.0), extent = Point.zero()
+  for member in plan.members { margin = margin.max(label_size(member.name) / 2 + 20) }
+  for joint in plan.joints { margin.x = max(margin.x, text_width(joint.name, 11) + 20) }
+  for joint in unit_joints { extent = extent.max(joint * scale) }
+
+  joints = unit_joints.map(joint => joint * scale + margin)
+  Layout { size: extent + margin * 2, joints, labels: place_labels(plan, joints) }
+}
+
+// The joints with y turned downward, and scaled so that the frame's longer side is 1.
+fn in_unit_square(plan: Plan) -> List<Point> {
+  points = plan.joints.map(joint => vec2(F64(joint.x), -F64(joint.y)))
+  var low = points[0], high = points[0]
+  for point in points {
+    low = low.min(point)
+    high = high.max(point)
+  }
+
+  // This isn't zero, since a plan has a member whose ends are apart.
+  longer_side = (high - low).max_abs_component()
+  points.map(point => (point - low) / longer_side)
+}
+
+// Puts each label on its member, as near to the middle as it fits.
+fn place_labels(plan: Plan, joints: [Point]) -> List<Label?> {
+  var taken = Set<Cell>(), middles = Map<Cell, Int>()
+  for joint in joints {
+    taken.extend(cells_under(Label { center: joint, size: vec2(12.0, 12.0) }))
+  }
+
+  for member in plan.members {
+    middles.increment(cell_of(joints[member.from].mix(joints[member.to], 0.5)))
+  }
+
+  var labels = List<Label?>()
+  for member in plan.members {
+    (from, to) = (joints[member.from], joints[member.to])
+
+    // Where two braces cross, a label could belong to either.
+    is_crossed = middles[cell_of(from.mix(to, 0.5))] > 1
+    spots: List<F64> = if is_crossed { [0.72, 0.28, 0.5] } else { [0.5, 0.28, 0.72] }
+    choices =
+      spots.map(along => Label { center: from.mix(to, along), size: label_size(member.name) })
+    label = choices.first_where(choice => not cells_under(choice).any(cell => taken.has(cell)))
+    if label is some(placed) { taken.extend(cells_under(placed)) }
+    labels.push(label)
+  }
+
+  labels
+}
+
+// Space is given out on a grid, so that a label needn't be compared with every other.
+data Cell { column: Int, row: Int }
+
+const cell_size: F64 = 8
+
+fn cell_of(point: Point) -> Cell {
+  Cell {
+    column: (point.x / cell_size).floor().to_int() else panic("a layout is finite"),
+    row: (point.y / cell_size).floor().to_int() else panic("a layout is finite"),
+  }
+}
+
+fn cells_under(label: Label) -> List<Cell> {
+  first = cell_of(label.center - label.size / 2)
+  last = cell_of(label.center + label.size / 2)
+  var cells = List<Cell>()
+  for column in first.column..=last.column {
+    for row in first.row..=last.row { cells.push(Cell { column, row }) }
+  }
+
+  cells
+}
