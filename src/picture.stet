@@ -1,0 +1,170 @@
+// Draws one step as an SVG picture.
+import markup
+import ./layout { Label, Layout, text_width }
+import ./ramp { css_color }
+import ./report { percent, step_title }
+import ./stage { Stage }
+
+const header_height: F64 = 92
+const legend_height: F64 = 76
+const legend_width: F64 = 620
+const margin: F64 = 24
+
+pub fn svg(stage: Stage, layout: Layout) -> Text {
+  ratios = List.filled_by(stage.loads.size, at => {
+    stage.loads[at].utilization(stage.plan.members[at].capacity).ratio
+  })
+
+  width = page_width(stage, layout)
+  height = header_height + layout.size.y + legend_height
+  step = "Step {step_title(stage.plan, stage.step)}"
+  page: Html = """
+    <svg xmlns="http://www.w3.org/2000/svg" width="{px(width)}" height="{px(height)}" viewBox="0 0 {px(width)} {px(height)}" font-family="sans-serif" font-size="11" fill="#1c2430">
+    <title>{stage.plan.title}. {step}</title>
+    <rect width="100%" height="100%" fill="#fff"/>
+    <g transform="translate({px(margin)} 0)">
+    <text y="28" font-size="13" fill="#5b6675">{stage.plan.title}</text>
+    <text y="54" font-size="20" font-weight="bold">{step}</text>
+    <text y="76" font-size="13">{peak(stage, ratios)}</text>
+    </g>
+    <g transform="translate({px((width - layout.size.x) / 2)} {px(header_height)})">
+    {members(stage, layout, ratios)}{joints(stage, layout)}{labels(stage, layout, ratios)}</g>
+    <g transform="translate({px((width - legend_width) / 2)} {px(height - legend_height)})">
+    {legend()}</g>
+    </svg>
+
+    """
+
+  page.xml()
+}
+
+fn px(length: F64) -> F64 { length.round_to(1) }
+
+// Every step of a plan gets the same width, with room for its longest heading.
+fn page_width(stage: Stage, layout: Layout) -> F64 {
+  var widest = max(legend_width, text_width(stage.plan.title, 13))
+  for member in stage.plan.members {
+    widest = max(widest, text_width("Step 1000 of 1000: remove {member.name}", 20))
+  }
+
+  max(widest + 2 * margin, layout.size.x).ceil()
+}
+
+// The standing members, from the least used to the most.
+fn standing_by_use(stage: Stage, ratios: [F64]) -> List<Int> {
+  List
+    .filled_by(ratios.size, at => Int(at))
+    .filter(at => stage.is_standing[at])
+    .sorted_by(at => ratios[at])
+}
+
+fn peak(stage: Stage, ratios: [F64]) -> Text {
+  at = standing_by_use(stage, ratios).last() else return "No member is left."
+  member = stage.plan.members[at]
+  if ratios[at] == 0 { return "No member carries a load." }
+
+  force = stage.loads[at].utilization(member.capacity).force
+  "Highest: {member.name}, at {percent(ratios[at])} of its {force.name} capacity"
+}
+
+fn is_just_removed(stage: Stage, at: Int) -> Bool {
+  stage.step > 0 and stage.plan.order[stage.step - 1] == at
+}
+
+// The most used members are drawn last, so that others can't hide them.
+fn members(stage: Stage, layout: Layout, ratios: [F64]) -> Html {
+  removed = stage.plan.order[..stage.step].map(at => {
+    color = if is_just_removed(stage, at) { "#1c2430" } else { "#c3c9d2" }
+    line(stage, layout, at, color, "removed")
+  })
+
+  standing = standing_by_use(stage, ratios).map(at => {
+    line(stage, layout, at, css_color(ratios[at]), percent(ratios[at]))
+  })
+
+  """
+    <g stroke-width="2" stroke-dasharray="7 6">
+    {removed}</g>
+    <g stroke-width="9" stroke-linecap="round">
+    {standing}</g>
+
+    """
+}
+
+fn line(stage: Stage, layout: Layout, at: Int, color: Str, state: Str) -> Html {
+  member = stage.plan.members[at]
+  (from, to) = (layout.joints[member.from], layout.joints[member.to])
+  """
+    <line x1="{px(from.x)}" y1="{px(from.y)}" x2="{px(to.x)}" y2="{px(to.y)}" stroke="{color}"><title>{member.name}: {state}</title></line>
+
+    """
+}
+
+// A joint fades once no standing member reaches it.
+fn joints(stage: Stage, layout: Layout) -> List<Html> {
+  var is_used = List.filled(layout.joints.size, false)
+  for at, member in stage.plan.members {
+    if stage.is_standing[at] {
+      is_used[member.from] = true
+      is_used[member.to] = true
+    }
+  }
+
+  var drawn = List<Html>()
+  for at, point in layout.joints {
+    color = if is_used[at] { "#1c2430" } else { "#c3c9d2" }
+    drawn.push("""
+      <circle cx="{px(point.x)}" cy="{px(point.y)}" r="6" fill="#fff" stroke="{color}" stroke-width="2"/>
+      <text x="{px(point.x + 10)}" y="{px(point.y - 10)}" fill="#5b6675" stroke="#fff" stroke-width="3" paint-order="stroke">{stage.plan.joints[at].name}</text>
+
+      """)
+  }
+
+  drawn
+}
+
+fn labels(stage: Stage, layout: Layout, ratios: [F64]) -> List<Html> {
+  var drawn = List<Html>()
+  for at, member in stage.plan.members {
+    place = layout.labels[at] else continue
+    if stage.is_standing[at] {
+      drawn.push(label(place, member.name, percent(ratios[at]), css_color(ratios[at])))
+    } else if is_just_removed(stage, at) {
+      drawn.push(label(place, member.name, "removed", "#1c2430"))
+    }
+  }
+
+  drawn
+}
+
+fn label(place: Label, name: Str, state: Str, color: Str) -> Html {
+  corner = -place.size / 2
+  """
+    <g transform="translate({px(place.center.x)} {px(place.center.y)})" text-anchor="middle"><rect x="{px(corner.x)}" y="{px(corner.y)}" width="{px(place.size.x)}" height="{px(place.size.y)}" rx="5" fill="#fff" stroke="{color}" stroke-width="1.5"/><text y="-3">{name}</text><text y="11" font-weight="bold">{state}</text></g>
+
+    """
+}
+
+fn legend() -> Html {
+  // SVG blends in sRGB and the ramp in linear light, so the bar needs many stops to match it.
+  var stops = List<Html>(), ticks = List<Html>()
+  for used in 0..=100 by 2 {
+    stops.push("<stop offset=\"{used}%\" stop-color=\"{css_color(F64(used) / 100)}\"/>")
+  }
+
+  for used in 0..=100 by 25 {
+    ticks.push("<text x=\"{10 + used * 3}\" y=\"54\" text-anchor=\"middle\">{used}%</text>")
+  }
+
+  """
+    <linearGradient id="ramp">{stops}</linearGradient>
+    <text x="10" y="20">Utilization of capacity</text>
+    <rect x="10" y="27" width="300" height="12" rx="2" fill="url(#ramp)"/>
+    {ticks}
+    <path d="M360 33h33" stroke="#1c2430" stroke-width="2" stroke-dasharray="7 6"/>
+    <text x="400" y="37">removed now</text>
+    <path d="M490 33h33" stroke="#c3c9d2" stroke-width="2" stroke-dasharray="7 6"/>
+    <text x="530" y="37">removed earlier</text>
+
+    """
+}

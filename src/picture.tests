@@ -1,0 +1,52 @@
+import ./plan { parse }
+import ./samples { two_bays_json }
+
+fn last_picture(source: Str) -> Text {
+  var stage = Stage.intact(parse(source))
+  while not stage.is_last() { _ = stage.advance() }
+  svg(stage, Layout(stage.plan))
+}
+
+// Each member's color and tooltip, in the order that they're drawn.
+fn strokes(picture: Str) -> List<Text> {
+  picture.lines().filter(line => line.starts_with("<line ")).map(line => {
+    (_, some(rest)) = line.cut_text("stroke=\"") else panic("a line has a color")
+    rest.replace("\"><title>", " ").replace("</title></line>", "")
+  })
+}
+
+test "each member has the color of its utilization, and the most used is on top" {
+  picture = last_picture(two_bays_json(["east"]))
+  expect strokes(picture) == [
+    "#1c2430 east: removed",
+    "#e9c400 west: 50.0%",
+    "#e9c400 middle: 50.0%",
+    "#e9c400 left: 50.0%",
+    "#c1001f right: 100.0%",
+  ]
+
+  expect picture.contains(">Step 1 of 1: remove east<")
+  expect picture.contains(">Highest: right, at 100.0% of its axial capacity<")
+}
+
+test "a member that came out earlier is faint" {
+  source = two_bays_json(["left", "right"]).replace(`"moment": 50`, `"moment": 60`)
+  expect strokes(last_picture(source))[..2] == ["#c3c9d2 left: removed", "#1c2430 right: removed"]
+}
+
+test "a name can't add markup" {
+  picture = last_picture(two_bays_json(["left"]).replace("left", "<b>&"))
+  expect picture.contains("&lt;b&gt;&amp;") and not picture.contains("<b>")
+}
+
+test "a frame with no load, or with nothing left, can be drawn" {
+  source = `
+    {"joints": [{"name": "A", "x": 0, "y": 0}, {"name": "B", "x": 0, "y": 1}],
+     "members": [{"name": "post", "from": "A", "to": "B", "stiffness": 1,
+                  "capacity": {"axial": 1, "shear": 1, "moment": 1}}],
+     "loads": [], "order": []}
+    `
+  expect last_picture(source).contains("No member carries a load.")
+  expect last_picture(source.replace(`"order": []`, `"order": ["post"]`))
+    .contains("No member is left.")
+}
