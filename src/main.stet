@@ -1,19 +1,24 @@
-// stress-frames PLAN
+// stress-frames PLAN FOLDER
 //
-// Follows a demolition plan, and prints each step until one would be unsafe.
+// Follows a demolition plan, and draws and prints each step until one would be unsafe.
 import cli
 import io
 import system
+import ./gallery { Gallery }
 import ./plan { Plan }
 import ./report
 import ./stage { Halt, Handover, Stage }
 
+// The only way to save anything is to draw a Stage, which never has a member above capacity.
+claim never uses files except [files.read, Gallery.open, Gallery.save]
+
 // Removes a frame's members in a planned order, and shows how close the rest are to capacity.
 data Options {
-  plan: cli.File,  // the frame, its loads and the order of removal, as JSON
+  plan: cli.File,    // the frame, its loads and the order of removal, as JSON
+  folder: cli.File,  // where to save step-000.svg and so on, in place of any earlier ones
 }
 
-Options is cli.Cli { plan as "PLAN" }
+Options is cli.Cli { plan as "PLAN", folder as "FOLDER" }
 
 table Exit    | code: u8 {
   halted      | 1
@@ -21,21 +26,25 @@ table Exit    | code: u8 {
   lost_output | 3
 }
 
-fn show(stage: Stage, handover: Handover?) { io.write_stdout(report.step_text(stage, handover)) }
+fn show(stage: Stage, handover: Handover?, pictures: Gallery) {
+  pictures.save(stage)
+  io.write_stdout(report.step_text(stage, handover))
+}
 
-fn show_steps(planned: Plan) {
+fn show_steps(planned: Plan, pictures: Gallery) {
   var stage = Stage.intact(planned)
-  show(stage, none)
+  show(stage, none, pictures)
   while not stage.is_last() {
     handover = stage.advance()
-    show(stage, handover)
+    show(stage, handover, pictures)
   }
 }
 
 // Returns the step that couldn't be taken, if there is one.
-fn demolish(planned: Plan) -> Halt? {
+fn demolish(planned: Plan, folder: Path) -> Halt? {
+  pictures = Gallery.open(folder, planned)
   io.write_stdout(report.heading(planned))
-  show_steps(planned) catch Halt(halt) {
+  show_steps(planned, pictures) catch Halt(halt) {
     io.write_stdout(report.halt_text(planned, halt))
     return halt
   }
@@ -52,6 +61,18 @@ fn main() -> u8 {
   options = cli.read<Options>("stress-frames") catch e { return cli.report(e) }
   source = io.read(options.plan.path()) catch e { return stop(:bad_input, "{e}") }
   planned = plan.parse(source) catch e { return stop(:bad_input, e.message) }
-  outcome = demolish(planned) catch e { return stop(:lost_output, "the output is incomplete: {e}") }
+  folder = options.folder.path()
+  is_in_the_way = gallery.would_remove(folder, options.plan.path()) catch e {
+    return stop(:lost_output, "{e}")
+  }
+
+  if is_in_the_way {
+    return stop(:bad_input, "the plan would be replaced by a picture")
+  }
+
+  outcome = demolish(planned, folder) catch e {
+    return stop(:lost_output, "the output is incomplete: {e}")
+  }
+
   if outcome is some(halt) { stop(:halted, report.halt_summary(planned, halt)) } else { 0 }
 }

@@ -1,5 +1,7 @@
 // These tests run the real main on a simulated machine.
-import server/scenarios { CommandResult, run_command, start_command }
+import server/scenarios {
+  CommandResult, check_concurrent, read_file, run_command, start_command, write_file,
+}
 import ./samples { two_bays_json }
 
 fn with_plans(scene: fn()) {
@@ -21,20 +23,28 @@ fn headings(result: CommandResult) -> List<Text> {
   result.stdout.lines().filter(line => line.starts_with("== ")).map(line => Text(line))
 }
 
+fn saved_steps() -> List<Int> {
+  List
+    .filled_by(5, step => Int(step))
+    .filter(step => read_file("out/step-00{step}.svg") is not none)
+}
+
 test "a safe plan is followed to its end" with scenarios {
   with_plans(() => {
-    result = run_command("safe")
+    result = run_command("safe out")
     expect result.exit_code == 0 and result.stderr == ""
     expect result.stdout.starts_with("Two bays\n")
     expect result.stdout.contains("within a relative tolerance of 1e-9.\n")
     expect headings(result) == ["== Step 0 of 1: intact frame", "== Step 1 of 1: remove left"]
     expect result.stdout.ends_with("\nDone. No member is above capacity at any step.\n")
+    expect saved_steps() == [0, 1]
+    expect read_file("out/step-001.svg") is some(svg) and svg.contains("Step 1 of 1: remove left")
   })
 }
 
 test "an unsafe plan stops before the step that would overload a member" with scenarios {
   with_plans(() => {
-    result = run_command("unsafe")
+    result = run_command("unsafe out")
     expect result.exit_code == 1
     expect result.stderr
       == "stress-frames: halted before step 2: removing middle would overload right\n"
@@ -43,26 +53,30 @@ test "an unsafe plan stops before the step that would overload a member" with sc
       "== Step 1 of 3: remove left",
       "== HALTED before step 2 of 3: remove middle",
     ]
+
+    expect saved_steps() == [0, 1]
   })
 }
 
 test "a frame that is overloaded from the start isn't shown at all" with scenarios {
   with_plans(() => {
-    result = run_command("overloaded")
+    result = run_command("overloaded out")
     expect result.exit_code == 1
     expect headings(result) == ["== HALTED before step 0 of 1: intact frame"]
+    expect saved_steps() == []
   })
 }
 
 test "bad input is refused before anything is shown" with scenarios {
   with_plans(() => {
-    expect run_command("twice") == CommandResult {
+    expect run_command("twice out") == CommandResult {
       exit_code: 2,
       stderr: "stress-frames: order: member \"left\" is named more than once\n",
     }
 
-    expect run_command("x")
+    expect run_command("x out")
       == CommandResult { exit_code: 2, stderr: "stress-frames: \"x\": no such file or folder\n" }
+    expect saved_steps() == []
     expect run_command("").exit_code == 2
     expect run_command("--help").stdout.contains("usage")
   })
@@ -70,8 +84,39 @@ test "bad input is refused before anything is shown" with scenarios {
 
 test "a report that nobody reads doesn't count as a success" with scenarios {
   with_plans(() => {
-    process = start_command("safe")
+    process = start_command("safe out")
     process.close_output()
     expect process.wait_for_exit(1m) == 3
   })
+}
+
+test "no earlier picture is left to stand for a refused step" with scenarios {
+  with_plans(() => {
+    expect run_command("safe out").exit_code == 0
+    write_file("out/step-002.svg", "old")
+    write_file("out/step-notes.svg", "mine")
+    expect run_command("overloaded out").exit_code == 1
+    expect saved_steps() == []
+    expect read_file("out/step-notes.svg") == "mine"
+  })
+}
+
+test "the plan itself is never removed" with scenarios {
+  with_plans(() => {
+    write_file("step-000.svg", two_bays_json([]))
+    expect run_command("step-000.svg .").exit_code == 2
+    expect read_file("step-000.svg") == two_bays_json([])
+  })
+}
+
+test "a folder that can't be used is reported" with scenarios {
+  with_plans(() => {
+    result = run_command("safe twice")
+    expect result.exit_code == 3 and result.stdout == ""
+  })
+}
+
+test "two runs in one folder don't mix their pictures" with scenarios {
+  second = each("unsafe out", "overloaded out")
+  with_plans(() => check_concurrent("safe out", second))
 }

@@ -20,13 +20,15 @@ expect_text() {
   grep -qF -- "$2" "$1" || { echo "expected '$2' in $1, but got: $(cat "$1")"; exit 1; }
 }
 
-expect_exit 0 "$PROGRAM" "$examples/annex.json"
+expect_exit 0 "$PROGRAM" "$examples/annex.json" steps
 expect_text out 'Step 4 of 4'
+expect_text steps/step-004.svg 'remove beam-CD1'
 
-expect_exit 1 "$PROGRAM" "$examples/annex-unsafe.json"
-expect_text err 'halted before step 4: removing col-C1 would overload'
+expect_exit 1 "$PROGRAM" "$examples/annex-unsafe.json" steps
+expect_text err 'halted before step 4: removing col-C1 would overload beam-BC1'
+[ "$(echo steps/*)" = "steps/step-000.svg steps/step-001.svg steps/step-002.svg steps/step-003.svg" ]
 
-expect_exit 2 "$PROGRAM" missing
+expect_exit 2 "$PROGRAM" missing steps
 expect_text err 'no such file or folder'
 
 expect_exit 0 "$PROGRAM" --help
