@@ -7,7 +7,7 @@ import ./plan { Plan }
 pub type Point = vectors.Vec2<F64>
 
 // The frame is scaled to give a typical member this length, within these bounds on its longer side.
-const typical_member: F64 = 170
+const typical_member: F64 = 200
 const smallest_frame: F64 = 520
 const largest_frame: F64 = 40_000
 
@@ -18,6 +18,8 @@ pub data Label { center: Point, size: Point }
 pub data Layout {
   size: Point,
   joints: List<Point>,
+  // The middle of each joint's name.
+  joint_names: List<Point>,
   // One for each member, which is none if there's no room for it.
   labels: List<Label?>,
 }
@@ -35,13 +37,18 @@ pub fn Layout.new(plan: Plan) -> Layout {
   median = lengths.sorted_by(length => length)[lengths.size / 2]
   scale = (typical_member / median).clamp(smallest_frame, largest_frame)
 
-  var margin = vec2(50.0, 30.0), extent = Point.zero()
+  var margin = vec2(50.0, 36.0), extent = Point.zero()
   for member in plan.members { margin = margin.max(label_size(member.name) / 2 + 20) }
   for joint in plan.joints { margin.x = max(margin.x, text_width(joint.name, 11) + 20) }
   for joint in unit_joints { extent = extent.max(joint * scale) }
 
   joints = unit_joints.map(joint => joint * scale + margin)
-  Layout { size: extent + margin * 2, joints, labels: place_labels(plan, joints) }
+  Layout {
+    size: extent + margin * 2,
+    joints,
+    joint_names: place_joint_names(plan, joints),
+    labels: place_labels(plan, joints),
+  }
 }
 
 // The joints with y turned downward, and scaled so that the frame's longer side is 1.
@@ -56,6 +63,29 @@ fn in_unit_square(plan: Plan) -> List<Point> {
   // This isn't zero, since a plan has a member whose ends are apart.
   longer_side = (high - low).max_abs_component()
   points.map(point => (point - low) / longer_side)
+}
+
+// Puts each joint's name at the corner that is farthest from its members.
+fn place_joint_names(plan: Plan, joints: [Point]) -> List<Point> {
+  var directions = List.filled(joints.size, List<Point>())
+  for member in plan.members {
+    direction = (joints[member.to] - joints[member.from]).normalize_or_zero()
+    directions[member.from].push(direction)
+    directions[member.to].push(-direction)
+  }
+
+  corners = [vec2(1.0, -1.0), vec2(-1.0, -1.0), vec2(1.0, 1.0), vec2(-1.0, 1.0)]
+  List.filled_by(joints.size, at => {
+    corner = corners.min_by(choice => crowding(choice, directions[at])) else panic("there are four")
+    joints[at] + corner * vec2(text_width(plan.joints[at].name, 11) / 2 + 9, 15.0)
+  })
+}
+
+// How closely the nearest of these members points at a corner.
+fn crowding(corner: Point, directions: [Point]) -> F64 {
+  var most = 0.0
+  for direction in directions { most = max(most, direction.dot(corner)) }
+  most
 }
 
 // Puts each label on its member, as near to the middle as it fits.
@@ -75,7 +105,7 @@ fn place_labels(plan: Plan, joints: [Point]) -> List<Label?> {
 
     // Where two braces cross, a label could belong to either.
     is_crossed = middles[cell_of(from.mix(to, 0.5))] > 1
-    spots: List<F64> = if is_crossed { [0.72, 0.28, 0.5] } else { [0.5, 0.28, 0.72] }
+    spots: List<F64> = if is_crossed { [0.68, 0.32, 0.5] } else { [0.5, 0.28, 0.72] }
     choices =
       spots.map(along => Label { center: from.mix(to, along), size: label_size(member.name) })
     label = choices.first_where(choice => not cells_under(choice).any(cell => taken.has(cell)))

@@ -32,8 +32,8 @@ fn expect_tidy(layout: Layout) {
 
 test "a frame keeps its proportions, and up is up" {
   layout = Layout(parse(two_bays_json([])))
-  expect layout.joints[2] - layout.joints[0] == vec2(520.0, 0.0)
-  expect layout.joints[3] - layout.joints[0] == vec2(0.0, -195.0)
+  expect (layout.joints[2] - layout.joints[0] - vec2(8.0, 0.0) * 200 / 3).length() < 1e-9
+  expect (layout.joints[3] - layout.joints[0] - vec2(0.0, -200.0)).length() < 1e-9
   expect layout.labels.all(label => label is not none)
   expect_tidy(layout)
 }
@@ -42,6 +42,12 @@ test "braces that cross are labeled away from the crossing" {
   layout = layout_of([(vec2(0.0, 0.0), vec2(4.0, 3.0)), (vec2(4.0, 0.0), vec2(0.0, 3.0))])
   [some(first), some(second)] = layout.labels else panic("there's room for both")
   expect first.center.x > layout.size.x / 2 + 50 and second.center.x < layout.size.x / 2 - 50
+}
+
+test "a joint's name keeps clear of a brace" {
+  layout = layout_of([(vec2(0.0, 0.0), vec2(4.0, 3.0))])
+  expect layout.joint_names[0].x < layout.joints[0].x
+  expect layout.joint_names[1].x > layout.joints[1].x
 }
 
 test "the smallest and the largest frames fit" {

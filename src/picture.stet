@@ -113,9 +113,10 @@ fn joints(stage: Stage, layout: Layout) -> List<Html> {
   var drawn = List<Html>()
   for at, point in layout.joints {
     color = if is_used[at] { "#1c2430" } else { "#c3c9d2" }
+    name = layout.joint_names[at]
     drawn.push("""
       <circle cx="{px(point.x)}" cy="{px(point.y)}" r="6" fill="#fff" stroke="{color}" stroke-width="2"/>
-      <text x="{px(point.x + 10)}" y="{px(point.y - 10)}" fill="#5b6675" stroke="#fff" stroke-width="3" paint-order="stroke">{stage.plan.joints[at].name}</text>
+      <text x="{px(name.x)}" y="{px(name.y + 4)}" text-anchor="middle" fill="#5b6675" stroke="#fff" stroke-width="3" paint-order="stroke">{stage.plan.joints[at].name}</text>
 
       """)
   }

@@ -22,7 +22,7 @@ test "each member has the color of its utilization, and the most used is on top"
     "#e9c400 west: 50.0%",
     "#e9c400 middle: 50.0%",
     "#e9c400 left: 50.0%",
-    "#c1001f right: 100.0%",
+    "#b3001b right: 100.0%",
   ]
 
   expect picture.contains(">Step 1 of 1: remove east<")

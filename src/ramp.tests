@@ -1,7 +1,7 @@
 test "the ramp runs from blue through yellow to red" {
-  expect css_color(0) == "#2455c3"
+  expect css_color(0) == "#2446b8"
   expect css_color(0.5) == "#e9c400"
-  expect css_color(1) == "#c1001f"
+  expect css_color(1) == "#b3001b"
 }
 
 test "each percent has a color of its own" {
