@@ -120,3 +120,12 @@ test "two runs in one folder don't mix their pictures" with scenarios {
   second = each("unsafe out", "overloaded out")
   with_plans(() => check_concurrent("safe out", second))
 }
+
+test "whatever the disk does, a run only succeeds once every picture is saved" with scenarios {
+  with_plans(() => {
+    var exit_code = 0
+    simulate(() => exit_code = run_command("safe out").exit_code)
+    if exit_code == 0 { expect saved_steps() == [0, 1] }
+    expect run_command("safe out").exit_code == 0 and saved_steps() == [0, 1]
+  })
+}
