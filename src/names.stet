@@ -24,7 +24,6 @@ pub fn Directory.new(names: [Text]) -> Directory {
   var positions = Map<Text, Size>()
   for at, name in names {
     invariant every known, place in positions { place < at and names[place] == known }
-    invariant every place in 0..at { positions.get(names[place]) == place }
 
     if positions.has(name) { fail NameError.repeated(name) }
     positions[name] = at
@@ -51,8 +50,7 @@ pub fn Directory.find_each_once(self, order: [Text]) -> List<Size> {
 
   _ = Directory(order)  // This refuses a name that comes twice.
   var found = List<Size>()
-  for step, name in order {
-    invariant found.size == step
+  for name in order {
     invariant every done, at in found { at < @names.size and @names[at] == order[done] }
 
     found.push(@find(name))

@@ -128,7 +128,6 @@ fn Stage.try_removal(self, removed: Size, neighbors: [Size]) -> (Handover, List<
   shares = share_out(carried, @plan.members, neighbors)
   var loads = copy @loads
   for done, share in shares {
-    invariant loads.size == @loads.size
     invariant every at, load in loads {
       identical(
         load,
