@@ -21,3 +21,16 @@
 5. No load is lost or made up: a step's shares add up to what the removed member carried, within the
    stated tolerance.
 6. A removed member's load goes to its standing neighbors alone, in proportion to their stiffness.
+
+## Other rules
+- A frame that is above capacity before any removal halts at step 0, with no picture.
+- A member with no load may be removed even if it has no neighbor.
+- A neighbor that meets the removed member at both ends takes one share, not two.
+- Capacity has no tolerance: a load that is over by one rounding error halts the run.
+- A plan is refused if it has no member, an unknown field, a name that's blank or has control
+  characters, two joints or two members of one name, or a member whose ends are at the same point.
+  Names are compared exactly. A refused plan leaves the folder as it was.
+- A plan that is itself one of the folder's step-NNN.svg files is refused, so that it isn't deleted.
+- A run waits for any other run that is using the same folder.
+- Tables give forces to three places and utilizations to one. Nothing is rounded before it's compared.
+- A member's label is left out of the pictures where there's no room for it. Its tooltip remains.
