@@ -48,8 +48,8 @@ line, and 3 if output couldn't be written.
 ```
 - Use any consistent units, with y upward. Stiffnesses and capacities are from 1e-30 to 1e30, and
   other numbers are within ±1e30. The title is optional, and a force left out of a load is 0.
-- `loads` are the forces in the intact frame's members. A member's entries are added up, and then
-  **signs are dropped**, so a share never relieves the member that takes it.
+- `loads` are the forces in the intact frame's members. A member's entries are added up exactly,
+  and then **signs are dropped**, so a share never relieves the member that takes it.
 - Utilization is the largest of a member's three ratios of force to capacity. 100% is allowed.
 - It also halts if a loaded member has no neighbor left to take its load.
 

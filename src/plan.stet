@@ -1,6 +1,7 @@
 // Reads a plan: the frame, its loads and the order of removal.
 import json { Json }
-import ./load { Load, no_load }
+import math
+import ./load { Load }
 import ./names { Directory, Name, NameError, has_no_repeats }
 
 // These ranges suit any system of units, and keep every sum, product and ratio finite.
@@ -70,7 +71,10 @@ fn resolve(file: PlanFile) -> Plan {
     fail name_error("members", "member", e)
   }
 
-  loads = net_loads(file.loads, member_names) catch e { fail name_error("loads", "member", e) }
+  loads = loads_by_member(file.loads, member_names) catch e {
+    fail name_error("loads", "member", e)
+  }
+
   var members = List<Member>()
   for at, entry in file.members {
     members.push(resolve_member(entry, loads[at], file.joints, joint_names))
@@ -83,20 +87,26 @@ fn resolve(file: PlanFile) -> Plan {
   Plan { title: file.title, joints: file.joints, members, order }
 }
 
-// Adds up each member's own loads, with their signs.
-fn net_loads(entries: [LoadEntry], member_names: Directory) -> List<Load> {
-  var loads = List.filled(member_names.names.size, no_load)
-  for entry in entries {
-    at = member_names.find(entry.member)
-    loads[at] += Load { axial: entry.axial, shear: entry.shear, moment: entry.moment }
-  }
+// Returns each member's own entries.
+fn loads_by_member(entries: [LoadEntry], member_names: Directory) -> List<List<LoadEntry>> {
+  var groups = List.filled(member_names.names.size, List<LoadEntry>())
+  for entry in entries { groups[member_names.find(entry.member)].push(entry) }
+  groups
+}
 
-  loads
+// Adds up entries with their signs. The sums are exact, since a running total would lose a small
+// entry between two large ones that cancel.
+fn net_load(entries: [LoadEntry]) -> Load {
+  Load {
+    axial: math.exact_sum(entries.map(entry => F64(entry.axial))),
+    shear: math.exact_sum(entries.map(entry => F64(entry.shear))),
+    moment: math.exact_sum(entries.map(entry => F64(entry.moment))),
+  }
 }
 
 fn resolve_member(
   entry: MemberEntry,
-  net_load: Load,
+  own_loads: [LoadEntry],
   joints: [Joint],
   joint_names: Directory,
 ) -> Member {
@@ -117,7 +127,7 @@ fn resolve_member(
     stiffness: entry.stiffness,
     capacity: Load { axial, shear, moment },
     // Signs are dropped, so that one member's load can never cancel another's.
-    initial_load: net_load.abs(),
+    initial_load: net_load(own_loads).abs(),
   }
 }
 

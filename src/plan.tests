@@ -1,3 +1,4 @@
+import ./load { Force, no_load }
 import ./samples { two_bays_json }
 
 fn refusal(source: Str) -> Text {
@@ -29,6 +30,14 @@ test "a member's own loads are added with their signs, and then only the size is
   plan = parse(two_bays_json([]).replace(`"member": "west"`, `"member": "left"`))
   expect plan.members[3].initial_load == Load { axial: 92, shear: 20, moment: 40 }
   expect plan.members[0].initial_load == no_load
+}
+
+test "a load isn't lost between two large ones that cancel" {
+  force = each(Force.all)
+  amounts = each([1e20, 500.0, -1e20], [500.0, -1e20, 1e20], [1e20, -1e20, 500.0])
+  entries = amounts.map(amount => "\{\"member\": \"west\", \"{force.name}\": {amount}}")
+  source = two_bays_json([]).replace(`{"member": "west", "axial": -100}`, entries.join(", "))
+  expect parse(source).members[0].initial_load.force(force) == 500
 }
 
 test "a bad order is refused" {
