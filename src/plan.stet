@@ -50,18 +50,79 @@ pub type Plan {
 
 pub data PlanError { message: Text }
 
+spec fn PlanFile.has_member(self, name: Text) -> Bool {
+  any member in @members { member.name == name }
+}
+
+// Whether a member's ends are known joints, at two different points.
+spec fn has_two_ends(entry: MemberEntry, joints: [Joint]) -> Bool {
+  any from in joints {
+    any to in joints {
+      from.name == entry.from and to.name == entry.to and (from.x != to.x or from.y != to.y)
+    }
+  }
+}
+
+spec fn PlanFile.is_consistent(self) -> Bool {
+  has_no_repeats(@joints.map(joint => Text(joint.name)))
+    and has_no_repeats(@members.map(member => Text(member.name)))
+    and has_no_repeats(@order.map(name => Text(name)))
+    and (every entry in @members { has_two_ends(entry, @joints) })
+    and (every entry in @loads { @has_member(entry.member) })
+    and every name in @order { @has_member(name) }
+}
+
+// Whether a member has its entry's name, ends, stiffness and capacity.
+spec fn is_as_written(member: Member, entry: MemberEntry, joints: [Joint]) -> Bool {
+  member.name == entry.name
+    and member.from < joints.size
+    and joints[member.from].name == entry.from
+    and member.to < joints.size
+    and joints[member.to].name == entry.to
+    and identical(member.stiffness, entry.stiffness)
+    and identical(member.capacity.axial, entry.capacity.axial)
+    and identical(member.capacity.shear, entry.capacity.shear)
+    and identical(member.capacity.moment, entry.capacity.moment)
+}
+
+// Whether each force is the size of the sum of these entries' forces.
+spec fn is_size_of_sum(load: Load, entries: [LoadEntry]) -> Bool {
+  identical(load.axial, math.exact_sum(entries.map(entry => F64(entry.axial))).abs())
+    and identical(load.shear, math.exact_sum(entries.map(entry => F64(entry.shear))).abs())
+    and identical(load.moment, math.exact_sum(entries.map(entry => F64(entry.moment))).abs())
+}
+
+spec fn entries_for(name: Text, entries: [LoadEntry]) -> [LoadEntry] {
+  entries.filter(entry => entry.member == name)
+}
+
+spec fn PlanFile.describes(self, plan: Plan) -> Bool {
+  plan.title == @title
+    and identical(plan.joints, @joints)
+    and plan.members.size == @members.size
+    and (every at, member in plan.members { is_as_written(member, @members[at], @joints) })
+    and (every member in plan.members {
+      is_size_of_sum(member.initial_load, entries_for(member.name, @loads))
+    })
+    and plan.order.size == @order.size
+    and every step, at in plan.order { plan.members[at].name == @order[step] }
+}
+
 pub fn parse(source: [u8]) -> Plan {
+  // A file is accepted exactly when its parts fit together, and the plan is then the one it gives.
+  claim if json.decode_strict<PlanFile>(source) returns file {
+    if file.is_consistent() { succeeds and file.describes(result) } else { fails }
+  } else {
+    fails
+  }
+
   file = json.decode_strict<PlanFile>(source) catch e { fail PlanError { message: "{e}" } }
   resolve(file)
 }
 
 fn resolve(file: PlanFile) -> Plan {
-  // The members are the file's, and they come out in the order that it gives.
-  claim if succeeds {
-    result.members.size == file.members.size
-      and result.order.size == file.order.size
-      and every step, at in result.order { file.members[at].name == file.order[step] }
-  }
+  claim succeeds == file.is_consistent()
+  claim if succeeds { file.describes(result) }
 
   joint_names = Directory(file.joints.map(joint => Text(joint.name))) catch e {
     fail name_error("joints", "joint", e)
@@ -77,6 +138,13 @@ fn resolve(file: PlanFile) -> Plan {
 
   var members = List<Member>()
   for at, entry in file.members {
+    invariant members.size == at
+    invariant every done, member in members {
+      has_two_ends(file.members[done], file.joints)
+        and is_as_written(member, file.members[done], file.joints)
+        and is_size_of_sum(member.initial_load, entries_for(member.name, file.loads))
+    }
+
     members.push(resolve_member(entry, loads[at], file.joints, joint_names))
   }
 
@@ -89,8 +157,22 @@ fn resolve(file: PlanFile) -> Plan {
 
 // Returns each member's own entries.
 fn loads_by_member(entries: [LoadEntry], member_names: Directory) -> List<List<LoadEntry>> {
+  claim succeeds == every entry in entries { member_names.names.has(entry.member) }
+  claim if succeeds {
+    result.size == member_names.names.size and every at, group in result {
+      identical(group, entries_for(member_names.names[at], entries))
+    }
+  }
+
   var groups = List.filled(member_names.names.size, List<LoadEntry>())
-  for entry in entries { groups[member_names.find(entry.member)].push(entry) }
+  for done, entry in entries {
+    invariant every at, group in groups {
+      identical(group, entries_for(member_names.names[at], entries[..done]))
+    }
+
+    groups[member_names.find(entry.member)].push(entry)
+  }
+
   groups
 }
 
@@ -110,6 +192,11 @@ fn resolve_member(
   joints: [Joint],
   joint_names: Directory,
 ) -> Member {
+  proved require joint_names.names == joints.map(joint => Text(joint.name))
+  claim succeeds == has_two_ends(entry, joints)
+  claim if succeeds { is_as_written(result, entry, joints) }
+  claim if succeeds { is_size_of_sum(result.initial_load, own_loads) }
+
   place = "member \"{entry.name}\""
   (from, to) = (joint_names.find(entry.from), joint_names.find(entry.to)) catch e {
     fail name_error(place, "joint", e)
