@@ -35,16 +35,29 @@ pub type Danger =
 // A member, and the load that would be too much for it.
 pub data Overload { member: Size, load: Load }
 
+// Whether `overloads` has each member that `loads` puts above capacity, once, and no other.
+spec fn are_overloads(overloads: [Overload], members: [Member], loads: [Load]) -> Bool {
+  loads.size == members.size
+    and (every overload in overloads {
+      overload.member < loads.size
+        and identical(overload.load, loads[overload.member])
+        and not overload.load.is_within(members[overload.member].capacity)
+    })
+    and (every at, load in loads {
+      load.is_within(members[at].capacity) or any overload in overloads { overload.member == at }
+    })
+    and every at in 1..overloads.size { overloads[at - 1].member < overloads[at].member }
+}
+
 fn find_overloads(members: [Member], loads: [Load]) -> List<Overload> {
+  proved require loads.size == members.size
   claim result.is_empty() == every at, load in loads { load.is_within(members[at].capacity) }
-  claim every overload in result {
-    overload.member < loads.size
-      and identical(overload.load, loads[overload.member])
-      and not overload.load.is_within(members[overload.member].capacity)
-  }
+  claim are_overloads(result, members, loads)
 
   var overloads = List<Overload>()
   for at, load in loads {
+    invariant are_overloads(overloads, members[..at], loads[..at])
+
     if not load.is_within(members[at].capacity) { overloads.push(Overload { member: at, load }) }
   }
 
@@ -57,6 +70,12 @@ pub fn Stage.intact(take plan: Plan) -> Stage {
     result.step == 0
       and identical(result.plan, plan)
       and every at, load in result.loads { identical(load, plan.members[at].initial_load) }
+  }
+
+  claim if fails Halt { step, danger } {
+    step == 0
+      and danger is :overloaded(overloads)
+      and are_overloads(overloads, plan.members, plan.members.map(member => member.initial_load))
   }
 
   loads = plan.members.map(member => member.initial_load)
@@ -170,6 +189,14 @@ pub fn Stage.advance(edit self) -> Handover {
       :stranded(load) => identical(load, before.loads[next])
         and load != no_load
         and every at in 0..before.loads.size { not before.is_neighbor(at, next) }
+    }
+  }
+
+  // It names every member that would be overloaded.
+  claim if fails Halt { danger: :overloaded(overloads), .. } {
+    every at, member in before.plan.members {
+      before.load_without(next, total, at).is_within(member.capacity)
+        or any overload in overloads { overload.member == at }
     }
   }
 
