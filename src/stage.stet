@@ -134,6 +134,24 @@ spec fn Stage.load_without(self, removed: Size, total: F64, at: Size) -> Load {
   @loads[at] + @loads[removed] * (@plan.members[at].stiffness / total)
 }
 
+// Whether a handover accounts for the change to `loads`: each neighbor has one share, whose
+// fraction is its part of `total`, and has gained just that share. No other standing member has
+// changed.
+spec fn Stage.is_accounted_for(self, handover: Handover, total: F64, loads: [Load]) -> Bool {
+  takers = handover.shares.map(share => share.member)
+  loads.size == @loads.size
+    and @are_neighbors(takers, handover.removed)
+    and (every share in handover.shares {
+      share.member < loads.size
+        and identical(share.fraction, @plan.members[share.member].stiffness / total)
+        and identical(share.load, handover.carried * share.fraction)
+        and identical(loads[share.member], @loads[share.member] + share.load)
+    })
+    and every at, load in loads {
+      at == handover.removed or takers.has(at) or identical(load, @loads[at])
+    }
+}
+
 // Works out a removal, whether or not it's safe, and returns each member's load after it.
 fn Stage.try_removal(self, removed: Size, neighbors: [Size]) -> (Handover, List<Load>) {
   proved require removed < @loads.size and @are_neighbors(neighbors, removed)
@@ -142,9 +160,11 @@ fn Stage.try_removal(self, removed: Size, neighbors: [Size]) -> (Handover, List<
   claim adds_up(result.0.shares, result.0.carried)
   claim result.1.size == @loads.size
   claim every at, load in result.1 { identical(load, @load_without(removed, total, at)) }
+  claim @is_accounted_for(result.0, total, result.1)
 
   carried = @loads[removed]
   shares = share_out(carried, @plan.members, neighbors)
+  prove shares.map(share => share.member) == neighbors
   var loads = copy @loads
   for done, share in shares {
     invariant every at, load in loads {
@@ -177,6 +197,9 @@ pub fn Stage.advance(edit self) -> Handover {
       and adds_up(result.shares, result.carried)
       and every at, load in @loads { identical(load, before.load_without(next, total, at)) }
   }
+
+  // The shares that it reports are the ones that the neighbors took.
+  claim if succeeds { before.is_accounted_for(result, total, @loads) }
 
   // It only halts for a danger that is real, and says which.
   claim if fails Halt { step, danger } {
