@@ -1,6 +1,7 @@
 // Divides a removed member's load among its neighbors, in proportion to their stiffness.
 import math
 import ./load { Force, Load }
+import ./pairwise
 import ./plan { Member }
 
 // How far the shares of a force may be from adding up to it, as a part of that force.
@@ -12,11 +13,16 @@ const absolute_tolerance: F64 = 1e-300
 // What one neighbor takes. `member` is its position in the plan's members.
 pub data Share { member: Size, fraction: F64, load: Load }
 
-// Each sum here is rounded only once, so that its error doesn't grow with the number of neighbors.
 pub fn total_stiffness(members: [Member], neighbors: [Size]) -> F64 {
-  math.exact_sum(neighbors.map(at => F64(members[at].stiffness)))
+  claim identical(result, pairwise.total(neighbors.map(at => F64(members[at].stiffness))))
+  claim every at in neighbors { members[at].stiffness <= result <= 1e46 }
+
+  stiffnesses = neighbors.map(at => F64(members[at].stiffness))
+  proof if not neighbors.is_empty() { pairwise.total_of_positives(stiffnesses, 48) }
+  pairwise.sum(stiffnesses)
 }
 
+// Each sum here is rounded only once, so that its error doesn't grow with the number of neighbors.
 pub fn total_load(shares: [Share]) -> Load {
   Load {
     axial: math.exact_sum(shares.map(share => share.load.axial)),
