@@ -21,6 +21,17 @@ pub fn Load.abs(self) -> Load {
   Load { axial: @axial.abs(), shear: @shear.abs(), moment: @moment.abs() }
 }
 
+pub spec fn Load.has_no_negative(self) -> Bool { not (@axial < 0 or @shear < 0 or @moment < 0) }
+
+// Whether each force is in the range that a plan allows for a capacity.
+pub spec fn Load.is_capacity(self) -> Bool {
+  1e-30 <= @axial <= 1e30 and 1e-30 <= @shear <= 1e30 and 1e-30 <= @moment <= 1e30
+}
+
+pub spec fn Load.is_at_least(self, other: Load) -> Bool {
+  @axial >= other.axial and @shear >= other.shear and @moment >= other.moment
+}
+
 // The forces are compared directly, since a ratio of 1 could be rounded from either side.
 pub fn Load.is_within(self, capacity: Load) -> Bool {
   claim result == every force: Force { @force(force).abs() <= capacity.force(force) }
@@ -28,6 +39,25 @@ pub fn Load.is_within(self, capacity: Load) -> Bool {
   @axial.abs() <= capacity.axial
     and @shear.abs() <= capacity.shear
     and @moment.abs() <= capacity.moment
+}
+
+proof fn force_never_falls(force: F64, carried: F64, fraction: F64) {
+  require 0 <= force <= 1e30, 0 <= carried <= 1e30, 0 <= fraction <= 1
+  claim force + carried * fraction >= force
+}
+
+// Whether a member that isn't overloaded could carry this.
+pub spec fn Load.is_in_range(self) -> Bool {
+  0 <= @axial <= 1e30 and 0 <= @shear <= 1e30 and 0 <= @moment <= 1e30
+}
+
+pub proof fn share_never_relieves(load: Load, carried: Load, fraction: F64) {
+  require load.is_in_range(), carried.is_in_range(), 0 <= fraction <= 1
+  claim (load + carried * fraction).is_at_least(load)
+
+  force_never_falls(load.axial, carried.axial, fraction)
+  force_never_falls(load.shear, carried.shear, fraction)
+  force_never_falls(load.moment, carried.moment, fraction)
 }
 
 // The force that is closest to its capacity, and the part of that capacity which it uses.

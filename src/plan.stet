@@ -47,6 +47,9 @@ pub type Plan {
 }
   claim every at in @order { at < @members.size }
   claim has_no_repeats(@order)
+  claim every member in @members {
+    member.capacity.is_capacity() and member.initial_load.has_no_negative()
+  }
 
 pub data PlanError { message: Text }
 

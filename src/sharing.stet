@@ -37,6 +37,11 @@ pub fn adds_up(shares: [Share], carried: Load) -> Bool {
   Force.all.all(force => error.force(force) <= allowed.force(force) + absolute_tolerance)
 }
 
+proof fn part_of_total(stiffness: F64, total: F64) {
+  require 1e-30 <= stiffness <= total <= 1e46
+  claim 0 <= stiffness / total <= 1
+}
+
 // With no neighbors, `carried` has to be zero.
 pub fn share_out(carried: Load, members: [Member], neighbors: [Size]) -> List<Share> {
   claim adds_up(result, carried)
@@ -50,7 +55,13 @@ pub fn share_out(carried: Load, members: [Member], neighbors: [Size]) -> List<Sh
       and identical(share.load, carried * share.fraction)
   }
 
+  claim every share in result { 0 <= share.fraction <= 1 }
+
   total = total_stiffness(members, neighbors)
+  prove every at in neighbors { 0 <= members[at].stiffness / total <= 1 } by {
+    part_of_total(members[at].stiffness, total)
+  }
+
   shares = neighbors.map(member => {
     fraction = members[member].stiffness / total
     Share { member, fraction, load: carried * fraction }

@@ -1,5 +1,5 @@
 // Takes a plan's members out one at a time, for as long as the frame stays safe.
-import ./load { Load, no_load }
+import ./load { Load, no_load, share_never_relieves }
 import ./names { has_no_repeats }
 import ./plan { Member, Plan }
 import ./sharing { Share, adds_up, share_out, total_stiffness }
@@ -19,6 +19,8 @@ pub type Stage {
   claim every at, stands in @is_standing { stands == not @plan.order[..@step].has(at) }
   // No member is above capacity.
   claim every at, load in @loads { load.is_within(@plan.members[at].capacity) }
+  // No force is negative, so no share can cancel a load.
+  claim every load in @loads { load.is_in_range() }
   // A removed member carries nothing.
   claim every at in @plan.order[..@step] { identical(@loads[at], no_load) }
 
@@ -161,10 +163,17 @@ fn Stage.try_removal(self, removed: Size, neighbors: [Size]) -> (Handover, List<
   claim result.1.size == @loads.size
   claim every at, load in result.1 { identical(load, @load_without(removed, total, at)) }
   claim @is_accounted_for(result.0, total, result.1)
+  claim every at, load in result.1 { at == removed or load.is_at_least(@loads[at]) }
 
   carried = @loads[removed]
   shares = share_out(carried, @plan.members, neighbors)
   prove shares.map(share => share.member) == neighbors
+  prove every share in shares {
+    (@loads[share.member] + share.load).is_at_least(@loads[share.member])
+  } by {
+    share_never_relieves(@loads[share.member], carried, share.fraction)
+  }
+
   var loads = copy @loads
   for done, share in shares {
     invariant every at, load in loads {
@@ -200,6 +209,11 @@ pub fn Stage.advance(edit self) -> Handover {
 
   // The shares that it reports are the ones that the neighbors took.
   claim if succeeds { before.is_accounted_for(result, total, @loads) }
+
+  // A removal never makes a member that stays look safer than it was.
+  claim if succeeds {
+    every at, load in @loads { at == next or load.is_at_least(before.loads[at]) }
+  }
 
   // It only halts for a danger that is real, and says which.
   claim if fails Halt { step, danger } {
