@@ -1,8 +1,9 @@
 // Divides a removed member's load among its neighbors, in proportion to their stiffness.
 import math
-import ./load { Force, Load }
+import ./load { Force, Load, no_load }
 import ./pairwise
 import ./plan { Member }
+import ./rounding { is_close, shares_add_up }
 
 // How far the shares of a force may be from adding up to it, as a part of that force.
 pub const relative_tolerance: F64 = 1e-9
@@ -31,6 +32,15 @@ pub fn total_load(shares: [Share]) -> Load {
   }
 }
 
+// Whether no force was lost or made up. Unlike `adds_up`, this follows from how shares are worked
+// out.
+pub spec fn is_conserved(shares: [Share], carried: Load) -> Bool {
+  is_close(pairwise.total(shares.map(share => share.load.axial)), carried.axial)
+    and is_close(pairwise.total(shares.map(share => share.load.shear)), carried.shear)
+    and is_close(pairwise.total(shares.map(share => share.load.moment)), carried.moment)
+}
+
+// The check at run time, which also holds the smallest forces to the stated tolerance.
 pub fn adds_up(shares: [Share], carried: Load) -> Bool {
   error = (total_load(shares) - carried).abs()
   allowed = carried.abs() * relative_tolerance
@@ -42,8 +52,9 @@ proof fn part_of_total(stiffness: F64, total: F64) {
   claim 0 <= stiffness / total <= 1
 }
 
-// With no neighbors, `carried` has to be zero.
 pub fn share_out(carried: Load, members: [Member], neighbors: [Size]) -> List<Share> {
+  proved require carried.is_in_range(), not neighbors.is_empty() or carried == no_load
+  claim is_conserved(result, carried)
   claim adds_up(result, carried)
   claim result.size == neighbors.size
   claim every at, share in result {
@@ -67,6 +78,15 @@ pub fn share_out(carried: Load, members: [Member], neighbors: [Size]) -> List<Sh
     Share { member, fraction, load: carried * fraction }
   })
 
+  proof if not neighbors.is_empty() {
+    stiffnesses = neighbors.map(at => F64(members[at].stiffness))
+    shares_add_up(shares.map(share => share.load.axial), stiffnesses, carried.axial)
+    shares_add_up(shares.map(share => share.load.shear), stiffnesses, carried.shear)
+    shares_add_up(shares.map(share => share.load.moment), stiffnesses, carried.moment)
+  }
+
+  // This comes before the check below, so that it can't rest on it.
+  prove is_conserved(shares, carried)
   if not adds_up(shares, carried) {
     panic("the shares don't add up to the removed member's load")
   }

@@ -2,7 +2,7 @@
 import ./load { Load, no_load, share_never_relieves }
 import ./names { has_no_repeats }
 import ./plan { Member, Plan }
-import ./sharing { Share, adds_up, share_out, total_stiffness }
+import ./sharing { Share, adds_up, is_conserved, share_out, total_stiffness }
 
 // The frame after some of its plan's removals. Tables and pictures are made from a Stage, so these
 // claims hold for every step that is shown.
@@ -157,9 +157,11 @@ spec fn Stage.is_accounted_for(self, handover: Handover, total: F64, loads: [Loa
 // Works out a removal, whether or not it's safe, and returns each member's load after it.
 fn Stage.try_removal(self, removed: Size, neighbors: [Size]) -> (Handover, List<Load>) {
   proved require removed < @loads.size and @are_neighbors(neighbors, removed)
+  proved require not neighbors.is_empty() or @loads[removed] == no_load
   spec total = total_stiffness(@plan.members, neighbors)
   claim result.0.removed == removed and identical(result.0.carried, @loads[removed])
   claim adds_up(result.0.shares, result.0.carried)
+  claim is_conserved(result.0.shares, result.0.carried)
   claim result.1.size == @loads.size
   claim every at, load in result.1 { identical(load, @load_without(removed, total, at)) }
   claim @is_accounted_for(result.0, total, result.1)
@@ -209,6 +211,9 @@ pub fn Stage.advance(edit self) -> Handover {
 
   // The shares that it reports are the ones that the neighbors took.
   claim if succeeds { before.is_accounted_for(result, total, @loads) }
+
+  // They add up to what the removed member carried.
+  claim if succeeds { is_conserved(result.shares, before.loads[next]) }
 
   // A removal never makes a member that stays look safer than it was.
   claim if succeeds {
