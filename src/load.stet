@@ -63,8 +63,35 @@ pub proof fn share_never_relieves(load: Load, carried: Load, fraction: F64) {
 // The force that is closest to its capacity, and the part of that capacity which it uses.
 pub data Utilization { force: Force, ratio: F64 }
 
-// In a tie, axial force comes before shear, and shear before moment.
+// Whether this is the largest of a load's three ratios, and names the force that has it. In a tie,
+// axial force comes before shear, and shear before moment.
+pub spec fn Utilization.is_of(self, load: Load, capacity: Load) -> Bool {
+  axial = load.axial.abs() / capacity.axial
+  shear = load.shear.abs() / capacity.shear
+  moment = load.moment.abs() / capacity.moment
+  match @force {
+    :axial => @ratio == axial and axial >= shear and axial >= moment
+    :shear => @ratio == shear and shear > axial and shear >= moment
+    :moment => @ratio == moment and moment > axial and moment > shear
+  }
+}
+
+proof fn ratio_within_capacity(force: F64, capacity: F64) {
+  require force.abs() <= capacity, 1e-30 <= capacity <= 1e30
+  claim 0 <= force.abs() / capacity <= 1
+}
+
 pub fn Load.utilization(self, capacity: Load) -> Utilization {
+  claim if capacity.is_capacity() and @is_within(capacity) {
+    result.is_of(self, capacity) and 0 <= result.ratio <= 1
+  }
+
+  proof if capacity.is_capacity() and @is_within(capacity) {
+    ratio_within_capacity(@axial, capacity.axial)
+    ratio_within_capacity(@shear, capacity.shear)
+    ratio_within_capacity(@moment, capacity.moment)
+  }
+
   var worst = Utilization { force: :axial, ratio: 0 }
   for force in Force.all {
     ratio = @force(force).abs() / capacity.force(force)

@@ -11,10 +11,7 @@ const legend_width: F64 = 620
 const margin: F64 = 24
 
 pub fn svg(stage: Stage, layout: Layout) -> Text {
-  ratios = List.filled_by(stage.loads.size, at => {
-    stage.loads[at].utilization(stage.plan.members[at].capacity).ratio
-  })
-
+  ratios = List.filled_by(stage.loads.size, at => stage.utilization(at).ratio)
   width = page_width(stage, layout)
   height = header_height + layout.size.y + legend_height
   step = "Step {step_title(stage.plan, stage.step)}"
@@ -63,7 +60,7 @@ fn peak(stage: Stage, ratios: [F64]) -> Text {
   member = stage.plan.members[at]
   if ratios[at] == 0 { return "No member carries a load." }
 
-  force = stage.loads[at].utilization(member.capacity).force
+  force = stage.utilization(at).force
   "Highest: {member.name}, at {percent(ratios[at])} of its {force.name} capacity"
 }
 

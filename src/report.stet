@@ -48,7 +48,7 @@ fn handover_table(plan: Plan, handover: Handover) -> Text {
 fn utilization_table(stage: Stage) -> Text {
   var rows: List<List<Text>> = [["member", "axial", "shear", "moment", "utilization", "set by"]]
   for at, member in stage.plan.members {
-    used = stage.loads[at].utilization(member.capacity)
+    used = stage.utilization(at)
     verdict: List<Text> = if not stage.is_standing[at] {
       ["removed"]
     } else if used.ratio == 0 {

@@ -1,5 +1,5 @@
 // Takes a plan's members out one at a time, for as long as the frame stays safe.
-import ./load { Load, no_load, share_never_relieves }
+import ./load { Load, Utilization, no_load, share_never_relieves }
 import ./names { has_no_repeats }
 import ./plan { Member, Plan }
 import ./sharing { Share, adds_up, is_conserved, share_out, total_stiffness }
@@ -89,6 +89,17 @@ pub fn Stage.intact(take plan: Plan) -> Stage {
 }
 
 pub fn Stage.is_last(self) -> Bool { @step == @plan.order.size }
+
+// How close a member is to its capacity. Tables and pictures both take it from here.
+pub fn Stage.utilization(self, at: Size) -> Utilization {
+  require at < @loads.size
+  claim result.is_of(@loads[at], @plan.members[at].capacity)
+
+  // It's never over 100%, so the ramp has a color for it.
+  claim 0 <= result.ratio <= 1
+
+  @loads[at].utilization(@plan.members[at].capacity)
+}
 
 // A member's neighbors are the others that are still standing and share a joint with it.
 spec fn Stage.is_neighbor(self, at: Int, of: Int) -> Bool {
