@@ -32,9 +32,21 @@ fn show(stage: Stage, handover: Handover?, pictures: Gallery) {
 }
 
 fn show_steps(planned: Plan, pictures: Gallery) {
+  // The plan's steps are shown in order, once each, and each with its own removal.
+  claim before show(stage, handover, _) {
+    identical(stage.plan, planned) and stage.step == show.calls.size and match handover {
+      none => stage.step == 0
+      some(made) => stage.step > 0 and made.removed == planned.order[stage.step - 1]
+    }
+  }
+
+  claim if succeeds { show.calls.size == planned.order.size + 1 }
+
   var stage = Stage.intact(planned)
   show(stage, none, pictures)
   while not stage.is_last() {
+    invariant identical(stage.plan, planned) and show.calls.size == stage.step + 1
+
     handover = stage.advance()
     show(stage, handover, pictures)
   }
@@ -42,6 +54,9 @@ fn show_steps(planned: Plan, pictures: Gallery) {
 
 // Returns the step that couldn't be taken, if there is one.
 fn demolish(planned: Plan, folder: Path) -> Halt? {
+  claim before show_steps(shown, _) { identical(shown, planned) }
+  claim if succeeds { (result is none) == (show_steps returned _) }
+
   pictures = Gallery.open(folder, planned)
   io.write_stdout(report.heading(planned))
   show_steps(planned, pictures) catch Halt(halt) {
@@ -58,6 +73,15 @@ fn stop(exit: Exit, message: Str) -> u8 {
 }
 
 fn main() -> u8 {
+  // The plan that is followed is the one that was read, and only one that's finished exits with 0.
+  claim before demolish(planned, _) {
+    any plan.parse(source) returned parsed {
+      identical(parsed, planned) and any io.read(_, _) returned contents { contents == source }
+    }
+  }
+
+  claim if demolish called { (result == 0) == (demolish returned none) }
+
   options = cli.read<Options>("stress-frames") catch e { return cli.report(e) }
   source = io.read(options.plan.path()) catch e { return stop(:bad_input, "{e}") }
   planned = plan.parse(source) catch e { return stop(:bad_input, e.message) }
