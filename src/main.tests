@@ -1,7 +1,10 @@
 // These tests run the real main on a simulated machine.
+import random
 import server/scenarios {
   CommandResult, check_concurrent, read_file, run_command, start_command, write_file,
 }
+import ./model { Bar, Bars, demolition, plan_json, random_bars }
+import ./printed { expect_report, expected_stderr }
 import ./samples { two_bays_json }
 
 fn with_plans(scene: fn()) {
@@ -128,4 +131,39 @@ test "whatever the disk does, a run only succeeds once every picture is saved" w
     if exit_code == 0 { expect saved_steps() == [0, 1] }
     expect run_command("safe out").exit_code == 0 and saved_steps() == [0, 1]
   })
+}
+
+fn expect_as_modeled(bars: [Bar]) {
+  outcome = demolition(bars)
+  write_file("plan", plan_json(bars))
+  result = run_command("plan out")
+  expect result.exit_code == if outcome.refused is none { 0 } else { 1 }
+  expect result.stderr == expected_stderr(bars, outcome)
+  expect_report(result.stdout, bars, outcome)
+}
+
+test "all that a run shows agrees with a plain model" (bars: Bars) with scenarios {
+  scenarios.run(main, autostart: false, () => expect_as_modeled(bars))
+}
+
+// Generated frames tend to be small, so these make sure of longer runs, with every kind of ending.
+test "longer runs agree with the model, however they end" with scenarios {
+  set_time_limit(120s)
+  var rng = random.new(1)
+  frames = List.filled_by(150, _ => random_bars(edit rng))
+  scenarios.run(main, autostart: false, () => for bars in frames { expect_as_modeled(bars) })
+
+  var endings = Set<Text>()
+  for bars in frames {
+    outcome = demolition(bars)
+    if 0 < outcome.shown.size < 4 { continue }
+    endings.add(match outcome.refused {
+      none => "done"
+      some(step) if step.removed is none => "unsafe at first"
+      some(step) if step.is_stranded() => "stranded"
+      some(step) => if step.overloaded(bars).size == 1 { "one overload" } else { "several" }
+    })
+  }
+
+  expect endings == Set.of<Text>(["done", "unsafe at first", "stranded", "one overload", "several"])
 }

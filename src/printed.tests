@@ -1,0 +1,110 @@
+// Compares what the command prints with the model.
+import ./model {
+  Bar, Outcome, Step, expect_number, expect_percent, expect_worst_force, forces, largest,
+}
+
+fn words_of(line: Str) -> List<Text> { line.words().map(word => Text(word)) }
+
+fn expect_forces(cells: [Text], load: [F64]) {
+  expect cells.size == 3
+  for force, cell in cells { expect_number(cell, load[force], 3) }
+}
+
+fn expect_handover(table: Str, step: Step) {
+  rows = table.lines().map(line => words_of(line))
+  expect rows.size == step.fractions.size + 3
+  expect rows[0] == ["handed", "to", "share", "axial", "shear", "moment"]
+  for index, at in step.fractions.keys() {
+    row = rows[index + 1]
+    expect row[0] == "m{at}"
+    expect_percent(row[1], step.fractions[at])
+    expect_forces(row[2..], step.carried.map(force => force * step.fractions[at]))
+  }
+
+  (sum, removed) = (rows[rows.size - 2], rows[rows.size - 1])
+  expect sum[..3] == ["(sum", "of", "shares)"] and removed[..2] == ["(removed", "load)"]
+  expect_forces(sum[3..], step.carried)
+  expect_forces(removed[2..], step.carried)
+}
+
+fn expect_utilizations(table: Str, bars: [Bar], step: Step) {
+  rows = table.lines().map(line => words_of(line))
+  expect rows.size == bars.size + 1
+  expect rows[0] == ["member", "axial", "shear", "moment", "utilization", "set", "by"]
+  for at, row in rows[1..] {
+    expect row[0] == "m{at}"
+    load = step.loads.get(at) else {
+      expect row[1..] == ["0.000", "0.000", "0.000", "removed"]
+      continue
+    }
+
+    ratios = bars[at].ratios(load)
+    expect_forces(row[1..4], load)
+    expect_percent(row[4], largest(ratios))
+    expect row.size == if largest(ratios) == 0 { 5 } else { 6 }
+    if row.size == 6 { expect_worst_force(row[5], ratios) }
+  }
+}
+
+fn expect_stranded(details: Str, step: Step) {
+  lines = details.lines()
+  loaded = List.filled_by(3, force => Int(force)).filter(force => step.carried[force] > 0)
+  expect lines.size == loaded.size
+  for index, force in loaded {
+    amount = lines[index].strip_prefix("No standing neighbor can take its {forces[force]} load of ")
+    expect_number((amount else lines[index]).trim_suffix("."), step.carried[force], 3)
+  }
+}
+
+fn expect_overloads(details: Str, bars: [Bar], step: Step) {
+  var lines = details.lines()
+  for at, load in step.loads {
+    for force, ratio in bars[at].ratios(load) {
+      if ratio <= 1 { continue }
+
+      line = lines.remove(0).replace("just over 100%", "100.0%")
+      [_, _, _, _, used, _, _, _, _, carried, _, capacity] = words_of(line) else panic("{line}")
+      expect line
+        == "m{at} would be at {used} of its {forces[force]} capacity: {carried} > {capacity}"
+      expect_percent(used, ratio)
+      expect_number(carried, load[force], 3)
+      expect_number(capacity, bars[at].capacity(force), 3)
+    }
+  }
+
+  expect lines.is_empty()
+}
+
+pub fn expect_report(report: Str, bars: [Bar], outcome: Outcome) {
+  var blocks = report.split_text("\n\n").list()
+  expect blocks.remove(0).starts_with("Demolition sequence\n")
+  for step in outcome.shown {
+    expect blocks.remove(0) == "== Step {step.title}"
+    if step.removed is not none { expect_handover(blocks.remove(0), step) }
+    expect_utilizations(blocks.remove(0), bars, step)
+  }
+
+  refused = outcome.refused else {
+    expect blocks == ["Done. No member is above capacity at any step.\n"]
+    return
+  }
+
+  expect blocks.size == 2 and blocks[0] == "== HALTED before step {refused.title}"
+  if refused.is_stranded() {
+    expect_stranded(blocks[1], refused)
+  } else {
+    expect_overloads(blocks[1], bars, refused)
+  }
+}
+
+pub fn expected_stderr(bars: [Bar], outcome: Outcome) -> Text {
+  refused = outcome.refused else return ""
+  cause = if refused.removed is some(at) { "removing m{at}" } else { "the intact frame's loads" }
+  effect = if refused.is_stranded() {
+    "leave its load with no neighbor to take it"
+  } else {
+    "overload {refused.overloaded(bars).map(at => "m{at}").join(", ")}"
+  }
+
+  "stress-frames: halted before step {outcome.shown.size}: {cause} would {effect}\n"
+}
