@@ -3,6 +3,8 @@ import random
 import server/scenarios {
   CommandResult, check_concurrent, read_file, run_command, start_command, write_file,
 }
+import ./drawn { expect_picture }
+import ./layout { Layout }
 import ./model { Bar, Bars, demolition, plan_json, random_bars }
 import ./printed { expect_report, expected_stderr }
 import ./samples { two_bays_json }
@@ -140,6 +142,14 @@ fn expect_as_modeled(bars: [Bar]) {
   expect result.exit_code == if outcome.refused is none { 0 } else { 1 }
   expect result.stderr == expected_stderr(bars, outcome)
   expect_report(result.stdout, bars, outcome)
+
+  has_room = Layout(plan.parse(plan_json(bars))).labels.map(label => label is not none)
+  for number, step in outcome.shown {
+    picture = read_file("out/step-00{number}.svg") else panic("step {number} wasn't saved")
+    expect_picture(picture, bars, step, has_room)
+  }
+
+  for number in outcome.shown.size..10 { expect read_file("out/step-00{number}.svg") is none }
 }
 
 test "all that a run shows agrees with a plain model" (bars: Bars) with scenarios {

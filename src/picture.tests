@@ -1,3 +1,4 @@
+import ./drawn { expect_color }
 import ./plan { parse }
 import ./samples { two_bays_json }
 
@@ -49,4 +50,19 @@ test "a frame with no load, or with nothing left, can be drawn" {
   expect last_picture(source).contains("No member carries a load.")
   expect last_picture(source.replace(`"order": []`, `"order": ["post"]`))
     .contains("No member is left.")
+}
+
+test "the legend's colors and marks are where their utilizations are" {
+  picture = last_picture(two_bays_json([]))
+  stops = picture.split_text("<stop offset=\"").list()[1..]
+  expect stops.size == 51
+  for at, stop in stops {
+    color = stop.strip_prefix("{2 * at}%\" stop-color=\"") else panic("{stop} is out of place")
+    expect_color(color[..7], F64(at) / 50)
+  }
+
+  expect picture.contains(`<rect x="10" y="27" width="300" `)
+  for (x, used) in [(10, 0), (85, 25), (160, 50), (235, 75), (310, 100)] {
+    expect picture.contains("<text x=\"{x}\" y=\"54\" text-anchor=\"middle\">{used}%<")
+  }
 }
