@@ -96,6 +96,16 @@ fn expect_members(lines: [Str], bars: [Bar], step: Step) {
   expect drawn.sorted() == List.filled_by(bars.size, at => Int(at))
 }
 
+// A joint is faint once no standing member reaches it.
+fn expect_joints(lines: [Str], bars: [Bar], step: Step) {
+  circles = lines.filter(line => line.starts_with("<circle "))
+  expect circles.size == 5
+  for joint, circle in circles {
+    is_reached = step.loads.any((at, _) => bars[at].ends().has(joint))
+    expect attribute(circle, "stroke") == if is_reached { "#1c2430" } else { "#c3c9d2" }
+  }
+}
+
 // Each label lies on the member that it names. Returns the members that have one.
 fn expect_labels(lines: [Str], bars: [Bar], step: Step) -> List<Int> {
   joints = joints_of(lines)
@@ -139,6 +149,7 @@ pub fn expect_picture(picture: Str, bars: [Bar], step: Step, has_room: [Bool]) {
   expect picture.contains(">Step {step.title}<")
   expect_peak(picture, bars, step)
   expect_members(lines, bars, step)
+  expect_joints(lines, bars, step)
   expect expect_labels(lines, bars, step) == List
     .filled_by(bars.size, at => Int(at))
     .filter(at => has_room[at] and (step.loads.has(at) or step.removed == at))

@@ -58,6 +58,12 @@ test "the smallest overload still reads as one" {
   expect text.contains("middle would be at just over 100% of its axial capacity: 400.00001 > 400\n")
 }
 
+test "a force that is just at its capacity isn't listed with the overloads" {
+  source = two_bays_json([]).replace(`"axial": -200`, `"axial": -400, "shear": 51`)
+  expect halt_messages(source).0
+    .ends_with("frame\n\nmiddle would be at 102.0% of its shear capacity: 51.000 > 50.000\n")
+}
+
 test "a load that has nowhere to go is reported" {
   (text, summary) = halt_messages(two_bays_json(["left", "west"]))
   expect summary

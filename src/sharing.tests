@@ -57,3 +57,9 @@ test "the check notices a force that is lost or made up" {
   expect not adds_up([Share { member: 0, fraction: 1, load }], carried)
   expect not adds_up([], carried)
 }
+
+test "the check also covers forces that are too small for the proof" {
+  carried = Load { ..no_load, axial: each(1e-11, 1e-100, 1e-280) }
+  expect not adds_up([Share { member: 0, fraction: 1, load: carried * (1 - 2e-9) }], carried)
+  expect adds_up(share_among(carried, [1e-30, 0.1, 3, 1e30]), carried)
+}
