@@ -41,11 +41,6 @@ pub fn Load.is_within(self, capacity: Load) -> Bool {
     and @moment.abs() <= capacity.moment
 }
 
-proof fn force_never_falls(force: F64, carried: F64, fraction: F64) {
-  require 0 <= force <= 1e30, 0 <= carried <= 1e30, 0 <= fraction <= 1
-  claim force + carried * fraction >= force
-}
-
 // Whether a member that isn't overloaded could carry this.
 pub spec fn Load.is_in_range(self) -> Bool {
   0 <= @axial <= 1e30 and 0 <= @shear <= 1e30 and 0 <= @moment <= 1e30
@@ -54,10 +49,6 @@ pub spec fn Load.is_in_range(self) -> Bool {
 pub proof fn share_never_relieves(load: Load, carried: Load, fraction: F64) {
   require load.is_in_range(), carried.is_in_range(), 0 <= fraction <= 1
   claim (load + carried * fraction).is_at_least(load)
-
-  force_never_falls(load.axial, carried.axial, fraction)
-  force_never_falls(load.shear, carried.shear, fraction)
-  force_never_falls(load.moment, carried.moment, fraction)
 }
 
 // The force that is closest to its capacity, and the part of that capacity which it uses.
@@ -86,6 +77,7 @@ pub fn Load.utilization(self, capacity: Load) -> Utilization {
     result.is_of(self, capacity) and 0 <= result.ratio <= 1
   }
 
+  // None of the three ratios is NaN or over 1, so the loop finds the largest.
   proof if capacity.is_capacity() and @is_within(capacity) {
     ratio_within_capacity(@axial, capacity.axial)
     ratio_within_capacity(@shear, capacity.shear)

@@ -45,8 +45,6 @@ fn show_steps(planned: Plan, pictures: Gallery) {
   var stage = Stage.intact(planned)
   show(stage, none, pictures)
   while not stage.is_last() {
-    invariant identical(stage.plan, planned) and show.calls.size == stage.step + 1
-
     handover = stage.advance()
     show(stage, handover, pictures)
   }

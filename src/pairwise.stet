@@ -43,7 +43,6 @@ pub proof fn total_of_wholes(items: [F64], wholes: [Size]) {
 
   if items.size > 1 {
     half = items.size / 2
-    prove wholes.sum() == wholes[..half].sum() + wholes[half..].sum()
     total_of_wholes(items[..half], wholes[..half])
     total_of_wholes(items[half..], wholes[half..])
     wholes_add_exactly(

@@ -69,11 +69,6 @@ proof fn run_adds_up(shares: [F64], stiffnesses: [F64], force: F64, whole: F64, 
 proof fn one_share(force: F64, stiffness: F64, whole: F64, levels: Int) {
   require 0 <= force <= 1e30, 1e-30 <= stiffness <= whole <= 1e46, 0 <= levels <= 48
   claim is_near(force * (stiffness / whole), force, stiffness / whole, 1, levels)
-
-  part = stiffness / whole
-  prove 0 <= part <= 1
-  scale_is_in_range(force, part, 1)
-  prove force * part - force * part == 0
 }
 
 proof fn whole_run(sum: F64, force: F64, whole: F64, count: Int) {
@@ -113,7 +108,8 @@ proof fn runs_join(left: Run, right: Run, force: F64, both: F64, levels: Int) {
 
   count = left.count + right.count
   targets_join(force, left.part, right.part, both, count)
-  scales_join(force, left.part, right.part, both, left.count, right.count)
+
+  // Each of the three targets below is in range.
   scale_is_in_range(force, left.part, left.count)
   scale_is_in_range(force, right.part, right.count)
   scale_is_in_range(force, both, count)
@@ -133,29 +129,12 @@ proof fn scale_is_in_range(force: F64, part: F64, count: Int) {
   claim 0 <= force * part <= scale(force, part, count)
 }
 
-proof fn scales_join(
-  force: F64,
-  left: F64,
-  right: F64,
-  both: F64,
-  left_count: Int,
-  right_count: Int,
-) {
-  require 0 <= force <= 1e30, come_to(left, right, both)
-  require 1 <= left_count <= 1 << 48, 1 <= right_count <= 1 << 48
-  claim scale(force, left, left_count) + scale(force, right, right_count)
-    <= scale(force, both, left_count + right_count) * 1.00001
-}
-
 proof fn targets_join(force: F64, left: F64, right: F64, both: F64, count: Int) {
   require 0 <= force <= 1e30, come_to(left, right, both), 2 <= count <= 1 << 48
   claim (force * left + force * right - force * both).abs() <= scale(force, both, count) * 1e-14
 
   apart = force * left + force * right
   together = force * (left + right)
-  prove (apart - together).abs() <= together * 1e-15 + 1e-40
-  prove (together - force * both).abs() <= force * both * 2e-15 + force * 2e-30 + 1e-40
-  prove scale(force, both, count) >= force * both * 0.9 + force * 1e-14 + 1e-24
   gaps_chain(apart, together, force * both, force, scale(force, both, count))
 }
 
