@@ -54,20 +54,34 @@ line, and 3 if output couldn't be written.
 - It also halts if a loaded member has no neighbor left to take its load.
 
 ## What's proved, checked and tested
-**Proved**, of the floating-point loads that the command works out:
-- Every step that is handed over to be drawn or printed has no member above capacity, and no load on
-  a member that has been removed.
-- After a removal, each neighbor has its old load plus the removed load times its part of the
-  neighbors' total stiffness. The other standing members are unchanged. Adding up that total is only
-  tested.
-- A removal is refused only if it would overload a member, or leave a load with no neighbor. The
-  refusal has that step's number, and each member that it lists really would be overloaded. That it
-  lists all of them is only tested.
-- A removal order is accepted only if it names known members, each at most once.
+**Proved**, of the floating-point numbers that the command works out:
+- **The plan is the file's.** Each member has the name, ends, stiffness and capacity that the file
+  gives it, and starts with the size of the sum of its own loads. The proof starts from the decoded
+  JSON, and relies on Stet's `math.exact_sum` for that sum.
+- A decoded file is accepted exactly when its names are known and not repeated, and each member's ends
+  are apart. So a removal order is accepted only if it names known members, each at most once.
+- **No step that is handed over to be drawn or printed has a member above capacity,** a negative force,
+  or a load on a member that has been removed. The steps are those of the plan that was read, in order
+  and once each, and a run exits with 0 only after the last.
+- **A removed load goes to the standing neighbors alone.** Each has one share in the handover that is
+  printed: the removed load times its part of the neighbors' total stiffness. It gains just that share,
+  and the other standing members are unchanged. None of them ever carries less than before.
+- **The shares add up** to each force that the removed member carried, within 1e-9 of it, however many
+  neighbors there are. For a force under 1e-10, the proof only gives an error of at most 1e-19. Shares
+  and stiffnesses are added up by halves, in floats, which is proved exact for whole numbers whose
+  total is at most 2^52.
+- **A step is refused only if** it would overload a member, or leave a load with no neighbor. The
+  refusal has that step's number, and lists every member that would be overloaded, and no other.
+- A member's utilization in a step is the largest of its three ratios, is from 0 to 100%, and is put
+  down to the force that has that ratio.
 
-**Checked at every step, as it runs:** for each force, the shares add up to what the removed member
-carried, within 1e-9 of that force (plus 1e-300, for underflow).
+These are about calls that return: it isn't proved that the command never panics.
 
-**Only tested:** reading the plan's joints, members and loads; utilizations, tables, messages and exit
-codes; the pictures and their colors; and saving and replacing them. Generated demolitions are compared
-with a plain model.
+**Checked at every step, as it runs:** for each force, however small, the exact sum of the shares is
+within 1e-9 of that force (plus 1e-300, for underflow). If it weren't, the command would panic before
+showing the step.
+
+**Only tested:** decoding the JSON; turning steps and refusals into tables, messages and pictures, with
+their colors and labels; the exit codes 1, 2 and 3; and saving and replacing the pictures. Whole runs
+on generated plans are compared with a plain model, down to each printed number and each member's line,
+color and label.
