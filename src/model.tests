@@ -1,5 +1,4 @@
 // A plain model of the whole command, written from README.md. It calls none of the program's code.
-import arrays
 import random
 
 // There are five joints, so that members often meet, and sometimes at both ends.
@@ -26,8 +25,12 @@ pub fn random_bars(edit rng: random.Rng) -> List<Bar> {
     from: rng.below(5),
     offset: rng.between(1, 4),
     stiffness: rng.between(1, 9),
-    strengths: arrays.map([0; 3], _ => Small(rng.between(1, 9))),
-    loads: List.filled_by(rng.below(4), _ => arrays.map([0; 3], _ => Amount(rng.between(-40, 40)))),
+    strengths: [rng.between(1, 9), rng.between(1, 9), rng.between(1, 9)],
+    loads: List.filled_by(rng.below(4), _ => [
+      rng.between(-40, 40),
+      rng.between(-40, 40),
+      rng.between(-40, 40),
+    ]),
     rank: if rng.chance(0.7) { u8(rng.below(256)) } else { none },
   })
 }
