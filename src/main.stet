@@ -27,6 +27,10 @@ table Exit    | code: u8 {
 }
 
 fn show(stage: Stage, handover: Handover?, pictures: Gallery) {
+  claim before Gallery.save(_, drawn) { identical(drawn, stage) }
+  claim before io.write_stdout(text) { text == report.step_text(stage, handover).bytes }
+  claim if succeeds { Gallery.save returned _ and io.write_stdout returned _ }
+
   pictures.save(stage)
   io.write_stdout(report.step_text(stage, handover))
 }
@@ -36,7 +40,10 @@ fn show_steps(planned: Plan, pictures: Gallery) {
   claim before show(stage, handover, _) {
     identical(stage.plan, planned) and stage.step == show.calls.size and match handover {
       none => stage.step == 0
-      some(made) => stage.step > 0 and made.removed == planned.order[stage.step - 1]
+      some(made) => stage.step > 0
+        and made.removed == planned.order[stage.step - 1]
+        and last Stage.advance returned latest
+        and identical(latest, made)
     }
   }
 
@@ -78,7 +85,7 @@ fn main() -> u8 {
     }
   }
 
-  claim if demolish called { (result == 0) == (demolish returned none) }
+  claim if cli.read returned _ { (result == 0) == (demolish returned none) }
 
   options = cli.read<Options>("stress-frames") catch e { return cli.report(e) }
   source = io.read(options.plan.path()) catch e { return stop(:bad_input, "{e}") }
