@@ -1,7 +1,9 @@
 // These tests run the real main on a simulated machine.
+import file_details
 import random
+import system
 import server/scenarios {
-  CommandResult, check_concurrent, read_file, run_command, start_command, write_file,
+  CommandResult, check_concurrent, main_host, read_file, run_command, start_command, write_file,
 }
 import ./drawn { expect_picture }
 import ./layout { Layout }
@@ -103,6 +105,33 @@ test "no earlier picture is left to stand for a refused step" with scenarios {
     expect run_command("overloaded out").exit_code == 1
     expect saved_steps() == []
     expect read_file("out/step-notes.svg") == "mine"
+  })
+}
+
+fn make_link(target: Str, at: Str) {
+  main_host().edit_disk(disk => with Fs, Disk, FileInfo, FileControl = edit disk {
+    file_details.make_symlink(system.any_path(target), system.any_path(at))
+  })
+}
+
+test "a link among the earlier pictures doesn't keep them there" with scenarios {
+  with_plans(() => {
+    write_file("kept.svg", "mine")
+    write_file("out/step-003.svg", "old")
+    make_link("../kept.svg", "out/step-002.svg")
+    expect run_command("unsafe out").exit_code == 1
+    expect saved_steps() == [0, 1]
+    expect read_file("kept.svg") == "mine"
+  })
+}
+
+test "an entry that can't be removed doesn't keep the earlier pictures there" with scenarios {
+  with_plans(() => {
+    write_file("out/step-002.svg/notes", "mine")
+    write_file("out/step-003.svg", "old")
+    expect run_command("unsafe out").exit_code == 3
+    expect read_file("out/step-003.svg") is none
+    expect read_file("out/step-002.svg/notes") == "mine"
   })
 }
 
