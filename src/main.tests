@@ -1,5 +1,6 @@
 // These tests run the real main on a simulated machine.
 import file_details
+import io
 import random
 import system
 import server/scenarios {
@@ -132,6 +133,71 @@ test "an entry that can't be removed doesn't keep the earlier pictures there" wi
     expect run_command("unsafe out").exit_code == 3
     expect read_file("out/step-003.svg") is none
     expect read_file("out/step-002.svg/notes") == "mine"
+  })
+}
+
+// What a folder may already have under a picture's name.
+type Leftover =
+  | picture
+  | link_outside
+  | link_inside
+  | link_to_plan
+  | link_to_nothing
+  | link_to_itself
+  | empty_folder
+  | full_folder
+
+fn leave(leftover: Leftover, name: Str) {
+  path = "out/{name}"
+  match leftover {
+    :picture => write_file(path, "old")
+    :link_outside => make_link("../kept.svg", path)
+    :link_inside => make_link("kept.svg", path)
+    :link_to_plan => make_link("plan.json", path)
+    :link_to_nothing => make_link("nothing", path)
+    :link_to_itself => make_link(name, path)
+    :empty_folder => main_host().edit_disk(disk => { disk.folders[path] = true })
+    :full_folder => write_file("{path}/notes", "mine")
+  }
+}
+
+// The pictures' names that are taken in a folder, by a file or by anything else.
+fn step_names(folder: Path) -> List<Text> {
+  main_host().edit_disk(disk => with Fs, Disk, FileInfo, FileControl = edit disk {
+    opened = io.Folder.open_to_read(folder)
+    List.filled_by(5, step => "step-00{step}.svg").filter(name => opened.stat(name) is not none)
+  })
+}
+
+test "whatever a folder held, a run leaves only its own pictures, and all of the user's files" (
+  leftovers: [Leftover?; 5],
+) with scenarios {
+  plan_name = each("safe", "unsafe", "overloaded")
+  with_plans(() => {
+    source = read_file(plan_name) else panic("it's one of the plans")
+    write_file("out/plan.json", source)
+    var mine: List<Text> = ["kept.svg", "out/kept.svg"], blocked = List<Text>()
+    for path in mine { write_file(path, "mine") }
+    for step, entry in leftovers {
+      name = "step-00{step}.svg"
+      leave(entry else continue, name)
+      if entry is some(:full_folder) {
+        blocked.push(name)
+        mine.push("out/{name}/notes")
+      }
+    }
+
+    result = run_command("out/plan.json out")
+    expect read_file("out/plan.json") == source
+    for path in mine { expect read_file(path) == "mine" }
+    if blocked.is_empty() {
+      expect result == run_command("{plan_name} new")
+      expect step_names("out") == step_names("new")
+      for name in step_names("new") { expect read_file("out/{name}") == read_file("new/{name}") }
+    } else {
+      expect result.exit_code == 3 and result.stdout == "" and result.stderr.contains(blocked[0])
+      expect step_names("out") == blocked
+    }
   })
 }
 
