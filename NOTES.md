@@ -31,6 +31,8 @@
   characters, two joints or two members of one name, or a member whose ends are at the same point.
   Names are compared exactly. A refused plan leaves the folder as it was.
 - A plan that is itself one of the folder's step-NNN.svg files is refused, so that it isn't deleted.
+- A link named step-NNN.svg is deleted like a picture, and what it leads to is left alone. If
+  something of that name can't be deleted, the rest still are, and the run exits with 3.
 - A run waits for any other run that is using the same folder.
 - Tables give forces to three places and utilizations to one. Nothing is rounded before it's compared.
 - A member's label is left out of the pictures where there's no room for it. Its tooltip remains.
