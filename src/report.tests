@@ -70,3 +70,15 @@ test "a load that has nowhere to go is reported" {
     == "halted before step 2: removing west would leave its load with no neighbor to take it"
   expect text.contains("No standing neighbor can take its axial load of 102.000.\n")
 }
+
+test "a small load that halts the run doesn't read as no load" {
+  source = `
+    {"joints": [{"name": "A", "x": 0, "y": 0}, {"name": "B", "x": 0, "y": 1}],
+     "members": [{"name": "post", "from": "A", "to": "B", "stiffness": 1,
+                  "capacity": {"axial": 0.0004, "shear": 1, "moment": 1}}],
+     "loads": [{"member": "post", "axial": 0.0003}], "order": ["post"]}
+    `
+  expect halt_messages(source).0.contains("can take its axial load of 0.0003.\n")
+  expect halt_messages(source.replace("0.0003", "0.002")).0
+    .contains("500.0% of its axial capacity: 0.002 > 0.0004\n")
+}
