@@ -1,5 +1,6 @@
 import ./plan { parse }
 import ./samples { two_bays_json }
+import ./sharing { Share }
 
 // The end of the report, and its summary, for a plan that halts.
 fn halt_messages(source: Str) -> (Text, Text) {
@@ -71,14 +72,52 @@ test "a load that has nowhere to go is reported" {
   expect text.contains("No standing neighbor can take its axial load of 102.000.\n")
 }
 
+// A post that carries an axial force, and is to be removed.
+fn post_json(force: F64, capacity: F64) -> Text {
+  """
+    \{"joints": [\{"name": "A", "x": 0, "y": 0}, \{"name": "B", "x": 0, "y": 1}],
+     "members": [\{"name": "post", "from": "A", "to": "B", "stiffness": 1,
+                   "capacity": \{"axial": {capacity}, "shear": 1, "moment": 1}}],
+     "loads": [\{"member": "post", "axial": {force}}], "order": ["post"]}
+    """
+}
+
 test "a small load that halts the run doesn't read as no load" {
-  source = `
-    {"joints": [{"name": "A", "x": 0, "y": 0}, {"name": "B", "x": 0, "y": 1}],
-     "members": [{"name": "post", "from": "A", "to": "B", "stiffness": 1,
-                  "capacity": {"axial": 0.0004, "shear": 1, "moment": 1}}],
-     "loads": [{"member": "post", "axial": 0.0003}], "order": ["post"]}
-    `
-  expect halt_messages(source).0.contains("can take its axial load of 0.0003.\n")
-  expect halt_messages(source.replace("0.0003", "0.002")).0
+  expect halt_messages(post_json(0.0003, 0.0004)).0.contains("can take its axial load of 0.0003.\n")
+  expect halt_messages(post_json(0.002, 0.0004)).0
     .contains("500.0% of its axial capacity: 0.002 > 0.0004\n")
+}
+
+type Digits = Int where 1 <= it <= 999_999
+type Exponent = Int where -323 <= it <= 23
+
+// Expects the word after `start` to be this force to three places, and never 0 in its place.
+fn expect_force_after(text: Str, start: Str, force: F64) {
+  (_, some(rest)) = text.cut_text(start) else panic("there's no {start} in {text}")
+  word = rest.words().first() else panic("{text} ends too soon")
+  shown = word.trim_suffix(".").to_float() else panic("{word} isn't a number")
+  expect shown > 0
+  expect (shown - force).abs() <= 0.00050001 + force * 1e-15
+  if force < 0.001 { expect (shown - force).abs() <= force * 0.0051 }
+}
+
+test "a force of any size can be read from the report" (digits: Digits, exponent: Exponent) {
+  force = F64.from_decimal(digits, exponent)
+  source = post_json(force, 1e30)
+  stage = Stage.intact(parse(source))
+  expect_force_after(step_text(stage, none), "\npost", force)
+  expect_force_after(halt_messages(source).0, "load of", force)
+
+  share = Share { member: 0, fraction: 1, load: stage.loads[0] }
+  handover = Handover { removed: 0, carried: share.load, shares: [share] }
+  for row in ["100.0%", "(sum of shares)", "(removed load)"] {
+    expect_force_after(handover_table(stage.plan, handover), row, force)
+  }
+
+  capacity = force / 3
+  if capacity >= 1e-30 {  // A plan refuses a smaller one.
+    (text, _) = halt_messages(post_json(force, capacity))
+    expect_force_after(text, "capacity:", force)
+    expect_force_after(text, ">", capacity)
+  }
 }
