@@ -34,5 +34,6 @@
 - A link named step-NNN.svg is deleted like a picture, and what it leads to is left alone. If
   something of that name can't be deleted, the rest still are, and the run exits with 3.
 - A run waits for any other run that is using the same folder.
-- Tables give forces to three places and utilizations to one. Nothing is rounded before it's compared.
+- Forces are printed to three places, or to three digits if they're under 0.001, so only no force
+  reads as 0.000. Utilizations have one place. Limits are checked before that rounding.
 - A member's label is left out of the pictures where there's no room for it. Its tooltip remains.

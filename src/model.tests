@@ -136,8 +136,16 @@ pub fn demolition(bars: [Bar]) -> Outcome {
 }
 
 // Expects `text` to be `value` with this many places. A value that's halfway may round either way.
-pub fn expect_number(text: Str, value: F64, places: Int) {
+fn expect_number(text: Str, value: F64, places: Int) {
   expect text == (value - 1e-9).abs().to_fixed(places) or text == (value + 1e-9).to_fixed(places)
+}
+
+// A force under 0.001 has three digits, and any other has three places.
+pub fn expect_force(text: Str, force: F64) {
+  if not (0 < force < 0.001) { return expect_number(text, force, 3) }
+
+  last_place = F64(10).pow(force.log10().floor() - 2)
+  expect text.to_float() is some(shown) and (shown - force).abs() <= last_place * 0.500001
 }
 
 pub fn expect_percent(text: Str, ratio: F64) {

@@ -1,13 +1,13 @@
 // Compares what the command prints with the model.
 import ./model {
-  Bar, Outcome, Step, expect_number, expect_percent, expect_worst_force, forces, largest,
+  Bar, Outcome, Step, expect_force, expect_percent, expect_worst_force, forces, largest,
 }
 
 fn words_of(line: Str) -> List<Text> { line.words().map(word => Text(word)) }
 
 fn expect_forces(cells: [Text], load: [F64]) {
   expect cells.size == 3
-  for force, cell in cells { expect_number(cell, load[force], 3) }
+  for force, cell in cells { expect_force(cell, load[force]) }
 }
 
 fn expect_handover(table: Str, step: Step) {
@@ -52,7 +52,7 @@ fn expect_stranded(details: Str, step: Step) {
   expect lines.size == loaded.size
   for index, force in loaded {
     amount = lines[index].strip_prefix("No standing neighbor can take its {forces[force]} load of ")
-    expect_number((amount else lines[index]).trim_suffix("."), step.carried[force], 3)
+    expect_force((amount else lines[index]).trim_suffix("."), step.carried[force])
   }
 }
 
@@ -67,8 +67,8 @@ fn expect_overloads(details: Str, bars: [Bar], step: Step) {
       expect line
         == "m{at} would be at {used} of its {forces[force]} capacity: {carried} > {capacity}"
       expect_percent(used, ratio)
-      expect_number(carried, load[force], 3)
-      expect_number(capacity, bars[at].capacity(force), 3)
+      expect_force(carried, load[force])
+      expect_force(capacity, bars[at].capacity(force))
     }
   }
 

@@ -7,7 +7,15 @@ import ./stage { Halt, Handover, Overload, Stage }
 
 pub fn percent(ratio: F64) -> Text { "{(ratio * 100).to_fixed(1)}%" }
 
-fn amount(force: F64) -> Text { force.to_fixed(3) }
+// A plan may use any units, so a force that is too small for three places gets three digits.
+fn amount(force: F64) -> Text {
+  if not (0 < force < 0.001) { return force.to_fixed(3) }
+
+  (digits, exponent) = force.decimal_digits() else panic("it's finite")
+  dropped = max("{digits}".size - 3, 0)
+  kept = digits.mul_div(1, Int(10).pow(dropped), :half_even) else panic("it only gets smaller")
+  "{F64.from_decimal(kept, exponent + dropped)}"
+}
 
 fn cells(load: Load) -> List<Text> { Force.all.map(force => amount(load.force(force))) }
 

@@ -88,6 +88,9 @@ test "a small load that halts the run doesn't read as no load" {
     .contains("500.0% of its axial capacity: 0.002 > 0.0004\n")
 }
 
+expect [0, 0.001, 0.0012345, 0.00099996, 0.00012345, 4.4408e-16, 5e-324].map(force => amount(force))
+  == ["0.000", "0.001", "0.001", "0.001", "0.000123", "4.44e-16", "5e-324"]
+
 type Digits = Int where 1 <= it <= 999_999
 type Exponent = Int where -323 <= it <= 23
 
