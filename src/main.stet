@@ -49,6 +49,12 @@ fn show_steps(planned: Plan, pictures: Gallery) {
 
   claim if succeeds { show.calls.size == planned.order.size + 1 }
 
+  // A run halts only when one of its steps is refused, and for that step's own reason.
+  claim if fails Halt(halt) {
+    (any Stage.intact failed refusal { identical(refusal, halt) })
+      or any Stage.advance failed refusal { identical(refusal, halt) }
+  }
+
   var stage = Stage.intact(planned)
   show(stage, none, pictures)
   while not stage.is_last() {
@@ -61,6 +67,12 @@ fn show_steps(planned: Plan, pictures: Gallery) {
 fn demolish(planned: Plan, folder: Path) -> Halt? {
   claim before show_steps(shown, _) { identical(shown, planned) }
   claim if succeeds { (result is none) == (show_steps returned _) }
+
+  // The halt that it returns is the one that stopped the steps, and is the one that it printed.
+  claim if succeeds and result is some(halt) {
+    (any show_steps failed Halt(refusal) { identical(refusal, halt) })
+      and any io.write_stdout(text) returned _ { text == report.halt_text(planned, halt).bytes }
+  }
 
   pictures = Gallery.open(folder, planned)
   io.write_stdout(report.heading(planned))
