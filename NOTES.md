@@ -1,6 +1,17 @@
 # Notes
 
 ## Open questions about the spec
+- **Should capacity have a tolerance?** It has none, and numbers are floats, so rounding decides for a
+  member within about 15 digits of its capacity, either way. A share of 11/20 of 100 halts at a
+  capacity of 55, as do loads of 0.1 and 0.2 at 0.3. Loads of 1.1, 2.2 and -3.3 leave 4.44e-16, which
+  needs a neighbor. A tolerance would let these through, along with real overloads that are as small.
+- **Are members joined where they only touch?** Only a joint's name joins them. With two joints at one
+  point, or an end partway along another member, the picture looks joined but no load crosses, so a
+  plan that is drawn that way by mistake can pass. Refusing these would rule out expansion joints.
+- **Should a plan that is refused clear the folder?** It doesn't, so after a typo the last run's
+  pictures are still there. Clearing it would lose them for a typo.
+- **Should a joint that no member uses be drawn?** It is, to scale, so one that is far away, such as a
+  survey's origin, shrinks the frame to a dot. It could be left out, or refused.
 - **What are "the loads on it"?** The spec asks for no structural analysis, so a load is taken to be
   the axial force, shear and moment in one member of the intact frame. Loads at joints aren't read.
 - **May loads cancel?** A sign depends on which way a member was drawn, so adding one member's signed
@@ -26,7 +37,6 @@
 - A frame that is above capacity before any removal halts at step 0, with no picture.
 - A member with no load may be removed even if it has no neighbor.
 - A neighbor that meets the removed member at both ends takes one share, not two.
-- Capacity has no tolerance: a load that is over by one rounding error halts the run.
 - A plan is refused if it has no member, an unknown field, a name that's blank or has control
   characters, two joints or two members of one name, or a member whose ends are at the same point.
   Names are compared exactly. A refused plan leaves the folder as it was.
@@ -36,4 +46,5 @@
 - A run waits for any other run that is using the same folder.
 - Forces are printed to three places, or to three digits if they're under 0.001, so only no force
   reads as 0.000. Utilizations have one place. Limits are checked before that rounding.
+- Members between the same two joints are drawn on one line, which has the color of the most used.
 - A member's label is left out of the pictures where there's no room for it. Its tooltip remains.

@@ -48,13 +48,16 @@ line, and 3 if output couldn't be written.
 ```
 - Use any consistent units, with y upward. Stiffnesses and capacities are from 1e-30 to 1e30, and
   other numbers are within ±1e30. The title is optional, and a force left out of a load is 0.
-- `loads` are the forces in the intact frame's members. A member's entries are added up exactly,
-  and then **signs are dropped**, so a share never relieves the member that takes it.
-- Utilization is the largest of a member's three ratios of force to capacity. 100% is allowed.
+- `loads` are the forces in the intact frame's members. A member's entries are added up and
+  rounded once, and then **signs are dropped**, so a share never relieves the member that takes it.
+- Utilization is the largest of a member's three ratios of force to capacity. 100% is allowed, but
+  numbers are kept to about 16 digits, so rounding can halt a member that is at exactly 100% on paper.
+- Members are joined only where they name the same joint, and not where they just touch.
 - It also halts if a loaded member has no neighbor left to take its load.
 
 ## What's proved, checked and tested
-**Proved**, of the floating-point numbers that the command works out:
+**Proved**, of the floating-point numbers that the command works out, which may differ in their last
+digits from the same sums done on paper:
 - **The plan is the file's.** Each member has the name, ends, stiffness and capacity that the file
   gives it, and starts with the size of the sum of its own loads. The proof starts from the decoded
   JSON, and relies on Stet's `math.exact_sum` for that sum.
@@ -71,7 +74,8 @@ line, and 3 if output couldn't be written.
   and stiffnesses are added up by halves, in floats, which is proved exact for whole numbers whose
   total is at most 2^52.
 - **A step is refused only if** it would overload a member, or leave a load with no neighbor. The
-  refusal has that step's number, and lists every member that would be overloaded, and no other.
+  refusal has that step's number, and lists every member that would be overloaded, and no other. A
+  run halts only for such a refusal, and that is the one that it hands over to be printed.
 - A member's utilization in a step is the largest of its three ratios, is from 0 to 100%, and is put
   down to the force that has that ratio.
 
