@@ -1,32 +1,17 @@
 # Notes
 
 ## Open questions about the spec
-- **Should capacity have a tolerance?** It has none, and numbers are floats, so rounding decides for a
-  member within about 15 digits of its capacity, either way. A share of 11/20 of 100 halts at a
-  capacity of 55, as do loads of 0.1 and 0.2 at 0.3. Loads of 1.1, 2.2 and -3.3 leave 4.44e-16, which
-  needs a neighbor. A tolerance would let these through, along with real overloads that are as small.
 - **Are members joined where they only touch?** Only a joint's name joins them. With two joints at one
   point, or an end partway along another member, the picture looks joined but no load crosses, so a
   plan that is drawn that way by mistake can pass. Refusing these would rule out expansion joints.
-- **Should a plan that is refused clear the folder?** It doesn't, so after a typo the last run's
-  pictures are still there. Clearing it would lose them for a typo.
 - **Should a joint that no member uses be drawn?** It is, to scale, so one that is far away, such as a
   survey's origin, shrinks the frame to a dot. It could be left out, or refused.
-- **What are "the loads on it"?** The spec asks for no structural analysis, so a load is taken to be
-  the axial force, shear and moment in one member of the intact frame. Loads at joints aren't read.
-- **May loads cancel?** A sign depends on which way a member was drawn, so adding one member's signed
-  load to another's could relieve it by accident. The safer reading is used: a member's own loads
-  are added with their signs, and from then on only the size of each force counts.
-- **Do the three forces interact?** Each is compared with its own capacity, and utilization is the
-  largest of the three ratios. A design code's combined check would be stricter.
-- **What if a loaded member has no neighbor left?** Its load would vanish, so the command stops
-  before that step, as it does for an overload. A plan therefore can't clear a loaded frame entirely.
-- **Must what's left stay attached to the ground?** The spec has no supports, so nothing checks that.
 
 ## Rules that must always hold
 1. No step that I'm shown has a member above capacity.
 2. If a removal would overload a member, the command stops before that step, and names the step and
-   the member. It doesn't stop a plan that is safe.
+   the member. It doesn't stop a plan that is safe, except that rounding may decide a tie: capacity has
+   no tolerance, and a sum of loads isn't rounded to zero.
 3. My removal order is accepted only if it names known members, each at most once.
 4. A member that has been removed carries no load in any later step.
 5. No load is lost or made up: a step's shares add up to what the removed member carried, within the
@@ -39,7 +24,7 @@
 - A neighbor that meets the removed member at both ends takes one share, not two.
 - A plan is refused if it has no member, an unknown field, a name that's blank or has control
   characters, two joints or two members of one name, or a member whose ends are at the same point.
-  Names are compared exactly. A refused plan leaves the folder as it was.
+  Names are compared exactly.
 - A plan that is itself one of the folder's step-NNN.svg files is refused, so that it isn't deleted.
 - A link named step-NNN.svg is deleted like a picture, and what it leads to is left alone. If
   something of that name can't be deleted, the rest still are, and the run exits with 3.

@@ -5,7 +5,8 @@ standing members that share a joint with it) in proportion to their stiffness. E
 an SVG picture, colored by utilization, and printed as a table. The command halts before any step that
 would put a member above capacity.
 
-It only applies that sharing rule. It doesn't solve for equilibrium, or check stability or supports.
+It only applies that sharing rule. It doesn't solve for equilibrium or check stability. A plan has no
+supports, so nothing checks that what's left stays attached to the ground.
 
 ## Running it
     stet build
@@ -20,8 +21,9 @@ and ends with:
     beam-BC1 would be at 108.0% of its axial capacity: 345.634 > 320.000
 
 A run first deletes the folder's step-NNN.svg files, so that an old picture can't pass for a step that
-is now refused. It exits with 0 if every step was taken, 1 if it halted, 2 for a bad plan or command
-line, and 3 if output couldn't be written.
+is now refused. A bad plan leaves the folder as it was, with the last run's pictures. The command exits
+with 0 if every step was taken, 1 if it halted, 2 for a bad plan or command line, and 3 if output
+couldn't be written.
 
 ## A plan
 ```json
@@ -48,12 +50,16 @@ line, and 3 if output couldn't be written.
 ```
 - Use any consistent units, with y upward. Stiffnesses and capacities are from 1e-30 to 1e30, and
   other numbers are within ±1e30. The title is optional, and a force left out of a load is 0.
-- `loads` are the forces in the intact frame's members. A member's entries are added up and
-  rounded once, and then **signs are dropped**, so a share never relieves the member that takes it.
-- Utilization is the largest of a member's three ratios of force to capacity. 100% is allowed, but
-  numbers are kept to about 16 digits, so rounding can halt a member that is at exactly 100% on paper.
+- `loads` are the forces in the intact frame's members, and not loads at joints. A member's entries are
+  added up with their signs, and then **signs are dropped**, so a share never relieves the member that
+  takes it. The sum isn't rounded to zero: 1.1, 2.2 and -3.3 leave a load of 4.44e-16.
+- Utilization is the largest of a member's three ratios of force to capacity. A design code's combined
+  check would be stricter.
+- 100% is allowed, and capacity has no tolerance. Numbers are kept to about 16 digits, so rounding may
+  decide a tie either way: a share of 11/20 of 100 halts at a capacity of 55.
 - Members are joined only where they name the same joint, and not where they just touch.
-- It also halts if a loaded member has no neighbor left to take its load.
+- It also halts if a loaded member has no neighbor left to take its load, so a plan can't clear a
+  loaded frame entirely.
 
 ## What's proved, checked and tested
 **Proved**, of the floating-point numbers that the command works out, which may differ in their last
