@@ -35,6 +35,13 @@ test "a member that came out earlier is faint" {
   expect strokes(last_picture(source))[..2] == ["#c3c9d2 left: removed", "#1c2430 right: removed"]
 }
 
+test "a survey origin that no member uses leaves the picture as it is" {
+  source = two_bays_json(["left"])
+  origin = `{"name": "origin", "x": -5000, "y": -2000}`
+  expect last_picture(source.replace(`"joints": [`, "\"joints\": [{origin},"))
+    == last_picture(source)
+}
+
 test "a name can't add markup" {
   picture = last_picture(two_bays_json(["left"]).replace("left", "<b>&"))
   expect picture.contains("&lt;b&gt;&amp;") and not picture.contains("<b>")
