@@ -96,12 +96,14 @@ fn expect_members(lines: [Str], bars: [Bar], step: Step) {
   expect drawn.sorted() == List.filled_by(bars.size, at => Int(at))
 }
 
-// A joint is faint once no standing member reaches it.
+// Only the used joints are drawn, and one is faint once no standing member reaches it.
 fn expect_joints(lines: [Str], bars: [Bar], step: Step) {
   circles = lines.filter(line => line.starts_with("<circle "))
-  expect circles.size == 5
-  for joint, circle in circles {
-    is_reached = step.loads.any((at, _) => bars[at].ends().has(joint))
+  used = [0, 1, 2, 3, 4].filter(joint => bars.any(bar => bar.ends().has(joint)))
+  expect circles.size == used.size
+  expect joints_of(lines).keys() == used.map(joint => "j{joint}")
+  for index, circle in circles {
+    is_reached = step.loads.any((at, _) => bars[at].ends().has(used[index]))
     expect attribute(circle, "stroke") == if is_reached { "#1c2430" } else { "#c3c9d2" }
   }
 }

@@ -9,6 +9,7 @@ import server/scenarios {
 import ./drawn { expect_picture }
 import ./layout { Layout }
 import ./model { Bar, Bars, demolition, plan_json, random_bars }
+import ./plan { Signed }
 import ./printed { expect_report, expected_stderr }
 import ./samples { two_bays_json }
 
@@ -198,6 +199,32 @@ test "whatever a folder held, a run leaves only its own pictures, and all of the
       expect result.exit_code == 3 and result.stdout == "" and result.stderr.contains(blocked[0])
       expect step_names("out") == blocked
     }
+  })
+}
+
+// A joint that no member uses, and the sample's joint that it comes before in the file.
+data Spare { x: Signed, y: Signed, name_size: u8, before: u8 }
+
+fn with_spares(source: Str, spares: [Spare]) -> Text {
+  var changed = Text(source)
+  for at, spare in spares {
+    name = "spare{at}" + "w".repeat(spare.name_size)
+    next = "\{\"name\": \"{Char('A' + spare.before % 6)}\""
+    joint = "\{\"name\": \"{name}\", \"x\": {spare.x}, \"y\": {spare.y}}"
+    changed = changed.replace(next, "{joint}, {next}")
+  }
+
+  changed
+}
+
+test "joints that no member uses change nothing that is printed or drawn" (spares: List<Spare>)
+    with scenarios {
+  plan_name = each("safe", "unsafe")
+  with_plans(() => {
+    write_file("spares", with_spares(read_file(plan_name) else panic("it's a plan"), spares))
+    expect run_command("spares out") == run_command("{plan_name} new")
+    expect step_names("out") == step_names("new")
+    for name in step_names("new") { expect read_file("out/{name}") == read_file("new/{name}") }
   })
 }
 

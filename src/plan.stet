@@ -40,6 +40,7 @@ pub data Member {
 
 pub type Plan {
   pub readonly title: Text,
+  // Only the joints that are used, so that no other can affect what is shown.
   pub readonly joints: List<Joint>,
   pub readonly members: List<Member>,
   // The members to remove, as positions in `members`.
@@ -47,6 +48,9 @@ pub type Plan {
 }
   claim every at in @order { at < @members.size }
   claim has_no_repeats(@order)
+  claim every at in 0..@joints.size {
+    any member in @members { member.from == at or member.to == at }
+  }
   claim every member in @members {
     member.capacity.is_capacity() and member.initial_load.has_no_negative()
   }
