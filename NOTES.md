@@ -4,8 +4,6 @@
 - **Are members joined where they only touch?** Only a joint's name joins them. With two joints at one
   point, or an end partway along another member, the picture looks joined but no load crosses, so a
   plan that is drawn that way by mistake can pass. Refusing these would rule out expansion joints.
-- **Should a joint that no member uses be drawn?** It is, to scale, so one that is far away, such as a
-  survey's origin, shrinks the frame to a dot. It could be left out, or refused.
 
 ## Rules that must always hold
 1. No step that I'm shown has a member above capacity.
@@ -17,6 +15,7 @@
 5. No load is lost or made up: a step's shares add up to what the removed member carried, within the
    stated tolerance.
 6. A removed member's load goes to its standing neighbors alone, in proportion to their stiffness.
+7. A joint that no member uses changes nothing that is printed or drawn.
 
 ## Other rules
 - A frame that is above capacity before any removal halts at step 0, with no picture.

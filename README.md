@@ -58,6 +58,8 @@ couldn't be written.
 - 100% is allowed, and capacity has no tolerance. Numbers are kept to about 16 digits, so rounding may
   decide a tie either way: a share of 11/20 of 100 halts at a capacity of 55.
 - Members are joined only where they name the same joint, and not where they just touch.
+- A joint that no member uses, such as a survey's origin, may be anywhere and isn't drawn. Its name must
+  still be unique. A joint whose members have all been removed is still drawn.
 - It also halts if a loaded member has no neighbor left to take its load, so a plan can't clear a
   loaded frame entirely.
 

@@ -61,6 +61,10 @@ spec fn PlanFile.has_member(self, name: Text) -> Bool {
   any member in @members { member.name == name }
 }
 
+spec fn PlanFile.is_used(self, joint: Joint) -> Bool {
+  any member in @members { member.from == joint.name or member.to == joint.name }
+}
+
 // Whether a member's ends are known joints, at two different points.
 spec fn has_two_ends(entry: MemberEntry, joints: [Joint]) -> Bool {
   any from in joints {
@@ -105,9 +109,9 @@ spec fn entries_for(name: Text, entries: [LoadEntry]) -> [LoadEntry] {
 
 spec fn PlanFile.describes(self, plan: Plan) -> Bool {
   plan.title == @title
-    and identical(plan.joints, @joints)
+    and identical(plan.joints, @joints.filter(joint => @is_used(joint)))
     and plan.members.size == @members.size
-    and (every at, member in plan.members { is_as_written(member, @members[at], @joints) })
+    and (every at, member in plan.members { is_as_written(member, @members[at], plan.joints) })
     and (every member in plan.members {
       is_size_of_sum(member.initial_load, entries_for(member.name, @loads))
     })
@@ -131,10 +135,7 @@ fn resolve(file: PlanFile) -> Plan {
   claim succeeds == file.is_consistent()
   claim if succeeds { file.describes(result) }
 
-  joint_names = Directory(file.joints.map(joint => Text(joint.name))) catch e {
-    fail name_error("joints", "joint", e)
-  }
-
+  (joints, joint_names) = used_joints(file) catch e { fail name_error("joints", "joint", e) }
   member_names = Directory(file.members.map(member => Text(member.name))) catch e {
     fail name_error("members", "member", e)
   }
@@ -148,18 +149,38 @@ fn resolve(file: PlanFile) -> Plan {
     invariant members.size == at
     invariant every done, member in members {
       has_two_ends(file.members[done], file.joints)
-        and is_as_written(member, file.members[done], file.joints)
+        and is_as_written(member, file.members[done], joints)
         and is_size_of_sum(member.initial_load, entries_for(member.name, file.loads))
     }
 
-    members.push(resolve_member(entry, loads[at], file.joints, joint_names))
+    members.push(resolve_member(entry, loads[at], joints, joint_names))
   }
 
   order = member_names.find_each_once(file.order.map(name => Text(name))) catch e {
     fail name_error("order", "member", e)
   }
 
-  Plan { title: file.title, joints: file.joints, members, order }
+  Plan { title: file.title, joints, members, order }
+}
+
+// Returns the joints that some member has as an end, and their names.
+fn used_joints(file: PlanFile) -> (List<Joint>, Directory) {
+  claim succeeds == has_no_repeats(file.joints.map(joint => Text(joint.name)))
+  claim if succeeds {
+    identical(result.0, file.joints.filter(joint => file.is_used(joint)))
+      and result.1.names == result.0.map(joint => Text(joint.name))
+  }
+
+  _ = Directory(file.joints.map(joint => Text(joint.name)))  // Even unused names must be unique.
+  starts = Set.of(file.members.map(member => Text(member.from)))
+  ends = Set.of(file.members.map(member => Text(member.to)))
+  prove every joint in file.joints {
+    file.is_used(joint) == (starts.has(joint.name) or ends.has(joint.name))
+  }
+
+  joints = file.joints.filter(joint => starts.has(joint.name) or ends.has(joint.name))
+  names = Directory(joints.map(joint => Text(joint.name)))
+  (joints, names)
 }
 
 // Returns each member's own entries.

@@ -60,6 +60,14 @@ test "a frame whose parts don't fit together is refused" {
     == `"members": must have at least one member`
 }
 
+test "a joint that no member uses is left out, but its name must still be unique" {
+  spare = `{"name": "spare", "x": 2, "y": 3}`
+  source = two_bays_json([])
+  expect parse(source.replace(`"joints": [`, "\"joints\": [{spare},")) == parse(source)
+  expect refusal_with(`"joints": [`, "\"joints\": [{spare}, {spare},")
+    == `joints: joint "spare" is named more than once`
+}
+
 test "a number out of range is refused" {
   bad = each("0", "-2", "1e-31", "1e31")
   expect refusal_with(`"stiffness": 2`, "\"stiffness\": {bad}")
