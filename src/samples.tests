@@ -40,3 +40,54 @@ const two_bays = `
 pub fn two_bays_json(order: [Str]) -> Text {
   two_bays.replace("ORDER", order.map(name => "\"{name}\"").join(", "))
 }
+
+// A joint's name, x and y.
+pub type JointRow = (Text, F64, F64)
+
+// A member's name, its two joints, its axial load and its axial capacity.
+pub type MemberRow = (Text, Text, Text, F64, F64)
+
+// A frame whose members are all as stiff, and carry only axial loads.
+pub fn frame_json(joints: [JointRow], members: [MemberRow], order: [Str]) -> Text {
+  points = joints.map(((name, x, y)) => "\{\"name\": \"{name}\", \"x\": {x}, \"y\": {y}}")
+  var bars = List<Text>(), loads = List<Text>()
+  for (name, from, to, load, capacity) in members {
+    ends = "\"from\": \"{from}\", \"to\": \"{to}\""
+    limits = "\{\"axial\": {capacity}, \"shear\": 50, \"moment\": 50}"
+    bars.push("\{\"name\": \"{name}\", {ends}, \"stiffness\": 1, \"capacity\": {limits}}")
+    loads.push("\{\"member\": \"{name}\", \"axial\": {load}}")
+  }
+
+  removals = order.map(name => "\"{name}\"")
+  """
+    \{"joints": [{points.join(",")}], "members": [{bars.join(",")}],
+     "loads": [{loads.join(",")}], "order": [{removals.join(",")}]}
+    """
+}
+
+// A portal whose beam, from B (0, 3) to C (5, 3), is to be removed. D is at (5, 0).
+pub fn portal_json(more_joints: [JointRow], more_members: [MemberRow]) -> Text {
+  joints: List<JointRow> = [("A", 0, 0), ("B", 0, 3), ("C", 5, 3), ("D", 5, 0)]
+  members: List<MemberRow> = [("west", "A", "B", 50, 400), ("beam", "B", "C", 100, 150)]
+  frame_json(joints + more_joints, members + more_members, ["beam"])
+}
+
+// A portal whose beam, from B (0, 3) to C (6, 3), is met at "midspan" by a post and a brace.
+pub fn propped_json(beam: [MemberRow]) -> Text {
+  joints: List<JointRow> = [
+    ("A", 0, 0),
+    ("B", 0, 3),
+    ("C", 6, 3),
+    ("D", 6, 0),
+    ("midspan", 3, 3),
+    ("N", 3, 0),
+  ]
+  west: List<MemberRow> = [("west", "A", "B", 0, 400)]
+  rest: List<MemberRow> = [
+    ("east", "C", "D", 0, 400),
+    ("post", "N", "midspan", 120, 400),
+    ("brace", "A", "midspan", 0, 400),
+  ]
+
+  frame_json(joints, west + beam + rest, ["post"])
+}
