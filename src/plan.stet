@@ -1,6 +1,7 @@
 // Reads a plan: the frame, its loads and the order of removal.
 import json { Json }
 import math
+import ./geometry { Point, Segment }
 import ./load { Load }
 import ./names { Directory, Name, NameError, has_no_repeats }
 
@@ -9,6 +10,10 @@ pub type Signed = F64 where -1e30 <= it <= 1e30, "must be from -1e30 to 1e30"
 pub type Positive = F64 where 1e-30 <= it <= 1e30, "must be positive, from 1e-30 to 1e30"
 
 pub data Joint { name: Name, x: Signed, y: Signed }
+
+fn Joint.point(self) -> Point { Point { x: @x, y: @y } }
+
+fn segment(from: Joint, to: Joint) -> Segment { Segment { from: from.point(), to: to.point() } }
 
 // The file, as the engineer writes it.
 data PlanFile {
@@ -50,6 +55,15 @@ pub type Plan {
   claim has_no_repeats(@order)
   claim every at in 0..@joints.size {
     any member in @members { member.from == at or member.to == at }
+  }
+  // What looks joined is joined: a joint lies only on the members that have it as an end.
+  claim every member in @members { member.from < @joints.size and member.to < @joints.size }
+  claim every member in @members {
+    every at, joint in @joints {
+      if joint.point().lies_on(segment(@joints[member.from], @joints[member.to])) {
+        at == member.from or at == member.to
+      }
+    }
   }
   claim every member in @members {
     member.capacity.is_capacity() and member.initial_load.has_no_negative()

@@ -1,5 +1,6 @@
+import random
 import ./load { Force, no_load }
-import ./samples { two_bays_json }
+import ./samples { JointRow, MemberRow, frame_json, two_bays_json }
 
 fn refusal(source: Str) -> Text {
   _ = parse(source) catch e { return e.message }
@@ -90,4 +91,78 @@ test "a damaged file is read or refused, and never crashes" (position: u16, new_
     expect not e.message.is_empty()
     return
   }
+}
+
+// A frame in whole numbers, so that a model can be exact. Each member is two positions in `places`.
+data Sketch { places: List<(Int, Int)>, members: List<(Int, Int)> }
+
+// How far a place is outside a thousandth of a member's length. Only the sign has a meaning.
+fn clearance(place: (Int, Int), from: (Int, Int), to: (Int, Int)) -> i128 {
+  (x, y) = (i128(place.0 - from.0), i128(place.1 - from.1))
+  (run, rise) = (i128(to.0 - from.0), i128(to.1 - from.1))
+  square = run * run + rise * rise
+  along = x * run + y * rise
+  if along <= 0 { return (x * x + y * y) * 1_000_000 - square }
+  if along >= square {
+    return ((x - run) * (x - run) + (y - rise) * (y - rise)) * 1_000_000 - square
+  }
+
+  (x * rise - y * run) * (x * rise - y * run) * 1_000_000 - square * square
+}
+
+// What reading the sketch should say, or none if rounding may decide.
+fn Sketch.verdict(self) -> Text? {
+  used = Set.of(@members.flat_map(((from, to)) => [from, to]))
+  for member, (from, to) in @members {
+    for joint, place in @places {
+      if joint == from or joint == to or not used.has(joint) { continue }
+
+      room = clearance(place, @places[from], @places[to])
+      if room == 0 { return none }
+      if room < 0 {
+        fault = "member \"m{member}\": joint \"j{joint}\" lies on it but is not one of its ends"
+        return "{fault}; join them at one named joint, or move them apart"
+      }
+    }
+  }
+
+  "accepted"
+}
+
+fn Sketch.json(self, unit: F64) -> Text {
+  var joints = List<JointRow>(), members = List<MemberRow>()
+  for at, (x, y) in @places { joints.push(("j{at}", F64(x) * unit, F64(y) * unit)) }
+  for at, (from, to) in @members { members.push(("m{at}", "j{from}", "j{to}", 0, 1)) }
+  frame_json(joints, members, [])
+}
+
+// The joints are on or near a grid, so that many of them just touch a member, or just miss one.
+fn random_sketch(edit rng: random.Rng) -> Sketch {
+  side = rng.between(2, 40)
+  jitter = rng.below(8 * side)
+  places = List.filled_by(
+    rng.between(2, 4 * side),
+    _ => (
+      rng.below(side) * 4999 + rng.between(-jitter, jitter),
+      rng.below(side) * 3001 + rng.between(-jitter, jitter),
+    ),
+  )
+  ends = List.filled_by(rng.between(1, side), _ => (rng.below(places.size), rng.below(places.size)))
+  Sketch { places, members: ends.filter(((from, to)) => places[from] != places[to]) }
+}
+
+test "a frame is refused for its first loose joint, as an exact model says, at any scale" {
+  unit = F64(2).powi(each(-1000, 0, 70))
+  var rng = random.new(1), verdicts = List<Text>()
+  for _ in 0..500 {
+    sketch = random_sketch(edit rng)
+    if sketch.members.is_empty() { continue }
+
+    verdict = sketch.verdict() else continue
+    expect refusal(sketch.json(unit)) == verdict
+    verdicts.push(verdict)
+  }
+
+  accepted = verdicts.count(verdict => verdict == "accepted")
+  expect accepted > 100 and verdicts.size - accepted > 100
 }
