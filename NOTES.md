@@ -1,10 +1,5 @@
 # Notes
 
-## Open questions about the spec
-- **Are members joined where they only touch?** Only a joint's name joins them. With two joints at one
-  point, or an end partway along another member, the picture looks joined but no load crosses, so a
-  plan that is drawn that way by mistake can pass. Refusing these would rule out expansion joints.
-
 ## Rules that must always hold
 1. No step that I'm shown has a member above capacity.
 2. If a removal would overload a member, the command stops before that step, and names the step and
@@ -16,6 +11,7 @@
    stated tolerance.
 6. A removed member's load goes to its standing neighbors alone, in proportion to their stiffness.
 7. A joint that no member uses changes nothing that is printed or drawn.
+8. In a plan that is accepted, no member's end lies on another member unless they share that joint.
 
 ## Other rules
 - A frame that is above capacity before any removal halts at step 0, with no picture.
@@ -25,6 +21,8 @@
   characters, two joints or two members of one name, or a member whose ends are at the same point.
   Names are compared exactly.
 - A plan that is itself one of the folder's step-NNN.svg files is refused, so that it isn't deleted.
+- A plan with a joint that only looks joined is refused for that only if nothing else refuses it. The
+  message names the first such member in the file, and the first joint in the file that lies on it.
 - A link named step-NNN.svg is deleted like a picture, and what it leads to is left alone. If
   something of that name can't be deleted, the rest still are, and the run exits with 3.
 - A run waits for any other run that is using the same folder.

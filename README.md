@@ -57,7 +57,13 @@ couldn't be written.
   check would be stricter.
 - 100% is allowed, and capacity has no tolerance. Numbers are kept to about 16 digits, so rounding may
   decide a tie either way: a share of 11/20 of 100 halts at a capacity of 55.
-- Members are joined only where they name the same joint, and not where they just touch.
+- Members are joined only where they name the same joint, so **a frame that only looks joined is
+  refused**. That's when a member's end lies on another member, and isn't one of that member's two named
+  ends. A joint lies on a member if it's less than a thousandth of the member's length from its nearest
+  point, ends included. Rounding may decide at that very distance. Join them at one named joint, which
+  may mean splitting a member, or move them apart.
+- **A wider gap is taken as meant, and no load crosses it,** as at an expansion joint. Members may also
+  cross without being joined, as X braces do, or run between the same two joints.
 - A joint that no member uses, such as a survey's origin, may be anywhere and isn't drawn. Its name must
   still be unique. A joint whose members have all been removed is still drawn.
 - It also halts if a loaded member has no neighbor left to take its load, so a plan can't clear a

@@ -1,18 +1,22 @@
-import ./plan { Signed, parse }
-import ./samples { two_bays_json }
+import ./plan { LooseJoint, Signed, parse }
+import ./samples { JointRow, MemberRow, frame_json, two_bays_json }
 
-// Lays out members that each go from one point to another, and have joints of their own.
+// Lays out members that each go from one point to another, and are joined where their ends meet.
 fn layout_of(bars: [(Point, Point)]) -> Layout {
-  var joints = List<Text>(), members = List<Text>()
-  for at, (from, to) in bars {
-    joints.push("\{\"name\": \"a{at}\", \"x\": {from.x}, \"y\": {from.y}}")
-    joints.push("\{\"name\": \"b{at}\", \"x\": {to.x}, \"y\": {to.y}}")
-    strength = `"stiffness": 1, "capacity": {"axial": 1, "shear": 1, "moment": 1}`
-    members.push("\{\"name\": \"m{at}\", \"from\": \"a{at}\", \"to\": \"b{at}\", {strength}}")
+  var points = List<Point>()
+  for (from, to) in bars {
+    points.push_unique(from)
+    points.push_unique(to)
   }
 
-  frame = "\"joints\": [{joints.join(",")}], \"members\": [{members.join(",")}]"
-  Layout(parse("\{{frame}, \"loads\": [], \"order\": []}"))
+  var joints = List<JointRow>(), members = List<MemberRow>()
+  for at, point in points { joints.push(("j{at}", point.x, point.y)) }
+  for at, (from, to) in bars {
+    ends = [from, to].map(end => points.find(end) else panic("it was added"))
+    members.push(("m{at}", "j{ends[0]}", "j{ends[1]}", 0, 1))
+  }
+
+  Layout(parse(frame_json(joints, members, [])))
 }
 
 fn expect_tidy(layout: Layout) {
@@ -55,12 +59,19 @@ test "the smallest and the largest frames fit" {
   huge = (vec2(-1e30, -1e30), vec2(1e30, 1e30))
   expect_tidy(layout_of([tiny]))
   expect_tidy(layout_of([huge]))
-  expect_tidy(layout_of([tiny, tiny, huge]))
+  huge_and_apart = (vec2(-1e30, -1e30), vec2(9e29, 1e30))
+  expect_tidy(layout_of([tiny, tiny, huge_and_apart]))
 }
 
 test "any frame fits, and no labels overlap" (ends: List<[Signed; 4]>) {
   bars = ends
     .map(end => (vec2(F64(end[0]), F64(end[1])), vec2(F64(end[2]), F64(end[3]))))
     .filter(((from, to)) => from != to)  // A plan refuses a member with no length.
-  if not bars.is_empty() { expect_tidy(layout_of(bars)) }
+  var frame = List<(Point, Point)>()
+  for bar in bars {
+    // It also refuses a loose joint, so the frame grows by the members that don't make one.
+    layout = layout_of(frame + [bar]) catch LooseJoint(_) { continue }
+    expect_tidy(layout)
+    frame.push(bar)
+  }
 }

@@ -5,7 +5,7 @@ import cli
 import io
 import system
 import ./gallery { Gallery }
-import ./plan { Plan }
+import ./plan { LooseJoint, Plan, PlanError }
 import ./report
 import ./stage { Halt, Handover, Stage }
 
@@ -89,6 +89,8 @@ fn stop(exit: Exit, message: Str) -> u8 {
   io.report(exit.code, "stress-frames: {system.unquoted_line(message)}")
 }
 
+const plan_in_the_way = "the plan would be replaced by a picture"
+
 fn main() -> u8 {
   // The plan that is followed is the one that was read, and only one that's finished exits with 0.
   claim before demolish(planned, _) {
@@ -101,15 +103,23 @@ fn main() -> u8 {
 
   options = cli.read<Options>("stress-frames") catch e { return cli.report(e) }
   source = io.read(options.plan.path()) catch e { return stop(:bad_input, "{e}") }
-  planned = plan.parse(source) catch e { return stop(:bad_input, e.message) }
   folder = options.folder.path()
+  planned = plan.parse(source) catch e {
+    return match e {
+      PlanError(error) => stop(:bad_input, error.message)
+      LooseJoint(loose) => {
+        // Every other refusal comes first. A folder that can't be read doesn't hide a bad plan.
+        is_in_the_way = gallery.would_remove(folder, options.plan.path()) catch _ { false }
+        stop(:bad_input, if is_in_the_way { plan_in_the_way } else { loose.message() })
+      }
+    }
+  }
+
   is_in_the_way = gallery.would_remove(folder, options.plan.path()) catch e {
     return stop(:lost_output, "{e}")
   }
 
-  if is_in_the_way {
-    return stop(:bad_input, "the plan would be replaced by a picture")
-  }
+  if is_in_the_way { return stop(:bad_input, plan_in_the_way) }
 
   outcome = demolish(planned, folder) catch e {
     return stop(:lost_output, "the output is incomplete: {e}")

@@ -71,6 +71,14 @@ pub type Plan {
 
 pub data PlanError { message: Text }
 
+// A used joint that lies on a member without being one of its ends, so it only looks joined to it.
+pub data LooseJoint { member: Text, joint: Text }
+
+pub fn LooseJoint.message(self) -> Text {
+  fault = "member \"{@member}\": joint \"{@joint}\" lies on it but is not one of its ends"
+  "{fault}; join them at one named joint, or move them apart"
+}
+
 spec fn PlanFile.has_member(self, name: Text) -> Bool {
   any member in @members { member.name == name }
 }
@@ -78,6 +86,8 @@ spec fn PlanFile.has_member(self, name: Text) -> Bool {
 spec fn PlanFile.is_used(self, joint: Joint) -> Bool {
   any member in @members { member.from == joint.name or member.to == joint.name }
 }
+
+spec fn PlanFile.used(self) -> [Joint] { @joints.filter(joint => @is_used(joint)) }
 
 // Whether a member's ends are known joints, at two different points.
 spec fn has_two_ends(entry: MemberEntry, joints: [Joint]) -> Bool {
@@ -95,6 +105,31 @@ spec fn PlanFile.is_consistent(self) -> Bool {
     and (every entry in @members { has_two_ends(entry, @joints) })
     and (every entry in @loads { @has_member(entry.member) })
     and every name in @order { @has_member(name) }
+}
+
+spec fn is_loose(joint: Joint, entry: MemberEntry, joints: [Joint]) -> Bool {
+  joint.name != entry.from and joint.name != entry.to and any from in joints {
+    any to in joints {
+      from.name == entry.from and to.name == entry.to and joint.point().lies_on(segment(from, to))
+    }
+  }
+}
+
+spec fn has_none_loose(entry: MemberEntry, joints: [Joint]) -> Bool {
+  every joint in joints { not is_loose(joint, entry, joints) }
+}
+
+// Whether `loose` names the first member that has a loose joint, and the first such joint.
+spec fn is_first_loose(loose: LooseJoint, entries: [MemberEntry], joints: [Joint]) -> Bool {
+  any at, entry in entries {
+    entry.name == loose.member
+      and (every earlier in 0..at { has_none_loose(entries[earlier], joints) })
+      and any place, joint in joints {
+        joint.name == loose.joint
+          and is_loose(joint, entry, joints)
+          and every earlier in 0..place { not is_loose(joints[earlier], entry, joints) }
+      }
+  }
 }
 
 // Whether a member has its entry's name, ends, stiffness and capacity.
@@ -123,7 +158,7 @@ spec fn entries_for(name: Text, entries: [LoadEntry]) -> [LoadEntry] {
 
 spec fn PlanFile.describes(self, plan: Plan) -> Bool {
   plan.title == @title
-    and identical(plan.joints, @joints.filter(joint => @is_used(joint)))
+    and identical(plan.joints, @used())
     and plan.members.size == @members.size
     and (every at, member in plan.members { is_as_written(member, @members[at], plan.joints) })
     and (every member in plan.members {
@@ -134,11 +169,18 @@ spec fn PlanFile.describes(self, plan: Plan) -> Bool {
 }
 
 pub fn parse(source: [u8]) -> Plan {
-  // A file is accepted exactly when its parts fit together, and the plan is then the one it gives.
+  // A file is accepted exactly when its parts fit together and no joint is loose, and the plan is
+  // then the one it gives. Any other fault is reported before a loose joint.
   claim if json.decode_strict<PlanFile>(source) returns file {
-    if file.is_consistent() { succeeds and file.describes(result) } else { fails }
+    if not file.is_consistent() {
+      fails PlanError
+    } else if every entry in file.members { has_none_loose(entry, file.used()) } {
+      succeeds and file.describes(result)
+    } else {
+      fails LooseJoint(loose) and is_first_loose(loose, file.members, file.used())
+    }
   } else {
-    fails
+    fails PlanError
   }
 
   file = json.decode_strict<PlanFile>(source) catch e { fail PlanError { message: "{e}" } }
@@ -146,7 +188,12 @@ pub fn parse(source: [u8]) -> Plan {
 }
 
 fn resolve(file: PlanFile) -> Plan {
-  claim succeeds == file.is_consistent()
+  claim (fails PlanError) == not file.is_consistent()
+  claim if fails LooseJoint(loose) { is_first_loose(loose, file.members, file.used()) }
+  claim if succeeds {
+    every entry in file.members { has_none_loose(entry, file.used()) }
+  }
+
   claim if succeeds { file.describes(result) }
 
   (joints, joint_names) = used_joints(file) catch e { fail name_error("joints", "joint", e) }
@@ -174,15 +221,93 @@ fn resolve(file: PlanFile) -> Plan {
     fail name_error("order", "member", e)
   }
 
+  refuse_loose_joints(file.members, members, joints)
   Plan { title: file.title, joints, members, order }
+}
+
+fn refuse_loose_joints(entries: [MemberEntry], members: [Member], joints: [Joint]) {
+  proved require has_no_repeats(joints.map(joint => Text(joint.name))), members.size == entries.size
+  proved require every at, member in members { is_as_written(member, entries[at], joints) }
+  claim if succeeds {
+    every member in members { is_clear(member, joints) }
+  }
+
+  claim if succeeds {
+    every entry in entries { has_none_loose(entry, joints) }
+  }
+
+  claim if fails LooseJoint(loose) { is_first_loose(loose, entries, joints) }
+
+  prove every at, member in members {
+    is_clear(member, joints) == has_none_loose(entries[at], joints)
+  } by {
+    loose_as_written(member, entries[at], joints)
+  }
+
+  (at, joint) = first_loose_joint(joints, members) else return
+  proof loose_as_written(members[at], entries[at], joints)
+  fail LooseJoint { member: members[at].name, joint: joints[joint].name }
+}
+
+proof fn loose_as_written(member: Member, entry: MemberEntry, joints: [Joint]) {
+  require has_no_repeats(joints.map(joint => Text(joint.name))),
+    is_as_written(member, entry, joints)
+  claim every at, joint in joints {
+    is_loose_on(member, joints, at) == is_loose(joint, entry, joints)
+  }
+
+  claim is_clear(member, joints) == has_none_loose(entry, joints)
+
+  prove every at, joint in joints { joints.map(each => Text(each.name))[at] == joint.name }
+  prove every at, joint in joints { (joint.name == entry.from) == (at == member.from) }
+  prove every at, joint in joints { (joint.name == entry.to) == (at == member.to) }
+}
+
+spec fn is_loose_on(member: Member, joints: [Joint], at: Int) -> Bool {
+  0 <= at < joints.size
+    and member.from < joints.size
+    and member.to < joints.size
+    and at != member.from
+    and at != member.to
+    and joints[at].point().lies_on(segment(joints[member.from], joints[member.to]))
+}
+
+spec fn is_clear(member: Member, joints: [Joint]) -> Bool {
+  every at in 0..joints.size { not is_loose_on(member, joints, at) }
+}
+
+// Returns the positions of the first member that has a loose joint, and of the first such joint.
+fn first_loose_joint(joints: [Joint], members: [Member]) -> (Size, Size)? {
+  proved require every member in members { member.from < joints.size and member.to < joints.size }
+  claim match result {
+    none => every member in members { is_clear(member, joints) }
+    some((at, joint)) => at < members.size
+      and is_loose_on(members[at], joints, joint)
+      and (every earlier in 0..at { is_clear(members[earlier], joints) })
+      and every earlier in 0..joint { not is_loose_on(members[at], joints, earlier) }
+  }
+
+  for at, member in members {
+    invariant every earlier in 0..at { is_clear(members[earlier], joints) }
+
+    line = segment(joints[member.from], joints[member.to])
+    for place, joint in joints {
+      invariant every earlier in 0..place { not is_loose_on(member, joints, earlier) }
+
+      if place != member.from and place != member.to and joint.point().lies_on(line) {
+        return (at, place)
+      }
+    }
+  }
+
+  none
 }
 
 // Returns the joints that some member has as an end, and their names.
 fn used_joints(file: PlanFile) -> (List<Joint>, Directory) {
   claim succeeds == has_no_repeats(file.joints.map(joint => Text(joint.name)))
   claim if succeeds {
-    identical(result.0, file.joints.filter(joint => file.is_used(joint)))
-      and result.1.names == result.0.map(joint => Text(joint.name))
+    identical(result.0, file.used()) and result.1.names == result.0.map(joint => Text(joint.name))
   }
 
   _ = Directory(file.joints.map(joint => Text(joint.name)))  // Even unused names must be unique.

@@ -2,8 +2,14 @@ import random
 import ./load { Force, no_load }
 import ./samples { JointRow, MemberRow, frame_json, two_bays_json }
 
-fn refusal(source: Str) -> Text {
-  _ = parse(source) catch e { return e.message }
+fn refusal(source: [u8]) -> Text {
+  _ = parse(source) catch e {
+    return match e {
+      PlanError(error) => error.message
+      LooseJoint(loose) => loose.message()
+    }
+  }
+
   "accepted"
 }
 
@@ -87,10 +93,7 @@ test "a damaged file is read or refused, and never crashes" (position: u16, new_
   var source = two_bays_json(["left"]).into_bytes()
   at = Int(position) % source.size
   if new_byte is some(byte) { source[at] = byte } else { source.truncate(at) }
-  _ = parse(source) catch e {
-    expect not e.message.is_empty()
-    return
-  }
+  expect not refusal(source).is_empty()
 }
 
 // A frame in whole numbers, so that a model can be exact. Each member is two positions in `places`.
