@@ -1,4 +1,6 @@
-// Says whether a point lies on a member.
+// Says whether a point lies on a member, and whether any point in a rectangle could.
+part proofs/geometry
+
 import vectors { vec2 }
 
 type Coordinate = F64 where -1e30 <= it <= 1e30
@@ -6,6 +8,7 @@ type Vector = vectors.Vec2<F64>
 
 pub data Point { x: Coordinate, y: Coordinate }
 pub data Segment { from: Point, to: Point }
+pub data Bounds { low: Point, high: Point }
 
 // A point lies on a segment if it's nearer to it than this part of its length.
 const reach: F64 = 0.001
@@ -43,20 +46,57 @@ pub fn Point.lies_on(self, segment: Segment) -> Bool {
     and is_in_reach(run, offset.dot(run), offset.dot(run.perpendicular()))
 }
 
-spec fn is_scaled(run: Vector) -> Bool {
-  -1 <= run.x <= 1 and -1 <= run.y <= 1 and (run.x.abs() == 1 or run.y.abs() == 1)
+pub spec fn Bounds.has(self, point: Point) -> Bool {
+  @low.x <= point.x <= @high.x and @low.y <= point.y <= @high.y
 }
 
-proof fn run_is_scaled(segment: Segment) {
-  require segment.from != segment.to
-  claim is_scaled(segment.offset(segment.to))
+// The least and the greatest that `offset.dot(direction)` can be, for an offset in a rectangle.
+fn dot_range(low: Vector, high: Vector, direction: Vector) -> (F64, F64) {
+  least =
+    vec2(if direction.x < 0 { high.x } else { low.x }, if direction.y < 0 { high.y } else { low.y })
+  most =
+    vec2(if direction.x < 0 { low.x } else { high.x }, if direction.y < 0 { low.y } else { high.y })
+  (least.dot(direction), most.dot(direction))
 }
 
-proof fn ends_are_in_reach(run: Vector, offset: Vector) {
-  require is_scaled(run), (offset.x == 0 and offset.y == 0) or offset == run
-  claim is_in_reach(run, offset.dot(run), offset.dot(run.perpendicular()))
+fn nearest_zero(range: (F64, F64)) -> F64 { max(range.0, min(range.1, 0)) }
 
-  prove 0.9 <= run.dot(run) <= 2.1
-  prove offset.dot(run) == 0 or offset.dot(run) == run.dot(run)
-  prove offset.dot(run.perpendicular()).abs() <= 1e-9
+// Returns false only if no point within these bounds lies on the segment. It takes the same steps
+// as `lies_on`, from the corners, so it needs no margin: rounding never reverses an order.
+pub fn Bounds.may_touch(self, segment: Segment) -> Bool {
+  claim every point: Point {
+    if @has(point) and point.lies_on(segment) { result }
+  }
+
+  run = segment.offset(segment.to)
+  low = segment.offset(@low).max(vec2(-2.0, -2.0))
+  high = segment.offset(@high).min(vec2(2.0, 2.0))
+  prove every point: Point {
+    if @has(point) and point.lies_on(segment) {
+      is_between(low, segment.offset(point), high)
+        and is_in_reach(
+          run,
+          nearest_zero(dot_range(low, high, run)),
+          nearest_zero(dot_range(low, high, run.perpendicular())),
+        )
+    }
+  } by {
+    offset_is_between(self, point, segment)
+    run_is_scaled(segment)
+    range_has(low, segment.offset(point), high, run)
+    range_has(low, segment.offset(point), high, run.perpendicular())
+    nearer_is_in_reach(
+      run,
+      segment.offset(point).dot(run),
+      segment.offset(point).dot(run.perpendicular()),
+      dot_range(low, high, run),
+      dot_range(low, high, run.perpendicular()),
+    )
+  }
+
+  if low.x > high.x or low.y > high.y { return false }
+
+  along = dot_range(low, high, run)
+  across = dot_range(low, high, run.perpendicular())
+  is_in_reach(run, nearest_zero(along), nearest_zero(across))
 }

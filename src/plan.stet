@@ -4,6 +4,7 @@ import math
 import ./geometry { Point, Segment }
 import ./load { Load }
 import ./names { Directory, Name, NameError, has_no_repeats }
+import ./point_tree { PointTree }
 
 // These ranges suit any system of units, and keep every sum, product and ratio finite.
 pub type Signed = F64 where -1e30 <= it <= 1e30, "must be from -1e30 to 1e30"
@@ -287,17 +288,21 @@ fn first_loose_joint(joints: [Joint], members: [Member]) -> (Size, Size)? {
       and every earlier in 0..joint { not is_loose_on(members[at], joints, earlier) }
   }
 
+  tree = PointTree(joints.map(joint => joint.point()))
+  var searched = Set<(Size, Size)>()
   for at, member in members {
     invariant every earlier in 0..at { is_clear(members[earlier], joints) }
-
-    line = segment(joints[member.from], joints[member.to])
-    for place, joint in joints {
-      invariant every earlier in 0..place { not is_loose_on(member, joints, earlier) }
-
-      if place != member.from and place != member.to and joint.point().lies_on(line) {
-        return (at, place)
-      }
+    invariant every ends in searched {
+      any earlier in 0..at { ends == (members[earlier].from, members[earlier].to) }
     }
+
+    // A search is slow if many joints only just miss, so it isn't repeated for the same two ends.
+    if searched.has((member.from, member.to)) { continue }
+    searched.add((member.from, member.to))
+
+    touching = tree.points_on(segment(joints[member.from], joints[member.to]))
+    loose = touching.filter(joint => joint != member.from and joint != member.to)
+    if loose.min() is some(first) { return (at, first) }
   }
 
   none

@@ -1,0 +1,60 @@
+#!/usr/bin/env python3
+"""Checks that frames of 80,000 members are read in seconds, in shapes that are hard to search."""
+import json
+import os
+import subprocess
+import time
+
+COUNT = 80_000
+TIME_LIMIT = 20  # Each takes under a second, and comparing every pair takes far longer than this.
+
+
+def grid(count, size):
+    cells = [divmod(at, 200) for at in range(count // 2)]
+    return [((size * x, size * y), (size * (x + dx), size * (y + dy)))
+            for x, y in cells for dx, dy in ((1, 0), (0, 1))]
+
+
+def crossing():
+    """Long members that cross one another, around small ones that they all miss."""
+    long = [((0, 1e6 + 6000 * a), (1e6 + 6000 * b, 0)) for a in range(200) for b in range(200)]
+    return long + grid(COUNT // 2, 1)
+
+
+def alongside():
+    """Copies of one diagonal, with a row of small members just outside its reach."""
+    gap = 2e3 * 1.0001
+    row = [((x, x + gap), (x + 10, x + 10 + gap)) for x in range(0, 25 * COUNT // 2, 25)]
+    return [((0, 0), (1e6, 1e6))] * (COUNT // 2) + row
+
+
+shapes = {
+    "grid": grid(COUNT, 4),
+    "column": [((0, at), (0, at + 1)) for at in range(COUNT)],
+    "slopes": [((2100 * at, 0), (2100 * at + 1e6, 1e6)) for at in range(COUNT)],
+    "scales": grid(COUNT - 1, 1e-6) + [((1e29, 0), (1e30, 1e30))],
+    "crossing": crossing(),
+    "alongside": alongside(),
+}
+
+for shape, bars in shapes.items():
+    # The only loose joint is on the last member, so the whole frame has to be searched.
+    bars = bars + [((-9e7, -1), (-9e7, -2)), ((-8e7, -2), (-1e8, -2))]
+    points = dict.fromkeys(end for bar in bars for end in bar)
+    names = {point: f"j{at}" for at, point in enumerate(points)}
+    strength = {"stiffness": 1, "capacity": {"axial": 1, "shear": 1, "moment": 1}}
+    with open("plan.json", "w") as file:
+        file.write(json.dumps({
+            "joints": [{"name": name, "x": x, "y": y} for (x, y), name in names.items()],
+            "members": [{"name": f"m{at}", "from": names[start], "to": names[end], **strength}
+                        for at, (start, end) in enumerate(bars)],
+            "loads": [],
+            "order": [],
+        }))
+
+    started = time.monotonic()
+    run = subprocess.run([os.environ["PROGRAM"], "plan.json", "steps"], capture_output=True,
+                         text=True, timeout=TIME_LIMIT)
+    print(f"{shape}: {time.monotonic() - started:.1f} s")
+    expected = f'member "m{len(bars) - 1}": joint "{names[-9e7, -1]}" lies on it'
+    assert run.returncode == 2 and expected in run.stderr, (shape, run.returncode, run.stderr)
