@@ -259,7 +259,6 @@ proof fn loose_as_written(member: Member, entry: MemberEntry, joints: [Joint]) {
 
   claim is_clear(member, joints) == has_none_loose(entry, joints)
 
-  prove every at, joint in joints { joints.map(each => Text(each.name))[at] == joint.name }
   prove every at, joint in joints { (joint.name == entry.from) == (at == member.from) }
   prove every at, joint in joints { (joint.name == entry.to) == (at == member.to) }
 }

@@ -41,9 +41,7 @@ fn bounds_of(points: [Point], positions: [Size]) -> Bounds {
   claim every at in positions { result.has(points[at]) }
 
   var bounds = Bounds { low: points[positions[0]], high: points[positions[0]] }
-  for done, at in positions {
-    invariant every earlier in positions[..done] { bounds.has(points[earlier]) }
-
+  for at in positions {
     bounds = Bounds {
       low: Point { x: min(bounds.low.x, points[at].x), y: min(bounds.low.y, points[at].y) },
       high: Point { x: max(bounds.high.x, points[at].x), y: max(bounds.high.y, points[at].y) },
@@ -88,7 +86,6 @@ fn Node.collect(self, points: [Point], segment: Segment, edit found: List<Size>)
     :leaf(positions) => found.extend(positions.filter(at => points[at].lies_on(segment)))
     :split(bounds, halves) => if bounds.may_touch(segment) {
       for done, half in halves {
-        invariant every at in found { at < points.size }
         invariant every at, point in points {
           found.has(at)
             == ((old found).has(at)
