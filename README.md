@@ -61,7 +61,8 @@ couldn't be written.
   refused**. That's when a member's end lies on another member, and isn't one of that member's two named
   ends. A joint lies on a member if it's less than a thousandth of the member's length from its nearest
   point, ends included. Rounding may decide at that very distance. Join them at one named joint, which
-  may mean splitting a member, or move them apart.
+  may mean splitting a member, or move them apart. The rule also refuses a member that is joined to one
+  over a thousand times as long, since its other end lies on that one.
 - **A wider gap is taken as meant, and no load crosses it,** as at an expansion joint. Members may also
   cross without being joined, as X braces do, or run between the same two joints.
 - A joint that no member uses, such as a survey's origin, may be anywhere and isn't drawn. Its name must
@@ -75,8 +76,13 @@ digits from the same sums done on paper:
 - **The plan is the file's.** Each member has the name, ends, stiffness and capacity that the file
   gives it, and starts with the size of the sum of its own loads. The proof starts from the decoded
   JSON, and relies on Stet's `math.exact_sum` for that sum.
-- A decoded file is accepted exactly when its names are known and not repeated, and each member's ends
-  are apart. So a removal order is accepted only if it names known members, each at most once.
+- The plan that is drawn and printed has just the file's used joints, in the file's order.
+- A decoded file is accepted exactly when its names are known and not repeated, each member's ends are
+  apart, and no used joint lies on a member that it isn't an end of. So a removal order is accepted only
+  if it names known members, each at most once.
+- **The search for a joint that only looks joined misses none,** and finds the first such member and
+  joint in the file. A joint at the very point of a member's end always counts as lying on it. That the
+  formula for "lies on" measures a thousandth of the length is only tested, against exact arithmetic.
 - **No step that is handed over to be drawn or printed has a member above capacity,** a negative force,
   or a load on a member that has been removed. The steps are those of the plan that was read, in order
   and once each, and a run exits with 0 only after the last.
@@ -100,6 +106,6 @@ within 1e-9 of that force (plus 1e-300, for underflow). If it weren't, the comma
 showing the step.
 
 **Only tested:** decoding the JSON; turning steps and refusals into tables, messages and pictures, with
-their colors and labels; the exit codes 1, 2 and 3; and saving and replacing the pictures. Whole runs
-on generated plans are compared with a plain model, down to each printed number and each member's line,
-color and label.
+their colors and labels; the exit codes 1, 2 and 3; saving and replacing the pictures; and that a frame of
+80,000 members is read in seconds. Whole runs on generated plans are compared with a plain model, down
+to each printed number and each member's line, color and label.

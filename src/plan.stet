@@ -57,8 +57,8 @@ pub type Plan {
   claim every at in 0..@joints.size {
     any member in @members { member.from == at or member.to == at }
   }
-  // What looks joined is joined: a joint lies only on the members that have it as an end.
   claim every member in @members { member.from < @joints.size and member.to < @joints.size }
+  // What looks joined is joined: a joint lies only on the members that have it as an end.
   claim every member in @members {
     every at, joint in @joints {
       if joint.point().lies_on(segment(@joints[member.from], @joints[member.to])) {
@@ -108,6 +108,7 @@ spec fn PlanFile.is_consistent(self) -> Bool {
     and every name in @order { @has_member(name) }
 }
 
+// Whether a joint lies on an entry's member without being one of its named ends.
 spec fn is_loose(joint: Joint, entry: MemberEntry, joints: [Joint]) -> Bool {
   joint.name != entry.from and joint.name != entry.to and any from in joints {
     any to in joints {
@@ -263,6 +264,7 @@ proof fn loose_as_written(member: Member, entry: MemberEntry, joints: [Joint]) {
   prove every at, joint in joints { (joint.name == entry.to) == (at == member.to) }
 }
 
+// This says what `is_loose` does, by positions in place of names.
 spec fn is_loose_on(member: Member, joints: [Joint], at: Int) -> Bool {
   0 <= at < joints.size
     and member.from < joints.size
