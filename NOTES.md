@@ -1,17 +1,25 @@
 # Notes
 
 ## Rules that must always hold
+A prop that has been installed counts as a member in all of these. In 7 and 8, every prop does.
+
 1. No step that I'm shown has a member above capacity.
-2. If a removal would overload a member, the command stops before that step, and names the step and
-   the member. It doesn't stop a plan that is safe, except that rounding may decide a tie: capacity has
-   no tolerance, and a sum of loads isn't rounded to zero.
-3. My removal order is accepted only if it names known members, each at most once.
-4. A member that has been removed carries no load in any later step.
-5. No load is lost or made up: a step's shares add up to what the removed member carried, within the
-   stated tolerance.
-6. A removed member's load goes to its standing neighbors alone, in proportion to their stiffness.
+2. If a step would overload a member, leave one with no path to the ground, or install a prop with
+   nothing to bear on, the command stops before that step, and names the step and the member. It doesn't
+   stop a plan that is safe, except that rounding may decide a tie: capacity has no tolerance, and a sum
+   of loads isn't rounded to zero.
+3. My order is accepted only if it removes known members, each at most once, and installs only props,
+   each at most once and before it's removed.
+4. A member that has been removed carries no load in any later step, and a prop carries none before it's
+   installed.
+5. No load is lost or made up: a step's shares, with the ground's, add up to what the removed member
+   carried, within the stated tolerance. Installing a prop changes no load.
+6. A removed member's load goes to its standing neighbors alone, in proportion to their stiffness. The
+   ground takes it only if the plan has supports and there's no such neighbor.
 7. A joint that no member uses changes nothing that is printed or drawn.
 8. In a plan that is accepted, no member's end lies on another member unless they share that joint.
+9. In a plan with supports, no step that I'm shown has a standing member without a path to the ground.
+10. A plan with neither supports nor props is printed and drawn with no sign of either.
 
 ## Other rules
 - A frame that is above capacity before any removal halts at step 0, with no picture.
@@ -23,6 +31,8 @@
 - A plan that is itself one of the folder's step-NNN.svg files is refused, so that it isn't deleted.
 - A plan with a joint that only looks joined is refused for that only if nothing else refuses it. The
   message names the first such member in the file, and the first joint in the file that lies on it.
+  Props come after the members.
+- `"props": []` is the same as no props, and needs no supports. A null for either is refused.
 - A link named step-NNN.svg is deleted like a picture, and what it leads to is left alone. If
   something of that name can't be deleted, the rest still are, and the run exits with 3.
 - A run waits for any other run that is using the same folder.
@@ -30,3 +40,5 @@
   reads as 0.000. Utilizations have one place. Limits are checked before that rounding.
 - Members between the same two joints are drawn on one line, which has the color of the most used.
 - A member's label is left out of the pictures where there's no room for it. Its tooltip remains.
+- A joint that only a prop uses is in every picture, and is faint while no standing prop reaches it.
+- The key explains supports only if the plan has some, and likewise props.
