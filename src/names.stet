@@ -39,7 +39,7 @@ pub fn Directory.find(self, name: Str) -> Size {
   @positions.get(name) else fail NameError.unknown(name)
 }
 
-// Returns the position of each name in a removal order.
+// Returns the position of each name in a list that may not repeat one.
 pub fn Directory.find_each_once(self, order: [Text]) -> List<Size> {
   claim succeeds == (has_no_repeats(order) and every name in order { @names.has(name) })
   claim if succeeds {

@@ -1,4 +1,4 @@
-// Reads a plan: the frame, its loads and the order of removal.
+// Reads a plan: the frame, its supports, its loads and the order of removal.
 import json { Json }
 import math
 import ./geometry { Point, Segment }
@@ -20,18 +20,26 @@ fn segment(from: Joint, to: Joint) -> Segment { Segment { from: from.point(), to
 data PlanFile {
   title: Name = "Demolition sequence",
   joints: List<Joint>,
+  supports: SupportNames?,
   members: MemberEntries,
   loads: List<LoadEntry>,
   order: List<Name>,
 }
 
+type SupportNames = List<Name> where it.size > 0, "must name at least one joint"
 type MemberEntries = List<MemberEntry> where it.size > 0, "must have at least one member"
 
 data MemberEntry { name: Name, from: Name, to: Name, stiffness: Positive, capacity: Capacity }
 data Capacity { axial: Positive, shear: Positive, moment: Positive }
 data LoadEntry { member: Name, axial: Signed = 0, shear: Signed = 0, moment: Signed = 0 }
 
-PlanFile is Json
+// A null mustn't pass for no supports, which would turn off the check for a path to the ground.
+PlanFile is Json { null_is_none = false }
+
+fn PlanFile.support_names(self) -> List<Text> {
+  names = @supports else return []
+  names.map(name => Text(name))
+}
 
 pub data Member {
   name: Text,
@@ -48,12 +56,15 @@ pub type Plan {
   pub readonly title: Text,
   // Only the joints that are used, so that no other can affect what is shown.
   pub readonly joints: List<Joint>,
+  // The joints that stand on the ground, as positions in `joints`.
+  pub readonly supports: List<Size>,
   pub readonly members: List<Member>,
   // The members to remove, as positions in `members`.
   pub readonly order: List<Size>,
 }
   claim every at in @order { at < @members.size }
   claim has_no_repeats(@order)
+  claim every at in @supports { at < @joints.size }
   claim every at in 0..@joints.size {
     any member in @members { member.from == at or member.to == at }
   }
@@ -69,6 +80,9 @@ pub type Plan {
   claim every member in @members {
     member.capacity.is_capacity() and member.initial_load.has_no_negative()
   }
+
+// A plan with no supports says nothing about the ground, so no rule about the ground applies to it.
+pub fn Plan.has_supports(self) -> Bool { not @supports.is_empty() }
 
 pub data PlanError { message: Text }
 
@@ -103,6 +117,10 @@ spec fn PlanFile.is_consistent(self) -> Bool {
   has_no_repeats(@joints.map(joint => Text(joint.name)))
     and has_no_repeats(@members.map(member => Text(member.name)))
     and has_no_repeats(@order.map(name => Text(name)))
+    and has_no_repeats(@support_names())
+    and (every name in @support_names() {
+      any joint in @used() { joint.name == name }
+    })
     and (every entry in @members { has_two_ends(entry, @joints) })
     and (every entry in @loads { @has_member(entry.member) })
     and every name in @order { @has_member(name) }
@@ -161,6 +179,8 @@ spec fn entries_for(name: Text, entries: [LoadEntry]) -> [LoadEntry] {
 spec fn PlanFile.describes(self, plan: Plan) -> Bool {
   plan.title == @title
     and identical(plan.joints, @used())
+    and plan.supports.size == @support_names().size
+    and (every place, at in plan.supports { plan.joints[at].name == @support_names()[place] })
     and plan.members.size == @members.size
     and (every at, member in plan.members { is_as_written(member, @members[at], plan.joints) })
     and (every member in plan.members {
@@ -223,8 +243,12 @@ fn resolve(file: PlanFile) -> Plan {
     fail name_error("order", "member", e)
   }
 
+  supports = joint_names.find_each_once(file.support_names()) catch e {
+    fail support_error(file.joints, e)
+  }
+
   refuse_loose_joints(file.members, members, joints)
-  Plan { title: file.title, joints, members, order }
+  Plan { title: file.title, joints, supports, members, order }
 }
 
 fn refuse_loose_joints(entries: [MemberEntry], members: [Member], joints: [Joint]) {
@@ -398,4 +422,13 @@ fn name_error(place: Str, noun: Str, error: NameError) -> PlanError {
   }
 
   PlanError { message }
+}
+
+// Supports are looked up among the used joints, so one that isn't found may still be in the file.
+fn support_error(file_joints: [Joint], error: NameError) -> PlanError {
+  if error is :unknown(name) and file_joints.any(joint => joint.name == name) {
+    return PlanError { message: "supports: joint \"{name}\" is not used by any member" }
+  }
+
+  name_error("supports", "joint", error)
 }

@@ -1,6 +1,6 @@
 import random
 import ./load { Force, no_load }
-import ./samples { JointRow, MemberRow, frame_json, two_bays_json }
+import ./samples { JointRow, MemberRow, frame_json, two_bays_json, with_supports }
 
 fn refusal(source: [u8]) -> Text {
   _ = parse(source) catch e {
@@ -73,6 +73,28 @@ test "a joint that no member uses is left out, but its name must still be unique
   expect parse(source.replace(`"joints": [`, "\"joints\": [{spare},")) == parse(source)
   expect refusal_with(`"joints": [`, "\"joints\": [{spare}, {spare},")
     == `joints: joint "spare" is named more than once`
+}
+
+// The sample, with a first joint that no member uses.
+fn surveyed_json() -> Text {
+  two_bays_json([]).replace(`"joints": [`, `"joints": [{"name": "origin", "x": -9, "y": 0},`)
+}
+
+test "supports become positions among the used joints" {
+  expect parse(with_supports(surveyed_json(), ["C", "A"])).supports == [2, 0]
+  expect not parse(surveyed_json()).has_supports()
+}
+
+test "supports that are empty, unknown, unused or repeated are refused" {
+  source = surveyed_json()
+  expect refusal(with_supports(source, [])) == `"supports": must name at least one joint`
+  expect refusal(with_supports(source, []).replace(`"supports": []`, `"supports": null`))
+    == `"supports": is null`
+  expect refusal(with_supports(source, ["A", "Z"])) == `supports: there is no joint named "Z"`
+  expect refusal(with_supports(source, ["A", "origin"]))
+    == `supports: joint "origin" is not used by any member`
+  expect refusal(with_supports(source, ["A", "B", "A"]))
+    == `supports: joint "A" is named more than once`
 }
 
 test "a number out of range is refused" {

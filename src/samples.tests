@@ -41,6 +41,12 @@ pub fn two_bays_json(order: [Str]) -> Text {
   two_bays.replace("ORDER", order.map(name => "\"{name}\"").join(", "))
 }
 
+// Stands a plan on these joints.
+pub fn with_supports(source: Str, joints: [Str]) -> Text {
+  names = joints.map(name => "\"{name}\"")
+  source.replace(`"loads":`, "\"supports\": [{names.join(", ")}], \"loads\":")
+}
+
 // A joint's name, x and y.
 pub type JointRow = (Text, F64, F64)
 
