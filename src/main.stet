@@ -9,7 +9,7 @@ import ./plan { LooseJoint, Plan, PlanError }
 import ./report
 import ./stage { Halt, Handover, Stage }
 
-// The only way to save anything is to draw a Stage, which never has a member above capacity.
+// The only way to save anything is to draw a Stage, which is never an unsafe one.
 claim never uses files except [files.read, Gallery.open, Gallery.save]
 
 // Removes a frame's members in a planned order, and shows how close the rest are to capacity.
@@ -81,7 +81,7 @@ fn demolish(planned: Plan, folder: Path) -> Halt? {
     return halt
   }
 
-  io.write_stdout(report.finished)
+  io.write_stdout(report.finished(planned))
   none
 }
 

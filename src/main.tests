@@ -11,7 +11,7 @@ import ./layout { Layout }
 import ./model { Bar, Bars, demolition, plan_json, random_bars }
 import ./plan { Signed }
 import ./printed { expect_report, expected_stderr }
-import ./samples { frame_json, portal_json, propped_json, two_bays_json }
+import ./samples { frame_json, portal_json, propped_json, two_bays_json, with_supports }
 
 fn with_plans(scene: fn()) {
   safe = two_bays_json(["left"])
@@ -430,6 +430,31 @@ test "a loose joint leaves the folder as it was, and any other refusal comes fir
     }
 
     expect saved_steps() == [0] and read_file("out/step-000.svg") == loose
+  })
+}
+
+test "a member that is in the air from the start halts the run, though it has no load"
+    with scenarios {
+  source = portal_json(
+    [("E", 7, 3), ("F", 9, 3)],
+    [("east", "C", "D", 65, 200), ("canopy", "E", "F", 0, 100)],
+  )
+  with_plans(() => {
+    expect_steps(with_supports(source, ["A"]), 1, """
+      == HALTED before step 0 of 1: intact frame
+
+      canopy would have no path to the ground.
+
+      """)
+    expect saved_steps() == []
+    expect run_command("plan out").stderr
+      == "stress-frames: halted before step 0: "
+        + "the intact frame would leave canopy with no path to the ground\n"
+    expect run_plan(with_supports(source, ["A", "D", "F"])).stdout.ends_with("""
+      Done. No member is above capacity at any step.
+      Every standing member has a path to the ground at every step.
+
+      """)
   })
 }
 

@@ -71,12 +71,21 @@ fn utilization_table(stage: Stage) -> Text {
   unicode.format_table(rows, [:left, :right, :right, :right, :right])
 }
 
-pub const finished = "\nDone. No member is above capacity at any step.\n"
+// The end of the report when every step has been taken.
+pub fn finished(plan: Plan) -> Text {
+  var text = "\nDone. No member is above capacity at any step.\n"
+  if plan.has_supports() {
+    text += "Every standing member has a path to the ground at every step.\n"
+  }
+
+  text
+}
 
 // The end of the report when a step can't be taken.
 pub fn halt_text(plan: Plan, halt: Halt) -> Text {
   details = match halt.danger {
-    :overloaded(overloads) => overloads.flat_map(overload => overload_lines(plan, overload))
+    :unsafe(overloads, unheld) => overloads.flat_map(overload => overload_lines(plan, overload))
+      + unheld.map(at => "{plan.members[at].name} would have no path to the ground.")
     :stranded(load) => Force.all.filter(force => load.force(force) > 0).map(force => {
       "No standing neighbor can take its {force.name} load of {amount(load.force(force))}."
     })
@@ -108,17 +117,35 @@ fn overload_lines(plan: Plan, overload: Overload) -> List<Text> {
 
 // The same in one line, for standard error.
 pub fn halt_summary(plan: Plan, halt: Halt) -> Text {
-  cause = if halt.step == 0 {
+  cause = if halt.step > 0 {
+    "removing {removed_name(plan, halt.step)}"
+  } else if halt.danger is :unsafe(_, []) {
     "the intact frame's loads"
   } else {
-    "removing {removed_name(plan, halt.step)}"
+    "the intact frame"
   }
 
   effect = match halt.danger {
-    :overloaded(overloads) =>
-      "overload {overloads.map(overload => plan.members[overload.member].name).join(", ")}"
+    :unsafe(overloads, unheld) => unsafe_effect(plan, overloads, unheld)
     :stranded(_) => "leave its load with no neighbor to take it"
   }
 
   "halted before step {halt.step}: {cause} would {effect}"
+}
+
+fn unsafe_effect(plan: Plan, overloads: [Overload], unheld: [Size]) -> Text {
+  var effects = List<Text>()
+  if not overloads.is_empty() {
+    effects.push("overload {name_list(plan, overloads.map(overload => overload.member))}")
+  }
+
+  if not unheld.is_empty() {
+    effects.push("leave {name_list(plan, unheld)} with no path to the ground")
+  }
+
+  effects.join(" and ")
+}
+
+fn name_list(plan: Plan, members: [Size]) -> Text {
+  members.map(at => plan.members[at].name).join(", ")
 }

@@ -1,5 +1,5 @@
 import ./plan { parse }
-import ./samples { two_bays_json }
+import ./samples { two_bays_json, with_supports }
 import ./sharing { Share }
 
 // The end of the report, and its summary, for a plan that halts.
@@ -52,6 +52,27 @@ test "a halt names the step and every overloaded member" {
 
   expect halt_messages(two_bays_json([]).replace(`"shear": 20`, `"shear": 41`)).1
     == "halted before step 0: the intact frame's loads would overload left, right"
+}
+
+test "a halt names the members that would be in the air, after any that would be overloaded" {
+  expect halt_messages(with_supports(two_bays_json(["left"]), ["C"])).1
+    == "halted before step 1: removing left would leave west with no path to the ground"
+
+  (text, summary) = halt_messages(with_supports(two_bays_json(["middle"]), ["B"]))
+  expect summary
+    == "halted before step 1: removing middle would overload left"
+      + " and leave west, east, left, right with no path to the ground"
+  expect text == """
+
+    == HALTED before step 1 of 1: remove middle
+
+    left would be at 158.0% of its axial capacity: 158.000 > 100.000
+    west would have no path to the ground.
+    east would have no path to the ground.
+    left would have no path to the ground.
+    right would have no path to the ground.
+
+    """
 }
 
 test "the smallest overload still reads as one" {

@@ -1,4 +1,5 @@
 // Takes a plan's members out one at a time, for as long as the frame stays safe.
+import ./grounding { are_unheld, find_unheld, is_held, shares_joint }
 import ./load { Load, Utilization, no_load, share_never_relieves }
 import ./names { has_no_repeats }
 import ./plan { Member, Plan }
@@ -19,6 +20,12 @@ pub type Stage {
   claim every at, stands in @is_standing { stands == not @plan.order[..@step].has(at) }
   // No member is above capacity.
   claim every at, load in @loads { load.is_within(@plan.members[at].capacity) }
+  // If the plan has supports, every standing member has a path to the ground.
+  claim if @plan.has_supports() {
+    every at, stands in @is_standing {
+      if stands { is_held(@plan, @is_standing, at) }
+    }
+  }
   // No force is negative, so no share can cancel a load.
   claim every load in @loads { load.is_in_range() }
   // A removed member carries nothing.
@@ -31,7 +38,7 @@ pub data Handover { removed: Size, carried: Load, shares: List<Share> }
 pub data Halt { step: Size, danger: Danger }
 
 pub type Danger =
-  | overloaded(List<Overload>)
+  | unsafe(overloads: List<Overload>, unheld: List<Size>)  // One of these may be empty.
   | stranded(Load)  // The member carries this load, and has no neighbor left to take it.
 
 // A member, and the load that would be too much for it.
@@ -66,8 +73,22 @@ fn find_overloads(members: [Member], loads: [Load]) -> List<Overload> {
   overloads
 }
 
+// Fails if a step would leave the frame with a member that is above capacity, or isn't held.
+fn refuse_unsafe(plan: Plan, step: Size, loads: [Load], is_standing: [Bool]) {
+  proved require loads.size == plan.members.size, is_standing.size == plan.members.size
+
+  overloads = find_overloads(plan.members, loads)
+  unheld = find_unheld(plan, is_standing)
+  if not overloads.is_empty() or not unheld.is_empty() {
+    fail Halt { step, danger: :unsafe(overloads, unheld) }
+  }
+}
+
 pub fn Stage.intact(take plan: Plan) -> Stage {
-  claim succeeds == every member in plan.members { member.initial_load.is_within(member.capacity) }
+  spec standing = (old plan).members.map(_ => true)
+  claim succeeds
+    == ((every member in plan.members { member.initial_load.is_within(member.capacity) })
+      and are_unheld([], plan, standing))
   claim if succeeds {
     result.step == 0
       and identical(result.plan, plan)
@@ -76,15 +97,14 @@ pub fn Stage.intact(take plan: Plan) -> Stage {
 
   claim if fails Halt { step, danger } {
     step == 0
-      and danger is :overloaded(overloads)
+      and danger is :unsafe(overloads, unheld)
       and are_overloads(overloads, plan.members, plan.members.map(member => member.initial_load))
+      and are_unheld(unheld, plan, standing)
   }
 
   loads = plan.members.map(member => member.initial_load)
-  overloads = find_overloads(plan.members, loads)
-  if not overloads.is_empty() { fail Halt { step: 0, danger: :overloaded(overloads) } }
-
   is_standing = List.filled(loads.size, true)
+  refuse_unsafe(plan, 0, loads, is_standing)
   Stage { plan, step: 0, loads, is_standing }
 }
 
@@ -105,9 +125,7 @@ pub fn Stage.utilization(self, at: Size) -> Utilization {
 spec fn Stage.is_neighbor(self, at: Int, of: Int) -> Bool {
   a = @plan.members.get(at) else return false
   b = @plan.members.get(of) else return false
-  at != of
-    and @is_standing[at]
-    and (a.from == b.from or a.from == b.to or a.to == b.from or a.to == b.to)
+  at != of and @is_standing[at] and shares_joint(a, b)
 }
 
 // Whether `found` lists all of a member's neighbors, once each, and nothing else.
@@ -234,11 +252,12 @@ pub fn Stage.advance(edit self) -> Handover {
   // It only halts for a danger that is real, and says which.
   claim if fails Halt { step, danger } {
     step == before.step + 1 and match danger {
-      :overloaded(overloads) => not overloads.is_empty() and every overload in overloads {
-        overload.member < before.loads.size
-          and identical(overload.load, before.load_without(next, total, overload.member))
-          and not overload.load.is_within(before.plan.members[overload.member].capacity)
-      }
+      :unsafe(overloads, unheld) => overloads.size + unheld.size > 0
+        and every overload in overloads {
+          overload.member < before.loads.size
+            and identical(overload.load, before.load_without(next, total, overload.member))
+            and not overload.load.is_within(before.plan.members[overload.member].capacity)
+        }
       :stranded(load) => identical(load, before.loads[next])
         and load != no_load
         and every at in 0..before.loads.size { not before.is_neighbor(at, next) }
@@ -246,11 +265,16 @@ pub fn Stage.advance(edit self) -> Handover {
   }
 
   // It names every member that would be overloaded.
-  claim if fails Halt { danger: :overloaded(overloads), .. } {
+  claim if fails Halt { danger: :unsafe(overloads, _), .. } {
     every at, member in before.plan.members {
       before.load_without(next, total, at).is_within(member.capacity)
         or any overload in overloads { overload.member == at }
     }
+  }
+
+  // It names every member that would have no path to the ground, and no other.
+  claim if fails Halt { danger: :unsafe(_, unheld), .. } {
+    are_unheld(unheld, before.plan, before.is_standing.with_item_at(next, false))
   }
 
   step = @step + 1
@@ -261,11 +285,12 @@ pub fn Stage.advance(edit self) -> Handover {
   }
 
   (handover, loads) = @try_removal(removed, neighbors)
-  overloads = find_overloads(@plan.members, loads)
-  if not overloads.is_empty() { fail Halt { step, danger: :overloaded(overloads) } }
+  var is_standing = copy @is_standing
+  is_standing[removed] = false
+  refuse_unsafe(@plan, step, loads, is_standing)
 
   @loads = loads
-  @is_standing[removed] = false
+  @is_standing = is_standing
   @step = step
   handover
 }

@@ -1,6 +1,6 @@
 import ./load { Force }
 import ./plan { parse }
-import ./samples { two_bays_json }
+import ./samples { two_bays_json, with_supports }
 
 fn intact(source: Str) -> Stage { Stage.intact(parse(source)) }
 
@@ -42,7 +42,7 @@ test "an overload halts the step, names the member and changes nothing" {
   var stage = intact(two_bays_json(["west"]))
   before = stage
   expect halt_of(edit stage)
-    == Halt { step: 1, danger: :overloaded([Overload { member: 3, load: load(108, 20, 40) }]) }
+    == Halt { step: 1, danger: :unsafe([Overload { member: 3, load: load(108, 20, 40) }], []) }
   expect stage == before
 }
 
@@ -50,14 +50,14 @@ test "every member that would be overloaded is named" {
   var stage = intact(two_bays_json(["middle"]).replace(`{"axial": 100,`, `{"axial": 40,`))
   expect stage.advance() fails Halt {
     step: 1,
-    danger: :overloaded([Overload { member: 3, .. }, Overload { member: 4, .. }]),
+    danger: :unsafe([Overload { member: 3, .. }, Overload { member: 4, .. }], []),
   }
 }
 
 test "a frame that starts above capacity halts at step 0" {
   expect intact(two_bays_json([]).replace("-200", "-401")) fails Halt {
     step: 0,
-    danger: :overloaded([Overload { member: 1, .. }]),
+    danger: :unsafe([Overload { member: 1, .. }], []),
   }
 }
 
@@ -76,6 +76,13 @@ test "a member with no load needs no neighbor" {
     `)
   expect stage.advance().shares == []
   expect stage.is_standing == [false]
+}
+
+test "a removal that would leave members in the air halts the step and changes nothing" {
+  var stage = intact(with_supports(two_bays_json(["left"]), ["A"]))
+  before = stage
+  expect halt_of(edit stage) == Halt { step: 1, danger: :unsafe([], [1, 2, 4]) }
+  expect stage == before
 }
 
 // The frames below have five joints, so that members often meet, and sometimes at both ends.
@@ -138,7 +145,7 @@ test "a demolition agrees with a plain model" (bars: Bars) {
     }
 
     if not over.is_empty() {
-      Halt { step, danger: :overloaded(named) } = halt_of(edit stage) else panic("wrong danger")
+      Halt { step, danger: :unsafe(named, []) } = halt_of(edit stage) else panic("wrong danger")
       expect step == done + 1
       expect named.map(overload => Int(overload.member)) == over.keys().sorted()
       return

@@ -1,0 +1,37 @@
+import ./plan { parse }
+import ./samples { JointRow, MemberRow, frame_json, two_bays_json, with_supports }
+
+// The members of the two bays that aren't held, once some are out.
+fn unheld_names(supports: [Str], removed: [Str]) -> List<Text> {
+  plan = parse(with_supports(two_bays_json([]), supports))
+  is_standing = plan.members.map(member => not removed.has(member.name))
+  find_unheld(plan, is_standing).map(at => plan.members[at].name)
+}
+
+test "a member is held through any number of others" {
+  expect unheld_names([each("A", "B", "F")], []) == []
+  expect unheld_names(["A"], ["middle"]) == []
+}
+
+test "a removed member holds nothing" {
+  expect unheld_names(["A"], ["left"]) == ["middle", "east", "right"]
+  expect unheld_names(["A", "C"], ["left"]) == []
+  expect unheld_names(["A", "B", "C"], ["west", "middle", "east"]) == ["left", "right"]
+}
+
+test "members that only hold one another aren't held" {
+  joints: List<JointRow> = [("A", 0, 0), ("B", 0, 3), ("C", 4, 3), ("D", 2, 5)]
+  members: List<MemberRow> = [
+    ("tie", "B", "C", 0, 1),
+    ("post", "A", "B", 0, 1),
+    ("east", "C", "D", 0, 1),
+    ("west", "D", "B", 0, 1),
+  ]
+
+  plan = parse(with_supports(frame_json(joints, members, []), ["A"]))
+  expect find_unheld(plan, [true, false, true, true]) == [0, 2, 3]
+}
+
+test "a plan with no supports needs no path to the ground" {
+  expect find_unheld(parse(two_bays_json([])), [false, false, false, true, true]) == []
+}
