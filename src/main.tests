@@ -11,7 +11,9 @@ import ./layout { Layout }
 import ./model { Bar, Bars, demolition, plan_json, random_bars }
 import ./plan { Signed }
 import ./printed { expect_report, expected_stderr }
-import ./samples { frame_json, portal_json, propped_json, two_bays_json, with_supports }
+import ./samples {
+  frame_json, loaded_portal_json, portal_json, propped_json, two_bays_json, with_supports,
+}
 
 fn with_plans(scene: fn()) {
   safe = two_bays_json(["left"])
@@ -456,6 +458,59 @@ test "a member that is in the air from the start halts the run, though it has no
 
       """)
   })
+}
+
+test "a frame on supports can be cleared, down to the ground" with scenarios {
+  source = loaded_portal_json(200, ["A", "D"], `"beam", "west", "east"`)
+  with_plans(() => expect_steps(source, 0, """
+    == Step 0 of 3: intact frame
+
+    member    axial   shear  moment  utilization  set by
+    west    120.000   0.000   0.000        30.0%  axial
+    beam      0.000  20.000  40.000        50.0%  moment
+    east    100.000   0.000   0.000        20.0%  axial
+
+    == Step 1 of 3: remove beam
+
+    handed to        share  axial   shear  moment
+    west             75.0%  0.000  15.000  30.000
+    east             25.0%  0.000   5.000  10.000
+    (sum of shares)         0.000  20.000  40.000
+    (removed load)          0.000  20.000  40.000
+
+    member    axial   shear  moment  utilization  set by
+    west    120.000  15.000  30.000        37.5%  moment
+    beam      0.000   0.000   0.000      removed
+    east    100.000   5.000  10.000        20.0%  axial
+
+    == Step 2 of 3: remove west
+
+    handed to         share    axial   shear  moment
+    (ground)         100.0%  120.000  15.000  30.000
+    (sum of shares)          120.000  15.000  30.000
+    (removed load)           120.000  15.000  30.000
+
+    member    axial  shear  moment  utilization  set by
+    west      0.000  0.000   0.000      removed
+    beam      0.000  0.000   0.000      removed
+    east    100.000  5.000  10.000        20.0%  axial
+
+    == Step 3 of 3: remove east
+
+    handed to         share    axial  shear  moment
+    (ground)         100.0%  100.000  5.000  10.000
+    (sum of shares)          100.000  5.000  10.000
+    (removed load)           100.000  5.000  10.000
+
+    member  axial  shear  moment  utilization  set by
+    west    0.000  0.000   0.000      removed
+    beam    0.000  0.000   0.000      removed
+    east    0.000  0.000   0.000      removed
+
+    Done. No member is above capacity at any step.
+    Every standing member has a path to the ground at every step.
+
+    """))
 }
 
 fn expect_as_modeled(bars: [Bar]) {

@@ -1,6 +1,6 @@
 // The text that the command prints.
 import unicode
-import ./load { Force, Load }
+import ./load { Force, Load, no_load }
 import ./plan { Plan }
 import ./sharing { relative_tolerance, total_load }
 import ./stage { Halt, Handover, Overload, Stage }
@@ -48,7 +48,10 @@ fn handover_table(plan: Plan, handover: Handover) -> Text {
     rows.push([plan.members[share.member].name, percent(share.fraction)] + cells(share.load))
   }
 
-  rows.push(["(sum of shares)", ""] + cells(total_load(handover.shares)))
+  if handover.to_ground is some(load) { rows.push(["(ground)", percent(1)] + cells(load)) }
+
+  handed = total_load(handover.shares) + (handover.to_ground else no_load)
+  rows.push(["(sum of shares)", ""] + cells(handed))
   rows.push(["(removed load)", ""] + cells(handover.carried))
   unicode.format_table(rows, [:left, :right, :right, :right, :right])
 }

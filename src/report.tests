@@ -39,6 +39,17 @@ test "a step shows where the load went, and each member's utilization" {
     """
 }
 
+test "the ground has a row even for no load" {
+  var stage = Stage.intact(parse(with_supports(post_json(0, 1), ["A"])))
+  handover = stage.advance()
+  expect step_text(stage, handover).contains("""
+    handed to         share  axial  shear  moment
+    (ground)         100.0%  0.000  0.000   0.000
+    (sum of shares)          0.000  0.000   0.000
+    (removed load)           0.000  0.000   0.000
+    """)
+}
+
 test "a halt names the step and every overloaded member" {
   (text, summary) = halt_messages(two_bays_json(["middle"]))
   expect summary == "halted before step 1: removing middle would overload left"

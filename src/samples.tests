@@ -47,6 +47,41 @@ pub fn with_supports(source: Str, joints: [Str]) -> Text {
   source.replace(`"loads":`, "\"supports\": [{names.join(", ")}], \"loads\":")
 }
 
+// A member or a prop, with its stiffness and its axial capacity.
+pub fn bar_json(name: Str, from: Str, to: Str, stiffness: Int, capacity: Int) -> Text {
+  limits = "\{\"axial\": {capacity}, \"shear\": 50, \"moment\": 80}"
+  ends = "\"from\": \"{from}\", \"to\": \"{to}\""
+  "\{\"name\": \"{name}\", {ends}, \"stiffness\": {stiffness}, \"capacity\": {limits}}"
+}
+
+// A portal with a load in each member. `order` is the JSON between that list's brackets.
+//
+//     B ----beam---- C
+//     |              |
+//    west           east
+//     |              |
+//     A  G        F  D
+pub fn loaded_portal_json(beam_capacity: Int, supports: [Str], order: Str) -> Text {
+  members = [
+    bar_json("west", "A", "B", 3, 400),
+    bar_json("beam", "B", "C", 1, beam_capacity),
+    bar_json("east", "C", "D", 1, 500),
+  ]
+
+  with_supports(
+    """
+      \{"joints": [\{"name": "A", "x": 0, "y": 0}, \{"name": "B", "x": 0, "y": 3},
+                  \{"name": "C", "x": 5, "y": 3}, \{"name": "D", "x": 5, "y": 0},
+                  \{"name": "F", "x": 4, "y": 0}, \{"name": "G", "x": 1, "y": 0}],
+       "members": [{members.join(", ")}],
+       "loads": [\{"member": "west", "axial": -120}, \{"member": "beam", "shear": 20, "moment": 40},
+                 \{"member": "east", "axial": -100}],
+       "order": [{order}]}
+      """,
+    supports,
+  )
+}
+
 // A joint's name, x and y.
 pub type JointRow = (Text, F64, F64)
 

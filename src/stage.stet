@@ -1,5 +1,5 @@
 // Takes a plan's members out one at a time, for as long as the frame stays safe.
-import ./grounding { are_unheld, find_unheld, is_held, shares_joint }
+import ./grounding { are_unheld, ends_at_support, find_unheld, is_held, shares_joint }
 import ./load { Load, Utilization, no_load, share_never_relieves }
 import ./names { has_no_repeats }
 import ./plan { Member, Plan }
@@ -32,14 +32,22 @@ pub type Stage {
   claim every at in @plan.order[..@step] { identical(@loads[at], no_load) }
 
 // What one removal did with its member's load.
-pub data Handover { removed: Size, carried: Load, shares: List<Share> }
+pub data Handover { removed: Size, carried: Load, shares: List<Share>, to_ground: Load? = none }
+
+// Whether the shares, with the ground's, add up to what the removed member carried.
+spec fn Handover.is_complete(self) -> Bool {
+  match @to_ground {
+    none => is_conserved(@shares, @carried) and adds_up(@shares, @carried)
+    some(load) => @shares.is_empty() and identical(load, @carried)
+  }
+}
 
 // A step that can't be taken.
 pub data Halt { step: Size, danger: Danger }
 
 pub type Danger =
   | unsafe(overloads: List<Overload>, unheld: List<Size>)  // One of these may be empty.
-  | stranded(Load)  // The member carries this load, and has no neighbor left to take it.
+  | stranded(Load)  // The member carries this load, and has no neighbor or ground to take it.
 
 // A member, and the load that would be too much for it.
 pub data Overload { member: Size, load: Load }
@@ -186,18 +194,24 @@ spec fn Stage.is_accounted_for(self, handover: Handover, total: F64, loads: [Loa
 // Works out a removal, whether or not it's safe, and returns each member's load after it.
 fn Stage.try_removal(self, removed: Size, neighbors: [Size]) -> (Handover, List<Load>) {
   proved require removed < @loads.size and @are_neighbors(neighbors, removed)
-  proved require not neighbors.is_empty() or @loads[removed] == no_load
+  proved require not neighbors.is_empty() or @plan.has_supports() or @loads[removed] == no_load
   spec total = total_stiffness(@plan.members, neighbors)
   claim result.0.removed == removed and identical(result.0.carried, @loads[removed])
-  claim adds_up(result.0.shares, result.0.carried)
-  claim is_conserved(result.0.shares, result.0.carried)
+  claim result.0.is_complete()
+  claim (result.0.to_ground is not none) == (neighbors.is_empty() and @plan.has_supports())
   claim result.1.size == @loads.size
   claim every at, load in result.1 { identical(load, @load_without(removed, total, at)) }
   claim @is_accounted_for(result.0, total, result.1)
   claim every at, load in result.1 { at == removed or load.is_at_least(@loads[at]) }
 
   carried = @loads[removed]
-  shares = share_out(carried, @plan.members, neighbors)
+  to_ground: Load? = if neighbors.is_empty() and @plan.has_supports() { carried } else { none }
+  shares: List<Share> = if to_ground is none {
+    share_out(carried, @plan.members, neighbors)
+  } else {
+    []
+  }
+
   prove shares.map(share => share.member) == neighbors
   prove every share in shares {
     (@loads[share.member] + share.load).is_at_least(@loads[share.member])
@@ -218,7 +232,7 @@ fn Stage.try_removal(self, removed: Size, neighbors: [Size]) -> (Handover, List<
   }
 
   loads[removed] = no_load
-  (Handover { removed, carried, shares }, loads)
+  (Handover { removed, carried, shares, to_ground }, loads)
 }
 
 // Removes the next member. If that isn't safe, it fails and changes nothing.
@@ -234,15 +248,22 @@ pub fn Stage.advance(edit self) -> Handover {
       and @step == before.step + 1
       and result.removed == next
       and identical(result.carried, before.loads[next])
-      and adds_up(result.shares, result.carried)
       and every at, load in @loads { identical(load, before.load_without(next, total, at)) }
   }
 
   // The shares that it reports are the ones that the neighbors took.
   claim if succeeds { before.is_accounted_for(result, total, @loads) }
 
-  // They add up to what the removed member carried.
-  claim if succeeds { is_conserved(result.shares, before.loads[next]) }
+  // With the ground's, they add up to what the removed member carried.
+  claim if succeeds { result.is_complete() }
+
+  // The ground takes a load just when there are supports, and no neighbor takes a share.
+  claim if succeeds {
+    (result.to_ground is not none) == (@plan.has_supports() and result.shares.is_empty())
+  }
+
+  // No load vanishes in the air: a member that hands its load to the ground stood on it.
+  claim if succeeds and result.to_ground is not none { ends_at_support(@plan, @plan.members[next]) }
 
   // A removal never makes a member that stays look safer than it was.
   claim if succeeds {
@@ -260,6 +281,7 @@ pub fn Stage.advance(edit self) -> Handover {
         }
       :stranded(load) => identical(load, before.loads[next])
         and load != no_load
+        and not before.plan.has_supports()
         and every at in 0..before.loads.size { not before.is_neighbor(at, next) }
     }
   }
@@ -280,7 +302,7 @@ pub fn Stage.advance(edit self) -> Handover {
   step = @step + 1
   removed = @plan.order[@step]
   neighbors = @neighbors(removed)
-  if neighbors.is_empty() and @loads[removed] != no_load {
+  if neighbors.is_empty() and not @plan.has_supports() and @loads[removed] != no_load {
     fail Halt { step, danger: :stranded(@loads[removed]) }
   }
 

@@ -85,6 +85,19 @@ test "a removal that would leave members in the air halts the step and changes n
   expect stage == before
 }
 
+test "the ground takes a load only when no neighbor is left, even from a member on a support" {
+  var stage = intact(
+    with_supports(two_bays_json(["left", "west", "middle"]), ["A", "B", "C"])
+      .replace(`{"axial": 100,`, `{"axial": 300,`)
+  )
+  expect stage.advance().to_ground is none
+  before = stage.loads
+  carried = load(102, 5, 10)
+  expect stage.advance() == Handover { removed: 0, carried, shares: [], to_ground: carried }
+  expect stage.loads == [no_load] + before[1..]
+  expect stage.advance() is Handover { shares: [_], to_ground: none, .. }
+}
+
 // The frames below have five joints, so that members often meet, and sometimes at both ends.
 type Corner = Int where 0 <= it < 5
 type Offset = Int where 1 <= it < 5
