@@ -12,7 +12,8 @@ import ./model { Bar, Bars, demolition, plan_json, random_bars }
 import ./plan { Signed }
 import ./printed { expect_report, expected_stderr }
 import ./samples {
-  frame_json, loaded_portal_json, portal_json, propped_json, two_bays_json, with_supports,
+  bar_json, frame_json, loaded_portal_json, portal_json, propped_json, two_bays_json, with_props,
+  with_supports,
 }
 
 fn with_plans(scene: fn()) {
@@ -509,6 +510,45 @@ test "a frame on supports can be cleared, down to the ground" with scenarios {
 
     Done. No member is above capacity at any step.
     Every standing member has a path to the ground at every step.
+
+    """))
+}
+
+test "a prop that isn't installed takes no share, holds nothing and isn't listed" with scenarios {
+  source = with_props(
+    loaded_portal_json(128, ["A", "D", "F"], `"west", "east"`)
+      .replace(`"joints": [`, `"joints": [{"name": "E", "x": 0, "y": 5}, `)
+      .replace(`"members": [`, "\"members\": [{bar_json("sign", "E", "B", 1, 100)}, "),
+    [bar_json("P1", "F", "C", 4, 500)],
+  )
+  with_plans(() => expect_steps(source, 1, """
+    == Step 0 of 2: intact frame
+
+    member    axial   shear  moment  utilization  set by
+    sign      0.000   0.000   0.000         0.0%
+    west    120.000   0.000   0.000        30.0%  axial
+    beam      0.000  20.000  40.000        50.0%  moment
+    east    100.000   0.000   0.000        20.0%  axial
+
+    == Step 1 of 2: remove west
+
+    handed to        share    axial  shear  moment
+    sign             50.0%   60.000  0.000   0.000
+    beam             50.0%   60.000  0.000   0.000
+    (sum of shares)         120.000  0.000   0.000
+    (removed load)          120.000  0.000   0.000
+
+    member    axial   shear  moment  utilization  set by
+    sign     60.000   0.000   0.000        60.0%  axial
+    west      0.000   0.000   0.000      removed
+    beam     60.000  20.000  40.000        50.0%  moment
+    east    100.000   0.000   0.000        20.0%  axial
+
+    == HALTED before step 2 of 2: remove east
+
+    beam would be at 125.0% of its axial capacity: 160.000 > 128.000
+    sign would have no path to the ground.
+    beam would have no path to the ground.
 
     """))
 }

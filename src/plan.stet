@@ -1,8 +1,8 @@
-// Reads a plan: the frame, its supports, its loads and the order of removal.
+// Reads a plan: the frame, its supports and props, its loads and the order of removal.
 import json { Json }
 import math
 import ./geometry { Point, Segment }
-import ./load { Load }
+import ./load { Load, no_load }
 import ./names { Directory, Name, NameError, has_no_repeats }
 import ./point_tree { PointTree }
 
@@ -22,6 +22,7 @@ data PlanFile {
   joints: List<Joint>,
   supports: SupportNames?,
   members: MemberEntries,
+  props: List<MemberEntry> = [],
   loads: List<LoadEntry>,
   order: List<Name>,
 }
@@ -50,6 +51,8 @@ pub data Member {
   capacity: Load,
   // The size of each force in the intact frame.
   initial_load: Load,
+  // A prop isn't part of the intact frame, and only stands once it has been installed.
+  is_prop: Bool = false,
 }
 
 pub type Plan {
@@ -58,6 +61,7 @@ pub type Plan {
   pub readonly joints: List<Joint>,
   // The joints that stand on the ground, as positions in `joints`.
   pub readonly supports: List<Size>,
+  // The frame's own members, and then the props.
   pub readonly members: List<Member>,
   // The members to remove, as positions in `members`.
   pub readonly order: List<Size>,
@@ -65,6 +69,11 @@ pub type Plan {
   claim every at in @order { at < @members.size }
   claim has_no_repeats(@order)
   claim every at in @supports { at < @joints.size }
+  claim every member in @members {
+    if member.is_prop {
+      not @supports.is_empty() and identical(member.initial_load, no_load)
+    }
+  }
   claim every at in 0..@joints.size {
     any member in @members { member.from == at or member.to == at }
   }
@@ -94,12 +103,22 @@ pub fn LooseJoint.message(self) -> Text {
   "{fault}; join them at one named joint, or move them apart"
 }
 
+// The rules on names, ends and joints count every prop as a member.
+spec fn PlanFile.entries(self) -> [MemberEntry] { @members + @props }
+
 spec fn PlanFile.has_member(self, name: Text) -> Bool {
-  any member in @members { member.name == name }
+  any member in @entries() { member.name == name }
+}
+
+// Whether any props have supports to stand on, and no loads of their own.
+spec fn PlanFile.allows_props(self) -> Bool {
+  every prop in @props {
+    @supports is not none and every entry in @loads { entry.member != prop.name }
+  }
 }
 
 spec fn PlanFile.is_used(self, joint: Joint) -> Bool {
-  any member in @members { member.from == joint.name or member.to == joint.name }
+  any member in @entries() { member.from == joint.name or member.to == joint.name }
 }
 
 spec fn PlanFile.used(self) -> [Joint] { @joints.filter(joint => @is_used(joint)) }
@@ -115,13 +134,14 @@ spec fn has_two_ends(entry: MemberEntry, joints: [Joint]) -> Bool {
 
 spec fn PlanFile.is_consistent(self) -> Bool {
   has_no_repeats(@joints.map(joint => Text(joint.name)))
-    and has_no_repeats(@members.map(member => Text(member.name)))
+    and has_no_repeats(@entries().map(member => Text(member.name)))
     and has_no_repeats(@order.map(name => Text(name)))
     and has_no_repeats(@support_names())
     and (every name in @support_names() {
       any joint in @used() { joint.name == name }
     })
-    and (every entry in @members { has_two_ends(entry, @joints) })
+    and (every entry in @entries() { has_two_ends(entry, @joints) })
+    and @allows_props()
     and (every entry in @loads { @has_member(entry.member) })
     and every name in @order { @has_member(name) }
 }
@@ -181,8 +201,9 @@ spec fn PlanFile.describes(self, plan: Plan) -> Bool {
     and identical(plan.joints, @used())
     and plan.supports.size == @support_names().size
     and (every place, at in plan.supports { plan.joints[at].name == @support_names()[place] })
-    and plan.members.size == @members.size
-    and (every at, member in plan.members { is_as_written(member, @members[at], plan.joints) })
+    and plan.members.size == @entries().size
+    and (every at, member in plan.members { is_as_written(member, @entries()[at], plan.joints) })
+    and (every at, member in plan.members { member.is_prop == (at >= @members.size) })
     and (every member in plan.members {
       is_size_of_sum(member.initial_load, entries_for(member.name, @loads))
     })
@@ -196,10 +217,10 @@ pub fn parse(source: [u8]) -> Plan {
   claim if json.decode_strict<PlanFile>(source) returns file {
     if not file.is_consistent() {
       fails PlanError
-    } else if every entry in file.members { has_none_loose(entry, file.used()) } {
+    } else if every entry in file.entries() { has_none_loose(entry, file.used()) } {
       succeeds and file.describes(result)
     } else {
-      fails LooseJoint(loose) and is_first_loose(loose, file.members, file.used())
+      fails LooseJoint(loose) and is_first_loose(loose, file.entries(), file.used())
     }
   } else {
     fails PlanError
@@ -211,15 +232,19 @@ pub fn parse(source: [u8]) -> Plan {
 
 fn resolve(file: PlanFile) -> Plan {
   claim (fails PlanError) == not file.is_consistent()
-  claim if fails LooseJoint(loose) { is_first_loose(loose, file.members, file.used()) }
+  claim if fails LooseJoint(loose) { is_first_loose(loose, file.entries(), file.used()) }
   claim if succeeds {
-    every entry in file.members { has_none_loose(entry, file.used()) }
+    every entry in file.entries() { has_none_loose(entry, file.used()) }
   }
 
   claim if succeeds { file.describes(result) }
 
-  (joints, joint_names) = used_joints(file) catch e { fail name_error("joints", "joint", e) }
-  member_names = Directory(file.members.map(member => Text(member.name))) catch e {
+  entries = file.members + file.props
+  (joints, joint_names) = used_joints(file, entries) catch e {
+    fail name_error("joints", "joint", e)
+  }
+
+  member_names = Directory(entries.map(member => Text(member.name))) catch e {
     fail name_error("members", "member", e)
   }
 
@@ -227,28 +252,50 @@ fn resolve(file: PlanFile) -> Plan {
     fail name_error("loads", "member", e)
   }
 
+  check_props(file)
   var members = List<Member>()
-  for at, entry in file.members {
+  for at, entry in entries {
     invariant members.size == at
     invariant every done, member in members {
-      has_two_ends(file.members[done], file.joints)
-        and is_as_written(member, file.members[done], joints)
+      has_two_ends(entries[done], file.joints)
+        and is_as_written(member, entries[done], joints)
+        and member.is_prop == (done >= file.members.size)
         and is_size_of_sum(member.initial_load, entries_for(member.name, file.loads))
     }
 
-    members.push(resolve_member(entry, loads[at], joints, joint_names))
+    is_prop = at >= file.members.size
+    members.push(resolve_member(entry, is_prop, loads[at], joints, joint_names))
   }
 
   order = member_names.find_each_once(file.order.map(name => Text(name))) catch e {
     fail name_error("order", "member", e)
   }
 
+  if order.first_where(at => members[at].is_prop) is some(at) {
+    fail PlanError {
+      message: "order: prop \"{members[at].name}\" is removed before it is installed",
+    }
+  }
+
   supports = joint_names.find_each_once(file.support_names()) catch e {
     fail support_error(file.joints, e)
   }
 
-  refuse_loose_joints(file.members, members, joints)
+  refuse_loose_joints(entries, members, joints)
   Plan { title: file.title, joints, supports, members, order }
+}
+
+fn check_props(file: PlanFile) {
+  claim succeeds == file.allows_props()
+
+  if file.supports is none and file.props.first() is some(prop) {
+    fail PlanError { message: "props: prop \"{prop.name}\" is in a plan with no supports" }
+  }
+
+  props = Set.of(file.props.map(prop => Text(prop.name)))
+  if file.loads.first_where(entry => props.has(entry.member)) is some(entry) {
+    fail PlanError { message: "loads: \"{entry.member}\" is a prop, which starts with no load" }
+  }
 }
 
 fn refuse_loose_joints(entries: [MemberEntry], members: [Member], joints: [Joint]) {
@@ -334,15 +381,16 @@ fn first_loose_joint(joints: [Joint], members: [Member]) -> (Size, Size)? {
 }
 
 // Returns the joints that some member has as an end, and their names.
-fn used_joints(file: PlanFile) -> (List<Joint>, Directory) {
+fn used_joints(file: PlanFile, entries: [MemberEntry]) -> (List<Joint>, Directory) {
+  proved require identical(entries, file.entries())
   claim succeeds == has_no_repeats(file.joints.map(joint => Text(joint.name)))
   claim if succeeds {
     identical(result.0, file.used()) and result.1.names == result.0.map(joint => Text(joint.name))
   }
 
   _ = Directory(file.joints.map(joint => Text(joint.name)))  // Even unused names must be unique.
-  starts = Set.of(file.members.map(member => Text(member.from)))
-  ends = Set.of(file.members.map(member => Text(member.to)))
+  starts = Set.of(entries.map(member => Text(member.from)))
+  ends = Set.of(entries.map(member => Text(member.to)))
   prove every joint in file.joints {
     file.is_used(joint) == (starts.has(joint.name) or ends.has(joint.name))
   }
@@ -385,13 +433,17 @@ fn net_load(entries: [LoadEntry]) -> Load {
 
 fn resolve_member(
   entry: MemberEntry,
+  is_prop: Bool,
   own_loads: [LoadEntry],
   joints: [Joint],
   joint_names: Directory,
 ) -> Member {
   proved require joint_names.names == joints.map(joint => Text(joint.name))
   claim succeeds == has_two_ends(entry, joints)
-  claim if succeeds { is_as_written(result, entry, joints) }
+  claim if succeeds {
+    is_as_written(result, entry, joints) and result.is_prop == is_prop
+  }
+
   claim if succeeds { is_size_of_sum(result.initial_load, own_loads) }
 
   place = "member \"{entry.name}\""
@@ -412,6 +464,7 @@ fn resolve_member(
     capacity: Load { axial, shear, moment },
     // Signs are dropped, so that one member's load can never cancel another's.
     initial_load: net_load(own_loads).abs(),
+    is_prop,
   }
 }
 

@@ -1,6 +1,9 @@
 import random
 import ./load { Force, no_load }
-import ./samples { JointRow, MemberRow, frame_json, two_bays_json, with_supports }
+import ./samples {
+  JointRow, MemberRow, bar_json, frame_json, loaded_portal_json, two_bays_json, with_props,
+  with_supports,
+}
 
 fn refusal(source: [u8]) -> Text {
   _ = parse(source) catch e {
@@ -95,6 +98,51 @@ test "supports that are empty, unknown, unused or repeated are refused" {
     == `supports: joint "origin" is not used by any member`
   expect refusal(with_supports(source, ["A", "B", "A"]))
     == `supports: joint "A" is named more than once`
+}
+
+// The loaded portal, with one prop.
+fn with_prop(name: Str, from: Str, to: Str, order: Str = "") -> Text {
+  with_props(loaded_portal_json(200, ["A", "D"], order), [bar_json(name, from, to, 4, 300)])
+}
+
+test "a prop comes after the members, and its joints count as used" {
+  plan = parse(with_prop("P1", "F", "C").replace(`["A", "D"]`, `["F"]`))
+  expect plan.joints.map(joint => Text(joint.name)) == ["A", "B", "C", "D", "F"]
+  expect plan.supports == [4]
+  expect plan.members.map(member => member.is_prop) == [false, false, false, true]
+  expect plan.members[3] == Member {
+    name: "P1",
+    from: 4,
+    to: 2,
+    stiffness: 4,
+    capacity: Load { axial: 300, shear: 50, moment: 80 },
+    initial_load: no_load,
+    is_prop: true,
+  }
+}
+
+test "a prop follows the rules for members, though it's never installed" {
+  expect refusal(with_prop("beam", "F", "C")) == `members: member "beam" is named more than once`
+  expect refusal(with_prop("P1", "F", "Z")) == `member "P1": there is no joint named "Z"`
+  expect refusal(with_prop("P1", "F", "F")) == `member "P1": both ends are at the same point`
+  expect refusal(with_prop("P1", "F", "C").replace(`"x": 4, "y": 0`, `"x": 4, "y": 3`))
+    .starts_with(`member "beam": joint "F" lies on it`)
+  expect refusal(with_prop("P1", "A", "F").replace(`"x": 4, "y": 0`, `"x": 8, "y": 0`))
+    .starts_with(`member "P1": joint "D" lies on it`)
+}
+
+test "a prop needs supports, and can't be given a load" {
+  source = with_prop("P1", "F", "C")
+  expect refusal(source.replace(`"supports": ["A", "D"],`, ""))
+    == `props: prop "P1" is in a plan with no supports`
+  expect refusal(source.replace(`"loads": [`, `"loads": [{"member": "P1"}, `))
+    == `loads: "P1" is a prop, which starts with no load`
+  expect parse(with_props(two_bays_json([]), [])) == parse(two_bays_json([]))
+}
+
+test "a prop can't be removed before it's installed" {
+  expect refusal(with_prop("P1", "F", "C", `"P1"`))
+    == `order: prop "P1" is removed before it is installed`
 }
 
 test "a number out of range is refused" {

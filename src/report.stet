@@ -59,6 +59,8 @@ fn handover_table(plan: Plan, handover: Handover) -> Text {
 fn utilization_table(stage: Stage) -> Text {
   var rows: List<List<Text>> = [["member", "axial", "shear", "moment", "utilization", "set by"]]
   for at, member in stage.plan.members {
+    if stage.is_waiting[at] { continue }
+
     used = stage.utilization(at)
     verdict: List<Text> = if not stage.is_standing[at] {
       ["removed"]

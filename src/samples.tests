@@ -47,6 +47,10 @@ pub fn with_supports(source: Str, joints: [Str]) -> Text {
   source.replace(`"loads":`, "\"supports\": [{names.join(", ")}], \"loads\":")
 }
 
+pub fn with_props(source: Str, props: [Text]) -> Text {
+  source.replace(`"loads":`, "\"props\": [{props.join(", ")}], \"loads\":")
+}
+
 // A member or a prop, with its stiffness and its axial capacity.
 pub fn bar_json(name: Str, from: Str, to: Str, stiffness: Int, capacity: Int) -> Text {
   limits = "\{\"axial\": {capacity}, \"shear\": 50, \"moment\": 80}"

@@ -11,13 +11,19 @@ pub type Stage {
   pub readonly plan: Plan,
   // How many members have been removed. Step 0 is the intact frame.
   pub readonly step: Size,
-  // These two have an item for each of the plan's members.
+  // These three have an item for each of the plan's members.
   pub readonly loads: List<Load>,
   pub readonly is_standing: List<Bool>,
+  // True of a prop that hasn't been installed, which is neither standing nor removed.
+  pub readonly is_waiting: List<Bool>,
 }
   claim @step <= @plan.order.size
   claim @loads.size == @plan.members.size and @is_standing.size == @plan.members.size
-  claim every at, stands in @is_standing { stands == not @plan.order[..@step].has(at) }
+  claim @is_waiting.size == @plan.members.size
+  claim every at, waits in @is_waiting { waits == @plan.members[at].is_prop }
+  claim every at, stands in @is_standing {
+    stands == not (@is_waiting[at] or @plan.order[..@step].has(at))
+  }
   // No member is above capacity.
   claim every at, load in @loads { load.is_within(@plan.members[at].capacity) }
   // If the plan has supports, every standing member has a path to the ground.
@@ -28,8 +34,8 @@ pub type Stage {
   }
   // No force is negative, so no share can cancel a load.
   claim every load in @loads { load.is_in_range() }
-  // A removed member carries nothing.
-  claim every at in @plan.order[..@step] { identical(@loads[at], no_load) }
+  // A removed member carries nothing, and nor does a prop that hasn't been installed.
+  claim every at, stands in @is_standing { stands or identical(@loads[at], no_load) }
 
 // What one removal did with its member's load.
 pub data Handover { removed: Size, carried: Load, shares: List<Share>, to_ground: Load? = none }
@@ -93,7 +99,7 @@ fn refuse_unsafe(plan: Plan, step: Size, loads: [Load], is_standing: [Bool]) {
 }
 
 pub fn Stage.intact(take plan: Plan) -> Stage {
-  spec standing = (old plan).members.map(_ => true)
+  spec standing = (old plan).members.map(member => not member.is_prop)
   claim succeeds
     == ((every member in plan.members { member.initial_load.is_within(member.capacity) })
       and are_unheld([], plan, standing))
@@ -111,9 +117,10 @@ pub fn Stage.intact(take plan: Plan) -> Stage {
   }
 
   loads = plan.members.map(member => member.initial_load)
-  is_standing = List.filled(loads.size, true)
+  is_standing = plan.members.map(member => not member.is_prop)
+  is_waiting = plan.members.map(member => member.is_prop)
   refuse_unsafe(plan, 0, loads, is_standing)
-  Stage { plan, step: 0, loads, is_standing }
+  Stage { plan, step: 0, loads, is_standing, is_waiting }
 }
 
 pub fn Stage.is_last(self) -> Bool { @step == @plan.order.size }
