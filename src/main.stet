@@ -35,19 +35,21 @@ fn show(stage: Stage, handover: Handover?, pictures: Gallery) {
   io.write_stdout(report.step_text(stage, handover))
 }
 
-fn show_steps(planned: Plan, pictures: Gallery) {
-  // The plan's steps are shown in order, once each, and each with its own removal.
+// Returns the frame as the last step leaves it.
+fn show_steps(planned: Plan, pictures: Gallery) -> Stage {
+  // The plan's steps are shown in order, once each, and each with its own handover, if any.
   claim before show(stage, handover, _) {
     identical(stage.plan, planned) and stage.step == show.calls.size and match handover {
-      none => stage.step == 0
+      none => stage.step == 0 or planned.order[stage.step - 1] is :install(_)
       some(made) => stage.step > 0
-        and made.removed == planned.order[stage.step - 1]
-        and last Stage.advance returned latest
+        and planned.order[stage.step - 1] == :remove(made.removed)
+        and last Stage.advance returned some(latest)
         and identical(latest, made)
     }
   }
 
   claim if succeeds { show.calls.size == planned.order.size + 1 }
+  claim if succeeds { identical(result.plan, planned) and result.is_last() }
 
   // A run halts only when one of its steps is refused, and for that step's own reason.
   claim if fails Halt(halt) {
@@ -61,6 +63,8 @@ fn show_steps(planned: Plan, pictures: Gallery) {
     handover = stage.advance()
     show(stage, handover, pictures)
   }
+
+  stage
 }
 
 // Returns the step that couldn't be taken, if there is one.
@@ -76,12 +80,12 @@ fn demolish(planned: Plan, folder: Path) -> Halt? {
 
   pictures = Gallery.open(folder, planned)
   io.write_stdout(report.heading(planned))
-  show_steps(planned, pictures) catch Halt(halt) {
+  final = show_steps(planned, pictures) catch Halt(halt) {
     io.write_stdout(report.halt_text(planned, halt))
     return halt
   }
 
-  io.write_stdout(report.finished(planned))
+  io.write_stdout(report.finished(final))
   none
 }
 

@@ -41,7 +41,8 @@ fn px(length: F64) -> F64 { length.round_to(1) }
 fn page_width(stage: Stage, layout: Layout) -> F64 {
   var widest = max(legend_width, text_width(stage.plan.title, 13))
   for member in stage.plan.members {
-    widest = max(widest, text_width("Step 1000 of 1000: remove {member.name}", 20))
+    verb = if member.is_prop { "install" } else { "remove" }
+    widest = max(widest, text_width("Step 1000 of 1000: {verb} {member.name}", 20))
   }
 
   max(widest + 2 * margin, layout.size.x).ceil()
@@ -64,15 +65,16 @@ fn peak(stage: Stage, ratios: [F64]) -> Text {
   "Highest: {member.name}, at {percent(ratios[at])} of its {force.name} capacity"
 }
 
-fn is_just_removed(stage: Stage, at: Int) -> Bool {
-  stage.step > 0 and stage.plan.order[stage.step - 1] == at
+fn is_just_removed(stage: Stage, at: Size) -> Bool {
+  stage.step > 0 and stage.plan.order[stage.step - 1] == :remove(at)
 }
 
 // The most used members are drawn last, so that others can't hide them.
 fn members(stage: Stage, layout: Layout, ratios: [F64]) -> Html {
-  removed = stage.plan.order[..stage.step].map(at => {
+  removed = stage.plan.order[..stage.step].filter_map(action => {
+    :remove(at) = action else return none
     color = if is_just_removed(stage, at) { "#1c2430" } else { "#c3c9d2" }
-    line(stage, layout, at, color, "removed")
+    some(line(stage, layout, at, color, "removed"))
   })
 
   standing = standing_by_use(stage, ratios).map(at => {

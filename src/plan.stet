@@ -1,9 +1,10 @@
-// Reads a plan: the frame, its supports and props, its loads and the order of removal.
+// Reads a plan: the frame, its supports and props, its loads and the order of its steps.
 import json { Json }
 import math
 import ./geometry { Point, Segment }
 import ./load { Load, no_load }
 import ./names { Directory, Name, NameError, has_no_repeats }
+import ./order { Action }
 import ./point_tree { PointTree }
 
 // These ranges suit any system of units, and keep every sum, product and ratio finite.
@@ -24,7 +25,7 @@ data PlanFile {
   members: MemberEntries,
   props: List<MemberEntry> = [],
   loads: List<LoadEntry>,
-  order: List<Name>,
+  order: List<order.Entry>,
 }
 
 type SupportNames = List<Name> where it.size > 0, "must name at least one joint"
@@ -63,11 +64,18 @@ pub type Plan {
   pub readonly supports: List<Size>,
   // The frame's own members, and then the props.
   pub readonly members: List<Member>,
-  // The members to remove, as positions in `members`.
-  pub readonly order: List<Size>,
+  // What each step does, to a position in `members`.
+  pub readonly order: List<Action>,
 }
-  claim every at in @order { at < @members.size }
+  claim every action in @order { action.member() < @members.size }
   claim has_no_repeats(@order)
+  // Only a prop is installed, and it isn't removed until then.
+  claim every step, action in @order {
+    match action {
+      :remove(at) => not @members[at].is_prop or @order[..step].has(:install(at))
+      :install(at) => @members[at].is_prop
+    }
+  }
   claim every at in @supports { at < @joints.size }
   claim every member in @members {
     if member.is_prop {
@@ -106,6 +114,8 @@ pub fn LooseJoint.message(self) -> Text {
 // The rules on names, ends and joints count every prop as a member.
 spec fn PlanFile.entries(self) -> [MemberEntry] { @members + @props }
 
+spec fn PlanFile.names(self) -> [Text] { @entries().map(member => Text(member.name)) }
+
 spec fn PlanFile.has_member(self, name: Text) -> Bool {
   any member in @entries() { member.name == name }
 }
@@ -134,8 +144,7 @@ spec fn has_two_ends(entry: MemberEntry, joints: [Joint]) -> Bool {
 
 spec fn PlanFile.is_consistent(self) -> Bool {
   has_no_repeats(@joints.map(joint => Text(joint.name)))
-    and has_no_repeats(@entries().map(member => Text(member.name)))
-    and has_no_repeats(@order.map(name => Text(name)))
+    and has_no_repeats(@names())
     and has_no_repeats(@support_names())
     and (every name in @support_names() {
       any joint in @used() { joint.name == name }
@@ -143,7 +152,7 @@ spec fn PlanFile.is_consistent(self) -> Bool {
     and (every entry in @entries() { has_two_ends(entry, @joints) })
     and @allows_props()
     and (every entry in @loads { @has_member(entry.member) })
-    and every name in @order { @has_member(name) }
+    and order.is_acceptable(@order, @names(), @members.size)
 }
 
 // Whether a joint lies on an entry's member without being one of its named ends.
@@ -208,7 +217,7 @@ spec fn PlanFile.describes(self, plan: Plan) -> Bool {
       is_size_of_sum(member.initial_load, entries_for(member.name, @loads))
     })
     and plan.order.size == @order.size
-    and every step, at in plan.order { plan.members[at].name == @order[step] }
+    and every step, action in plan.order { action.is_as_written(@order[step], @names()) }
 }
 
 pub fn parse(source: [u8]) -> Plan {
@@ -267,14 +276,8 @@ fn resolve(file: PlanFile) -> Plan {
     members.push(resolve_member(entry, is_prop, loads[at], joints, joint_names))
   }
 
-  order = member_names.find_each_once(file.order.map(name => Text(name))) catch e {
-    fail name_error("order", "member", e)
-  }
-
-  if order.first_where(at => members[at].is_prop) is some(at) {
-    fail PlanError {
-      message: "order: prop \"{members[at].name}\" is removed before it is installed",
-    }
+  actions = order.resolve(file.order, member_names, file.members.size) catch e {
+    fail PlanError { message: e.message }
   }
 
   supports = joint_names.find_each_once(file.support_names()) catch e {
@@ -282,7 +285,7 @@ fn resolve(file: PlanFile) -> Plan {
   }
 
   refuse_loose_joints(entries, members, joints)
-  Plan { title: file.title, joints, supports, members, order }
+  Plan { title: file.title, joints, supports, members, order: actions }
 }
 
 fn check_props(file: PlanFile) {

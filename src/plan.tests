@@ -24,7 +24,7 @@ fn refusal_with(before: Str, after: Str) -> Text {
 test "a plan's names become positions" {
   plan = parse(two_bays_json(["left", "west"]))
   expect plan.title == "Two bays"
-  expect plan.order == [3, 0]
+  expect plan.order == [:remove(3), :remove(0)]
   expect plan.joints[4] == Joint { name: "E", x: 4, y: 3 }
   expect plan.members[4] == Member {
     name: "right",
@@ -140,9 +140,27 @@ test "a prop needs supports, and can't be given a load" {
   expect parse(with_props(two_bays_json([]), [])) == parse(two_bays_json([]))
 }
 
+test "an order may install a prop, and later remove it" {
+  plan = parse(with_prop("P1", "F", "C", `"west", {"install": "P1"}, "east", "P1"`))
+  expect plan.order == [:remove(0), :install(3), :remove(2), :remove(3)]
+}
+
+fn order_refusal(entries: Str) -> Text { refusal(with_prop("P1", "F", "C", entries)) }
+
 test "a prop can't be removed before it's installed" {
-  expect refusal(with_prop("P1", "F", "C", `"P1"`))
+  expect order_refusal(each(`"P1"`, `"P1", {"install": "P1"}`))
     == `order: prop "P1" is removed before it is installed`
+}
+
+test "only a prop is installed, and it goes in and comes out at most once" {
+  install = `{"install": "P1"}`
+  expect order_refusal(`{"install": "P2"}`) == `order: there is no prop named "P2"`
+  expect order_refusal(each(`{"install": "west"}`, `"west", {"install": "west"}`))
+    == `order: member "west" is installed, but is not a prop`
+  expect order_refusal(each("{install}, {install}", "{install}, \"P1\", {install}"))
+    == `order: "P1" is installed more than once`
+  expect order_refusal("{install}, \"P1\", \"P1\"") == `order: prop "P1" is removed more than once`
+  expect order_refusal(`{"install": "P1", "then": "west"}`).starts_with(`"order[0]": `)
 }
 
 test "a number out of range is refused" {

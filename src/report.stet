@@ -29,13 +29,21 @@ pub fn heading(plan: Plan) -> Text {
 
 // As in "2 of 5: remove B1".
 pub fn step_title(plan: Plan, step: Size) -> Text {
-  action = if step == 0 { "intact frame" } else { "remove {removed_name(plan, step)}" }
+  action = if step == 0 { "intact frame" } else { "{verb(plan, step)} {subject(plan, step)}" }
   "{step} of {plan.order.size}: {action}"
 }
 
-fn removed_name(plan: Plan, step: Size) -> Text { plan.members[plan.order[step - 1]].name }
+fn verb(plan: Plan, step: Size) -> Str {
+  match plan.order[step - 1] {
+    :remove(_) => "remove"
+    :install(_) => "install"
+  }
+}
 
-// `handover` is the one that led to this stage, and is none for the intact frame.
+// The name of the member that a step removes, or of the prop that it installs.
+fn subject(plan: Plan, step: Size) -> Text { plan.members[plan.order[step - 1].member()].name }
+
+// `handover` is the one that led to this stage, and is none unless a member was just removed.
 pub fn step_text(stage: Stage, handover: Handover?) -> Text {
   var text = "\n== Step {step_title(stage.plan, stage.step)}\n"
   if handover is some(made) { text += "\n{handover_table(stage.plan, made)}" }
@@ -77,12 +85,17 @@ fn utilization_table(stage: Stage) -> Text {
 }
 
 // The end of the report when every step has been taken.
-pub fn finished(plan: Plan) -> Text {
+pub fn finished(last: Stage) -> Text {
+  plan = last.plan
   var text = "\nDone. No member is above capacity at any step.\n"
   if plan.has_supports() {
     text += "Every standing member has a path to the ground at every step.\n"
   }
 
+  props = List
+    .filled_by(plan.members.size, at => Size(at))
+    .filter(at => plan.members[at].is_prop and last.is_standing[at])
+  if not props.is_empty() { text += "Props left standing: {name_list(plan, props)}.\n" }
   text
 }
 
@@ -93,6 +106,9 @@ pub fn halt_text(plan: Plan, halt: Halt) -> Text {
       + unheld.map(at => "{plan.members[at].name} would have no path to the ground.")
     :stranded(load) => Force.all.filter(force => load.force(force) > 0).map(force => {
       "No standing neighbor can take its {force.name} load of {amount(load.force(force))}."
+    })
+    :no_bearing(joints) => joints.map(at => {
+      "{subject(plan, halt.step)} would have nothing to bear on at joint {plan.joints[at].name}."
     })
   }
 
@@ -122,8 +138,10 @@ fn overload_lines(plan: Plan, overload: Overload) -> List<Text> {
 
 // The same in one line, for standard error.
 pub fn halt_summary(plan: Plan, halt: Halt) -> Text {
-  cause = if halt.step > 0 {
-    "removing {removed_name(plan, halt.step)}"
+  cause = if halt.danger is :no_bearing(_) {
+    "installing {subject(plan, halt.step)}"
+  } else if halt.step > 0 {
+    "removing {subject(plan, halt.step)}"
   } else if halt.danger is :unsafe(_, []) {
     "the intact frame's loads"
   } else {
@@ -133,6 +151,10 @@ pub fn halt_summary(plan: Plan, halt: Halt) -> Text {
   effect = match halt.danger {
     :unsafe(overloads, unheld) => unsafe_effect(plan, overloads, unheld)
     :stranded(_) => "leave its load with no neighbor to take it"
+    :no_bearing(joints) => {
+      places = joints.map(at => "joint {plan.joints[at].name}")
+      "leave it with nothing to bear on at {places.join(" or ")}"
+    }
   }
 
   "halted before step {halt.step}: {cause} would {effect}"

@@ -1,15 +1,16 @@
-// Takes a plan's members out one at a time, for as long as the frame stays safe.
+// Takes a plan's steps one at a time, for as long as the frame stays safe.
 import ./grounding { are_unheld, ends_at_support, find_unheld, is_held, shares_joint }
 import ./load { Load, Utilization, no_load, share_never_relieves }
 import ./names { has_no_repeats }
+import ./order { Action }
 import ./plan { Member, Plan }
 import ./sharing { Share, adds_up, is_conserved, share_out, total_stiffness }
 
-// The frame after some of its plan's removals. Tables and pictures are made from a Stage, so these
+// The frame after some of its plan's steps. Tables and pictures are made from a Stage, so these
 // claims hold for every step that is shown.
 pub type Stage {
   pub readonly plan: Plan,
-  // How many members have been removed. Step 0 is the intact frame.
+  // How many steps have been taken. Step 0 is the intact frame.
   pub readonly step: Size,
   // These three have an item for each of the plan's members.
   pub readonly loads: List<Load>,
@@ -20,9 +21,11 @@ pub type Stage {
   claim @step <= @plan.order.size
   claim @loads.size == @plan.members.size and @is_standing.size == @plan.members.size
   claim @is_waiting.size == @plan.members.size
-  claim every at, waits in @is_waiting { waits == @plan.members[at].is_prop }
+  claim every at, waits in @is_waiting {
+    waits == (@plan.members[at].is_prop and not @plan.order[..@step].has(:install(at)))
+  }
   claim every at, stands in @is_standing {
-    stands == not (@is_waiting[at] or @plan.order[..@step].has(at))
+    stands == not (@is_waiting[at] or @plan.order[..@step].has(:remove(at)))
   }
   // No member is above capacity.
   claim every at, load in @loads { load.is_within(@plan.members[at].capacity) }
@@ -54,6 +57,7 @@ pub data Halt { step: Size, danger: Danger }
 pub type Danger =
   | unsafe(overloads: List<Overload>, unheld: List<Size>)  // One of these may be empty.
   | stranded(Load)  // The member carries this load, and has no neighbor or ground to take it.
+  | no_bearing(List<Size>)  // The prop would have nothing to bear on at these joints.
 
 // A member, and the load that would be too much for it.
 pub data Overload { member: Size, load: Load }
@@ -242,55 +246,90 @@ fn Stage.try_removal(self, removed: Size, neighbors: [Size]) -> (Handover, List<
   (Handover { removed, carried, shares, to_ground }, loads)
 }
 
-// Removes the next member. If that isn't safe, it fails and changes nothing.
-pub fn Stage.advance(edit self) -> Handover {
+// Whether a joint is a support, or an end of a standing member.
+spec fn Stage.is_bearing(self, joint: Size) -> Bool {
+  @plan.supports.has(joint) or any at, member in @plan.members {
+    @is_standing[at] and (member.from == joint or member.to == joint)
+  }
+}
+
+fn Stage.can_bear(self, joint: Size) -> Bool {
+  claim result == @is_bearing(joint)
+
+  if @plan.supports.has(joint) { return true }
+  for at, member in @plan.members {
+    if @is_standing[at] and (member.from == joint or member.to == joint) { return true }
+  }
+
+  false
+}
+
+// Takes the next step, which has a handover if it's a removal. If the step isn't safe, it fails and
+// changes nothing.
+pub fn Stage.advance(edit self) -> Handover? {
   require not @is_last()
 
   spec before = old self
-  spec next = before.plan.order[before.step]
+  spec action = before.plan.order[before.step]
+  spec next = action.member()
   spec total = total_stiffness(before.plan.members, before.neighbors(next))
+  spec ends = [before.plan.members[next].from, before.plan.members[next].to]
   claim if fails { identical(self, before) }
   claim if succeeds {
     identical(@plan, before.plan)
       and @step == before.step + 1
-      and result.removed == next
-      and identical(result.carried, before.loads[next])
+      and (result is none) == (action is :install(_))
+  }
+
+  // A prop goes in just when both of its ends have a bearing, and that changes no load.
+  claim if action is :install(_) {
+    succeeds == (every end in ends { before.is_bearing(end) }) and identical(@loads, before.loads)
+  }
+
+  claim if succeeds and result is some(made) {
+    made.removed == next
+      and identical(made.carried, before.loads[next])
       and every at, load in @loads { identical(load, before.load_without(next, total, at)) }
   }
 
   // The shares that it reports are the ones that the neighbors took.
-  claim if succeeds { before.is_accounted_for(result, total, @loads) }
+  claim if succeeds and result is some(made) { before.is_accounted_for(made, total, @loads) }
 
   // With the ground's, they add up to what the removed member carried.
-  claim if succeeds { result.is_complete() }
+  claim if succeeds and result is some(made) { made.is_complete() }
 
   // The ground takes a load just when there are supports, and no neighbor takes a share.
-  claim if succeeds {
-    (result.to_ground is not none) == (@plan.has_supports() and result.shares.is_empty())
+  claim if succeeds and result is some(made) {
+    (made.to_ground is not none) == (@plan.has_supports() and made.shares.is_empty())
   }
 
   // No load vanishes in the air: a member that hands its load to the ground stood on it.
-  claim if succeeds and result.to_ground is not none { ends_at_support(@plan, @plan.members[next]) }
+  claim if succeeds and result is some(made) and made.to_ground is not none {
+    ends_at_support(@plan, @plan.members[next])
+  }
 
-  // A removal never makes a member that stays look safer than it was.
+  // A step never makes a member that stays look safer than it was.
   claim if succeeds {
     every at, load in @loads { at == next or load.is_at_least(before.loads[at]) }
   }
 
   // It only halts for a danger that is real, and says which.
   claim if fails Halt { step, danger } {
-    step == before.step + 1 and match danger {
-      :unsafe(overloads, unheld) => overloads.size + unheld.size > 0
-        and every overload in overloads {
-          overload.member < before.loads.size
-            and identical(overload.load, before.load_without(next, total, overload.member))
-            and not overload.load.is_within(before.plan.members[overload.member].capacity)
-        }
-      :stranded(load) => identical(load, before.loads[next])
-        and load != no_load
-        and not before.plan.has_supports()
-        and every at in 0..before.loads.size { not before.is_neighbor(at, next) }
-    }
+    step == before.step + 1
+      and (danger is :no_bearing(_)) == (action is :install(_))
+      and match danger {
+        :unsafe(overloads, unheld) => overloads.size + unheld.size > 0
+          and every overload in overloads {
+            overload.member < before.loads.size
+              and identical(overload.load, before.load_without(next, total, overload.member))
+              and not overload.load.is_within(before.plan.members[overload.member].capacity)
+          }
+        :stranded(load) => identical(load, before.loads[next])
+          and load != no_load
+          and not before.plan.has_supports()
+          and every at in 0..before.loads.size { not before.is_neighbor(at, next) }
+        :no_bearing(joints) => joints == ends.filter(end => not before.is_bearing(end))
+      }
   }
 
   // It names every member that would be overloaded.
@@ -306,8 +345,19 @@ pub fn Stage.advance(edit self) -> Handover {
     are_unheld(unheld, before.plan, before.is_standing.with_item_at(next, false))
   }
 
+  match @plan.order[@step] {
+    :remove(member) => @remove(member)
+    :install(prop) => {
+      @install(prop)
+      none
+    }
+  }
+}
+
+fn Stage.remove(edit self, removed: Size) -> Handover {
+  proved require @plan.order.get(@step) == Action.remove(removed)
+
   step = @step + 1
-  removed = @plan.order[@step]
   neighbors = @neighbors(removed)
   if neighbors.is_empty() and not @plan.has_supports() and @loads[removed] != no_load {
     fail Halt { step, danger: :stranded(@loads[removed]) }
@@ -322,4 +372,18 @@ pub fn Stage.advance(edit self) -> Handover {
   @is_standing = is_standing
   @step = step
   handover
+}
+
+// A prop that has a bearing is held, and it changes no load, so nothing else needs checking.
+fn Stage.install(edit self, prop: Size) {
+  proved require @plan.order.get(@step) == Action.install(prop)
+
+  step = @step + 1
+  ends = [@plan.members[prop].from, @plan.members[prop].to]
+  failing = ends.filter(end => not @can_bear(end))
+  if not failing.is_empty() { fail Halt { step, danger: :no_bearing(failing) } }
+
+  @is_waiting[prop] = false
+  @is_standing[prop] = true
+  @step = step
 }

@@ -1,10 +1,12 @@
 import ./load { Force }
 import ./plan { parse }
-import ./samples { two_bays_json, with_supports }
+import ./samples { bar_json, loaded_portal_json, two_bays_json, with_props, with_supports }
 
 fn intact(source: Str) -> Stage { Stage.intact(parse(source)) }
 
 fn load(axial: F64, shear: F64, moment: F64) -> Load { Load { axial, shear, moment } }
+
+fn removal(edit stage: Stage) -> Handover { stage.advance() else panic("the step is a removal") }
 
 fn halt_of(edit stage: Stage) -> Halt {
   _ = stage.advance() catch halt { return halt }
@@ -13,7 +15,7 @@ fn halt_of(edit stage: Stage) -> Halt {
 
 test "a removed member's load goes to the members at both of its ends" {
   var stage = intact(two_bays_json(["left"]))
-  handover = stage.advance()
+  handover = removal(edit stage)
   expect handover.carried == load(8, 20, 40)
   expect handover.shares.map(share => (share.member, share.fraction))
     == [(0, 0.25), (1, 0.5), (4, 0.25)]
@@ -25,7 +27,7 @@ test "a removed member's load goes to the members at both of its ends" {
 test "a removed member takes no share later, and what a member received is handed on" {
   var stage = intact(two_bays_json(["left", "right"]).replace(`"moment": 50`, `"moment": 60`))
   _ = stage.advance()
-  handover = stage.advance()
+  handover = removal(edit stage)
   expect handover.carried == load(2, 25, 50)
   expect handover.shares.map(share => share.member) == [1, 2]
   expect stage.loads[3] == no_load and stage.loads[4] == no_load
@@ -74,7 +76,7 @@ test "a member with no load needs no neighbor" {
                   "capacity": {"axial": 1, "shear": 1, "moment": 1}}],
      "loads": [], "order": ["post"]}
     `)
-  expect stage.advance().shares == []
+  expect removal(edit stage).shares == []
   expect stage.is_standing == [false]
 }
 
@@ -90,12 +92,34 @@ test "the ground takes a load only when no neighbor is left, even from a member 
     with_supports(two_bays_json(["left", "west", "middle"]), ["A", "B", "C"])
       .replace(`{"axial": 100,`, `{"axial": 300,`)
   )
-  expect stage.advance().to_ground is none
+  expect removal(edit stage).to_ground is none
   before = stage.loads
   carried = load(102, 5, 10)
-  expect stage.advance() == Handover { removed: 0, carried, shares: [], to_ground: carried }
+  expect removal(edit stage) == Handover { removed: 0, carried, shares: [], to_ground: carried }
   expect stage.loads == [no_load] + before[1..]
-  expect stage.advance() is Handover { shares: [_], to_ground: none, .. }
+  expect removal(edit stage) is Handover { shares: [_], to_ground: none, .. }
+}
+
+// The loaded portal, with a prop from F to C.
+fn propped(supports: [Str], order: Str) -> Stage {
+  intact(with_props(loaded_portal_json(400, supports, order), [bar_json("P1", "F", "C", 3, 300)]))
+}
+
+test "a prop goes in with no load, and then takes a share and holds the frame" {
+  var stage = propped(["D", "F"], `{"install": "P1"}, "east", "P1"`)
+  before = stage.loads
+  expect stage.advance() is none
+  expect stage.loads == before and stage.is_standing[3] and not stage.is_waiting[3]
+  _ = stage.advance()
+  expect stage.loads[3] == load(75, 0, 0)
+  expect halt_of(edit stage) == Halt { step: 3, danger: :unsafe([], [0, 1]) }
+}
+
+test "a prop with an end in the air halts the step and changes nothing" {
+  var stage = propped(["A", "D"], `{"install": "P1"}`)
+  before = stage
+  expect halt_of(edit stage) == Halt { step: 1, danger: :no_bearing([4]) }
+  expect stage == before
 }
 
 // The frames below have five joints, so that members often meet, and sometimes at both ends.

@@ -1,0 +1,115 @@
+// Reads a plan's order, in which members are removed, and props are installed and removed.
+import json { Json }
+import ./names { Directory, Name, has_no_repeats }
+
+// An entry as the engineer writes it, which is "west" or {"install": "P1"}.
+pub type Entry = remove(Name) | install(Installation)
+pub data Installation { install: Name }
+
+pub Entry is Json { tag = :untagged }
+
+// What a step does, and to which of the plan's members.
+pub type Action = remove(Size) | install(Size)
+
+pub data OrderError { message: Text }
+
+pub fn Action.member(self) -> Size {
+  match self {
+    :remove(at) | :install(at) => at
+  }
+}
+
+// Here and below, `names` has the frame's own members, and then the props from `first_prop` on.
+spec fn is_prop(name: Text, names: [Text], first_prop: Int) -> Bool {
+  any at, known in names { known == name and at >= first_prop }
+}
+
+spec fn installs(entries: [Entry], name: Text) -> Bool {
+  any entry in entries { entry is :install(prop) and prop.install == name }
+}
+
+// Whether an order names only known members, does nothing twice, installs only props, and removes
+// a prop only after installing it.
+pub spec fn is_acceptable(entries: [Entry], names: [Text], first_prop: Int) -> Bool {
+  has_no_repeats(entries) and every step, entry in entries {
+    match entry {
+      :remove(name) => names.has(name)
+        and (not is_prop(name, names, first_prop) or installs(entries[..step], name))
+      :install(prop) => is_prop(prop.install, names, first_prop)
+    }
+  }
+}
+
+pub spec fn Action.is_as_written(self, entry: Entry, names: [Text]) -> Bool {
+  match self {
+    :remove(at) => at < names.size and entry is :remove(name) and names[at] == name
+    :install(at) => at < names.size and entry is :install(prop) and names[at] == prop.install
+  }
+}
+
+// Whether only props are installed, and each of those before it's removed.
+pub spec fn is_in_sequence(actions: [Action], first_prop: Int) -> Bool {
+  every step, action in actions {
+    match action {
+      :remove(at) => at < first_prop or actions[..step].has(:install(at))
+      :install(at) => at >= first_prop
+    }
+  }
+}
+
+pub fn resolve(entries: [Entry], members: Directory, first_prop: Size) -> List<Action> {
+  require first_prop <= members.names.size
+  claim succeeds == is_acceptable(entries, members.names, first_prop)
+  claim if succeeds {
+    result.size == entries.size
+      and (every step, action in result { action.is_as_written(entries[step], members.names) })
+      and has_no_repeats(result)
+      and is_in_sequence(result, first_prop)
+  }
+
+  refuse_repeats(entries, members.names[first_prop..])
+  var actions = List<Action>(), installed = Set<Size>()
+  for entry in entries {
+    match entry {
+      :remove(name) => {
+        at = members.find(name) catch _ { fail refusal("there is no member named \"{name}\"") }
+        if at >= first_prop and not installed.has(at) {
+          fail refusal("prop \"{name}\" is removed before it is installed")
+        }
+
+        actions.push(:remove(at))
+      }
+      :install(Installation { install: name }) => {
+        at = members.find(name) catch _ { fail refusal("there is no prop named \"{name}\"") }
+        if at < first_prop {
+          fail refusal("member \"{name}\" is installed, but is not a prop")
+        }
+
+        installed.add(at)
+        actions.push(:install(at))
+      }
+    }
+  }
+
+  actions
+}
+
+fn refuse_repeats(entries: [Entry], props: [Text]) {
+  claim succeeds == has_no_repeats(entries)
+
+  var seen = Set<Entry>()
+  for entry in entries {
+    if seen.has(entry) { fail refusal(repeat_fault(entry, props)) }
+    seen.add(entry)
+  }
+}
+
+fn repeat_fault(entry: Entry, props: [Text]) -> Text {
+  match entry {
+    :remove(name) if props.has(name) => "prop \"{name}\" is removed more than once"
+    :remove(name) => "member \"{name}\" is named more than once"
+    :install(prop) => "\"{prop.install}\" is installed more than once"
+  }
+}
+
+fn refusal(fault: Str) -> OrderError { OrderError { message: "order: {fault}" } }
