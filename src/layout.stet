@@ -13,6 +13,9 @@ const largest_frame: F64 = 40_000
 
 const label_height: F64 = 32
 
+// The space for a support's mark, which hangs below its joint.
+const support_size = vec2(32.0, 22.0)
+
 pub data Label { center: Point, size: Point }
 
 pub data Layout {
@@ -65,7 +68,8 @@ fn in_unit_square(plan: Plan) -> List<Point> {
   points.map(point => (point - low) / longer_side)
 }
 
-// Puts each joint's name at the corner that is farthest from its members.
+// Puts each joint's name at the corner that is farthest from its members, and from a support's
+// mark.
 fn place_joint_names(plan: Plan, joints: [Point]) -> List<Point> {
   var directions = List.filled(joints.size, List<Point>())
   for member in plan.members {
@@ -73,6 +77,8 @@ fn place_joint_names(plan: Plan, joints: [Point]) -> List<Point> {
     directions[member.from].push(direction)
     directions[member.to].push(-direction)
   }
+
+  for support in plan.supports { directions[support].push(vec2(0.0, 1.0)) }
 
   corners = [vec2(1.0, -1.0), vec2(-1.0, -1.0), vec2(1.0, 1.0), vec2(-1.0, 1.0)]
   List.filled_by(joints.size, at => {
@@ -93,6 +99,11 @@ fn place_labels(plan: Plan, joints: [Point]) -> List<Label?> {
   var taken = Set<Cell>(), middles = Map<Cell, Int>()
   for joint in joints {
     taken.extend(cells_under(Label { center: joint, size: vec2(12.0, 12.0) }))
+  }
+
+  for support in plan.supports {
+    center = joints[support] + vec2(0.0, support_size.y / 2)
+    taken.extend(cells_under(Label { center, size: support_size }))
   }
 
   for member in plan.members {

@@ -1,5 +1,5 @@
 import ./plan { LooseJoint, Signed, parse }
-import ./samples { JointRow, MemberRow, frame_json, two_bays_json }
+import ./samples { JointRow, MemberRow, frame_json, two_bays_json, with_supports }
 
 // Lays out members that each go from one point to another, and are joined where their ends meet.
 fn layout_of(bars: [(Point, Point)]) -> Layout {
@@ -52,6 +52,13 @@ test "a joint's name keeps clear of a brace" {
   layout = layout_of([(vec2(0.0, 0.0), vec2(4.0, 3.0))])
   expect layout.joint_names[0].x < layout.joints[0].x
   expect layout.joint_names[1].x > layout.joints[1].x
+}
+
+test "a label keeps clear of a support's mark" {
+  joints: List<JointRow> = [("A", 0, 0), ("B", 0, 20), ("C", -2, -1.4), ("D", 2, -1.4)]
+  source = frame_json(joints, [("post", "A", "B", 0, 1), ("pipe", "C", "D", 0, 1)], [])
+  expect Layout(parse(source)).labels[1] is not none
+  expect Layout(parse(with_supports(source, ["A"]))).labels[1] is none
 }
 
 test "the smallest and the largest frames fit" {

@@ -1,19 +1,22 @@
 // Draws one step as an SVG picture.
 import markup
 import ./layout { Label, Layout, text_width }
+import ./plan { Plan }
 import ./ramp { css_color }
 import ./report { percent, step_title }
 import ./stage { Stage }
 
 const header_height: F64 = 92
 const legend_height: F64 = 76
+const key_row_height: F64 = 36
 const legend_width: F64 = 620
 const margin: F64 = 24
 
 pub fn svg(stage: Stage, layout: Layout) -> Text {
   ratios = List.filled_by(stage.loads.size, at => stage.utilization(at).ratio)
   width = page_width(stage, layout)
-  height = header_height + layout.size.y + legend_height
+  key_height = legend_height + if stage.plan.has_supports() { key_row_height } else { 0 }
+  height = header_height + layout.size.y + key_height
   step = "Step {step_title(stage.plan, stage.step)}"
   page: Html = """
     <svg xmlns="http://www.w3.org/2000/svg" width="{px(width)}" height="{px(height)}" viewBox="0 0 {px(width)} {px(height)}" font-family="sans-serif" font-size="11" fill="#1c2430">
@@ -25,9 +28,9 @@ pub fn svg(stage: Stage, layout: Layout) -> Text {
     <text y="76" font-size="13">{peak(stage, ratios)}</text>
     </g>
     <g transform="translate({px((width - layout.size.x) / 2)} {px(header_height)})">
-    {members(stage, layout, ratios)}{joints(stage, layout)}{labels(stage, layout, ratios)}</g>
-    <g transform="translate({px((width - legend_width) / 2)} {px(height - legend_height)})">
-    {legend()}</g>
+    {members(stage, layout, ratios)}{supports(stage.plan, layout)}{joints(stage, layout)}{labels(stage, layout, ratios)}</g>
+    <g transform="translate({px((width - legend_width) / 2)} {px(height - key_height)})">
+    {legend()}{ground_key(stage.plan)}</g>
     </svg>
 
     """
@@ -99,6 +102,20 @@ fn line(stage: Stage, layout: Layout, at: Int, color: Str, state: Str) -> Html {
     """
 }
 
+fn supports(plan: Plan, layout: Layout) -> List<Html> {
+  plan.supports.map(at => {
+    support_mark(layout.joints[at].x, layout.joints[at].y, "{plan.joints[at].name}: support")
+  })
+}
+
+// A triangle that stands on the ground, with its tip at this point.
+fn support_mark(x: F64, y: F64, tooltip: Str) -> Html {
+  """
+    <path class="support" d="M{px(x)} {px(y)}l11 20h-22zm-16 20h32" fill="#5b6675" stroke="#1c2430" stroke-width="2" stroke-linejoin="round"><title>{tooltip}</title></path>
+
+    """
+}
+
 // A joint fades once no standing member reaches it.
 fn joints(stage: Stage, layout: Layout) -> List<Html> {
   var is_used = List.filled(layout.joints.size, false)
@@ -165,6 +182,16 @@ fn legend() -> Html {
     <text x="400" y="37">removed now</text>
     <path d="M490 33h33" stroke="#c3c9d2" stroke-width="2" stroke-dasharray="7 6"/>
     <text x="530" y="37">removed earlier</text>
+
+    """
+}
+
+// The key's second row, which only a plan with supports has.
+fn ground_key(plan: Plan) -> Html {
+  if not plan.has_supports() { return "" }
+
+  """
+    {support_mark(26, 72, "support")}<text x="50" y="87">support, on the ground</text>
 
     """
 }

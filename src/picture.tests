@@ -1,6 +1,6 @@
 import ./drawn { expect_color }
 import ./plan { parse }
-import ./samples { two_bays_json }
+import ./samples { two_bays_json, with_supports }
 
 fn last_picture(source: Str) -> Text {
   var stage = Stage.intact(parse(source))
@@ -72,4 +72,19 @@ test "the legend's colors and marks are where their utilizations are" {
   for (x, used) in [(10, 0), (85, 25), (160, 50), (235, 75), (310, 100)] {
     expect picture.contains("<text x=\"{x}\" y=\"54\" text-anchor=\"middle\">{used}%<")
   }
+}
+
+// The tooltips of the marks of one class, in the frame and then in the key.
+fn marks(picture: Str, class: Str) -> List<Text> {
+  picture.lines().filter(line => line.starts_with("<path class=\"{class}\"")).map(line => {
+    (_, some(rest)) = line.cut_text("<title>") else panic("a mark has a tooltip")
+    Text(rest.cut('<').0)
+  })
+}
+
+test "each support is marked, even once nothing stands on it, and the key explains the mark" {
+  picture = last_picture(with_supports(two_bays_json(["east"]), ["C", "A"]))
+  expect marks(picture, "support") == ["C: support", "A: support", "support"]
+  expect picture.contains(">support, on the ground<")
+  expect not last_picture(two_bays_json(["east"])).contains("support")
 }
