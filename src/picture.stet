@@ -1,6 +1,7 @@
 // Draws one step as an SVG picture.
 import markup
-import ./layout { Label, Layout, text_width }
+import vectors { vec2 }
+import ./layout { Label, Layout, Point, text_width }
 import ./plan { Plan }
 import ./ramp { css_color }
 import ./report { percent, step_title }
@@ -28,7 +29,7 @@ pub fn svg(stage: Stage, layout: Layout) -> Text {
     <text y="76" font-size="13">{peak(stage, ratios)}</text>
     </g>
     <g transform="translate({px((width - layout.size.x) / 2)} {px(header_height)})">
-    {members(stage, layout, ratios)}{supports(stage.plan, layout)}{joints(stage, layout)}{labels(stage, layout, ratios)}</g>
+    {props(stage, layout, ratios)}{members(stage, layout, ratios)}{supports(stage.plan, layout)}{joints(stage, layout)}{labels(stage, layout, ratios)}</g>
     <g transform="translate({px((width - legend_width) / 2)} {px(height - key_height)})">
     {legend()}{ground_key(stage.plan)}</g>
     </svg>
@@ -72,12 +73,37 @@ fn is_just_removed(stage: Stage, at: Size) -> Bool {
   stage.step > 0 and stage.plan.order[stage.step - 1] == :remove(at)
 }
 
+fn color_of(stage: Stage, ratios: [F64], at: Size) -> Text {
+  if stage.is_standing[at] { return css_color(ratios[at]) }
+  if is_just_removed(stage, at) { "#1c2430" } else { "#c3c9d2" }
+}
+
+// A prop has a line as a member does, and rungs across it. They're wider than any line, so they
+// still show if a member runs between the same two joints.
+fn props(stage: Stage, layout: Layout, ratios: [F64]) -> List<Html> {
+  var drawn = List<Html>()
+  for at, member in stage.plan.members {
+    if member.is_prop and not stage.is_waiting[at] {
+      (from, to) = (layout.joints[member.from], layout.joints[member.to])
+      drawn.push(rungs(from, to, color_of(stage, ratios, at), "{member.name}: prop"))
+    }
+  }
+
+  drawn
+}
+
+fn rungs(from: Point, to: Point, color: Str, tooltip: Str) -> Html {
+  """
+    <path class="prop" d="M{px(from.x)} {px(from.y)}L{px(to.x)} {px(to.y)}" stroke="{color}" stroke-width="23" stroke-dasharray="3 10"><title>{tooltip}</title></path>
+
+    """
+}
+
 // The most used members are drawn last, so that others can't hide them.
 fn members(stage: Stage, layout: Layout, ratios: [F64]) -> Html {
   removed = stage.plan.order[..stage.step].filter_map(action => {
     :remove(at) = action else return none
-    color = if is_just_removed(stage, at) { "#1c2430" } else { "#c3c9d2" }
-    some(line(stage, layout, at, color, "removed"))
+    some(line(stage, layout, at, color_of(stage, ratios, at), "removed"))
   })
 
   standing = standing_by_use(stage, ratios).map(at => {
@@ -103,15 +129,13 @@ fn line(stage: Stage, layout: Layout, at: Int, color: Str, state: Str) -> Html {
 }
 
 fn supports(plan: Plan, layout: Layout) -> List<Html> {
-  plan.supports.map(at => {
-    support_mark(layout.joints[at].x, layout.joints[at].y, "{plan.joints[at].name}: support")
-  })
+  plan.supports.map(at => support_mark(layout.joints[at], "{plan.joints[at].name}: support"))
 }
 
-// A triangle that stands on the ground, with its tip at this point.
-fn support_mark(x: F64, y: F64, tooltip: Str) -> Html {
+// A triangle that stands on the ground.
+fn support_mark(tip: Point, tooltip: Str) -> Html {
   """
-    <path class="support" d="M{px(x)} {px(y)}l11 20h-22zm-16 20h32" fill="#5b6675" stroke="#1c2430" stroke-width="2" stroke-linejoin="round"><title>{tooltip}</title></path>
+    <path class="support" d="M{px(tip.x)} {px(tip.y)}l11 20h-22zm-16 20h32" fill="#5b6675" stroke="#1c2430" stroke-width="2" stroke-linejoin="round"><title>{tooltip}</title></path>
 
     """
 }
@@ -190,8 +214,17 @@ fn legend() -> Html {
 fn ground_key(plan: Plan) -> Html {
   if not plan.has_supports() { return "" }
 
+  prop: Html = if plan.members.any(member => member.is_prop) { prop_key() } else { "" }
   """
-    {support_mark(26, 72, "support")}<text x="50" y="87">support, on the ground</text>
+    {support_mark(vec2(26.0, 72.0), "support")}<text x="50" y="87">support, on the ground</text>
+    {prop}
+    """
+}
+
+fn prop_key() -> Html {
+  """
+    {rungs(vec2(210.0, 83.0), vec2(252.0, 83.0), "#5b6675", "prop")}<path d="M206 83h50" stroke="#5b6675" stroke-width="9" stroke-linecap="round"/>
+    <text x="270" y="87">temporary prop, colored as a member is</text>
 
     """
 }

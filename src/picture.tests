@@ -1,6 +1,6 @@
 import ./drawn { expect_color }
 import ./plan { parse }
-import ./samples { two_bays_json, with_supports }
+import ./samples { bar_json, loaded_portal_json, two_bays_json, with_props, with_supports }
 
 fn last_picture(source: Str) -> Text {
   var stage = Stage.intact(parse(source))
@@ -87,4 +87,55 @@ test "each support is marked, even once nothing stands on it, and the key explai
   expect marks(picture, "support") == ["C: support", "A: support", "support"]
   expect picture.contains(">support, on the ground<")
   expect not last_picture(two_bays_json(["east"])).contains("support")
+}
+
+// Each step's picture of the loaded portal, with a prop that reaches well outside it.
+fn propped_pictures(order: Str) -> List<Text> {
+  portal =
+    loaded_portal_json(200, ["A", "D", "F"], order).replace(`"x": 4, "y": 0`, `"x": 9, "y": -2`)
+  var stage = Stage.intact(parse(with_props(portal, [bar_json("P1", "F", "C", 3, 150)])))
+  layout = Layout(stage.plan)
+  var pictures: List<Text> = [svg(stage, layout)]
+  while not stage.is_last() {
+    _ = stage.advance()
+    pictures.push(svg(stage, layout))
+  }
+
+  pictures
+}
+
+test "a prop is drawn once it's in, with rungs and the color of its utilization" {
+  [before, installed, loaded, removed] = propped_pictures(`{"install": "P1"}, "east", "P1"`) else {
+    panic("there are three steps")
+  }
+
+  expect not before.contains("P1") and marks(before, "prop") == ["prop"]
+  expect before.contains(">temporary prop, colored as a member is<")
+  for picture in [installed, loaded, removed] {
+    expect marks(picture, "prop") == ["P1: prop", "prop"]
+  }
+
+  expect installed.contains(">Step 1 of 3: install P1<")
+  expect strokes(installed).has("#2446b8 P1: 0.0%")
+  expect strokes(loaded).has("#e9c400 P1: 50.0%")
+  expect strokes(removed).has("#1c2430 P1: removed")
+}
+
+test "a prop's coming and going changes neither the scale nor the position" {
+  frames = propped_pictures(`{"install": "P1"}, "east", "P1"`).map(picture => {
+    lines = picture.lines()
+    fixed = lines.filter(
+      line => line.starts_with("<svg ")
+        or (line.starts_with("<g transform") and not line.contains("<rect"))
+    )
+    circles = lines.filter(line => line.starts_with("<circle ")).map(line => line.cut_text(" r=").0)
+    (fixed + circles).join("\n")
+  })
+
+  expect frames[0].count("<circle ") == 5
+  for frame in frames { expect frame == frames[0] }
+}
+
+test "the key doesn't explain props in a plan that has none" {
+  expect not last_picture(with_supports(two_bays_json([]), ["A"])).contains("prop")
 }

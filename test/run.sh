@@ -28,6 +28,10 @@ expect_exit 1 "$PROGRAM" "$examples/annex-unsafe.json" steps
 expect_text err 'halted before step 4: removing col-C1 would overload beam-BC1'
 [ "$(echo steps/*)" = "steps/step-000.svg steps/step-001.svg steps/step-002.svg steps/step-003.svg" ]
 
+expect_exit 0 "$PROGRAM" "$examples/annex-propped.json" steps
+expect_text out 'Props left standing: P1.'
+expect_text steps/step-005.svg 'P1: prop'
+
 expect_exit 2 "$PROGRAM" missing steps
 expect_text err 'no such file or folder'
 
