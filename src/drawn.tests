@@ -1,6 +1,6 @@
 // Compares a saved picture with the model.
 import vectors { vec2 }
-import ./model { Bar, Step, expect_percent, expect_worst_force, largest }
+import ./model { Bar, Frame, Step, expect_percent, expect_worst_force, largest }
 
 type Point = vectors.Vec2<F64>
 
@@ -79,7 +79,7 @@ fn ends_of(bar: Bar, joints: Map<Text, Point>) -> (Point, Point) {
   (joints["j{bar.ends()[0]}"], joints["j{bar.ends()[1]}"])
 }
 
-// Each member is drawn once, between its own joints, and above the ones that are less used.
+// Each listed member is drawn once, between its own joints, and above the ones that are less used.
 fn expect_members(lines: [Str], bars: [Bar], step: Step) {
   joints = joints_of(lines)
   var drawn = List<Int>(), highest = -1.0
@@ -93,7 +93,30 @@ fn expect_members(lines: [Str], bars: [Bar], step: Step) {
     highest = ratio
   }
 
-  expect drawn.sorted() == List.filled_by(bars.size, at => Int(at))
+  expect drawn.sorted() == step.listed(bars)
+}
+
+// The marks of one class on the frame itself, without the one in the key.
+fn marks_of(lines: [Str], class: Str) -> List<Str> {
+  lines.filter(line => line.starts_with("<path class=\"{class}\"") and line.contains(": {class}<"))
+}
+
+// Each support is marked at its joint, and each listed prop has rungs along it, in its own color.
+fn expect_marks(lines: [Str], frame: Frame, step: Step) {
+  joints = joints_of(lines)
+  tips = frame.supports.map(joint => joints["j{joint}"])
+  expect marks_of(lines, "support").map(mark => between(mark, `d="M`, "l"))
+    == tips.map(tip => "{tip.x} {tip.y}")
+
+  props = step.listed(frame.bars).filter(at => frame.bars[at].prop is not none)
+  marks = marks_of(lines, "prop")
+  expect marks.map(mark => member_named(between(mark, "<title>", ":"))) == props
+  for index, at in props {
+    (from, to) = ends_of(frame.bars[at], joints)
+    expect attribute(marks[index], "d") == "M{from.x} {from.y}L{to.x} {to.y}"
+    own = lines.first_where(line => line.starts_with("<line ") and line.contains(">m{at}:"))
+    expect own is some(line) and attribute(marks[index], "stroke") == attribute(line, "stroke")
+  }
 }
 
 // Only the used joints are drawn, and one is faint once no standing member reaches it.
@@ -146,11 +169,13 @@ fn expect_peak(picture: Str, bars: [Bar], step: Step) {
 }
 
 // `has_room` says which members the layout has a label for.
-pub fn expect_picture(picture: Str, bars: [Bar], step: Step, has_room: [Bool]) {
+pub fn expect_picture(picture: Str, frame: Frame, step: Step, has_room: [Bool]) {
+  bars = frame.bars
   lines = picture.lines()
   expect picture.contains(">Step {step.title}<")
   expect_peak(picture, bars, step)
   expect_members(lines, bars, step)
+  expect_marks(lines, frame, step)
   expect_joints(lines, bars, step)
   expect expect_labels(lines, bars, step) == List
     .filled_by(bars.size, at => Int(at))

@@ -8,7 +8,7 @@ import server/scenarios {
 }
 import ./drawn { expect_picture }
 import ./layout { Layout }
-import ./model { Bar, Bars, demolition, plan_json, random_bars }
+import ./model { Bars, Corner, Frame, demolition, plan_json, random_bars, random_propped_frame }
 import ./plan { Signed }
 import ./printed { expect_report, expected_stderr }
 import ./samples {
@@ -779,45 +779,92 @@ test "an order that removes a prop before installing it is refused" with scenari
   })
 }
 
-fn expect_as_modeled(bars: [Bar]) {
-  outcome = demolition(bars)
-  write_file("plan", plan_json(bars))
+fn saved_picture(step: Int) -> Text? { read_file("out/step-{step.zero_pad(3)}.svg") }
+
+fn expect_as_modeled(frame: Frame) {
+  outcome = demolition(frame)
+  write_file("plan", plan_json(frame))
   result = run_command("plan out")
   expect result.exit_code == if outcome.refused is none { 0 } else { 1 }
-  expect result.stderr == expected_stderr(bars, outcome)
-  expect_report(result.stdout, bars, outcome)
+  expect result.stderr == expected_stderr(frame, outcome)
+  expect_report(result.stdout, frame, outcome)
 
-  has_room = Layout(plan.parse(plan_json(bars))).labels.map(label => label is not none)
+  has_room = Layout(plan.parse(plan_json(frame))).labels.map(label => label is not none)
   for number, step in outcome.shown {
-    picture = read_file("out/step-00{number}.svg") else panic("step {number} wasn't saved")
-    expect_picture(picture, bars, step, has_room)
+    picture = saved_picture(number) else panic("step {number} wasn't saved")
+    expect_picture(picture, frame, step, has_room)
   }
 
-  for number in outcome.shown.size..10 { expect read_file("out/step-00{number}.svg") is none }
+  for number in outcome.shown.size..17 { expect saved_picture(number) is none }
 }
 
 test "all that a run shows agrees with a plain model" (bars: Bars) with scenarios {
-  scenarios.run(main, autostart: false, () => expect_as_modeled(bars))
+  scenarios.run(main, autostart: false, () => expect_as_modeled(Frame.of(bars, [])))
 }
 
 // Generated frames tend to be small, so these make sure of longer runs, with every kind of ending.
 test "longer runs agree with the model, however they end" with scenarios {
   set_time_limit(120s)
   var rng = random.new(1)
-  frames = List.filled_by(150, _ => random_bars(edit rng))
-  scenarios.run(main, autostart: false, () => for bars in frames { expect_as_modeled(bars) })
+  frames = List.filled_by(150, _ => Frame.of(random_bars(edit rng), []))
+  scenarios.run(main, autostart: false, () => for frame in frames { expect_as_modeled(frame) })
 
   var endings = Set<Text>()
-  for bars in frames {
-    outcome = demolition(bars)
+  for frame in frames {
+    outcome = demolition(frame)
     if 0 < outcome.shown.size < 4 { continue }
     endings.add(match outcome.refused {
       none => "done"
       some(step) if step.removed is none => "unsafe at first"
       some(step) if step.is_stranded() => "stranded"
-      some(step) => if step.overloaded(bars).size == 1 { "one overload" } else { "several" }
+      some(step) => if step.overloaded(frame.bars).size == 1 { "one overload" } else { "several" }
     })
   }
 
   expect endings == Set.of<Text>(["done", "unsafe at first", "stranded", "one overload", "several"])
+}
+
+test "a run with supports and props agrees with the model" (bars: Bars, on_ground: List<Corner>)
+    with scenarios {
+  frame = Frame.of(bars, on_ground.map(joint => Int(joint)))
+  scenarios.run(main, autostart: false, () => expect_as_modeled(frame))
+}
+
+// The things that happen in a run because of its supports and props.
+fn events_of(frame: Frame) -> List<Text> {
+  outcome = demolition(frame)
+  var events = List<Text>()
+  for step in outcome.shown {
+    if step.is_grounded { events.push("to the ground") }
+    if step.removed is some(at) and frame.bars[at].prop is not none { events.push("prop out") }
+    if step.fractions.any((at, _) => frame.bars[at].prop is not none) { events.push("prop shares") }
+  }
+
+  step = outcome.refused else return events + ["done"]
+  overloaded = step.overloaded(frame.bars)
+  if overloaded.any(at => frame.bars[at].prop is not none) { events.push("prop overloaded") }
+  if step.installed is not none { return events + ["{step.in_the_air.size} in the air"] }
+  if step.unheld(frame).is_empty() { return events }
+  if step.removed is none { return events + ["unheld at first"] }
+  events + [if overloaded.is_empty() { "unheld" } else { "unheld and overloaded" }]
+}
+
+test "longer runs with supports and props agree with the model, whatever happens" with scenarios {
+  set_time_limit(120s)
+  var rng = random.new(1)
+  frames = List.filled_by(300, _ => random_propped_frame(edit rng))
+  scenarios.run(main, autostart: false, () => for frame in frames { expect_as_modeled(frame) })
+
+  expect Set.of(frames.flat_map(frame => events_of(frame))) == Set.of<Text>([
+    "done",
+    "to the ground",
+    "prop shares",
+    "prop out",
+    "prop overloaded",
+    "1 in the air",
+    "2 in the air",
+    "unheld at first",
+    "unheld",
+    "unheld and overloaded",
+  ])
 }

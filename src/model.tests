@@ -2,7 +2,7 @@
 import random
 
 // There are five joints, so that members often meet, and sometimes at both ends.
-type Corner = Int where 0 <= it < 5
+pub type Corner = Int where 0 <= it < 5
 type Offset = Int where 1 <= it < 5
 type Small = Int where 1 <= it <= 9
 type Amount = Int where -40 <= it <= 40
@@ -16,9 +16,44 @@ pub data Bar {
   strengths: [Small; 3],
   loads: Entries,
   rank: u8?,
+  prop: Prop? = none,
 }
 
+// A prop goes in at its own rank, if it has one, and never comes out before that.
+pub data Prop { rank: u8? }
+
 pub type Bars = List<Bar> where 1 <= it.size <= 8
+
+// The members come before the props.
+pub data Frame { bars: List<Bar>, supports: List<Int> }
+
+// Makes a frame that is accepted, by leaving out unused supports and the loads on props. The first
+// bar is a member, and so are all the rest if there are no supports.
+pub fn Frame.of(drafts: [Bar], on_ground: [Int]) -> Frame {
+  supports = on_ground.filter(joint => drafts.any(bar => bar.ends().has(joint)))
+  var members = List<Bar>(), props = List<Bar>()
+  for at, bar in drafts {
+    if bar.prop is none or at == 0 or supports.is_empty() {
+      members.push(Bar { ..bar, prop: none })
+    } else {
+      props.push(Bar { ..bar, loads: [] })
+    }
+  }
+
+  Frame { bars: members + props, supports: Set.of(supports).keys() }
+}
+
+pub fn random_propped_frame(edit rng: random.Rng) -> Frame {
+  var bars = random_bars(edit rng)
+  prop_chance = rng.float()  // A frame that is mostly props has ends that nothing reaches.
+  for edit bar in bars {
+    if rng.chance(prop_chance) {
+      bar.prop = Prop { rank: if rng.chance(0.85) { u8(rng.below(256)) } else { none } }
+    }
+  }
+
+  Frame.of(bars, List.filled_by(rng.between(1, 3), _ => rng.below(5)))
+}
 
 pub fn random_bars(edit rng: random.Rng) -> List<Bar> {
   List.filled_by(rng.between(2, 8), _ => Bar {
@@ -48,11 +83,21 @@ pub fn Bar.ratios(self, load: [F64]) -> List<F64> {
 
 pub fn largest(ratios: [F64]) -> F64 { max(ratios[0], max(ratios[1], ratios[2])) }
 
-pub fn order_of(bars: [Bar]) -> List<Int> {
-  List
-    .filled_by(bars.size, at => Int(at))
-    .filter(at => bars[at].rank is not none)
-    .sorted_by(at => bars[at].rank else panic("it has a rank"))
+type Move = remove(Int) | install(Int)
+
+fn order_of(bars: [Bar]) -> List<Move> {
+  var ranked = List<(u8, Move)>()
+  for at, bar in bars {
+    var earliest = u8(0)
+    if bar.prop is some(prop) {
+      earliest = prop.rank else continue
+      ranked.push((earliest, :install(at)))
+    }
+
+    if bar.rank is some(rank) { ranked.push((max(rank, earliest), :remove(at))) }
+  }
+
+  ranked.sorted_by(((rank, _)) => rank).map(((_, move)) => move)
 }
 
 fn forces_json(amounts: [F64]) -> Text {
@@ -60,14 +105,16 @@ fn forces_json(amounts: [F64]) -> Text {
 }
 
 // Member n is named "mn", and joint n "jn". The members' loads are mixed together.
-pub fn plan_json(bars: [Bar]) -> Text {
+pub fn plan_json(frame: Frame) -> Text {
+  bars = frame.bars
   joints = List.filled_by(5, at => "\{\"name\": \"j{at}\", \"x\": {at}, \"y\": {at * at % 5}}")
-  var members = List<Text>(), loads = List<Text>()
+  var members = List<Text>(), props = List<Text>(), loads = List<Text>()
   for at, bar in bars {
     ends = "\"from\": \"j{bar.ends()[0]}\", \"to\": \"j{bar.ends()[1]}\""
     capacity = forces_json(List.filled_by(3, force => bar.capacity(force)))
     strength = "\"stiffness\": {bar.stiffness}, \"capacity\": \{{capacity}}"
-    members.push("\{\"name\": \"m{at}\", {ends}, {strength}}")
+    edit list = if bar.prop is none { members } else { props }
+    list.push("\{\"name\": \"m{at}\", {ends}, {strength}}")
   }
 
   for round in 0..3 {
@@ -77,59 +124,128 @@ pub fn plan_json(bars: [Bar]) -> Text {
     }
   }
 
-  removals = order_of(bars).map(at => "\"m{at}\"")
+  order = order_of(bars).map(move => match move {
+    :remove(at) => "\"m{at}\""
+    :install(at) => "\{\"install\": \"m{at}\"}"
+  })
+
+  supports = frame.supports.map(joint => "\"j{joint}\"")
+  var optional = ""
+  if not supports.is_empty() { optional += "\"supports\": [{supports.join(",")}]," }
+  if not props.is_empty() { optional += "\"props\": [{props.join(",")}]," }
   """
-    \{"joints": [{joints.join(",")}], "members": [{members.join(",")}],
-     "loads": [{loads.join(",")}], "order": [{removals.join(",")}]}
+    \{"joints": [{joints.join(",")}], "members": [{members.join(",")}], {optional}
+     "loads": [{loads.join(",")}], "order": [{order.join(",")}]}
     """
 }
 
 pub data Step {
   // As in "1 of 2: remove m0".
   title: Text,
-  removed: Int?,
-  carried: List<F64>,
+  removed: Int? = none,
+  installed: Int? = none,
+  carried: List<F64> = [],
   // The part of that load which each neighbor takes.
-  fractions: Map<Int, F64>,
+  fractions: Map<Int, F64> = Map(),
+  is_grounded: Bool = false,
   // The forces in each member that is standing.
   loads: Map<Int, List<F64>>,
+  // The props that haven't been installed.
+  waiting: List<Int>,
+  // The ends of the installed prop that have nothing to bear on.
+  in_the_air: List<Int> = [],
 }
 
 pub data Outcome { shown: List<Step>, refused: Step? }
 
-pub fn Step.overloaded(self, bars: [Bar]) -> List<Int> {
-  @loads.keys().filter(at => largest(bars[at].ratios(@loads[at])) > 1)
+pub fn Step.standing(self) -> List<Int> { @loads.keys().sorted() }
+
+// The members, and the props that have been installed.
+pub fn Step.listed(self, bars: [Bar]) -> List<Int> {
+  List.filled_by(bars.size, at => Int(at)).filter(at => not @waiting.has(at))
 }
 
-pub fn Step.is_stranded(self) -> Bool { @fractions.is_empty() and @carried.any(force => force > 0) }
+pub fn Step.overloaded(self, bars: [Bar]) -> List<Int> {
+  @standing().filter(at => largest(bars[at].ratios(@loads[at])) > 1)
+}
 
-fn after_removing(bars: [Bar], before: Step, removed: Int, title: Str) -> Step {
+pub fn Step.is_stranded(self) -> Bool {
+  @fractions.is_empty() and not @is_grounded and @carried.any(force => force > 0)
+}
+
+fn Bar.meets(self, other: Bar) -> Bool { @ends().any(end => other.ends().has(end)) }
+
+pub fn Step.unheld(self, frame: Frame) -> List<Int> {
+  if frame.supports.is_empty() { return [] }
+
+  bars = frame.bars
+  var held = @standing().filter(at => bars[at].ends().any(end => frame.supports.has(end)))
+  for _ in bars {
+    held = @standing().filter(at => held.any(other => bars[at].meets(bars[other])))
+  }
+
+  @standing().filter(at => not held.has(at))
+}
+
+fn Step.is_safe(self, frame: Frame) -> Bool {
+  @overloaded(frame.bars).is_empty()
+    and not @is_stranded()
+    and @unheld(frame).is_empty()
+    and @in_the_air.is_empty()
+}
+
+fn after_removing(frame: Frame, before: Step, removed: Int, title: Str) -> Step {
+  bars = frame.bars
   var loads = copy before.loads, fractions = Map<Int, F64>()
   carried = before.loads[removed]
   loads.retain((at, _) => at != removed)
-  near = loads.keys().filter(at => bars[at].ends().any(end => bars[removed].ends().has(end)))
+  near = loads.keys().sorted().filter(at => bars[at].meets(bars[removed]))
   total = near.sum(at => bars[at].stiffness)
   for at in near {
     fractions[at] = F64(bars[at].stiffness) / F64(total)
     for force in 0..3 { loads[at][force] += carried[force] * fractions[at] }
   }
 
-  Step { title, removed, carried, fractions, loads }
+  is_grounded = near.is_empty() and not frame.supports.is_empty()
+  Step { title, removed, carried, fractions, is_grounded, loads, waiting: before.waiting }
 }
 
-pub fn demolition(bars: [Bar]) -> Outcome {
-  order = order_of(bars)
-  var loads = Map<Int, List<F64>>(), shown = List<Step>()
-  for at, bar in bars {
-    loads[at] = List.filled_by(3, force => F64(bar.loads.sum(entry => entry[force]).abs()))
+fn after_installing(frame: Frame, before: Step, installed: Int, title: Str) -> Step {
+  var loads = copy before.loads
+  loads[installed] = [0, 0, 0]
+  in_the_air = frame.bars[installed].ends().filter(end => {
+    not frame.supports.has(end) and not before.standing().any(at => frame.bars[at].ends().has(end))
+  })
+
+  Step {
+    title,
+    installed,
+    loads,
+    waiting: before.waiting.filter(at => at != installed),
+    in_the_air,
+  }
+}
+
+pub fn demolition(frame: Frame) -> Outcome {
+  order = order_of(frame.bars)
+  var loads = Map<Int, List<F64>>(), waiting = List<Int>(), shown = List<Step>()
+  for at, bar in frame.bars {
+    if bar.prop is none {
+      loads[at] = List.filled_by(3, force => F64(bar.loads.sum(entry => entry[force]).abs()))
+    } else {
+      waiting.push(at)
+    }
   }
 
-  title = "0 of {order.size}: intact frame"
-  var step = Step { title, removed: none, carried: [], fractions: Map(), loads }
-  while step.overloaded(bars).is_empty() and not step.is_stranded() {
+  var step = Step { title: "0 of {order.size}: intact frame", loads, waiting }
+  while step.is_safe(frame) {
     shown.push(step)
     next = order.get(shown.size - 1) else return Outcome { shown, refused: none }
-    step = after_removing(bars, step, next, "{shown.size} of {order.size}: remove m{next}")
+    number = "{shown.size} of {order.size}"
+    step = match next {
+      :remove(at) => after_removing(frame, step, at, "{number}: remove m{at}")
+      :install(at) => after_installing(frame, step, at, "{number}: install m{at}")
+    }
   }
 
   Outcome { shown, refused: step }

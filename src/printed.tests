@@ -1,6 +1,6 @@
 // Compares what the command prints with the model.
 import ./model {
-  Bar, Outcome, Step, expect_force, expect_percent, expect_worst_force, forces, largest,
+  Bar, Frame, Outcome, Step, expect_force, expect_percent, expect_worst_force, forces, largest,
 }
 
 fn words_of(line: Str) -> List<Text> { line.words().map(word => Text(word)) }
@@ -12,13 +12,18 @@ fn expect_forces(cells: [Text], load: [F64]) {
 
 fn expect_handover(table: Str, step: Step) {
   rows = table.lines().map(line => words_of(line))
-  expect rows.size == step.fractions.size + 3
+  expect rows.size == step.fractions.size + if step.is_grounded { 4 } else { 3 }
   expect rows[0] == ["handed", "to", "share", "axial", "shear", "moment"]
   for index, at in step.fractions.keys() {
     row = rows[index + 1]
     expect row[0] == "m{at}"
     expect_percent(row[1], step.fractions[at])
     expect_forces(row[2..], step.carried.map(force => force * step.fractions[at]))
+  }
+
+  if step.is_grounded {
+    expect rows[1][..2] == ["(ground)", "100.0%"]
+    expect_forces(rows[1][2..], step.carried)
   }
 
   (sum, removed) = (rows[rows.size - 2], rows[rows.size - 1])
@@ -29,9 +34,10 @@ fn expect_handover(table: Str, step: Step) {
 
 fn expect_utilizations(table: Str, bars: [Bar], step: Step) {
   rows = table.lines().map(line => words_of(line))
-  expect rows.size == bars.size + 1
+  expect rows.size == step.listed(bars).size + 1
   expect rows[0] == ["member", "axial", "shear", "moment", "utilization", "set", "by"]
-  for at, row in rows[1..] {
+  for index, at in step.listed(bars) {
+    row = rows[index + 1]
     expect row[0] == "m{at}"
     load = step.loads.get(at) else {
       expect row[1..] == ["0.000", "0.000", "0.000", "removed"]
@@ -56,9 +62,11 @@ fn expect_stranded(details: Str, step: Step) {
   }
 }
 
-fn expect_overloads(details: Str, bars: [Bar], step: Step) {
+fn expect_unsafe(details: Str, frame: Frame, step: Step) {
+  bars = frame.bars
   var lines = details.lines()
-  for at, load in step.loads {
+  for at in step.standing() {
+    load = step.loads[at]
     for force, ratio in bars[at].ratios(load) {
       if ratio <= 1 { continue }
 
@@ -72,39 +80,71 @@ fn expect_overloads(details: Str, bars: [Bar], step: Step) {
     }
   }
 
-  expect lines.is_empty()
+  expect lines.map(line => Text(line))
+    == step.unheld(frame).map(at => "m{at} would have no path to the ground.")
 }
 
-pub fn expect_report(report: Str, bars: [Bar], outcome: Outcome) {
+fn names_of(members: [Int]) -> Text { members.map(at => "m{at}").join(", ") }
+
+fn expected_ending(frame: Frame, last: Step) -> Text {
+  done = "Done. No member is above capacity at any step.\n"
+  if frame.supports.is_empty() { return done }
+
+  held = "Every standing member has a path to the ground at every step.\n"
+  props = last.standing().filter(at => frame.bars[at].prop is not none)
+  done + held + if props.is_empty() { "" } else { "Props left standing: {names_of(props)}.\n" }
+}
+
+pub fn expect_report(report: Str, frame: Frame, outcome: Outcome) {
   var blocks = report.split_text("\n\n").list()
   expect blocks.remove(0).starts_with("Demolition sequence\n")
   for step in outcome.shown {
     expect blocks.remove(0) == "== Step {step.title}"
     if step.removed is not none { expect_handover(blocks.remove(0), step) }
-    expect_utilizations(blocks.remove(0), bars, step)
+    expect_utilizations(blocks.remove(0), frame.bars, step)
   }
 
   refused = outcome.refused else {
-    expect blocks == ["Done. No member is above capacity at any step.\n"]
+    expect blocks.size == 1
+      and blocks[0] == expected_ending(frame, outcome.shown[outcome.shown.size - 1])
     return
   }
 
   expect blocks.size == 2 and blocks[0] == "== HALTED before step {refused.title}"
-  if refused.is_stranded() {
+  if refused.installed is some(at) {
+    lines = refused.in_the_air.map(end => "m{at} would have nothing to bear on at joint j{end}.\n")
+    expect blocks[1] == lines.join("")
+  } else if refused.is_stranded() {
     expect_stranded(blocks[1], refused)
   } else {
-    expect_overloads(blocks[1], bars, refused)
+    expect_unsafe(blocks[1], frame, refused)
   }
 }
 
-pub fn expected_stderr(bars: [Bar], outcome: Outcome) -> Text {
-  refused = outcome.refused else return ""
-  cause = if refused.removed is some(at) { "removing m{at}" } else { "the intact frame's loads" }
-  effect = if refused.is_stranded() {
-    "leave its load with no neighbor to take it"
-  } else {
-    "overload {refused.overloaded(bars).map(at => "m{at}").join(", ")}"
+fn expected_reason(frame: Frame, refused: Step) -> Text {
+  if refused.installed is some(at) {
+    ends = refused.in_the_air.map(end => "joint j{end}").join(" or ")
+    return "installing m{at} would leave it with nothing to bear on at {ends}"
   }
 
-  "stress-frames: halted before step {outcome.shown.size}: {cause} would {effect}\n"
+  (overloaded, unheld) = (refused.overloaded(frame.bars), refused.unheld(frame))
+  intact = if unheld.is_empty() { "the intact frame's loads" } else { "the intact frame" }
+  cause: Text = if refused.removed is some(at) { "removing m{at}" } else { intact }
+  overload = "overload {names_of(overloaded)}"
+  leave = "leave {names_of(unheld)} with no path to the ground"
+  if refused.is_stranded() {
+    return "{cause} would leave its load with no neighbor to take it"
+  }
+
+  if unheld.is_empty() { return "{cause} would {overload}" }
+  if overloaded.is_empty() {
+    "{cause} would {leave}"
+  } else {
+    "{cause} would {overload} and {leave}"
+  }
+}
+
+pub fn expected_stderr(frame: Frame, outcome: Outcome) -> Text {
+  refused = outcome.refused else return ""
+  "stress-frames: halted before step {outcome.shown.size}: {expected_reason(frame, refused)}\n"
 }
