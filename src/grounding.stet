@@ -1,4 +1,6 @@
 // Finds the standing members that have no path to the ground.
+part proofs/grounding
+
 import graph
 import ./plan { Member, Plan }
 
@@ -49,8 +51,21 @@ pub fn find_unheld(plan: Plan, is_standing: [Bool]) -> List<Size> {
   if not plan.has_supports() { return [] }
 
   grounded = grounded_joints(plan, is_standing)
+  prove every at, member in plan.members {
+    if is_standing[at] { is_held(plan, is_standing, at) == grounded.has(member.from) }
+  } by {
+    held_just_if_found(plan, is_standing, grounded.keys(), at)
+  }
+
   var unheld = List<Size>()
   for at, member in plan.members {
+    invariant every found in unheld { found < at and is_unheld(plan, is_standing, found) }
+    invariant every done in 0..at {
+      if is_unheld(plan, is_standing, done) { unheld.has(done) }
+    }
+
+    invariant every place in 1..unheld.size { unheld[place - 1] < unheld[place] }
+
     if is_standing[at] and not grounded.has(member.from) { unheld.push(at) }
   }
 
@@ -59,13 +74,60 @@ pub fn find_unheld(plan: Plan, is_standing: [Bool]) -> List<Size> {
 
 // The supports, and the joints that standing members lead to from them.
 fn grounded_joints(plan: Plan, is_standing: [Bool]) -> Set<Size> {
+  proved require is_standing.size == plan.members.size
+  claim is_closed(plan, is_standing, result.keys()) and is_rooted(plan, is_standing, result.keys())
+
+  adjacent = adjacent_joints(plan, is_standing)
+  grounded = graph.reachable(plan.supports, joint => adjacent[joint])
+  spec joints = grounded.keys()
+  prove every support in plan.supports { joints.has(support) }
+  prove every joint in joints { joint < adjacent.size }
+  prove every place in 0..joints.size {
+    every nth in 0..adjacent[joints[place]].size { grounded.has(adjacent[joints[place]][nth]) }
+  }
+
+  prove every joint in joints {
+    every next in adjacent[joint] { joints.has(next) }
+  }
+
+  prove every place, joint in joints {
+    plan.supports.has(joint) or any earlier in 0..place { adjacent[joints[earlier]].has(joint) }
+  }
+
+  grounded
+}
+
+// For each joint, the far ends of the standing members that meet there.
+fn adjacent_joints(plan: Plan, is_standing: [Bool]) -> List<List<Size>> {
+  proved require is_standing.size == plan.members.size
+  claim result.size == plan.joints.size
+  claim every joint, others in result {
+    every other in others { are_linked(plan, is_standing, joint, other) }
+  }
+
+  claim every at, member in plan.members {
+    if is_standing[at] {
+      result[member.from].has(member.to) and result[member.to].has(member.from)
+    }
+  }
+
   var adjacent = List.filled(plan.joints.size, List<Size>())
   for at, member in plan.members {
+    invariant every joint, others in adjacent {
+      every other in others { are_linked(plan, is_standing, joint, other) }
+    }
+
+    invariant every done, earlier in plan.members[..at] {
+      if is_standing[done] {
+        adjacent[earlier.from].has(earlier.to) and adjacent[earlier.to].has(earlier.from)
+      }
+    }
+
     if is_standing[at] {
       adjacent[member.from].push(member.to)
       adjacent[member.to].push(member.from)
     }
   }
 
-  graph.reachable(plan.supports, joint => adjacent[joint])
+  adjacent
 }

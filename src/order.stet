@@ -69,7 +69,16 @@ pub fn resolve(entries: [Entry], members: Directory, first_prop: Size) -> List<A
 
   refuse_repeats(entries, members.names[first_prop..])
   var actions = List<Action>(), installed = Set<Size>()
-  for entry in entries {
+  for step, entry in entries {
+    invariant actions.size == step
+    invariant every done, action in actions { action.is_as_written(entries[done], members.names) }
+    invariant every at in installed { actions.has(:install(at)) }
+    invariant every action in actions {
+      if action is :install(at) { installed.has(at) }
+    }
+
+    invariant is_in_sequence(actions, first_prop)
+
     match entry {
       :remove(name) => {
         at = members.find(name) catch _ { fail refusal("there is no member named \"{name}\"") }
@@ -98,7 +107,11 @@ fn refuse_repeats(entries: [Entry], props: [Text]) {
   claim succeeds == has_no_repeats(entries)
 
   var seen = Set<Entry>()
-  for entry in entries {
+  for step, entry in entries {
+    invariant every known in seen { entries[..step].has(known) }
+    invariant every done in 0..step { seen.has(entries[done]) }
+    invariant has_no_repeats(entries[..step])
+
     if seen.has(entry) { fail refusal(repeat_fault(entry, props)) }
     seen.add(entry)
   }

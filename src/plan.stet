@@ -39,6 +39,11 @@ data LoadEntry { member: Name, axial: Signed = 0, shear: Signed = 0, moment: Sig
 PlanFile is Json { null_is_none = false }
 
 fn PlanFile.support_names(self) -> List<Text> {
+  claim match @supports {
+    none => result.is_empty()
+    some(names) => result.size == names.size and every at, name in names { result[at] == name }
+  }
+
   names = @supports else return []
   names.map(name => Text(name))
 }
@@ -201,6 +206,14 @@ spec fn is_size_of_sum(load: Load, entries: [LoadEntry]) -> Bool {
     and identical(load.moment, math.exact_sum(entries.map(entry => F64(entry.moment))).abs())
 }
 
+spec fn starts_with_own(member: Member, own_loads: [LoadEntry]) -> Bool {
+  if member.is_prop {
+    identical(member.initial_load, no_load)
+  } else {
+    is_size_of_sum(member.initial_load, own_loads)
+  }
+}
+
 spec fn entries_for(name: Text, entries: [LoadEntry]) -> [LoadEntry] {
   entries.filter(entry => entry.member == name)
 }
@@ -213,9 +226,7 @@ spec fn PlanFile.describes(self, plan: Plan) -> Bool {
     and plan.members.size == @entries().size
     and (every at, member in plan.members { is_as_written(member, @entries()[at], plan.joints) })
     and (every at, member in plan.members { member.is_prop == (at >= @members.size) })
-    and (every member in plan.members {
-      is_size_of_sum(member.initial_load, entries_for(member.name, @loads))
-    })
+    and (every member in plan.members { starts_with_own(member, entries_for(member.name, @loads)) })
     and plan.order.size == @order.size
     and every step, action in plan.order { action.is_as_written(@order[step], @names()) }
 }
@@ -269,7 +280,7 @@ fn resolve(file: PlanFile) -> Plan {
       has_two_ends(entries[done], file.joints)
         and is_as_written(member, entries[done], joints)
         and member.is_prop == (done >= file.members.size)
-        and is_size_of_sum(member.initial_load, entries_for(member.name, file.loads))
+        and starts_with_own(member, entries_for(member.name, file.loads))
     }
 
     is_prop = at >= file.members.size
@@ -447,7 +458,7 @@ fn resolve_member(
     is_as_written(result, entry, joints) and result.is_prop == is_prop
   }
 
-  claim if succeeds { is_size_of_sum(result.initial_load, own_loads) }
+  claim if succeeds { starts_with_own(result, own_loads) }
 
   place = "member \"{entry.name}\""
   (from, to) = (joint_names.find(entry.from), joint_names.find(entry.to)) catch e {
@@ -466,7 +477,7 @@ fn resolve_member(
     stiffness: entry.stiffness,
     capacity: Load { axial, shear, moment },
     // Signs are dropped, so that one member's load can never cancel another's.
-    initial_load: net_load(own_loads).abs(),
+    initial_load: if is_prop { no_load } else { net_load(own_loads).abs() },
     is_prop,
   }
 }

@@ -1,5 +1,8 @@
 // Takes a plan's steps one at a time, for as long as the frame stays safe.
-import ./grounding { are_unheld, ends_at_support, find_unheld, is_held, shares_joint }
+import ./grounding {
+  adding_keeps_held, alone_is_on_support, are_unheld, ends_at_support, find_unheld, is_held,
+  shares_joint,
+}
 import ./load { Load, Utilization, no_load, share_never_relieves }
 import ./names { has_no_repeats }
 import ./order { Action }
@@ -30,7 +33,7 @@ pub type Stage {
   // No member is above capacity.
   claim every at, load in @loads { load.is_within(@plan.members[at].capacity) }
   // If the plan has supports, every standing member has a path to the ground.
-  claim if @plan.has_supports() {
+  claim if @plan.supports.size > 0 {
     every at, stands in @is_standing {
       if stands { is_held(@plan, @is_standing, at) }
     }
@@ -363,6 +366,10 @@ fn Stage.remove(edit self, removed: Size) -> Handover {
     fail Halt { step, danger: :stranded(@loads[removed]) }
   }
 
+  proof if neighbors.is_empty() and @plan.has_supports() {
+    alone_is_on_support(@plan, @is_standing, removed)
+  }
+
   (handover, loads) = @try_removal(removed, neighbors)
   var is_standing = copy @is_standing
   is_standing[removed] = false
@@ -383,6 +390,7 @@ fn Stage.install(edit self, prop: Size) {
   failing = ends.filter(end => not @can_bear(end))
   if not failing.is_empty() { fail Halt { step, danger: :no_bearing(failing) } }
 
+  proof adding_keeps_held(@plan, @is_standing, @is_standing.with_item_at(prop, true), prop)
   @is_waiting[prop] = false
   @is_standing[prop] = true
   @step = step
