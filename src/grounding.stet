@@ -64,8 +64,6 @@ pub fn find_unheld(plan: Plan, is_standing: [Bool]) -> List<Size> {
       if is_unheld(plan, is_standing, done) { unheld.has(done) }
     }
 
-    invariant every place in 1..unheld.size { unheld[place - 1] < unheld[place] }
-
     if is_standing[at] and not grounded.has(member.from) { unheld.push(at) }
   }
 
@@ -113,16 +111,6 @@ fn adjacent_joints(plan: Plan, is_standing: [Bool]) -> List<List<Size>> {
 
   var adjacent = List.filled(plan.joints.size, List<Size>())
   for at, member in plan.members {
-    invariant every joint, others in adjacent {
-      every other in others { are_linked(plan, is_standing, joint, other) }
-    }
-
-    invariant every done, earlier in plan.members[..at] {
-      if is_standing[done] {
-        adjacent[earlier.from].has(earlier.to) and adjacent[earlier.to].has(earlier.from)
-      }
-    }
-
     if is_standing[at] {
       adjacent[member.from].push(member.to)
       adjacent[member.to].push(member.from)

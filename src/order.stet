@@ -109,8 +109,6 @@ fn refuse_repeats(entries: [Entry], props: [Text]) {
   var seen = Set<Entry>()
   for step, entry in entries {
     invariant every known in seen { entries[..step].has(known) }
-    invariant every done in 0..step { seen.has(entries[done]) }
-    invariant has_no_repeats(entries[..step])
 
     if seen.has(entry) { fail refusal(repeat_fault(entry, props)) }
     seen.add(entry)

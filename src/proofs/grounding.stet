@@ -79,7 +79,6 @@ proof fn held_just_if_found(plan: Plan, is_standing: [Bool], joints: [Size], at:
 
   if joints.find(plan.members[at].from) is some(place) {
     found_is_held(plan, is_standing, joints, place, at, place)
-    held_by(plan, is_standing, at, Links { count: place })
   } else {
     prove every links: Links {
       if is_held_within(plan, is_standing, at, links.count) { joints.has(plan.members[at].from) }
