@@ -23,7 +23,7 @@ A prop that has been installed counts as a member in all of these. In 7 and 8, e
 
 ## Other rules
 - A frame that is above capacity before any removal halts at step 0, with no picture.
-- A member with no load may be removed even if it has no neighbor.
+- Even with no supports, a member with no load may be removed if it has no neighbor.
 - A neighbor that meets the removed member at both ends takes one share, not two.
 - A plan is refused if it has no member, an unknown field, a name that's blank or has control
   characters, two joints or two members of one name, or a member whose ends are at the same point.
@@ -39,6 +39,8 @@ A prop that has been installed counts as a member in all of these. In 7 and 8, e
 - Forces are printed to three places, or to three digits if they're under 0.001, so only no force
   reads as 0.000. Utilizations have one place. Limits are checked before that rounding.
 - Members between the same two joints are drawn on one line, which has the color of the most used.
+  A prop among them still has its rungs, in its own color. A removed prop keeps its rungs, in gray or
+  black.
 - A member's label is left out of the pictures where there's no room for it. Its tooltip remains.
 - A joint that only a prop uses is in every picture, and is faint while no standing prop reaches it.
 - The key explains supports only if the plan has some, and likewise props.

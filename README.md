@@ -3,15 +3,18 @@
 Takes the members of a plane frame out in a planned order. Each one's load goes to its neighbors (the
 standing members that share a joint with it) in proportion to their stiffness. Every step is saved as
 an SVG picture, colored by utilization, and printed as a table. The command halts before any step that
-would put a member above capacity.
+would put a member above capacity or, if the plan has supports, leave one with no path to the ground. A
+plan may also put in temporary props, and take them out again.
 
-It only applies that sharing rule. It doesn't solve for equilibrium or check stability. A plan has no
-supports, so nothing checks that what's left stays attached to the ground.
+It only applies that sharing rule, and doesn't solve for equilibrium. **A path to the ground doesn't show
+that a frame is stable:** a whole floor that hangs from one column has such a path. Without supports,
+nothing checks that what's left stays attached to the ground.
 
 ## Running it
     stet build
     tmp/main examples/annex.json tmp/steps
     tmp/main examples/annex-unsafe.json tmp/steps
+    tmp/main examples/annex-propped.json tmp/steps
 
 The first plan saves step-000.svg (the intact frame) to step-004.svg. The second saves steps 0 to 3,
 and ends with:
@@ -19,6 +22,24 @@ and ends with:
     == HALTED before step 4 of 4: remove col-C1
 
     beam-BC1 would be at 108.0% of its axial capacity: 345.634 > 320.000
+
+The third makes that plan safe. It stands the annex on its four feet, and props joint C1 before the
+column under it comes out:
+
+```json
+"supports": ["A0", "B0", "C0", "D0"],
+"props": [
+  {"name": "P1", "from": "D0", "to": "C1", "stiffness": 50,
+   "capacity": {"axial": 600, "shear": 100, "moment": 100}}
+],
+"order": ["brace-1", "brace-2", "col-B1", {"install": "P1"}, "col-C1"]
+```
+
+P1 takes 35.7% of the column's load, which leaves beam-BC1 at 90.6%. The run ends with:
+
+    Done. No member is above capacity at any step.
+    Every standing member has a path to the ground at every step.
+    Props left standing: P1.
 
 A run first deletes the folder's step-NNN.svg files, so that an old picture can't pass for a step that
 is now refused. A bad plan leaves the folder as it was, with the last run's pictures. The command exits
@@ -67,45 +88,76 @@ couldn't be written.
   cross without being joined, as X braces do, or run between the same two joints.
 - A joint that no member uses, such as a survey's origin, may be anywhere and isn't drawn. Its name must
   still be unique. A joint whose members have all been removed is still drawn.
-- It also halts if a loaded member has no neighbor left to take its load, so a plan can't clear a
-  loaded frame entirely.
+- Without supports, it also halts if a loaded member has no neighbor left to take its load, so such a
+  plan can't clear a loaded frame entirely.
+
+### Supports
+The optional `supports` names the joints that stand on the ground, which are drawn as triangles. It must
+name at least one, each just once, and only joints that a member or a prop uses.
+- A standing member is *held* if it ends at a support, or shares a joint with a held one. The run halts
+  before any step, step 0 included, that would leave a standing member not held, loaded or not.
+- A removed member with no standing neighbor hands its whole load to the ground, in a row named
+  `(ground)`. Otherwise the ground takes nothing, even from a member that ends at a support.
+
+### Props
+The optional `props` lists temporary members, which are written as members are, and drawn with rungs.
+They need supports, and can't have entries in `loads`.
+- `{"install": "P1"}` in the order puts one in, as a numbered step. It starts with no load, and no other
+  load changes. Until then it takes no share, holds nothing, and isn't listed or drawn. It need never be
+  installed.
+- As it goes in, each end must be a support or an end of a standing member, or the run halts.
+- Once in, it's a standing member like any other, and is listed after the members. A later `"P1"` in the
+  order removes it. It can go in once, and come out once.
+- The rules above on names, ends, used joints and joints that lie on a member count every prop,
+  installed or not.
 
 ## What's proved, checked and tested
 **Proved**, of the floating-point numbers that the command works out, which may differ in their last
 digits from the same sums done on paper:
-- **The plan is the file's.** Each member has the name, ends, stiffness and capacity that the file
-  gives it, and starts with the size of the sum of its own loads. The proof starts from the decoded
-  JSON, and relies on Stet's `math.exact_sum` for that sum.
+- **The plan is the file's.** It has the file's supports and order. Each member and prop has the name,
+  ends, stiffness and capacity that the file gives it. A member starts with the size of the sum of its
+  own loads. The proof starts from the decoded JSON, and relies on Stet's `math.exact_sum` for that sum.
 - The plan that is drawn and printed has just the file's used joints, in the file's order.
 - A decoded file is accepted exactly when its names are known and not repeated, each member's ends are
-  apart, and no used joint lies on a member that it isn't an end of. So a removal order is accepted only
-  if it names known members, each at most once.
+  apart, no used joint lies on a member that it isn't an end of, its supports are used joints, and its
+  props follow the rules above. So an order is accepted only if it removes known members, each at most
+  once, and installs only props, each at most once and before it's removed.
 - **The search for a joint that only looks joined misses none,** and finds the first such member and
   joint in the file. A joint at the very point of a member's end always counts as lying on it. That the
   formula for "lies on" measures a thousandth of the length is only tested, against exact arithmetic.
 - **No step that is handed over to be drawn or printed has a member above capacity,** a negative force,
-  or a load on a member that has been removed. The steps are those of the plan that was read, in order
-  and once each, and a run exits with 0 only after the last.
-- **A removed load goes to the standing neighbors alone.** Each has one share in the handover that is
-  printed: the removed load times its part of the neighbors' total stiffness. It gains just that share,
-  and the other standing members are unchanged. None of them ever carries less than before.
-- **The shares add up** to each force that the removed member carried, within 1e-9 of it, however many
-  neighbors there are. For a force under 1e-10, the proof only gives an error of at most 1e-19. Shares
-  and stiffnesses are added up by halves, in floats, which is proved exact for whole numbers whose
-  total is at most 2^52.
-- **A step is refused only if** it would overload a member, or leave a load with no neighbor. The
-  refusal has that step's number, and lists every member that would be overloaded, and no other. A
-  run halts only for such a refusal, and that is the one that it hands over to be printed.
+  or a load on a member that has been removed or on a prop that isn't yet installed. The steps are those
+  of the plan that was read, in order and once each, and a run exits with 0 only after the last.
+- **In a plan with supports, every standing member of such a step has a path to the ground.** The search
+  relies on the claims of Stet's `graph.reachable`.
+- **A prop goes in exactly when both of its ends have something to bear on,** and that changes no load.
+- **A removed load goes to the standing neighbors alone,** if it has any. Each has one share in the
+  handover that is printed: the removed load times its part of the neighbors' total stiffness. It gains
+  just that share, and the other standing members are unchanged. None of them ever carries less than
+  before.
+- **The ground takes a load** exactly when the plan has supports and no neighbor is left. It then takes
+  all of it, and the removed member did end at a support.
+- **Otherwise the shares add up** to each force that the removed member carried, within 1e-9 of it,
+  however many neighbors there are. For a force under 1e-10, the proof only gives an error of at most
+  1e-19. Shares and stiffnesses are added up by halves, in floats, which is proved exact for whole
+  numbers whose total is at most 2^52.
+- **A step is refused only if** it would overload a member, leave one with no path to the ground, install
+  a prop with nothing to bear on, or, with no supports, leave a load with no neighbor. The refusal has
+  that step's number. It lists every member that would be overloaded, every one that wouldn't be held,
+  or each failing end of the prop, and no other. A run halts only for such a refusal, and that is the
+  one that it hands over to be printed.
 - A member's utilization in a step is the largest of its three ratios, is from 0 to 100%, and is put
   down to the force that has that ratio.
 
 These are about calls that return: it isn't proved that the command never panics.
 
-**Checked at every step, as it runs:** for each force, however small, the exact sum of the shares is
-within 1e-9 of that force (plus 1e-300, for underflow). If it weren't, the command would panic before
-showing the step.
+**Checked at every step, as it runs:** for each force that is shared out, however small, the exact sum of
+the shares is within 1e-9 of that force (plus 1e-300, for underflow). If it weren't, the command would
+panic before showing the step.
 
-**Only tested:** decoding the JSON; turning steps and refusals into tables, messages and pictures, with
-their colors and labels; the exit codes 1, 2 and 3; saving and replacing the pictures; and that a frame of
-80,000 members is read in seconds. Whole runs on generated plans are compared with a plain model, down
-to each printed number and each member's line, color and label.
+**Only tested:** decoding the JSON, which is what refuses empty supports; turning steps and refusals into
+tables, messages and pictures, with their colors, labels and marks, and leaving out the props that aren't
+yet installed; the report's closing lines; the exit codes 1, 2 and 3; saving and replacing the pictures;
+and that a frame of 80,000 members takes only seconds to read, and seconds a step. Whole runs on
+generated plans, with and without supports and props, are compared with a plain model, down to each
+printed number and each member's line, color and label.
