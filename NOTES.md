@@ -1,5 +1,13 @@
 # Notes
 
+## Open question
+**Should the ground take the load of a listed member that doesn't end at a support?** A list can take out
+all of a member's neighbors along with it, as when both lengths of a cantilever go in one step. In a plan
+with supports, the rule is that a removed member with no standing neighbor hands its load to the ground,
+so that's what happens, and its table says `(ground)`. But then none of that load reaches the members that
+stay, so **the list can pass where the same members, taken out one by one, would halt.** The other choice
+is to halt there, as a plan with no supports does, which would also refuse a list that clears a whole frame.
+
 ## Rules that must always hold
 A prop that has been installed counts as a member in all of these. In 7 and 8, every prop does.
 
@@ -9,22 +17,28 @@ A prop that has been installed counts as a member in all of these. In 7 and 8, e
    stop a plan that is safe, except that rounding may decide a tie: capacity has no tolerance, and a sum
    of loads isn't rounded to zero.
 3. My order is accepted only if it removes known members, each at most once, and installs only props,
-   each at most once and before it's removed.
+   each at most once and before it's removed. That holds whether a name is alone or in a list.
 4. A member that has been removed carries no load in any later step, and a prop carries none before it's
    installed.
-5. No load is lost or made up: a step's shares, with the ground's, add up to what the removed member
-   carried, within the stated tolerance. Installing a prop changes no load.
+5. No load is lost or made up: a removed member's shares, with the ground's, add up to what it carried
+   before the step, within the stated tolerance. Installing a prop changes no load.
 6. A removed member's load goes to its standing neighbors alone, in proportion to their stiffness. The
-   ground takes it only if the plan has supports and there's no such neighbor.
+   ground takes it only if the plan has supports and there's no such neighbor. A member that comes out in
+   the same step isn't standing, and takes no share.
 7. A joint that no member uses changes nothing that is printed or drawn.
 8. In a plan that is accepted, no member's end lies on another member unless they share that joint.
 9. In a plan with supports, no step that I'm shown has a standing member without a path to the ground.
 10. A plan with neither supports nor props is printed and drawn with no sign of either.
+11. A list is taken whole or not at all: no step that I'm shown has only part of it removed.
+12. The order of the names in a list changes no load, apart from rounding.
+13. A plan with no list of two or more is printed and drawn with no sign of lists.
 
 ## Other rules
 - A frame that is above capacity before any removal halts at step 0, with no picture.
 - Even with no supports, a member with no load may be removed if it has no neighbor.
 - A neighbor that meets the removed member at both ends takes one share, not two.
+- The report and standard error name all of a list's members, however many there are. Only a picture
+  counts them.
 - A plan is refused if it has no member, an unknown field, a name that's blank or has control
   characters, two joints or two members of one name, or a member whose ends are at the same point.
   Names are compared exactly.
