@@ -26,26 +26,28 @@ table Exit    | code: u8 {
   lost_output | 3
 }
 
-fn show(stage: Stage, handover: Handover?, pictures: Gallery) {
+fn show(stage: Stage, handovers: [Handover], pictures: Gallery) {
   claim before Gallery.save(_, drawn) { identical(drawn, stage) }
-  claim before io.write_stdout(text) { text == report.step_text(stage, handover).bytes }
+  claim before io.write_stdout(text) { text == report.step_text(stage, handovers).bytes }
   claim if succeeds { Gallery.save returned _ and io.write_stdout returned _ }
 
   pictures.save(stage)
-  io.write_stdout(report.step_text(stage, handover))
+  io.write_stdout(report.step_text(stage, handovers))
 }
 
 // Returns the frame as the last step leaves it.
 fn show_steps(planned: Plan, pictures: Gallery) -> Stage {
-  // The plan's steps are shown in order, once each, and each with its own handover, if any.
-  claim before show(stage, handover, _) {
-    identical(stage.plan, planned) and stage.step == show.calls.size and match handover {
-      none => stage.step == 0 or planned.order[stage.step - 1] is :install(_)
-      some(made) => stage.step > 0
-        and planned.order[stage.step - 1] == :remove(made.removed)
-        and last Stage.advance returned some(latest)
-        and identical(latest, made)
-    }
+  // The plan's steps are shown in order, once each, and each with its own handovers.
+  claim before show(stage, handovers, _) {
+    identical(stage.plan, planned)
+      and stage.step == show.calls.size
+      and if stage.step == 0 {
+        handovers.is_empty()
+      } else {
+        handovers.map(made => made.removed) == planned.order[stage.step - 1].removed()
+          and last Stage.advance returned latest
+          and identical(latest, handovers)
+      }
   }
 
   claim if succeeds { show.calls.size == planned.order.size + 1 }
@@ -58,10 +60,10 @@ fn show_steps(planned: Plan, pictures: Gallery) -> Stage {
   }
 
   var stage = Stage.intact(planned)
-  show(stage, none, pictures)
+  show(stage, [], pictures)
   while not stage.is_last() {
-    handover = stage.advance()
-    show(stage, handover, pictures)
+    handovers = stage.advance()
+    show(stage, handovers, pictures)
   }
 
   stage

@@ -9,14 +9,21 @@ pub data Installation { install: Name }
 pub Entry is Json { tag = :untagged }
 
 // What a step does, and to which of the plan's members.
-pub type Action = remove(Size) | install(Size)
+pub type Action = remove(List<Size>) | install(Size)
 
 pub data OrderError { message: Text }
 
-pub fn Action.member(self) -> Size {
+// The members that a step takes out, in the order that it lists them.
+pub fn Action.removed(self) -> [Size] {
   match self {
-    :remove(at) | :install(at) => at
+    :remove(listed) => listed
+    :install(_) => []
   }
+}
+
+// Whether any of these steps takes a member out.
+pub spec fn takes_out(actions: [Action], at: Size) -> Bool {
+  any action in actions { action is :remove(listed) and listed.has(at) }
 }
 
 // Here and below, `names` has the frame's own members, and then the props from `first_prop` on.
@@ -42,19 +49,25 @@ pub spec fn is_acceptable(entries: [Entry], names: [Text], first_prop: Int) -> B
 
 pub spec fn Action.is_as_written(self, entry: Entry, names: [Text]) -> Bool {
   match self {
-    :remove(at) => at < names.size and entry is :remove(name) and names[at] == name
+    :remove(listed) =>
+      listed is [at] and at < names.size and entry is :remove(name) and names[at] == name
     :install(at) => at < names.size and entry is :install(prop) and names[at] == prop.install
   }
 }
 
-// Whether only props are installed, and each of those before it's removed.
-pub spec fn is_in_sequence(actions: [Action], first_prop: Int) -> Bool {
-  every step, action in actions {
-    match action {
-      :remove(at) => at < first_prop or actions[..step].has(:install(at))
-      :install(at) => at >= first_prop
+// Whether a step may follow the `earlier` ones: nothing goes in or comes out twice, only props are
+// installed, and each of those before it's removed.
+pub spec fn Action.can_follow(self, earlier: [Action], first_prop: Int) -> Bool {
+  match self {
+    :remove(listed) => listed.size > 0 and has_no_repeats(listed) and every at in listed {
+      not takes_out(earlier, at) and (at < first_prop or earlier.has(:install(at)))
     }
+    :install(at) => at >= first_prop and not earlier.has(:install(at))
   }
+}
+
+pub spec fn is_in_sequence(actions: [Action], first_prop: Int) -> Bool {
+  every step, action in actions { action.can_follow(actions[..step], first_prop) }
 }
 
 pub fn resolve(entries: [Entry], members: Directory, first_prop: Size) -> List<Action> {
@@ -63,7 +76,6 @@ pub fn resolve(entries: [Entry], members: Directory, first_prop: Size) -> List<A
   claim if succeeds {
     result.size == entries.size
       and (every step, action in result { action.is_as_written(entries[step], members.names) })
-      and has_no_repeats(result)
       and is_in_sequence(result, first_prop)
   }
 
@@ -86,7 +98,7 @@ pub fn resolve(entries: [Entry], members: Directory, first_prop: Size) -> List<A
           fail refusal("prop \"{name}\" is removed before it is installed")
         }
 
-        actions.push(:remove(at))
+        actions.push(:remove([at]))
       }
       :install(Installation { install: name }) => {
         at = members.find(name) catch _ { fail refusal("there is no prop named \"{name}\"") }

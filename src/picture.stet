@@ -70,7 +70,7 @@ fn peak(stage: Stage, ratios: [F64]) -> Text {
 }
 
 fn is_just_removed(stage: Stage, at: Size) -> Bool {
-  stage.step > 0 and stage.plan.order[stage.step - 1] == :remove(at)
+  stage.step > 0 and stage.plan.order[stage.step - 1].removed().has(at)
 }
 
 fn color_of(stage: Stage, ratios: [F64], at: Size) -> Text {
@@ -101,9 +101,8 @@ fn rungs(from: Point, to: Point, color: Str, tooltip: Str) -> Html {
 
 // The most used members are drawn last, so that others can't hide them.
 fn members(stage: Stage, layout: Layout, ratios: [F64]) -> Html {
-  removed = stage.plan.order[..stage.step].filter_map(action => {
-    :remove(at) = action else return none
-    some(line(stage, layout, at, color_of(stage, ratios, at), "removed"))
+  removed = stage.plan.order[..stage.step].flat_map(action => {
+    action.removed().map(at => line(stage, layout, at, color_of(stage, ratios, at), "removed"))
   })
 
   standing = standing_by_use(stage, ratios).map(at => {

@@ -4,7 +4,7 @@ import math
 import ./geometry { Point, Segment }
 import ./load { Load, no_load }
 import ./names { Directory, Name, NameError, has_no_repeats }
-import ./order { Action }
+import ./order { Action, takes_out }
 import ./point_tree { PointTree }
 
 // These ranges suit any system of units, and keep every sum, product and ratio finite.
@@ -69,16 +69,19 @@ pub type Plan {
   pub readonly supports: List<Size>,
   // The frame's own members, and then the props.
   pub readonly members: List<Member>,
-  // What each step does, to a position in `members`.
+  // What each step does, to positions in `members`.
   pub readonly order: List<Action>,
 }
-  claim every action in @order { action.member() < @members.size }
-  claim has_no_repeats(@order)
-  // Only a prop is installed, and it isn't removed until then.
+  // Nothing goes in or comes out twice. Only a prop is installed, and it isn't removed until then.
   claim every step, action in @order {
     match action {
-      :remove(at) => not @members[at].is_prop or @order[..step].has(:install(at))
-      :install(at) => @members[at].is_prop
+      :remove(listed) => listed.size > 0 and has_no_repeats(listed) and every at in listed {
+        at < @members.size
+          and not takes_out(@order[..step], at)
+          and (not @members[at].is_prop or @order[..step].has(:install(at)))
+      }
+      :install(at) =>
+        at < @members.size and @members[at].is_prop and not @order[..step].has(:install(at))
     }
   }
   claim every at in @supports { at < @joints.size }

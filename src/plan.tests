@@ -24,7 +24,7 @@ fn refusal_with(before: Str, after: Str) -> Text {
 test "a plan's names become positions" {
   plan = parse(two_bays_json(["left", "west"]))
   expect plan.title == "Two bays"
-  expect plan.order == [:remove(3), :remove(0)]
+  expect plan.order == [:remove([3]), :remove([0])]
   expect plan.joints[4] == Joint { name: "E", x: 4, y: 3 }
   expect plan.members[4] == Member {
     name: "right",
@@ -142,7 +142,7 @@ test "a prop needs supports, and can't be given a load" {
 
 test "an order may install a prop, and later remove it" {
   plan = parse(with_prop("P1", "F", "C", `"west", {"install": "P1"}, "east", "P1"`))
-  expect plan.order == [:remove(0), :install(3), :remove(2), :remove(3)]
+  expect plan.order == [:remove([0]), :install(3), :remove([2]), :remove([3])]
 }
 
 fn order_refusal(entries: Str) -> Text { refusal(with_prop("P1", "F", "C", entries)) }

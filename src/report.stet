@@ -40,13 +40,18 @@ fn verb(plan: Plan, step: Size) -> Str {
   }
 }
 
-// The name of the member that a step removes, or of the prop that it installs.
-fn subject(plan: Plan, step: Size) -> Text { plan.members[plan.order[step - 1].member()].name }
+// The names of the members that a step removes, or of the prop that it installs.
+fn subject(plan: Plan, step: Size) -> Text {
+  match plan.order[step - 1] {
+    :remove(listed) => name_list(plan, listed)
+    :install(prop) => plan.members[prop].name
+  }
+}
 
-// `handover` is the one that led to this stage, and is none unless a member was just removed.
-pub fn step_text(stage: Stage, handover: Handover?) -> Text {
+// `handovers` are those of the step that led to this stage.
+pub fn step_text(stage: Stage, handovers: [Handover]) -> Text {
   var text = "\n== Step {step_title(stage.plan, stage.step)}\n"
-  if handover is some(made) { text += "\n{handover_table(stage.plan, made)}" }
+  for made in handovers { text += "\n{handover_table(stage.plan, made)}" }
   "{text}\n{utilization_table(stage)}"
 }
 
@@ -104,15 +109,20 @@ pub fn halt_text(plan: Plan, halt: Halt) -> Text {
   details = match halt.danger {
     :unsafe(overloads, unheld) => overloads.flat_map(overload => overload_lines(plan, overload))
       + unheld.map(at => "{plan.members[at].name} would have no path to the ground.")
-    :stranded(load) => Force.all.filter(force => load.force(force) > 0).map(force => {
-      "No standing neighbor can take its {force.name} load of {amount(load.force(force))}."
-    })
+    :stranded(found) => found.flat_map(stranded => stranded_lines(stranded.load))
     :no_bearing(joints) => joints.map(at => {
       "{subject(plan, halt.step)} would have nothing to bear on at joint {plan.joints[at].name}."
     })
   }
 
   "\n== HALTED before step {step_title(plan, halt.step)}\n\n{details.join("\n")}\n"
+}
+
+// One line for each force that nothing can take.
+fn stranded_lines(load: Load) -> List<Text> {
+  Force.all.filter(force => load.force(force) > 0).map(force => {
+    "No standing neighbor can take its {force.name} load of {amount(load.force(force))}."
+  })
 }
 
 // One line for each force that is above its capacity.

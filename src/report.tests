@@ -17,8 +17,8 @@ fn halt_messages(source: Str) -> (Text, Text) {
 
 test "a step shows where the load went, and each member's utilization" {
   var stage = Stage.intact(parse(two_bays_json(["left"])))
-  handover = stage.advance()
-  expect step_text(stage, handover) == """
+  handovers = stage.advance()
+  expect step_text(stage, handovers) == """
 
     == Step 1 of 1: remove left
 
@@ -41,8 +41,8 @@ test "a step shows where the load went, and each member's utilization" {
 
 test "the ground has a row even for no load" {
   var stage = Stage.intact(parse(with_supports(post_json(0, 1), ["A"])))
-  handover = stage.advance()
-  expect step_text(stage, handover).contains("""
+  handovers = stage.advance()
+  expect step_text(stage, handovers).contains("""
     handed to         share  axial  shear  moment
     (ground)         100.0%  0.000  0.000   0.000
     (sum of shares)          0.000  0.000   0.000
@@ -140,7 +140,7 @@ test "a force of any size can be read from the report" (digits: Digits, exponent
   force = F64.from_decimal(digits, exponent)
   source = post_json(force, 1e30)
   stage = Stage.intact(parse(source))
-  expect_force_after(step_text(stage, none), "\npost", force)
+  expect_force_after(step_text(stage, []), "\npost", force)
   expect_force_after(halt_messages(source).0, "load of", force)
 
   share = Share { member: 0, fraction: 1, load: stage.loads[0] }

@@ -5,7 +5,8 @@ import ./grounding {
 }
 import ./load { Load, Utilization, no_load, share_never_relieves }
 import ./names { has_no_repeats }
-import ./order { Action }
+import ./order { Action, takes_out }
+import ./pairwise
 import ./plan { Member, Plan }
 import ./sharing { Share, adds_up, is_conserved, share_out, total_stiffness }
 
@@ -27,8 +28,9 @@ pub type Stage {
   claim every at, waits in @is_waiting {
     waits == (@plan.members[at].is_prop and not @plan.order[..@step].has(:install(at)))
   }
+  // Each step so far has taken out all of its members, and no later step has taken out any.
   claim every at, stands in @is_standing {
-    stands == not (@is_waiting[at] or @plan.order[..@step].has(:remove(at)))
+    stands == not (@is_waiting[at] or takes_out(@plan.order[..@step], at))
   }
   // No member is above capacity.
   claim every at, load in @loads { load.is_within(@plan.members[at].capacity) }
@@ -43,7 +45,7 @@ pub type Stage {
   // A removed member carries nothing, and nor does a prop that hasn't been installed.
   claim every at, stands in @is_standing { stands or identical(@loads[at], no_load) }
 
-// What one removal did with its member's load.
+// What a step did with the load of one member that it removed.
 pub data Handover { removed: Size, carried: Load, shares: List<Share>, to_ground: Load? = none }
 
 // Whether the shares, with the ground's, add up to what the removed member carried.
@@ -59,11 +61,14 @@ pub data Halt { step: Size, danger: Danger }
 
 pub type Danger =
   | unsafe(overloads: List<Overload>, unheld: List<Size>)  // One of these may be empty.
-  | stranded(Load)  // The member carries this load, and has no neighbor or ground to take it.
+  | stranded(List<Stranded>)  // These are in the order that the step lists them.
   | no_bearing(List<Size>)  // The prop would have nothing to bear on at these joints.
 
 // A member, and the load that would be too much for it.
 pub data Overload { member: Size, load: Load }
+
+// A member that is to be removed, and its load, which has no neighbor or ground to take it.
+pub data Stranded { member: Size, load: Load }
 
 // Whether `overloads` has each member that `loads` puts above capacity, once, and no other.
 spec fn are_overloads(overloads: [Overload], members: [Member], loads: [Load]) -> Bool {
@@ -143,110 +148,147 @@ pub fn Stage.utilization(self, at: Size) -> Utilization {
   @loads[at].utilization(@plan.members[at].capacity)
 }
 
-// A member's neighbors are the others that are still standing and share a joint with it.
-spec fn Stage.is_neighbor(self, at: Int, of: Int) -> Bool {
+// Which members would be standing once the listed ones are out.
+spec fn Stage.left_by(self, listed: [Size]) -> [Bool] {
+  range_list(0, @is_standing.size).map(at => @is_standing[at] and not listed.any(out => out == at))
+}
+
+// A removed member's neighbors are those that share a joint with it, and stay standing. So members
+// that come out together hand nothing to one another.
+spec fn Stage.is_neighbor(self, at: Int, of: Int, stays: [Bool]) -> Bool {
   a = @plan.members.get(at) else return false
   b = @plan.members.get(of) else return false
-  at != of and @is_standing[at] and shares_joint(a, b)
+  stays.get(at) == true and shares_joint(a, b)
 }
 
 // Whether `found` lists all of a member's neighbors, once each, and nothing else.
-spec fn Stage.are_neighbors(self, found: [Size], of: Int) -> Bool {
+spec fn Stage.are_neighbors(self, found: [Size], of: Int, stays: [Bool]) -> Bool {
   has_no_repeats(found)
-    and (every at in found { @is_neighbor(at, of) })
+    and (every at in found { @is_neighbor(at, of, stays) })
     and every at in 0..@loads.size {
-      if @is_neighbor(at, of) { found.has(at) }
+      if @is_neighbor(at, of, stays) { found.has(at) }
     }
 }
 
-fn Stage.neighbors(self, of: Size) -> List<Size> {
-  claim every at in result { @is_neighbor(at, of) }
-  claim every at in 0..@loads.size {
-    if @is_neighbor(at, of) { result.has(at) }
-  }
+spec fn Stage.is_alone(self, of: Int, stays: [Bool]) -> Bool {
+  every at in 0..@loads.size { not @is_neighbor(at, of, stays) }
+}
 
-  claim has_no_repeats(result)
+// The total stiffness of a member's neighbors.
+spec fn Stage.stiffness_around(self, of: Int, stays: [Bool]) -> F64 {
+  neighbors = range_list(0, @plan.members.size).filter(at => @is_neighbor(at, of, stays))
+  pairwise.total(neighbors.map(at => F64(@plan.members[at].stiffness)))
+}
+
+fn Stage.neighbors(self, of: Size, stays: [Bool]) -> List<Size> {
+  proved require of < @loads.size, stays.size == @loads.size
+  claim @are_neighbors(result, of, stays)
+  claim identical(total_stiffness(@plan.members, result), @stiffness_around(of, stays))
 
   ends = [@plan.members[of].from, @plan.members[of].to]
   var neighbors = List<Size>()
   for at, member in @plan.members {
     invariant every found in neighbors { found < at }
 
-    if at != of and @is_standing[at] and (ends.has(member.from) or ends.has(member.to)) {
-      neighbors.push(at)
-    }
+    if stays[at] and (ends.has(member.from) or ends.has(member.to)) { neighbors.push(at) }
   }
 
   neighbors
 }
 
-// What a member would carry once `removed` is out, whose neighbors' stiffnesses add up to `total`.
-spec fn Stage.load_without(self, removed: Size, total: F64, at: Size) -> Load {
-  if at == removed or at >= @loads.size { return no_load }
-  if not @is_neighbor(at, removed) { return @loads[at] }
-  @loads[at] + @loads[removed] * (@plan.members[at].stiffness / total)
+// The part of a removed member's load that one of its neighbors takes.
+spec fn Stage.fraction_for(self, at: Int, of: Int, stays: [Bool]) -> F64 {
+  member = @plan.members.get(at) else return 0
+  member.stiffness / @stiffness_around(of, stays)
 }
 
-// Whether a handover accounts for the change to `loads`: each neighbor has one share, whose
-// fraction is its part of `total`, and has gained just that share. No other standing member has
-// changed.
-spec fn Stage.is_accounted_for(self, handover: Handover, total: F64, loads: [Load]) -> Bool {
-  takers = handover.shares.map(share => share.member)
-  loads.size == @loads.size
-    and @are_neighbors(takers, handover.removed)
+// What a member would carry once it has its share of each of the `removed` members' loads, as they
+// are before the step.
+spec fn Stage.load_with_shares(self, at: Int, removed: [Size], stays: [Bool]) -> Load {
+  last = removed.last() else return @loads.get(at) else no_load
+  load = @load_with_shares(at, removed[..removed.size - 1], stays)
+  if not @is_neighbor(at, last, stays) { return load }
+  load + @loads[last] * @fraction_for(at, last, stays)
+}
+
+// What a member would carry once the listed ones are out.
+spec fn Stage.load_without(self, listed: [Size], at: Size) -> Load {
+  if listed.has(at) { no_load } else { @load_with_shares(at, listed, @left_by(listed)) }
+}
+
+// Whether a handover is of its member's load before the step, and has one share for each neighbor,
+// which is the one that `load_with_shares` gives it. The ground takes the load just when there are
+// supports, and no neighbor takes a share.
+spec fn Stage.is_by_stiffness(self, handover: Handover, stays: [Bool]) -> Bool {
+  handover.removed < @loads.size
+    and identical(handover.carried, @loads[handover.removed])
+    and @are_neighbors(handover.shares.map(share => share.member), handover.removed, stays)
     and (every share in handover.shares {
-      share.member < loads.size
-        and identical(share.fraction, @plan.members[share.member].stiffness / total)
+      identical(share.fraction, @fraction_for(share.member, handover.removed, stays))
         and identical(share.load, handover.carried * share.fraction)
-        and identical(loads[share.member], @loads[share.member] + share.load)
     })
-    and every at, load in loads {
-      at == handover.removed or takers.has(at) or identical(load, @loads[at])
+    and (handover.to_ground is not none) == (@plan.has_supports() and handover.shares.is_empty())
+}
+
+spec fn Stage.is_stranded(self, at: Size, stays: [Bool]) -> Bool {
+  at < @loads.size and @loads[at] != no_load and not @plan.has_supports() and @is_alone(at, stays)
+}
+
+// Whether `found` has the listed members whose loads nothing can take, in that order, and no other.
+spec fn Stage.are_stranded(self, found: [Stranded], listed: [Size], stays: [Bool]) -> Bool {
+  found.map(stranded => stranded.member) == listed.filter(at => @is_stranded(at, stays))
+    and every stranded in found {
+      stranded.member < @loads.size and identical(stranded.load, @loads[stranded.member])
     }
+}
+
+fn Stage.find_stranded(self, listed: [Size], stays: [Bool]) -> List<Stranded> {
+  proved require stays.size == @loads.size, every at in listed { at < @loads.size }
+  claim @are_stranded(result, listed, stays)
+
+  if @plan.has_supports() { return [] }
+  listed
+    .filter(at => @loads[at] != no_load and @neighbors(at, stays).is_empty())
+    .map(member => Stranded { member, load: @loads[member] })
+}
+
+fn Stage.hand_over(self, removed: Size, stays: [Bool]) -> Handover {
+  proved require removed < @loads.size, stays.size == @loads.size, not @is_stranded(removed, stays)
+  claim result.removed == removed and @is_by_stiffness(result, stays) and result.is_complete()
+  claim every share in result.shares { 0 <= share.fraction <= 1 }
+
+  carried = @loads[removed]
+  neighbors = @neighbors(removed, stays)
+  if neighbors.is_empty() and @plan.has_supports() {
+    return Handover { removed, carried, shares: [], to_ground: carried }
+  }
+
+  Handover { removed, carried, shares: share_out(carried, @plan.members, neighbors) }
 }
 
 // Works out a removal, whether or not it's safe, and returns each member's load after it.
-fn Stage.try_removal(self, removed: Size, neighbors: [Size]) -> (Handover, List<Load>) {
-  proved require removed < @loads.size and @are_neighbors(neighbors, removed)
-  proved require not neighbors.is_empty() or @plan.has_supports() or @loads[removed] == no_load
-  spec total = total_stiffness(@plan.members, neighbors)
-  claim result.0.removed == removed and identical(result.0.carried, @loads[removed])
-  claim result.0.is_complete()
-  claim (result.0.to_ground is not none) == (neighbors.is_empty() and @plan.has_supports())
+fn Stage.try_removal(self, listed: [Size], stays: [Bool]) -> (List<Handover>, List<Load>) {
+  proved require stays == @left_by(listed)
+  proved require every at in listed { at < @loads.size and not @is_stranded(at, stays) }
+  claim result.0.map(made => made.removed) == listed
+  claim every made in result.0 { @is_by_stiffness(made, stays) and made.is_complete() }
   claim result.1.size == @loads.size
-  claim every at, load in result.1 { identical(load, @load_without(removed, total, at)) }
-  claim @is_accounted_for(result.0, total, result.1)
-  claim every at, load in result.1 { at == removed or load.is_at_least(@loads[at]) }
+  claim every at, load in result.1 { identical(load, @load_without(listed, at)) }
+  claim every at, load in result.1 { listed.has(at) or load.is_at_least(@loads[at]) }
 
-  carried = @loads[removed]
-  to_ground: Load? = if neighbors.is_empty() and @plan.has_supports() { carried } else { none }
-  shares: List<Share> = if to_ground is none {
-    share_out(carried, @plan.members, neighbors)
-  } else {
-    []
-  }
-
-  prove shares.map(share => share.member) == neighbors
-  prove every share in shares {
-    (@loads[share.member] + share.load).is_at_least(@loads[share.member])
-  } by {
-    share_never_relieves(@loads[share.member], carried, share.fraction)
-  }
-
+  handovers = listed.map(removed => @hand_over(removed, stays))
   var loads = copy @loads
-  for done, share in shares {
-    invariant every at, load in loads {
-      identical(
-        load,
-        if neighbors[..done].has(at) { @load_without(removed, total, at) } else { @loads[at] },
-      )
-    }
-
-    loads[share.member] += share.load
+  for handover in handovers {
+    for share in handover.shares { loads[share.member] += share.load }
   }
 
-  loads[removed] = no_load
-  (Handover { removed, carried, shares, to_ground }, loads)
+  for removed in listed { loads[removed] = no_load }
+  (handovers, loads)
+}
+
+spec fn Stage.ends_of(self, at: Size) -> [Size] {
+  member = @plan.members.get(at) else return []
+  [member.from, member.to]
 }
 
 // Whether a joint is a support, or an end of a standing member.
@@ -267,118 +309,120 @@ fn Stage.can_bear(self, joint: Size) -> Bool {
   false
 }
 
-// Takes the next step, which has a handover if it's a removal. If the step isn't safe, it fails and
-// changes nothing.
-pub fn Stage.advance(edit self) -> Handover? {
+// Takes the next step, which has a handover for each member that it removes. If the step isn't
+// safe, it fails and changes nothing.
+pub fn Stage.advance(edit self) -> List<Handover> {
   require not @is_last()
 
   spec before = old self
   spec action = before.plan.order[before.step]
-  spec next = action.member()
-  spec total = total_stiffness(before.plan.members, before.neighbors(next))
-  spec ends = [before.plan.members[next].from, before.plan.members[next].to]
+  spec listed = action.removed()
+  spec stays = before.left_by(listed)
   claim if fails { identical(self, before) }
   claim if succeeds {
     identical(@plan, before.plan)
       and @step == before.step + 1
-      and (result is none) == (action is :install(_))
+      and result.map(made => made.removed) == listed
   }
 
   // A prop goes in just when both of its ends have a bearing, and that changes no load.
-  claim if action is :install(_) {
-    succeeds == (every end in ends { before.is_bearing(end) }) and identical(@loads, before.loads)
+  claim if action is :install(prop) {
+    succeeds == (every end in before.ends_of(prop) { before.is_bearing(end) })
+      and identical(@loads, before.loads)
   }
 
-  claim if succeeds and result is some(made) {
-    made.removed == next
-      and identical(made.carried, before.loads[next])
-      and every at, load in @loads { identical(load, before.load_without(next, total, at)) }
+  claim if succeeds {
+    every at, load in @loads { identical(load, before.load_without(listed, at)) }
   }
 
   // The shares that it reports are the ones that the neighbors took.
-  claim if succeeds and result is some(made) { before.is_accounted_for(made, total, @loads) }
-
-  // With the ground's, they add up to what the removed member carried.
-  claim if succeeds and result is some(made) { made.is_complete() }
-
-  // The ground takes a load just when there are supports, and no neighbor takes a share.
-  claim if succeeds and result is some(made) {
-    (made.to_ground is not none) == (@plan.has_supports() and made.shares.is_empty())
+  claim if succeeds {
+    every made in result { before.is_by_stiffness(made, stays) }
   }
 
-  // No load vanishes in the air: a member that hands its load to the ground stood on it.
-  claim if succeeds and result is some(made) and made.to_ground is not none {
-    ends_at_support(@plan, @plan.members[next])
+  // With the ground's, they add up to what the removed member carried.
+  claim if succeeds {
+    every made in result { made.is_complete() }
+  }
+
+  // No share is lost on a member that the same step takes out.
+  claim if succeeds {
+    every made in result {
+      every share in made.shares { @is_standing.get(share.member) == true }
+    }
+  }
+
+  // A member that hands its load to the ground stood on it, or on another that comes out with it.
+  claim if succeeds {
+    every made in result {
+      if made.to_ground is not none {
+        ends_at_support(@plan, @plan.members[made.removed]) or any other in listed {
+          other != made.removed and shares_joint(@plan.members[made.removed], @plan.members[other])
+        }
+      }
+    }
   }
 
   // A step never makes a member that stays look safer than it was.
   claim if succeeds {
-    every at, load in @loads { at == next or load.is_at_least(before.loads[at]) }
+    every at, load in @loads { listed.has(at) or load.is_at_least(before.loads[at]) }
   }
 
   // It only halts for a danger that is real, and says which.
   claim if fails Halt { step, danger } {
     step == before.step + 1
       and (danger is :no_bearing(_)) == (action is :install(_))
+      and (danger is :stranded(_)) == (any at in listed { before.is_stranded(at, stays) })
       and match danger {
         :unsafe(overloads, unheld) => overloads.size + unheld.size > 0
           and every overload in overloads {
             overload.member < before.loads.size
-              and identical(overload.load, before.load_without(next, total, overload.member))
+              and identical(overload.load, before.load_without(listed, overload.member))
               and not overload.load.is_within(before.plan.members[overload.member].capacity)
           }
-        :stranded(load) => identical(load, before.loads[next])
-          and load != no_load
-          and not before.plan.has_supports()
-          and every at in 0..before.loads.size { not before.is_neighbor(at, next) }
-        :no_bearing(joints) => joints == ends.filter(end => not before.is_bearing(end))
+        :stranded(found) => before.are_stranded(found, listed, stays)
+        :no_bearing(joints) => action is :install(prop)
+          and joints == before.ends_of(prop).filter(end => not before.is_bearing(end))
       }
   }
 
   // It names every member that would be overloaded.
   claim if fails Halt { danger: :unsafe(overloads, _), .. } {
     every at, member in before.plan.members {
-      before.load_without(next, total, at).is_within(member.capacity)
+      before.load_without(listed, at).is_within(member.capacity)
         or any overload in overloads { overload.member == at }
     }
   }
 
   // It names every member that would have no path to the ground, and no other.
-  claim if fails Halt { danger: :unsafe(_, unheld), .. } {
-    are_unheld(unheld, before.plan, before.is_standing.with_item_at(next, false))
-  }
+  claim if fails Halt { danger: :unsafe(_, unheld), .. } { are_unheld(unheld, before.plan, stays) }
 
   match @plan.order[@step] {
-    :remove(member) => @remove(member)
+    :remove(members) => @remove(members)
     :install(prop) => {
       @install(prop)
-      none
+      []
     }
   }
 }
 
-fn Stage.remove(edit self, removed: Size) -> Handover {
-  proved require @plan.order.get(@step) == Action.remove(removed)
+fn Stage.remove(edit self, listed: [Size]) -> List<Handover> {
+  proved require @step < @plan.order.size and @plan.order[@step] is :remove(next) and next == listed
 
   step = @step + 1
-  neighbors = @neighbors(removed)
-  if neighbors.is_empty() and not @plan.has_supports() and @loads[removed] != no_load {
-    fail Halt { step, danger: :stranded(@loads[removed]) }
-  }
+  var stays = copy @is_standing
+  for removed in listed { stays[removed] = false }
 
-  proof if neighbors.is_empty() and @plan.has_supports() {
-    alone_is_on_support(@plan, @is_standing, removed)
-  }
+  stranded = @find_stranded(listed, stays)
+  if not stranded.is_empty() { fail Halt { step, danger: :stranded(stranded) } }
 
-  (handover, loads) = @try_removal(removed, neighbors)
-  var is_standing = copy @is_standing
-  is_standing[removed] = false
-  refuse_unsafe(@plan, step, loads, is_standing)
+  (handovers, loads) = @try_removal(listed, stays)
+  refuse_unsafe(@plan, step, loads, stays)
 
   @loads = loads
-  @is_standing = is_standing
+  @is_standing = stays
   @step = step
-  handover
+  handovers
 }
 
 // A prop that has a bearing is held, and it changes no load, so nothing else needs checking.

@@ -6,7 +6,10 @@ fn intact(source: Str) -> Stage { Stage.intact(parse(source)) }
 
 fn load(axial: F64, shear: F64, moment: F64) -> Load { Load { axial, shear, moment } }
 
-fn removal(edit stage: Stage) -> Handover { stage.advance() else panic("the step is a removal") }
+fn removal(edit stage: Stage) -> Handover {
+  [handover] = stage.advance() else panic("the step removes one member")
+  handover
+}
 
 fn halt_of(edit stage: Stage) -> Halt {
   _ = stage.advance() catch halt { return halt }
@@ -66,7 +69,8 @@ test "a frame that starts above capacity halts at step 0" {
 test "a load with no neighbor to take it halts the step" {
   var stage = intact(two_bays_json(["left", "west"]))
   _ = stage.advance()
-  expect halt_of(edit stage) == Halt { step: 2, danger: :stranded(load(102, 5, 10)) }
+  expect halt_of(edit stage)
+    == Halt { step: 2, danger: :stranded([Stranded { member: 0, load: load(102, 5, 10) }]) }
 }
 
 test "a member with no load needs no neighbor" {
@@ -108,7 +112,7 @@ fn propped(supports: [Str], order: Str) -> Stage {
 test "a prop goes in with no load, and then takes a share and holds the frame" {
   var stage = propped(["D", "F"], `{"install": "P1"}, "east", "P1"`)
   before = stage.loads
-  expect stage.advance() is none
+  expect stage.advance() == []
   expect stage.loads == before and stage.is_standing[3] and not stage.is_waiting[3]
   _ = stage.advance()
   expect stage.loads[3] == load(75, 0, 0)
