@@ -2,11 +2,21 @@
 import json { Json }
 import ./names { Directory, Name, has_no_repeats }
 
-// An entry as the engineer writes it, which is "west" or {"install": "P1"}.
-pub type Entry = remove(Name) | install(Installation)
+// An entry as the engineer writes it, which is "west", ["west", "east"] or {"install": "P1"}.
+pub type Entry = remove(Name) | remove_together(Names) | install(Installation)
+pub type Names = List<Name> where it.size > 0, "must name at least one member or prop"
 pub data Installation { install: Name }
 
 pub Entry is Json { tag = :untagged }
+
+// The names that an entry removes. From here on, a list of one is no different from a name alone.
+fn Entry.removed(self) -> List<Text> {
+  match self {
+    :remove(name) => [name]
+    :remove_together(names) => names.map(name => Text(name))
+    :install(_) => []
+  }
+}
 
 // What a step does, and to which of the plan's members.
 pub type Action = remove(List<Size>) | install(Size)
@@ -35,22 +45,38 @@ spec fn installs(entries: [Entry], name: Text) -> Bool {
   any entry in entries { entry is :install(prop) and prop.install == name }
 }
 
+spec fn removes(entries: [Entry], name: Text) -> Bool {
+  any entry in entries { entry.removed().has(name) }
+}
+
+// Whether an order removes nothing twice, alone or in lists, and installs nothing twice.
+spec fn does_nothing_twice(entries: [Entry]) -> Bool {
+  every step, entry in entries {
+    has_no_repeats(entry.removed())
+      and (every name in entry.removed() { not removes(entries[..step], name) })
+      and if entry is :install(prop) { not installs(entries[..step], prop.install) }
+  }
+}
+
 // Whether an order names only known members, does nothing twice, installs only props, and removes
 // a prop only after installing it.
 pub spec fn is_acceptable(entries: [Entry], names: [Text], first_prop: Int) -> Bool {
-  has_no_repeats(entries) and every step, entry in entries {
-    match entry {
-      :remove(name) => names.has(name)
-        and (not is_prop(name, names, first_prop) or installs(entries[..step], name))
-      :install(prop) => is_prop(prop.install, names, first_prop)
-    }
+  does_nothing_twice(entries) and every step, entry in entries {
+    (every name in entry.removed() {
+      names.has(name) and (not is_prop(name, names, first_prop) or installs(entries[..step], name))
+    }) and if entry is :install(prop) { is_prop(prop.install, names, first_prop) }
   }
+}
+
+// Whether `listed` has the position of each of the `written` names, in the same order.
+spec fn are_positions(listed: [Size], written: [Text], names: [Text]) -> Bool {
+  listed.size == written.size
+    and every place, at in listed { at < names.size and names[at] == written[place] }
 }
 
 pub spec fn Action.is_as_written(self, entry: Entry, names: [Text]) -> Bool {
   match self {
-    :remove(listed) =>
-      listed is [at] and at < names.size and entry is :remove(name) and names[at] == name
+    :remove(listed) => entry is not :install(_) and are_positions(listed, entry.removed(), names)
     :install(at) => at < names.size and entry is :install(prop) and names[at] == prop.install
   }
 }
@@ -92,13 +118,8 @@ pub fn resolve(entries: [Entry], members: Directory, first_prop: Size) -> List<A
     invariant is_in_sequence(actions, first_prop)
 
     match entry {
-      :remove(name) => {
-        at = members.find(name) catch _ { fail refusal("there is no member named \"{name}\"") }
-        if at >= first_prop and not installed.has(at) {
-          fail refusal("prop \"{name}\" is removed before it is installed")
-        }
-
-        actions.push(:remove([at]))
+      :remove(_) | :remove_together(_) => {
+        actions.push(:remove(find_removable(entry.removed(), members, first_prop, installed)))
       }
       :install(Installation { install: name }) => {
         at = members.find(name) catch _ { fail refusal("there is no prop named \"{name}\"") }
@@ -115,24 +136,45 @@ pub fn resolve(entries: [Entry], members: Directory, first_prop: Size) -> List<A
   actions
 }
 
+fn find_removable(
+  written: [Text],
+  members: Directory,
+  first_prop: Size,
+  installed: Set<Size>,
+) -> List<Size> {
+  var listed = List<Size>()
+  for name in written {
+    at = members.find(name) catch _ { fail refusal("there is no member named \"{name}\"") }
+    if at >= first_prop and not installed.has(at) {
+      fail refusal("prop \"{name}\" is removed before it is installed")
+    }
+
+    listed.push(at)
+  }
+
+  listed
+}
+
 fn refuse_repeats(entries: [Entry], props: [Text]) {
-  claim succeeds == has_no_repeats(entries)
+  claim succeeds == does_nothing_twice(entries)
 
-  var seen = Set<Entry>()
-  for step, entry in entries {
-    invariant every known in seen { entries[..step].has(known) }
+  var removed = Set<Text>(), installed = Set<Text>()
+  for entry in entries {
+    for name in entry.removed() {
+      if removed.has(name) { fail refusal(repeat_fault(name, props)) }
+      removed.add(name)
+    }
 
-    if seen.has(entry) { fail refusal(repeat_fault(entry, props)) }
-    seen.add(entry)
+    if entry is :install(Installation { install: name }) {
+      if installed.has(name) { fail refusal("\"{name}\" is installed more than once") }
+      installed.add(name)
+    }
   }
 }
 
-fn repeat_fault(entry: Entry, props: [Text]) -> Text {
-  match entry {
-    :remove(name) if props.has(name) => "prop \"{name}\" is removed more than once"
-    :remove(name) => "member \"{name}\" is named more than once"
-    :install(prop) => "\"{prop.install}\" is installed more than once"
-  }
+fn repeat_fault(name: Text, props: [Text]) -> Text {
+  if props.has(name) { return "prop \"{name}\" is removed more than once" }
+  "member \"{name}\" is named more than once"
 }
 
 fn refusal(fault: Str) -> OrderError { OrderError { message: "order: {fault}" } }

@@ -163,6 +163,39 @@ test "only a prop is installed, and it goes in and comes out at most once" {
   expect order_refusal(`{"install": "P1", "then": "west"}`).starts_with(`"order[0]": `)
 }
 
+test "a list is one step, which keeps the order of its names" {
+  plan = parse(with_prop("P1", "F", "C", `{"install": "P1"}, ["east", "P1", "west"], "beam"`))
+  expect plan.order == [:install(3), :remove([2, 3, 0]), :remove([1])]
+}
+
+test "a list of one is the same as that name alone" {
+  expect parse(with_prop("P1", "F", "C", `["beam"], "east"`))
+    == parse(with_prop("P1", "F", "C", `"beam", "east"`))
+}
+
+test "a list must have names, and nothing else" {
+  expect order_refusal(`"beam", []`) == `"order[1]": must name at least one member or prop`
+  other = each(`{"install": "P1"}`, `["east"]`, "[]", "1", "null", "true", `" "`)
+  expect order_refusal("[\"west\", {other}]").starts_with(`"order[0][1]": `)
+}
+
+test "a name in a list is refused wherever it would be on its own" {
+  install = `{"install": "P1"}`
+  expect order_refusal(`["west", "roof"]`) == `order: there is no member named "roof"`
+  expect order_refusal(
+    each(
+      `["west", "beam", "west"]`,
+      `"west", ["beam", "west"]`,
+      `["beam", "west"], "west"`,
+      `["west", "beam"], ["east", "west"]`,
+    )
+  ) == `order: member "west" is named more than once`
+  expect order_refusal(each(`["west", "P1"]`, "[\"west\", \"P1\"], {install}"))
+    == `order: prop "P1" is removed before it is installed`
+  expect order_refusal("{install}, [\"P1\", \"P1\"]")
+    == `order: prop "P1" is removed more than once`
+}
+
 test "a number out of range is refused" {
   bad = each("0", "-2", "1e-31", "1e31")
   expect refusal_with(`"stiffness": 2`, "\"stiffness\": {bad}")

@@ -41,6 +41,12 @@ pub fn two_bays_json(order: [Str]) -> Text {
   two_bays.replace("ORDER", order.map(name => "\"{name}\"").join(", "))
 }
 
+// Makes one list of all the names in a sample's order, which has to be its last field.
+pub fn in_one_step(source: Str) -> Text {
+  (start, some(rest)) = source.cut_text(`"order": [`) else panic("a plan has an order")
+  "{start}\"order\": [[{rest.replace("]", "]]")}"
+}
+
 // Stands a plan on these joints.
 pub fn with_supports(source: Str, joints: [Str]) -> Text {
   names = joints.map(name => "\"{name}\"")

@@ -1,6 +1,8 @@
 import ./load { Force }
 import ./plan { parse }
-import ./samples { bar_json, loaded_portal_json, two_bays_json, with_props, with_supports }
+import ./samples {
+  bar_json, in_one_step, loaded_portal_json, two_bays_json, with_props, with_supports,
+}
 
 fn intact(source: Str) -> Stage { Stage.intact(parse(source)) }
 
@@ -126,6 +128,59 @@ test "a prop with an end in the air halts the step and changes nothing" {
   expect stage == before
 }
 
+// The two bays with stronger beams, and one step that takes out all of these.
+fn listing(names: [Str]) -> Text {
+  in_one_step(two_bays_json(names)).replace(`{"axial": 100,`, `{"axial": 300,`)
+}
+
+test "a member takes a share from each listed member that it meets" {
+  var stage = intact(listing(["middle", "west"]))
+  handovers = stage.advance()
+  expect handovers.map(made => (made.removed, made.carried.axial)) == [(1, 200.0), (0, 100.0)]
+  expect stage.loads == [no_load, no_load, load(100, 0, 0), load(258, 20, 40), load(50, 20, 40)]
+  expect stage.is_standing == [false, false, true, true, true] and stage.is_last()
+}
+
+test "members that come out together hand nothing to one another" {
+  var stage = intact(listing(each(["left", "middle"], ["middle", "left"])))
+  expect stage.advance().all(made => made.shares.all(share => share.member is 0 | 4))
+  expect stage.loads == [load(104, 10, 20), no_load, load(100, 0, 0), no_load, load(204, 30, 60)]
+}
+
+test "a list is judged by the frame that it leaves, and not by one partway through" {
+  var stage = intact(loaded_portal_json(100, ["A", "D"], `"west", "beam"`))
+  expect halt_of(edit stage).danger is :unsafe([Overload { member: 1, .. }], [])
+
+  stage = intact(loaded_portal_json(100, ["A", "D"], `["west", "beam"]`))
+  _ = stage.advance()
+  expect stage.loads == [no_load, no_load, load(100, 20, 40)]
+}
+
+test "a list that isn't safe halts with none of it removed" {
+  var stage = intact(with_supports(listing(["east", "middle"]), ["B", "C"]))
+  before = stage
+  expect halt_of(edit stage) == Halt { step: 1, danger: :unsafe([], [0, 3, 4]) }
+  expect stage == before
+}
+
+test "a load is stranded if all of its member's neighbors are in the list" {
+  var stage = intact(listing(["east", "left", "right", "west"]))
+  before = stage
+  expect halt_of(edit stage).danger == :stranded([
+    Stranded { member: 2, load: load(100, 0, 0) },
+    Stranded { member: 0, load: load(100, 0, 0) },
+  ])
+
+  expect stage == before
+}
+
+test "with supports, the ground takes a load if all of its member's neighbors are in the list" {
+  var stage = intact(loaded_portal_json(200, ["A", "D"], `["west", "beam", "east"]`))
+  before = stage.loads
+  expect stage.advance().map(made => made.to_ground) == before.map(carried => some(carried))
+  expect stage.is_standing == [false, false, false]
+}
+
 // The frames below have five joints, so that members often meet, and sometimes at both ends.
 type Corner = Int where 0 <= it < 5
 type Offset = Int where 1 <= it < 5
@@ -157,6 +212,32 @@ fn plan_json(bars: [Bar], order: [Int]) -> Text {
     \{"joints": [{joints.join(",")}], "members": [{members.join(",")}],
      "loads": [{loads.join(",")}], "order": [{removals.join(",")}]}
     """
+}
+
+// The loads after one step that takes out all of these, or none if it halts.
+fn loads_after(bars: [Bar], listed: [Int]) -> List<Load>? {
+  var stage = intact(in_one_step(plan_json(bars, listed)))
+  _ = stage.advance() catch _ { return none }
+  stage.loads
+}
+
+test "a list loses no load, and the order of its names changes none" (bars: Bars, count: Small) {
+  listed = List.filled_by(min(count, bars.size), at => Int(at))
+  shuffled = loads_after(bars, listed.sorted_by(at => bars[at].rank))
+  loads = loads_after(bars, listed) else {
+    expect shuffled is none
+    return
+  }
+
+  others = shuffled else panic("only one of the orders halted")
+  for index, force in Force.all {
+    for at, load in loads {
+      expect (load.force(force) - others[at].force(force)).abs() <= 1e-10
+    }
+
+    at_first = bars.sum(bar => bar.forces[index].abs())
+    expect (loads.sum(load => load.force(force)) - F64(at_first)).abs() <= 1e-10
+  }
 }
 
 test "a demolition agrees with a plain model" (bars: Bars) {
