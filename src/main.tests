@@ -12,8 +12,8 @@ import ./model { Bars, Corner, Frame, demolition, plan_json, random_bars, random
 import ./plan { Signed }
 import ./printed { expect_report, expected_stderr }
 import ./samples {
-  bar_json, frame_json, loaded_portal_json, portal_json, propped_json, two_bays_json, with_props,
-  with_supports,
+  bar_json, braced_portal_json, frame_json, loaded_portal_json, portal_json, propped_json,
+  site_json, stout_bar_json, two_bays_json, with_props, with_supports,
 }
 
 fn with_plans(scene: fn()) {
@@ -776,6 +776,224 @@ test "an order that removes a prop before installing it is refused" with scenari
       exit_code: 2,
       stderr: "stress-frames: order: prop \"P1\" is removed before it is installed\n",
     }
+  })
+}
+
+test "a list is one step, with a handover for each of its members" with scenarios {
+  with_plans(() => {
+    expect_steps(braced_portal_json(200, `["brace-1", "brace-2"]`), 0, """
+      == Step 0 of 1: intact frame
+
+      member     axial   shear  moment  utilization  set by
+      west     120.000   0.000   0.000        30.0%  axial
+      beam       0.000  20.000  10.000        20.0%  shear
+      east     100.000   0.000   0.000        25.0%  axial
+      brace-1   80.000   0.000   0.000        20.0%  axial
+      brace-2   40.000  10.000   0.000        10.0%  axial
+
+      == Step 1 of 1: remove brace-1, brace-2
+
+      From brace-1:
+      handed to        share   axial  shear  moment
+      west             30.0%  24.000  0.000   0.000
+      beam             20.0%  16.000  0.000   0.000
+      east             50.0%  40.000  0.000   0.000
+      (sum of shares)         80.000  0.000   0.000
+      (removed load)          80.000  0.000   0.000
+
+      From brace-2:
+      handed to        share   axial   shear  moment
+      west             30.0%  12.000   3.000   0.000
+      beam             20.0%   8.000   2.000   0.000
+      east             50.0%  20.000   5.000   0.000
+      (sum of shares)         40.000  10.000   0.000
+      (removed load)          40.000  10.000   0.000
+
+      member     axial   shear  moment  utilization  set by
+      west     156.000   3.000   0.000        39.0%  axial
+      beam      24.000  22.000  10.000        22.0%  shear
+      east     160.000   5.000   0.000        40.0%  axial
+      brace-1    0.000   0.000   0.000      removed
+      brace-2    0.000   0.000   0.000      removed
+
+      Done. No member is above capacity at any step.
+
+      """)
+    expect saved_steps() == [0, 1]
+  })
+}
+
+test "a list halts as a whole, though either of its members could come out alone" with scenarios {
+  with_plans(() => {
+    expect run_plan(braced_portal_json(20, each(`"brace-1"`, `"brace-2"`))).exit_code == 0
+    expect_steps(braced_portal_json(20, `["brace-2", "brace-1"]`), 1, """
+      == Step 0 of 1: intact frame
+
+      member     axial   shear  moment  utilization  set by
+      west     120.000   0.000   0.000        30.0%  axial
+      beam       0.000  20.000  10.000        20.0%  shear
+      east     100.000   0.000   0.000        25.0%  axial
+      brace-1   80.000   0.000   0.000        20.0%  axial
+      brace-2   40.000  10.000   0.000        10.0%  axial
+
+      == HALTED before step 1 of 1: remove brace-2, brace-1
+
+      beam would be at 120.0% of its axial capacity: 24.000 > 20.000
+
+      """)
+    expect saved_steps() == [0]
+    expect run_command("plan out").stderr
+      == "stress-frames: halted before step 1: removing brace-2, brace-1 would overload beam\n"
+  })
+}
+
+test "a list of one is printed and drawn as that name alone is" with scenarios {
+  (listed, alone) = each(
+    (
+      braced_portal_json(200, `["brace-1"], "brace-2"`),
+      braced_portal_json(200, `"brace-1", "brace-2"`),
+    ),
+    (two_posts_json(`"west", ["post"]`), two_posts_json(`"west", "post"`)),
+  )
+  with_plans(() => {
+    write_file("alone", alone)
+    expect run_plan(listed) == run_command("alone new")
+    expect step_names("out") == step_names("new")
+    for name in step_names("new") { expect read_file("out/{name}") == read_file("new/{name}") }
+  })
+}
+
+// A portal, with a post that stands apart from it.
+fn portal_and_post(post_capacity: Int) -> List<Text> {
+  [
+    stout_bar_json("west", "A", "B", 3, 400),
+    stout_bar_json("beam", "B", "C", 2, 200),
+    stout_bar_json("east", "C", "D", 3, 400),
+    stout_bar_json("post", "G", "H", 1, post_capacity),
+  ]
+}
+
+test "a list may hand loads to props and to the ground, and may remove props" with scenarios {
+  loads = `
+    {"member": "west", "axial": -120}, {"member": "beam", "shear": 20},
+    {"member": "east", "axial": -100}, {"member": "post", "axial": -8}
+    `
+  order = `{"install": "P1"}, {"install": "P2"}, ["east", "post", "west"], ["P2", "P1"]`
+  source = with_props(
+    with_supports(site_json(portal_and_post(400), loads, order), ["A", "D", "E", "F", "G"]),
+    [stout_bar_json("P1", "E", "B", 2, 400), stout_bar_json("P2", "F", "C", 8, 400)],
+  )
+  with_plans(() => expect_steps(source, 1, """
+    == Step 0 of 4: intact frame
+
+    member    axial   shear  moment  utilization  set by
+    west    120.000   0.000   0.000        30.0%  axial
+    beam      0.000  20.000   0.000        20.0%  shear
+    east    100.000   0.000   0.000        25.0%  axial
+    post      8.000   0.000   0.000         2.0%  axial
+
+    == Step 1 of 4: install P1
+
+    member    axial   shear  moment  utilization  set by
+    west    120.000   0.000   0.000        30.0%  axial
+    beam      0.000  20.000   0.000        20.0%  shear
+    east    100.000   0.000   0.000        25.0%  axial
+    post      8.000   0.000   0.000         2.0%  axial
+    P1        0.000   0.000   0.000         0.0%
+
+    == Step 2 of 4: install P2
+
+    member    axial   shear  moment  utilization  set by
+    west    120.000   0.000   0.000        30.0%  axial
+    beam      0.000  20.000   0.000        20.0%  shear
+    east    100.000   0.000   0.000        25.0%  axial
+    post      8.000   0.000   0.000         2.0%  axial
+    P1        0.000   0.000   0.000         0.0%
+    P2        0.000   0.000   0.000         0.0%
+
+    == Step 3 of 4: remove east, post, west
+
+    From east:
+    handed to        share    axial  shear  moment
+    beam             20.0%   20.000  0.000   0.000
+    P2               80.0%   80.000  0.000   0.000
+    (sum of shares)         100.000  0.000   0.000
+    (removed load)          100.000  0.000   0.000
+
+    From post:
+    handed to         share  axial  shear  moment
+    (ground)         100.0%  8.000  0.000   0.000
+    (sum of shares)          8.000  0.000   0.000
+    (removed load)           8.000  0.000   0.000
+
+    From west:
+    handed to        share    axial  shear  moment
+    beam             50.0%   60.000  0.000   0.000
+    P1               50.0%   60.000  0.000   0.000
+    (sum of shares)         120.000  0.000   0.000
+    (removed load)          120.000  0.000   0.000
+
+    member   axial   shear  moment  utilization  set by
+    west     0.000   0.000   0.000      removed
+    beam    80.000  20.000   0.000        40.0%  axial
+    east     0.000   0.000   0.000      removed
+    post     0.000   0.000   0.000      removed
+    P1      60.000   0.000   0.000        15.0%  axial
+    P2      80.000   0.000   0.000        20.0%  axial
+
+    == HALTED before step 4 of 4: remove P2, P1
+
+    beam would be at 110.0% of its axial capacity: 220.000 > 200.000
+    beam would have no path to the ground.
+
+    """))
+}
+
+fn two_posts_json(order: Str) -> Text {
+  loads = `
+    {"member": "west", "axial": -60}, {"member": "post", "axial": -5},
+    {"member": "mast", "axial": -12, "moment": 3}
+    `
+  site_json(portal_and_post(100) + [stout_bar_json("mast", "K", "N", 1, 400)], loads, order)
+}
+
+test "a list's halt names each member whose load nothing can take" with scenarios {
+  with_plans(() => {
+    expect_steps(two_posts_json(`["mast", "west", "post"]`), 1, """
+      == Step 0 of 1: intact frame
+
+      member   axial  shear  moment  utilization  set by
+      west    60.000  0.000   0.000        15.0%  axial
+      beam     0.000  0.000   0.000         0.0%
+      east     0.000  0.000   0.000         0.0%
+      post     5.000  0.000   0.000         5.0%  axial
+      mast    12.000  0.000   3.000         3.0%  axial
+
+      == HALTED before step 1 of 1: remove mast, west, post
+
+      No standing neighbor can take mast's axial load of 12.000.
+      No standing neighbor can take mast's moment load of 3.000.
+      No standing neighbor can take post's axial load of 5.000.
+
+      """)
+    expect run_command("plan out").stderr
+      == "stress-frames: halted before step 1: removing mast, west, post would "
+        + "leave the load of mast, post with no neighbor to take it\n"
+    expect run_plan(two_posts_json(`["west", "post"]`)).stdout
+      .ends_with("post\n\nNo standing neighbor can take post's axial load of 5.000.\n")
+  })
+}
+
+test "a bad list is refused before anything is shown" with scenarios {
+  (order, fault) = each(
+    ("[]", `"order[0]": must name at least one member or prop`),
+    (`"brace-1", ["brace-2", "brace-1"]`, `order: member "brace-1" is named more than once`),
+    (`["brace-1", {"install": "P1"}]`, `"order[0][1]": must be a string`),
+  )
+  with_plans(() => {
+    expect run_plan(braced_portal_json(200, order))
+      == CommandResult { exit_code: 2, stderr: "stress-frames: {fault}\n" }
+    expect saved_steps() == []
   })
 }
 

@@ -3,7 +3,7 @@ import unicode
 import ./load { Force, Load, no_load }
 import ./plan { Plan }
 import ./sharing { relative_tolerance, total_load }
-import ./stage { Halt, Handover, Overload, Stage }
+import ./stage { Halt, Handover, Overload, Stage, Stranded }
 
 pub fn percent(ratio: F64) -> Text { "{(ratio * 100).to_fixed(1)}%" }
 
@@ -48,10 +48,17 @@ fn subject(plan: Plan, step: Size) -> Text {
   }
 }
 
+fn removes_several(plan: Plan, step: Size) -> Bool { plan.order[step - 1].removed().size > 1 }
+
 // `handovers` are those of the step that led to this stage.
 pub fn step_text(stage: Stage, handovers: [Handover]) -> Text {
   var text = "\n== Step {step_title(stage.plan, stage.step)}\n"
-  for made in handovers { text += "\n{handover_table(stage.plan, made)}" }
+  for made in handovers {
+    text += "\n"
+    if handovers.size > 1 { text += "From {stage.plan.members[made.removed].name}:\n" }
+    text += handover_table(stage.plan, made)
+  }
+
   "{text}\n{utilization_table(stage)}"
 }
 
@@ -109,7 +116,7 @@ pub fn halt_text(plan: Plan, halt: Halt) -> Text {
   details = match halt.danger {
     :unsafe(overloads, unheld) => overloads.flat_map(overload => overload_lines(plan, overload))
       + unheld.map(at => "{plan.members[at].name} would have no path to the ground.")
-    :stranded(found) => found.flat_map(stranded => stranded_lines(stranded.load))
+    :stranded(found) => found.flat_map(stranded => stranded_lines(plan, halt.step, stranded))
     :no_bearing(joints) => joints.map(at => {
       "{subject(plan, halt.step)} would have nothing to bear on at joint {plan.joints[at].name}."
     })
@@ -119,9 +126,11 @@ pub fn halt_text(plan: Plan, halt: Halt) -> Text {
 }
 
 // One line for each force that nothing can take.
-fn stranded_lines(load: Load) -> List<Text> {
+fn stranded_lines(plan: Plan, step: Size, stranded: Stranded) -> List<Text> {
+  Stranded { member, load } = stranded
+  whose = if removes_several(plan, step) { "{plan.members[member].name}'s" } else { "its" }
   Force.all.filter(force => load.force(force) > 0).map(force => {
-    "No standing neighbor can take its {force.name} load of {amount(load.force(force))}."
+    "No standing neighbor can take {whose} {force.name} load of {amount(load.force(force))}."
   })
 }
 
@@ -160,6 +169,10 @@ pub fn halt_summary(plan: Plan, halt: Halt) -> Text {
 
   effect = match halt.danger {
     :unsafe(overloads, unheld) => unsafe_effect(plan, overloads, unheld)
+    :stranded(found) if removes_several(plan, halt.step) => {
+      names = name_list(plan, found.map(stranded => stranded.member))
+      "leave the load of {names} with no neighbor to take it"
+    }
     :stranded(_) => "leave its load with no neighbor to take it"
     :no_bearing(joints) => {
       places = joints.map(at => "joint {plan.joints[at].name}")

@@ -92,6 +92,47 @@ pub fn loaded_portal_json(beam_capacity: Int, supports: [Str], order: Str) -> Te
   )
 }
 
+// A member or a prop of the frames below, which can take 100 of shear and of moment.
+pub fn stout_bar_json(name: Str, from: Str, to: Str, stiffness: Int, capacity: Int) -> Text {
+  bar_json(name, from, to, stiffness, capacity)
+    .replace(`"shear": 50, "moment": 80`, `"shear": 100, "moment": 100`)
+}
+
+// A frame on the portal's joints, and a few beside them. `loads` and `order` are the JSON between
+// those lists' brackets.
+//
+//        B    C
+//                  H  N
+//     E  A    D  F G  K
+pub fn site_json(members: [Text], loads: Str, order: Str) -> Text {
+  """
+    \{"joints": [\{"name": "A", "x": 0, "y": 0}, \{"name": "B", "x": 0, "y": 3},
+                \{"name": "C", "x": 5, "y": 3}, \{"name": "D", "x": 5, "y": 0},
+                \{"name": "E", "x": -3, "y": 0}, \{"name": "F", "x": 8, "y": 0},
+                \{"name": "G", "x": 10, "y": 0}, \{"name": "H", "x": 10, "y": 2},
+                \{"name": "K", "x": 12, "y": 0}, \{"name": "N", "x": 12, "y": 2}],
+     "members": [{members.join(", ")}], "loads": [{loads}], "order": [{order}]}
+    """
+}
+
+// A portal with two braces that cross.
+pub fn braced_portal_json(beam_capacity: Int, order: Str) -> Text {
+  members = [
+    stout_bar_json("west", "A", "B", 3, 400),
+    stout_bar_json("beam", "B", "C", 2, beam_capacity),
+    stout_bar_json("east", "C", "D", 5, 400),
+    stout_bar_json("brace-1", "A", "C", 1, 400),
+    stout_bar_json("brace-2", "D", "B", 1, 400),
+  ]
+
+  loads = `
+    {"member": "west", "axial": -120}, {"member": "beam", "shear": 20, "moment": 10},
+    {"member": "east", "axial": -100}, {"member": "brace-1", "axial": 80},
+    {"member": "brace-2", "axial": -40, "shear": 10}
+    `
+  site_json(members, loads, order)
+}
+
 // A joint's name, x and y.
 pub type JointRow = (Text, F64, F64)
 
