@@ -32,6 +32,12 @@ pub fn text_width(text: Str, font_size: F64) -> F64 {
   F64(unicode.display_width(text)) * font_size * 0.64
 }
 
+// A wider guess, for a long line in bold, which would outgrow `text_width` if it had many capitals.
+pub fn bold_text_width(text: Str, font_size: F64) -> F64 {
+  broad = text.char_list().count(c => c is 'm' | 'w' or c is not 'a'..='z' | ' ' | ','..=':')
+  (F64(unicode.display_width(text)) * 0.72 + F64(broad) * 0.4) * font_size
+}
+
 fn label_size(name: Str) -> Point { vec2(max(text_width(name, 11), 52) + 10, label_height) }
 
 pub fn Layout.new(plan: Plan) -> Layout {

@@ -1,7 +1,7 @@
 // Draws one step as an SVG picture.
 import markup
 import vectors { vec2 }
-import ./layout { Label, Layout, Point, text_width }
+import ./layout { Label, Layout, Point, bold_text_width, text_width }
 import ./plan { Plan }
 import ./ramp { css_color }
 import ./report { percent, step_title }
@@ -12,13 +12,14 @@ const legend_height: F64 = 76
 const key_row_height: F64 = 36
 const legend_width: F64 = 620
 const margin: F64 = 24
+const most_names_in_heading = 3
 
 pub fn svg(stage: Stage, layout: Layout) -> Text {
   ratios = List.filled_by(stage.loads.size, at => stage.utilization(at).ratio)
   width = page_width(stage, layout)
   key_height = legend_height + if stage.plan.has_supports() { key_row_height } else { 0 }
   height = header_height + layout.size.y + key_height
-  step = "Step {step_title(stage.plan, stage.step)}"
+  step = heading(stage.plan, stage.step)
   page: Html = """
     <svg xmlns="http://www.w3.org/2000/svg" width="{px(width)}" height="{px(height)}" viewBox="0 0 {px(width)} {px(height)}" font-family="sans-serif" font-size="11" fill="#1c2430">
     <title>{stage.plan.title}. {step}</title>
@@ -41,12 +42,24 @@ pub fn svg(stage: Stage, layout: Layout) -> Text {
 
 fn px(length: F64) -> F64 { length.round_to(1) }
 
+fn heading(plan: Plan, step: Size) -> Text {
+  count = if step == 0 { 0 } else { plan.order[step - 1].removed().size }
+  if count <= most_names_in_heading { return "Step {step_title(plan, step)}" }
+  "Step {step} of {plan.order.size}: remove {count} members"
+}
+
 // Every step of a plan gets the same width, with room for its longest heading.
 fn page_width(stage: Stage, layout: Layout) -> F64 {
   var widest = max(legend_width, text_width(stage.plan.title, 13))
   for member in stage.plan.members {
     verb = if member.is_prop { "install" } else { "remove" }
     widest = max(widest, text_width("Step 1000 of 1000: {verb} {member.name}", 20))
+  }
+
+  for done, action in stage.plan.order {
+    if action.removed().size > 1 {
+      widest = max(widest, bold_text_width(heading(stage.plan, done + 1), 20))
+    }
   }
 
   max(widest + 2 * margin, layout.size.x).ceil()

@@ -1,6 +1,8 @@
 import ./drawn { expect_color }
 import ./plan { parse }
-import ./samples { bar_json, loaded_portal_json, two_bays_json, with_props, with_supports }
+import ./samples {
+  bar_json, in_one_step, loaded_portal_json, two_bays_json, with_props, with_supports,
+}
 
 fn last_picture(source: Str) -> Text {
   var stage = Stage.intact(parse(source))
@@ -33,6 +35,49 @@ test "each member has the color of its utilization, and the most used is on top"
 test "a member that came out earlier is faint" {
   source = two_bays_json(["left", "right"]).replace(`"moment": 50`, `"moment": 60`)
   expect strokes(last_picture(source))[..2] == ["#c3c9d2 left: removed", "#1c2430 right: removed"]
+}
+
+// The two bays on their feet, with members strong enough for any order.
+fn strong_bays(order: [Str]) -> Text {
+  with_supports(two_bays_json(order), ["A", "B", "C"])
+    .replace(`"capacity": {"axial": `, `"capacity": {"axial": 9`)
+    .replace(`"moment": 50`, `"moment": 950`)
+}
+
+test "all of a list is drawn as removed now, and as removed earlier after that" {
+  source = in_one_step(strong_bays(["right", "left"]))
+  picture = last_picture(source)
+  expect strokes(picture)[..2] == ["#1c2430 right: removed", "#1c2430 left: removed"]
+  expect picture.count(">removed</text>") == 2
+
+  later = last_picture(source.replace("]]", `], "west"]`))
+  expect strokes(later)[..3]
+    == ["#c3c9d2 right: removed", "#c3c9d2 left: removed", "#1c2430 west: removed"]
+  expect later.count(">removed</text>") == 1
+}
+
+test "a heading names up to three members, and counts any more" {
+  expect last_picture(in_one_step(strong_bays(["right", "left", "west"])))
+    .contains(">Step 1 of 1: remove right, left, west<")
+  expect last_picture(in_one_step(strong_bays(["right", "left", "west", "east"])))
+    .contains(">Step 1 of 1: remove 4 members<")
+}
+
+fn width_of(picture: Str) -> F64 {
+  (_, some(rest)) = picture.cut_text(` width="`) else panic("a picture has a width")
+  rest.cut('"').0.to_float() else panic("a width is a number")
+}
+
+test "every step has room for a list's heading, even in the broadest letters" {
+  // Each letter's width in DejaVu Sans Bold, which is among the widest sans-serif fonts.
+  (letter, ems) = each(("W", 1.103), ("m", 1.042), ("d", 0.716), ("0", 0.696), ("梁", 1.0))
+  var source = in_one_step(strong_bays(["right", "left", "west"]))
+  for name in ["right", "left", "west"] { source = source.replace(name, name + letter.repeat(40)) }
+
+  first = Stage.intact(parse(source))
+  width = width_of(last_picture(source))
+  expect width == width_of(svg(first, Layout(first.plan)))
+  expect width >= 24 + 430 + 120 * ems * 20  // That's the margin, the other words and the letters.
 }
 
 test "a survey origin that no member uses leaves the picture as it is" {
