@@ -55,7 +55,7 @@ fn expect_state(state: Str, color: Str, bars: [Bar], step: Step, at: Int) {
     expect_color(color, ratio)
   } else {
     expect state == "removed"
-    expect color == if step.removed == at { "#1c2430" } else { "#c3c9d2" }
+    expect color == if step.removed().has(at) { "#1c2430" } else { "#c3c9d2" }
   }
 }
 
@@ -172,12 +172,13 @@ fn expect_peak(picture: Str, bars: [Bar], step: Step) {
 pub fn expect_picture(picture: Str, frame: Frame, step: Step, has_room: [Bool]) {
   bars = frame.bars
   lines = picture.lines()
-  expect picture.contains(">Step {step.title}<")
+  counted = "{step.title.cut(':').0}: remove {step.removals.size} members"
+  expect picture.contains(">Step {if step.removals.size > 3 { counted } else { step.title }}<")
   expect_peak(picture, bars, step)
   expect_members(lines, bars, step)
   expect_marks(lines, frame, step)
   expect_joints(lines, bars, step)
   expect expect_labels(lines, bars, step) == List
     .filled_by(bars.size, at => Int(at))
-    .filter(at => has_room[at] and (step.loads.has(at) or step.removed == at))
+    .filter(at => has_room[at] and (step.loads.has(at) or step.removed().has(at)))
 }

@@ -8,7 +8,10 @@ import server/scenarios {
 }
 import ./drawn { expect_picture }
 import ./layout { Layout }
-import ./model { Bars, Corner, Frame, demolition, plan_json, random_bars, random_propped_frame }
+import ./model {
+  Bars, Corner, Frame, demolition, plan_json, random_bars, random_listed_frame,
+  random_propped_frame,
+}
 import ./plan { Signed }
 import ./printed { expect_report, expected_stderr }
 import ./samples {
@@ -1033,7 +1036,7 @@ test "longer runs agree with the model, however they end" with scenarios {
     if 0 < outcome.shown.size < 4 { continue }
     endings.add(match outcome.refused {
       none => "done"
-      some(step) if step.removed is none => "unsafe at first"
+      some(step) if step.removals.is_empty() => "unsafe at first"
       some(step) if step.is_stranded() => "stranded"
       some(step) => if step.overloaded(frame.bars).size == 1 { "one overload" } else { "several" }
     })
@@ -1052,10 +1055,12 @@ test "a run with supports and props agrees with the model" (bars: Bars, on_groun
 fn events_of(frame: Frame) -> List<Text> {
   outcome = demolition(frame)
   var events = List<Text>()
-  for step in outcome.shown {
-    if step.is_grounded { events.push("to the ground") }
-    if step.removed is some(at) and frame.bars[at].prop is not none { events.push("prop out") }
-    if step.fractions.any((at, _) => frame.bars[at].prop is not none) { events.push("prop shares") }
+  for removal in outcome.shown.flat_map(step => step.removals) {
+    if removal.is_grounded { events.push("to the ground") }
+    if frame.bars[removal.member].prop is not none { events.push("prop out") }
+    if removal.fractions.any((at, _) => frame.bars[at].prop is not none) {
+      events.push("prop shares")
+    }
   }
 
   step = outcome.refused else return events + ["done"]
@@ -1063,7 +1068,7 @@ fn events_of(frame: Frame) -> List<Text> {
   if overloaded.any(at => frame.bars[at].prop is not none) { events.push("prop overloaded") }
   if step.installed is not none { return events + ["{step.in_the_air.size} in the air"] }
   if step.unheld(frame).is_empty() { return events }
-  if step.removed is none { return events + ["unheld at first"] }
+  if step.removals.is_empty() { return events + ["unheld at first"] }
   events + [if overloaded.is_empty() { "unheld" } else { "unheld and overloaded" }]
 }
 
@@ -1084,5 +1089,39 @@ test "longer runs with supports and props agree with the model, whatever happens
     "unheld at first",
     "unheld",
     "unheld and overloaded",
+  ])
+}
+
+// The things that happen in a run's lists of two or more.
+fn list_events_of(frame: Frame) -> List<Text> {
+  outcome = demolition(frame)
+  var events = List<Text>()
+  for step in outcome.shown.filter(step => step.removals.size > 1) {
+    events.push(if step.removals.size > 3 { "counted" } else { "named" })
+    if step.removals.any(removal => removal.is_grounded) { events.push("to the ground") }
+    if step.removed().any(at => frame.bars[at].prop is not none) { events.push("prop out") }
+  }
+
+  step = outcome.refused else return events
+  if step.removals.size < 2 { return events }
+  if step.is_stranded() { return events + ["{min(step.stranded().size, 2)} stranded"] }
+  events + [if step.unheld(frame).is_empty() { "overloaded" } else { "unheld" }]
+}
+
+test "longer runs with lists agree with the model, whatever happens" with scenarios {
+  set_time_limit(120s)
+  var rng = random.new(1)
+  frames = List.filled_by(300, _ => random_listed_frame(edit rng))
+  scenarios.run(main, autostart: false, () => for frame in frames { expect_as_modeled(frame) })
+
+  expect Set.of(frames.flat_map(frame => list_events_of(frame))) == Set.of<Text>([
+    "named",
+    "counted",
+    "to the ground",
+    "prop out",
+    "1 stranded",
+    "2 stranded",
+    "overloaded",
+    "unheld",
   ])
 }

@@ -17,6 +17,8 @@ pub data Bar {
   loads: Entries,
   rank: u8?,
   prop: Prop? = none,
+  // It comes out in a list, which it shares with the step before if that's a removal too.
+  is_listed: Bool = false,
 }
 
 // A prop goes in at its own rank, if it has one, and never comes out before that.
@@ -55,6 +57,14 @@ pub fn random_propped_frame(edit rng: random.Rng) -> Frame {
   Frame.of(bars, List.filled_by(rng.between(1, 3), _ => rng.below(5)))
 }
 
+// Some of these have supports and props, and some don't.
+pub fn random_listed_frame(edit rng: random.Rng) -> Frame {
+  var frame = random_propped_frame(edit rng)
+  if rng.chance(0.4) { frame = Frame.of(frame.bars, []) }
+  for edit bar in frame.bars { bar.is_listed = rng.chance(0.6) }
+  frame
+}
+
 pub fn random_bars(edit rng: random.Rng) -> List<Bar> {
   List.filled_by(rng.between(2, 8), _ => Bar {
     from: rng.below(5),
@@ -83,7 +93,7 @@ pub fn Bar.ratios(self, load: [F64]) -> List<F64> {
 
 pub fn largest(ratios: [F64]) -> F64 { max(ratios[0], max(ratios[1], ratios[2])) }
 
-type Move = remove(Int) | install(Int)
+type Move = remove(List<Int>) | install(Int)
 
 fn order_of(bars: [Bar]) -> List<Move> {
   var ranked = List<(u8, Move)>()
@@ -94,10 +104,19 @@ fn order_of(bars: [Bar]) -> List<Move> {
       ranked.push((earliest, :install(at)))
     }
 
-    if bar.rank is some(rank) { ranked.push((max(rank, earliest), :remove(at))) }
+    if bar.rank is some(rank) { ranked.push((max(rank, earliest), :remove([at]))) }
   }
 
-  ranked.sorted_by(((rank, _)) => rank).map(((_, move)) => move)
+  var order = List<Move>()
+  for (_, move) in ranked.sorted_by(((rank, _)) => rank) {
+    if move is :remove([at]) and bars[at].is_listed and order.last() is some(:remove(others)) {
+      order[order.size - 1] = :remove(others + [at])
+    } else {
+      order.push(move)
+    }
+  }
+
+  order
 }
 
 fn forces_json(amounts: [F64]) -> Text {
@@ -125,7 +144,8 @@ pub fn plan_json(frame: Frame) -> Text {
   }
 
   order = order_of(bars).map(move => match move {
-    :remove(at) => "\"m{at}\""
+    :remove([at]) if not bars[at].is_listed => "\"m{at}\""
+    :remove(listed) => "[{listed.map(at => "\"m{at}\"").join(",")}]"
     :install(at) => "\{\"install\": \"m{at}\"}"
   })
 
@@ -139,15 +159,22 @@ pub fn plan_json(frame: Frame) -> Text {
     """
 }
 
+pub fn names_of(members: [Int]) -> Text { members.map(at => "m{at}").join(", ") }
+
+// Where one removed member's load goes.
+pub data Removal {
+  member: Int,
+  carried: List<F64>,
+  // The part of that load which each neighbor takes.
+  fractions: Map<Int, F64>,
+  is_grounded: Bool,
+}
+
 pub data Step {
   // As in "1 of 2: remove m0".
   title: Text,
-  removed: Int? = none,
+  removals: List<Removal> = [],
   installed: Int? = none,
-  carried: List<F64> = [],
-  // The part of that load which each neighbor takes.
-  fractions: Map<Int, F64> = Map(),
-  is_grounded: Bool = false,
   // The forces in each member that is standing.
   loads: Map<Int, List<F64>>,
   // The props that haven't been installed.
@@ -169,9 +196,17 @@ pub fn Step.overloaded(self, bars: [Bar]) -> List<Int> {
   @standing().filter(at => largest(bars[at].ratios(@loads[at])) > 1)
 }
 
-pub fn Step.is_stranded(self) -> Bool {
-  @fractions.is_empty() and not @is_grounded and @carried.any(force => force > 0)
+pub fn Step.removed(self) -> List<Int> { @removals.map(removal => removal.member) }
+
+pub fn Step.stranded(self) -> List<Removal> {
+  @removals.filter(removal => {
+    removal.fractions.is_empty()
+      and not removal.is_grounded
+      and removal.carried.any(force => force > 0)
+  })
 }
+
+pub fn Step.is_stranded(self) -> Bool { not @stranded().is_empty() }
 
 fn Bar.meets(self, other: Bar) -> Bool { @ends().any(end => other.ends().has(end)) }
 
@@ -194,20 +229,25 @@ fn Step.is_safe(self, frame: Frame) -> Bool {
     and @in_the_air.is_empty()
 }
 
-fn after_removing(frame: Frame, before: Step, removed: Int, title: Str) -> Step {
+fn after_removing(frame: Frame, before: Step, listed: [Int], title: Str) -> Step {
   bars = frame.bars
-  var loads = copy before.loads, fractions = Map<Int, F64>()
-  carried = before.loads[removed]
-  loads.retain((at, _) => at != removed)
-  near = loads.keys().sorted().filter(at => bars[at].meets(bars[removed]))
-  total = near.sum(at => bars[at].stiffness)
-  for at in near {
-    fractions[at] = F64(bars[at].stiffness) / F64(total)
-    for force in 0..3 { loads[at][force] += carried[force] * fractions[at] }
+  var loads = copy before.loads, removals = List<Removal>()
+  loads.retain((at, _) => not listed.has(at))
+  for member in listed {
+    var fractions = Map<Int, F64>()
+    carried = before.loads[member]
+    near = loads.keys().sorted().filter(at => bars[at].meets(bars[member]))
+    total = near.sum(at => bars[at].stiffness)
+    for at in near {
+      fractions[at] = F64(bars[at].stiffness) / F64(total)
+      for force in 0..3 { loads[at][force] += carried[force] * fractions[at] }
+    }
+
+    is_grounded = near.is_empty() and not frame.supports.is_empty()
+    removals.push(Removal { member, carried, fractions, is_grounded })
   }
 
-  is_grounded = near.is_empty() and not frame.supports.is_empty()
-  Step { title, removed, carried, fractions, is_grounded, loads, waiting: before.waiting }
+  Step { title, removals, loads, waiting: before.waiting }
 }
 
 fn after_installing(frame: Frame, before: Step, installed: Int, title: Str) -> Step {
@@ -243,7 +283,7 @@ pub fn demolition(frame: Frame) -> Outcome {
     next = order.get(shown.size - 1) else return Outcome { shown, refused: none }
     number = "{shown.size} of {order.size}"
     step = match next {
-      :remove(at) => after_removing(frame, step, at, "{number}: remove m{at}")
+      :remove(listed) => after_removing(frame, step, listed, "{number}: remove {names_of(listed)}")
       :install(at) => after_installing(frame, step, at, "{number}: install m{at}")
     }
   }

@@ -1,6 +1,7 @@
 // Compares what the command prints with the model.
 import ./model {
-  Bar, Frame, Outcome, Step, expect_force, expect_percent, expect_worst_force, forces, largest,
+  Bar, Frame, Outcome, Removal, Step, expect_force, expect_percent, expect_worst_force, forces,
+  largest, names_of,
 }
 
 fn words_of(line: Str) -> List<Text> { line.words().map(word => Text(word)) }
@@ -10,26 +11,27 @@ fn expect_forces(cells: [Text], load: [F64]) {
   for force, cell in cells { expect_force(cell, load[force]) }
 }
 
-fn expect_handover(table: Str, step: Step) {
-  rows = table.lines().map(line => words_of(line))
-  expect rows.size == step.fractions.size + if step.is_grounded { 4 } else { 3 }
+fn expect_handover(table: Str, removal: Removal, is_named: Bool) {
+  var rows = table.lines().map(line => words_of(line))
+  if is_named { expect rows.remove(0) == ["From", "m{removal.member}:"] }
+  expect rows.size == removal.fractions.size + if removal.is_grounded { 4 } else { 3 }
   expect rows[0] == ["handed", "to", "share", "axial", "shear", "moment"]
-  for index, at in step.fractions.keys() {
+  for index, at in removal.fractions.keys() {
     row = rows[index + 1]
     expect row[0] == "m{at}"
-    expect_percent(row[1], step.fractions[at])
-    expect_forces(row[2..], step.carried.map(force => force * step.fractions[at]))
+    expect_percent(row[1], removal.fractions[at])
+    expect_forces(row[2..], removal.carried.map(force => force * removal.fractions[at]))
   }
 
-  if step.is_grounded {
+  if removal.is_grounded {
     expect rows[1][..2] == ["(ground)", "100.0%"]
-    expect_forces(rows[1][2..], step.carried)
+    expect_forces(rows[1][2..], removal.carried)
   }
 
   (sum, removed) = (rows[rows.size - 2], rows[rows.size - 1])
   expect sum[..3] == ["(sum", "of", "shares)"] and removed[..2] == ["(removed", "load)"]
-  expect_forces(sum[3..], step.carried)
-  expect_forces(removed[2..], step.carried)
+  expect_forces(sum[3..], removal.carried)
+  expect_forces(removed[2..], removal.carried)
 }
 
 fn expect_utilizations(table: Str, bars: [Bar], step: Step) {
@@ -53,13 +55,19 @@ fn expect_utilizations(table: Str, bars: [Bar], step: Step) {
 }
 
 fn expect_stranded(details: Str, step: Step) {
-  lines = details.lines()
-  loaded = List.filled_by(3, force => Int(force)).filter(force => step.carried[force] > 0)
-  expect lines.size == loaded.size
-  for index, force in loaded {
-    amount = lines[index].strip_prefix("No standing neighbor can take its {forces[force]} load of ")
-    expect_force((amount else lines[index]).trim_suffix("."), step.carried[force])
+  var lines = details.lines()
+  for removal in step.stranded() {
+    whose = if step.removals.size == 1 { "its" } else { "m{removal.member}'s" }
+    for force, carried in removal.carried {
+      if carried == 0 { continue }
+
+      line = lines.remove(0)
+      amount = line.strip_prefix("No standing neighbor can take {whose} {forces[force]} load of ")
+      expect_force((amount else line).trim_suffix("."), carried)
+    }
   }
+
+  expect lines.is_empty()
 }
 
 fn expect_unsafe(details: Str, frame: Frame, step: Step) {
@@ -84,8 +92,6 @@ fn expect_unsafe(details: Str, frame: Frame, step: Step) {
     == step.unheld(frame).map(at => "m{at} would have no path to the ground.")
 }
 
-fn names_of(members: [Int]) -> Text { members.map(at => "m{at}").join(", ") }
-
 fn expected_ending(frame: Frame, last: Step) -> Text {
   done = "Done. No member is above capacity at any step.\n"
   if frame.supports.is_empty() { return done }
@@ -100,7 +106,10 @@ pub fn expect_report(report: Str, frame: Frame, outcome: Outcome) {
   expect blocks.remove(0).starts_with("Demolition sequence\n")
   for step in outcome.shown {
     expect blocks.remove(0) == "== Step {step.title}"
-    if step.removed is not none { expect_handover(blocks.remove(0), step) }
+    for removal in step.removals {
+      expect_handover(blocks.remove(0), removal, step.removals.size > 1)
+    }
+
     expect_utilizations(blocks.remove(0), frame.bars, step)
   }
 
@@ -129,11 +138,14 @@ fn expected_reason(frame: Frame, refused: Step) -> Text {
 
   (overloaded, unheld) = (refused.overloaded(frame.bars), refused.unheld(frame))
   intact = if unheld.is_empty() { "the intact frame's loads" } else { "the intact frame" }
-  cause: Text = if refused.removed is some(at) { "removing m{at}" } else { intact }
+  removed = refused.removed()
+  cause: Text = if removed.is_empty() { intact } else { "removing {names_of(removed)}" }
   overload = "overload {names_of(overloaded)}"
   leave = "leave {names_of(unheld)} with no path to the ground"
   if refused.is_stranded() {
-    return "{cause} would leave its load with no neighbor to take it"
+    stranded = names_of(refused.stranded().map(removal => removal.member))
+    load = if removed.size == 1 { "its load" } else { "the load of {stranded}" }
+    return "{cause} would leave {load} with no neighbor to take it"
   }
 
   if unheld.is_empty() { return "{cause} would {overload}" }
