@@ -1,0 +1,70 @@
+#!/usr/bin/env python3
+"""Checks that a list of 1,000 in a frame of 80,000 members takes only seconds."""
+import json
+import os
+import random
+import re
+import subprocess
+import sys
+import time
+
+COUNT = 80_000
+LISTED = int(sys.argv[1]) if sys.argv[1:] else 1000
+TIME_LIMIT = 60  # Each run takes a second or two, and a whole step for each name far longer.
+
+
+def run(shape, ends, listed, more):
+    """Takes the `listed` positions out of a frame whose members each carry 10."""
+    capacity = {"axial": 1e6, "shear": 1, "moment": 1}
+    points = sorted({point for pair in ends for point in pair})
+    with open("plan.json", "w") as file:
+        file.write(json.dumps({
+            "joints": [{"name": f"{x},{y}", "x": x, "y": y} for x, y in points],
+            "members": [{"name": f"m{at}", "from": "%d,%d" % start, "to": "%d,%d" % end,
+                         "stiffness": 1 + at % 3, "capacity": capacity}
+                        for at, (start, end) in enumerate(ends)],
+            "loads": [{"member": f"m{at}", "axial": 10} for at in range(COUNT)],
+            "order": [[f"m{at}" for at in listed]],
+            **more,
+        }))
+
+    started = time.monotonic()
+    result = subprocess.run([os.environ["PROGRAM"], "plan.json", "steps"], capture_output=True,
+                            text=True, timeout=TIME_LIMIT)
+    print(f"{shape}: {time.monotonic() - started:.1f} s")
+    return result
+
+
+def check_taken(result, listed):
+    assert result.returncode == 0, result.stderr[:200]
+    step = result.stdout.split("\n== Step 1 of 1: ")[1]
+    assert re.findall(r"^From m(\d+):$", step, re.M) == [str(at) for at in listed]
+
+    # What the members carry and what the ground took is all that there was, to three places.
+    rows = [line.split() for line in re.split(r"\nmember .*\n", step)[1].splitlines()[:COUNT]]
+    assert [at for at, row in enumerate(rows) if row[4] == "removed"] == sorted(listed)
+    total = sum(float(row[1]) for row in rows) + 10 * step.count("\n(ground)")
+    assert abs(total - 10 * COUNT) <= 0.0005 * 6 * LISTED, total
+
+    with open("steps/step-001.svg") as file:
+        picture = file.read()
+    assert f">Step 1 of 1: remove {LISTED} members<" in picture
+    assert len(re.findall(r'stroke="#1c2430"><title>m\d+: removed<', picture)) == LISTED
+
+
+cells = [divmod(at, 200) for at in range(COUNT // 2)]
+grid = [((x, y), (x + dx, y + dy)) for x, y in cells for dx, dy in ((1, 0), (0, 1))]
+feet = {"supports": [f"{x},0" for x in range(200)]}
+beams = random.Random(1).sample(range(0, COUNT, 2), LISTED)
+check_taken(run("grid", grid, beams, {}), beams)
+check_taken(run("grid on supports", grid, beams, feet), beams)
+
+# Only the lowest of a chain's top links has a neighbor that stays.
+chain = [((0, at), (0, at + 1)) for at in range(COUNT)]
+top = list(reversed(range(COUNT - LISTED, COUNT)))
+check_taken(run("chain on a support", chain, top, {"supports": ["0,0"]}), top)
+
+result = run("chain", chain, top, {})
+lines = "".join(f"No standing neighbor can take m{at}'s axial load of 10.000.\n" for at in top[:-1])
+assert result.returncode == 1 and result.stdout.endswith(f"m{top[-1]}\n\n{lines}")
+assert os.listdir("steps") == ["step-000.svg"]
