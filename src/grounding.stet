@@ -76,23 +76,20 @@ fn grounded_joints(plan: Plan, is_standing: [Bool]) -> Set<Size> {
   claim is_closed(plan, is_standing, result.keys()) and is_rooted(plan, is_standing, result.keys())
 
   adjacent = adjacent_joints(plan, is_standing)
-  grounded = graph.reachable(plan.supports, joint => adjacent[joint])
-  spec joints = grounded.keys()
-  prove every support in plan.supports { joints.has(support) }
-  prove every joint in joints { joint < adjacent.size }
-  prove every place in 0..joints.size {
-    every nth in 0..adjacent[joints[place]].size { grounded.has(adjacent[joints[place]][nth]) }
-  }
-
-  prove every joint in joints {
-    every next in adjacent[joint] { joints.has(next) }
-  }
-
-  prove every place, joint in joints {
-    plan.supports.has(joint) or any earlier in 0..place { adjacent[joints[earlier]].has(joint) }
-  }
-
+  grounded = reached_from(plan.supports, adjacent)
+  proof search_is_exact(plan, is_standing, adjacent, grounded.keys())
   grounded
+}
+
+fn reached_from(starts: [Size], adjacent: [List<Size>]) -> Set<Size> {
+  proved require every start in starts { start < adjacent.size }
+  proved require every others in adjacent {
+    every other in others { other < adjacent.size }
+  }
+
+  claim is_search(result.keys(), starts, adjacent)
+
+  graph.reachable(starts, joint => adjacent[joint])
 }
 
 // For each joint, the far ends of the standing members that meet there.

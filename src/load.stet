@@ -46,9 +46,10 @@ pub spec fn Load.is_in_range(self) -> Bool {
   0 <= @axial <= 1e30 and 0 <= @shear <= 1e30 and 0 <= @moment <= 1e30
 }
 
-pub proof fn share_never_relieves(load: Load, carried: Load, fraction: F64) {
-  require load.is_in_range(), carried.is_in_range(), 0 <= fraction <= 1
-  claim (load + carried * fraction).is_at_least(load)
+// `load` may already be far above capacity, from the shares of other members in the same step.
+pub proof fn share_never_relieves(start: Load, load: Load, carried: Load, fraction: F64) {
+  require start.is_in_range(), load.is_at_least(start), carried.is_in_range(), 0 <= fraction <= 1
+  claim (load + carried * fraction).is_at_least(start)
 }
 
 // The force that is closest to its capacity, and the part of that capacity which it uses.

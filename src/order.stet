@@ -11,6 +11,13 @@ pub Entry is Json { tag = :untagged }
 
 // The names that an entry removes. From here on, a list of one is no different from a name alone.
 fn Entry.removed(self) -> List<Text> {
+  claim match self {
+    :remove(name) => result.size == 1 and result[0] == name
+    :remove_together(names) => result.size == names.size
+      and every at, name in names { result[at] == name }
+    :install(_) => result.is_empty()
+  }
+
   match self {
     :remove(name) => [name]
     :remove_together(names) => names.map(name => Text(name))
@@ -142,8 +149,20 @@ fn find_removable(
   first_prop: Size,
   installed: Set<Size>,
 ) -> List<Size> {
+  claim succeeds == every name in written {
+    any at, known in members.names { known == name and (at < first_prop or installed.has(at)) }
+  }
+
+  claim if succeeds {
+    are_positions(result, written, members.names)
+      and every at in result { at < first_prop or installed.has(at) }
+  }
+
   var listed = List<Size>()
-  for name in written {
+  for done, name in written {
+    invariant are_positions(listed, written[..done], members.names)
+    invariant every at in listed { at < first_prop or installed.has(at) }
+
     at = members.find(name) catch _ { fail refusal("there is no member named \"{name}\"") }
     if at >= first_prop and not installed.has(at) {
       fail refusal("prop \"{name}\" is removed before it is installed")
@@ -159,16 +178,37 @@ fn refuse_repeats(entries: [Entry], props: [Text]) {
   claim succeeds == does_nothing_twice(entries)
 
   var removed = Set<Text>(), installed = Set<Text>()
-  for entry in entries {
-    for name in entry.removed() {
-      if removed.has(name) { fail refusal(repeat_fault(name, props)) }
-      removed.add(name)
-    }
+  for step, entry in entries {
+    invariant does_nothing_twice(entries[..step])
+    invariant every name: Text { removed.has(name) == removes(entries[..step], name) }
+    invariant every name: Text { installed.has(name) == installs(entries[..step], name) }
 
+    add_removed(edit removed, entry.removed(), props)
     if entry is :install(Installation { install: name }) {
       if installed.has(name) { fail refusal("\"{name}\" is installed more than once") }
       installed.add(name)
     }
+  }
+}
+
+fn add_removed(edit removed: Set<Text>, written: [Text], props: [Text]) {
+  claim succeeds
+    == (has_no_repeats(written) and every name in written { not (old removed).has(name) })
+  claim if succeeds {
+    every name: Text {
+      removed.has(name) == ((old removed).has(name) or written.has(name))
+    }
+  }
+
+  for done, name in written {
+    invariant has_no_repeats(written[..done])
+    invariant every known in written[..done] { not (old removed).has(known) }
+    invariant every known: Text {
+      removed.has(known) == ((old removed).has(known) or written[..done].has(known))
+    }
+
+    if removed.has(name) { fail refusal(repeat_fault(name, props)) }
+    removed.add(name)
   }
 }
 

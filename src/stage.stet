@@ -183,16 +183,25 @@ spec fn Stage.stiffness_around(self, of: Int, stays: [Bool]) -> F64 {
 fn Stage.neighbors(self, of: Size, stays: [Bool]) -> List<Size> {
   proved require of < @loads.size, stays.size == @loads.size
   claim @are_neighbors(result, of, stays)
-  claim identical(total_stiffness(@plan.members, result), @stiffness_around(of, stays))
+  claim identical(
+    pairwise.total(result.map(at => F64(@plan.members[at].stiffness))),
+    @stiffness_around(of, stays),
+  )
 
   ends = [@plan.members[of].from, @plan.members[of].to]
   var neighbors = List<Size>()
   for at, member in @plan.members {
     invariant every found in neighbors { found < at }
+    invariant neighbors == range_list(0, at).filter(other => @is_neighbor(other, of, stays))
 
     if stays[at] and (ends.has(member.from) or ends.has(member.to)) { neighbors.push(at) }
   }
 
+  spec all = range_list(0, @plan.members.size).filter(at => @is_neighbor(at, of, stays))
+  prove identical(
+    neighbors.map(at => F64(@plan.members[at].stiffness)),
+    all.map(at => F64(@plan.members[at].stiffness)),
+  )
   neighbors
 }
 
@@ -202,6 +211,23 @@ spec fn Stage.fraction_for(self, at: Int, of: Int, stays: [Bool]) -> F64 {
   member.stiffness / @stiffness_around(of, stays)
 }
 
+// The order of a list decides only the order in which a member's shares are added to its load.
+pub proof fn Stage.order_changes_no_share(
+  self,
+  listed: [Size],
+  reordered: [Size],
+  at: Int,
+  of: Int,
+) {
+  require is_permutation(listed, reordered)
+
+  spec stays = @left_by(listed)
+  claim @is_neighbor(at, of, @left_by(reordered)) == @is_neighbor(at, of, stays)
+  claim identical(@fraction_for(at, of, @left_by(reordered)), @fraction_for(at, of, stays))
+
+  prove @left_by(reordered) == stays
+}
+
 // What a member would carry once it has its share of each of the `removed` members' loads, as they
 // are before the step.
 spec fn Stage.load_with_shares(self, at: Int, removed: [Size], stays: [Bool]) -> Load {
@@ -209,6 +235,14 @@ spec fn Stage.load_with_shares(self, at: Int, removed: [Size], stays: [Bool]) ->
   load = @load_with_shares(at, removed[..removed.size - 1], stays)
   if not @is_neighbor(at, last, stays) { return load }
   load + @loads[last] * @fraction_for(at, last, stays)
+}
+
+proof fn Stage.only_standing_gain(self, at: Int, removed: [Size], stays: [Bool]) {
+  require 0 <= at < @loads.size
+  claim stays.get(at) == true or identical(@load_with_shares(at, removed, stays), @loads[at])
+  decreases removed.size
+
+  if removed.size > 0 { @only_standing_gain(at, removed[..removed.size - 1], stays) }
 }
 
 // What a member would carry once the listed ones are out.
@@ -246,10 +280,17 @@ fn Stage.find_stranded(self, listed: [Size], stays: [Bool]) -> List<Stranded> {
   proved require stays.size == @loads.size, every at in listed { at < @loads.size }
   claim @are_stranded(result, listed, stays)
 
-  if @plan.has_supports() { return [] }
-  listed
-    .filter(at => @loads[at] != no_load and @neighbors(at, stays).is_empty())
-    .map(member => Stranded { member, load: @loads[member] })
+  var found = List<Stranded>()
+  for done, member in listed {
+    invariant @are_stranded(found, listed[..done], stays)
+
+    load = @loads[member]
+    if load != no_load and not @plan.has_supports() and @neighbors(member, stays).is_empty() {
+      found.push(Stranded { member, load })
+    }
+  }
+
+  found
 }
 
 fn Stage.hand_over(self, removed: Size, stays: [Bool]) -> Handover {
@@ -276,14 +317,78 @@ fn Stage.try_removal(self, listed: [Size], stays: [Bool]) -> (List<Handover>, Li
   claim every at, load in result.1 { identical(load, @load_without(listed, at)) }
   claim every at, load in result.1 { listed.has(at) or load.is_at_least(@loads[at]) }
 
-  handovers = listed.map(removed => @hand_over(removed, stays))
-  var loads = copy @loads
-  for handover in handovers {
-    for share in handover.shares { loads[share.member] += share.load }
+  var handovers = List<Handover>(), loads = copy @loads
+  for done, removed in listed {
+    invariant handovers.map(made => made.removed) == listed[..done]
+    invariant every made in handovers { @is_by_stiffness(made, stays) and made.is_complete() }
+    invariant loads.size == @loads.size
+    invariant every at, load in loads {
+      identical(load, @load_with_shares(at, listed[..done], stays))
+    }
+
+    invariant every at, load in loads { load.is_at_least(@loads[at]) }
+
+    handover = @hand_over(removed, stays)
+    spec earlier = loads
+    add_shares(edit loads, handover.shares)
+    prove every at, load in loads {
+      identical(
+        load,
+        if @is_neighbor(at, removed, stays) {
+          earlier[at] + @loads[removed] * @fraction_for(at, removed, stays)
+        } else {
+          earlier[at]
+        },
+      )
+    }
+
+    prove every share in handover.shares {
+      loads[share.member].is_at_least(@loads[share.member])
+    } by {
+      share_never_relieves(
+        @loads[share.member],
+        earlier[share.member],
+        handover.carried,
+        share.fraction,
+      )
+    }
+
+    prove listed[..done + 1][..done] == listed[..done]
+    handovers.push(handover)
   }
 
-  for removed in listed { loads[removed] = no_load }
+  spec shared = loads
+  for done, removed in listed {
+    invariant every at, load in loads {
+      identical(load, if listed[..done].has(at) { no_load } else { shared[at] })
+    }
+
+    loads[removed] = no_load
+  }
+
   (handovers, loads)
+}
+
+fn add_shares(edit loads: List<Load>, shares: [Share]) {
+  spec takers = shares.map(share => share.member)
+  proved require has_no_repeats(shares.map(share => share.member))
+  proved require every share in shares { share.member < loads.size }
+  claim loads.size == (old loads).size
+  claim every share in shares {
+    identical(loads[share.member], (old loads)[share.member] + share.load)
+  }
+
+  claim every at, load in loads { takers.has(at) or identical(load, (old loads)[at]) }
+
+  for done, share in shares {
+    invariant every taken in shares[..done] {
+      identical(loads[taken.member], (old loads)[taken.member] + taken.load)
+    }
+
+    invariant every at, load in loads { takers[..done].has(at) or identical(load, (old loads)[at]) }
+
+    loads[share.member] += share.load
+  }
 }
 
 spec fn Stage.ends_of(self, at: Size) -> [Size] {
@@ -411,13 +516,42 @@ fn Stage.remove(edit self, listed: [Size]) -> List<Handover> {
 
   step = @step + 1
   var stays = copy @is_standing
-  for removed in listed { stays[removed] = false }
+  for done, removed in listed {
+    invariant every at, stands in stays {
+      stands == (@is_standing[at] and not listed[..done].has(at))
+    }
 
+    stays[removed] = false
+  }
+
+  prove stays == @left_by(listed)
   stranded = @find_stranded(listed, stays)
   if not stranded.is_empty() { fail Halt { step, danger: :stranded(stranded) } }
 
+  prove every at in listed { @is_standing[at] }
+  prove every at in listed {
+    if @plan.has_supports()
+        and @is_alone(at, stays)
+        and not (any other in listed {
+          other != at and shares_joint(@plan.members[at], @plan.members[other])
+        }) {
+      ends_at_support(@plan, @plan.members[at])
+    }
+  } by {
+    alone_is_on_support(@plan, @is_standing, at)
+  }
+
   (handovers, loads) = @try_removal(listed, stays)
+  prove every made in handovers {
+    if made.to_ground is not none {
+      listed.has(made.removed) and @plan.has_supports() and @is_alone(made.removed, stays)
+    }
+  }
+
   refuse_unsafe(@plan, step, loads, stays)
+  prove every at, load in loads { stays[at] or identical(load, no_load) } by {
+    @only_standing_gain(at, listed, stays)
+  }
 
   @loads = loads
   @is_standing = stays
