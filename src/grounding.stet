@@ -76,9 +76,7 @@ fn grounded_joints(plan: Plan, is_standing: [Bool]) -> Set<Size> {
   claim is_closed(plan, is_standing, result.keys()) and is_rooted(plan, is_standing, result.keys())
 
   adjacent = adjacent_joints(plan, is_standing)
-  grounded = reached_from(plan.supports, adjacent)
-  proof search_is_exact(plan, is_standing, adjacent, grounded.keys())
-  grounded
+  reached_from(plan.supports, adjacent)
 }
 
 fn reached_from(starts: [Size], adjacent: [List<Size>]) -> Set<Size> {

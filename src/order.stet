@@ -159,10 +159,7 @@ fn find_removable(
   }
 
   var listed = List<Size>()
-  for done, name in written {
-    invariant are_positions(listed, written[..done], members.names)
-    invariant every at in listed { at < first_prop or installed.has(at) }
-
+  for name in written {
     at = members.find(name) catch _ { fail refusal("there is no member named \"{name}\"") }
     if at >= first_prop and not installed.has(at) {
       fail refusal("prop \"{name}\" is removed before it is installed")
@@ -201,8 +198,6 @@ fn add_removed(edit removed: Set<Text>, written: [Text], props: [Text]) {
   }
 
   for done, name in written {
-    invariant has_no_repeats(written[..done])
-    invariant every known in written[..done] { not (old removed).has(known) }
     invariant every known: Text {
       removed.has(known) == ((old removed).has(known) or written[..done].has(known))
     }

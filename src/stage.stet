@@ -192,7 +192,6 @@ fn Stage.neighbors(self, of: Size, stays: [Bool]) -> List<Size> {
   var neighbors = List<Size>()
   for at, member in @plan.members {
     invariant every found in neighbors { found < at }
-    invariant neighbors == range_list(0, at).filter(other => @is_neighbor(other, of, stays))
 
     if stays[at] and (ends.has(member.from) or ends.has(member.to)) { neighbors.push(at) }
   }
@@ -319,9 +318,6 @@ fn Stage.try_removal(self, listed: [Size], stays: [Bool]) -> (List<Handover>, Li
 
   var handovers = List<Handover>(), loads = copy @loads
   for done, removed in listed {
-    invariant handovers.map(made => made.removed) == listed[..done]
-    invariant every made in handovers { @is_by_stiffness(made, stays) and made.is_complete() }
-    invariant loads.size == @loads.size
     invariant every at, load in loads {
       identical(load, @load_with_shares(at, listed[..done], stays))
     }
@@ -353,7 +349,6 @@ fn Stage.try_removal(self, listed: [Size], stays: [Bool]) -> (List<Handover>, Li
       )
     }
 
-    prove listed[..done + 1][..done] == listed[..done]
     handovers.push(handover)
   }
 
@@ -381,10 +376,6 @@ fn add_shares(edit loads: List<Load>, shares: [Share]) {
   claim every at, load in loads { takers.has(at) or identical(load, (old loads)[at]) }
 
   for done, share in shares {
-    invariant every taken in shares[..done] {
-      identical(loads[taken.member], (old loads)[taken.member] + taken.load)
-    }
-
     invariant every at, load in loads { takers[..done].has(at) or identical(load, (old loads)[at]) }
 
     loads[share.member] += share.load

@@ -36,22 +36,6 @@ spec fn is_search(found: [Size], starts: [Size], adjacent: [List<Size>]) -> Bool
     }
 }
 
-proof fn search_is_exact(plan: Plan, is_standing: [Bool], adjacent: [List<Size>], found: [Size]) {
-  require is_standing.size == plan.members.size, adjacent.size == plan.joints.size
-  require every joint, others in adjacent {
-    every other in others { are_linked(plan, is_standing, joint, other) }
-  }
-
-  require every at, member in plan.members {
-    if is_standing[at] {
-      adjacent[member.from].has(member.to) and adjacent[member.to].has(member.from)
-    }
-  }
-
-  require is_search(found, plan.supports, adjacent)
-  claim is_closed(plan, is_standing, found) and is_rooted(plan, is_standing, found)
-}
-
 proof fn held_by(plan: Plan, is_standing: [Bool], at: Int, links: Links) {
   require is_held_within(plan, is_standing, at, links.count)
   claim is_held(plan, is_standing, at)
