@@ -4,7 +4,7 @@ Takes the members of a plane frame out in a planned order. Each one's load goes 
 standing members that share a joint with it) in proportion to their stiffness. Every step is saved as
 an SVG picture, colored by utilization, and printed as a table. The command halts before any step that
 would put a member above capacity or, if the plan has supports, leave one with no path to the ground. A
-plan may also put in temporary props, and take them out again.
+plan may also take several members out in one step, and put in temporary props and take them out again.
 
 It only applies that sharing rule, and doesn't solve for equilibrium. **A path to the ground doesn't show
 that a frame is stable:** a whole floor that hangs from one column has such a path. Without supports,
@@ -15,6 +15,7 @@ nothing checks that what's left stays attached to the ground.
     tmp/main examples/annex.json tmp/steps
     tmp/main examples/annex-unsafe.json tmp/steps
     tmp/main examples/annex-propped.json tmp/steps
+    tmp/main examples/annex-listed.json tmp/steps
 
 The first plan saves step-000.svg (the intact frame) to step-004.svg. The second saves steps 0 to 3,
 and ends with:
@@ -40,6 +41,21 @@ P1 takes 35.7% of the column's load, which leaves beam-BC1 at 90.6%. The run end
     Done. No member is above capacity at any step.
     Every standing member has a path to the ground at every step.
     Props left standing: P1.
+
+The fourth takes both braces out together, by putting them in a list:
+
+```json
+"order": [["brace-1", "brace-2"], "col-B1", {"install": "P1"}, "col-C1"]
+```
+
+That's one step, with a handover table for each brace:
+
+    == Step 1 of 4: remove brace-1, brace-2
+
+    From brace-1:
+    handed to        share   axial  shear  moment
+    col-A1           28.6%  24.286  0.000   0.000
+    ...
 
 A run first deletes the folder's step-NNN.svg files, so that an old picture can't pass for a step that
 is now refused. A bad plan leaves the folder as it was, with the last run's pictures. The command exits
@@ -111,32 +127,53 @@ They need supports, and can't have entries in `loads`.
 - The rules above on names, ends, used joints and joints that lie on a member count every prop,
   installed or not.
 
+### Lists
+An entry in the order may be a list of members or installed props, which come out in one step.
+- Each one's load, as it was before the step, goes to its neighbors that stay. **Members of one list hand
+  nothing to one another,** so the loads can differ from those after taking the same members out one by
+  one. The order of the names changes no load, apart from rounding.
+- **If all of a member's neighbors are in the list, it has none.** With supports, the ground then takes its
+  load, even if it doesn't end at a support, and the members that stay take none of it. Without supports,
+  the run halts if it has a load.
+- Only the frame that the whole list leaves is checked, and a halt comes before the whole step. If some
+  loads have nothing to take them, the halt lists just those, by member.
+- The picture draws them all as removed now. Its heading names up to three, and counts any more.
+- A list can't be empty, or hold anything but names. A name in it is refused wherever it would be on its
+  own, and a list of one is the same as that name alone.
+- A list of 1,000 in a frame of 80,000 members takes about two seconds. But each neighbor of each one has a
+  row, so if all 80,000 met at one joint, that step's tables would run to gigabytes.
+
 ## What's proved, checked and tested
 **Proved**, of the floating-point numbers that the command works out, which may differ in their last
 digits from the same sums done on paper:
-- **The plan is the file's.** It has the file's supports and order. Each member and prop has the name,
-  ends, stiffness and capacity that the file gives it. A member starts with the size of the sum of its
-  own loads. The proof starts from the decoded JSON, and relies on Stet's `math.exact_sum` for that sum.
+- **The plan is the file's.** It has the file's supports and order, with each list's names in their order.
+  Each member and prop has the name, ends, stiffness and capacity that the file gives it. A member starts
+  with the size of the sum of its own loads. The proof starts from the decoded JSON, and relies on Stet's
+  `math.exact_sum` for that sum.
 - The plan that is drawn and printed has just the file's used joints, in the file's order.
 - A decoded file is accepted exactly when its names are known and not repeated, each member's ends are
   apart, no used joint lies on a member that it isn't an end of, its supports are used joints, and its
   props follow the rules above. So an order is accepted only if it removes known members, each at most
-  once, and installs only props, each at most once and before it's removed.
+  once, alone or in a list, and installs only props, each at most once and before it's removed.
 - **The search for a joint that only looks joined misses none,** and finds the first such member and
   joint in the file. A joint at the very point of a member's end always counts as lying on it. That the
   formula for "lies on" measures a thousandth of the length is only tested, against exact arithmetic.
 - **No step that is handed over to be drawn or printed has a member above capacity,** a negative force,
   or a load on a member that has been removed or on a prop that isn't yet installed. The steps are those
   of the plan that was read, in order and once each, and a run exits with 0 only after the last.
+- **A list is taken whole or not at all.** In such a step, every member of that step and of the earlier
+  ones is out, and no other has been removed.
 - **In a plan with supports, every standing member of such a step has a path to the ground.** The search
   relies on the claims of Stet's `graph.reachable`.
 - **A prop goes in exactly when both of its ends have something to bear on,** and that changes no load.
-- **A removed load goes to the standing neighbors alone,** if it has any. Each has one share in the
-  handover that is printed: the removed load times its part of the neighbors' total stiffness. It gains
-  just that share, and the other standing members are unchanged. None of them ever carries less than
-  before.
-- **The ground takes a load** exactly when the plan has supports and no neighbor is left. It then takes
-  all of it, and the removed member did end at a support.
+- **A removed load goes to the neighbors that stay standing, and to no other member.** Each has one share
+  in the handover that is printed: the load before the step times its part of those neighbors' total
+  stiffness. It gains just its shares, and the other standing members are unchanged. None of them ever
+  carries less than before.
+- **The order of a list's names changes no share,** but only the order in which a member's shares are added
+  to its load. That this makes no more difference than rounding is only tested.
+- **The ground takes a load** exactly when the plan has supports and no neighbor stays. It then takes all
+  of it, and the removed member did end at a support, or at another member of the same list.
 - **Otherwise the shares add up** to each force that the removed member carried, within 1e-9 of it,
   however many neighbors there are. For a force under 1e-10, the proof only gives an error of at most
   1e-19. Shares and stiffnesses are added up by halves, in floats, which is proved exact for whole
@@ -144,8 +181,9 @@ digits from the same sums done on paper:
 - **A step is refused only if** it would overload a member, leave one with no path to the ground, install
   a prop with nothing to bear on, or, with no supports, leave a load with no neighbor. The refusal has
   that step's number. It lists every member that would be overloaded, every one that wouldn't be held,
-  or each failing end of the prop, and no other. A run halts only for such a refusal, and that is the
-  one that it hands over to be printed.
+  or each failing end of the prop, and no other. But if any loads have nothing to take them, it lists just
+  those, in the list's order. A run halts only for such a refusal, and that is the one that it hands over
+  to be printed.
 - A member's utilization in a step is the largest of its three ratios, is from 0 to 100%, and is put
   down to the force that has that ratio.
 
@@ -155,9 +193,9 @@ These are about calls that return: it isn't proved that the command never panics
 the shares is within 1e-9 of that force (plus 1e-300, for underflow). If it weren't, the command would
 panic before showing the step.
 
-**Only tested:** decoding the JSON, which is what refuses empty supports; turning steps and refusals into
-tables, messages and pictures, with their colors, labels and marks, and leaving out the props that aren't
-yet installed; the report's closing lines; the exit codes 1, 2 and 3; saving and replacing the pictures;
-and that a frame of 80,000 members takes only seconds to read, and seconds a step. Whole runs on
-generated plans, with and without supports and props, are compared with a plain model, down to each
-printed number and each member's line, color and label.
+**Only tested:** decoding the JSON, which is what refuses empty supports, and a list that is empty or holds
+anything but names; turning steps and refusals into tables, messages and pictures, with their headings,
+colors, labels and marks, and leaving out the props that aren't yet installed; the report's closing lines;
+the exit codes 1, 2 and 3; saving and replacing the pictures; and that a frame of 80,000 members takes only
+seconds to read, and seconds a step. Whole runs on generated plans, with and without supports, props and
+lists, are compared with a plain model, down to each printed number and each member's line, color and label.

@@ -32,6 +32,10 @@ expect_exit 0 "$PROGRAM" "$examples/annex-propped.json" steps
 expect_text out 'Props left standing: P1.'
 expect_text steps/step-005.svg 'P1: prop'
 
+expect_exit 0 "$PROGRAM" "$examples/annex-listed.json" steps
+expect_text out 'From brace-2:'
+expect_text steps/step-001.svg 'Step 1 of 4: remove brace-1, brace-2'
+
 expect_exit 2 "$PROGRAM" missing steps
 expect_text err 'no such file or folder'
 
