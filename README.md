@@ -144,58 +144,64 @@ An entry in the order may be a list of members or installed props, which come ou
   row, so if all 80,000 met at one joint, that step's tables would run to gigabytes.
 
 ## What's proved, checked and tested
-**Proved**, of the floating-point numbers that the command works out, which may differ in their last
-digits from the same sums done on paper:
-- **The plan is the file's.** It has the file's supports and order, with each list's names in their order.
-  Each member and prop has the name, ends, stiffness and capacity that the file gives it. A member starts
-  with the size of the sum of its own loads. The proof starts from the decoded JSON, and relies on Stet's
-  `math.exact_sum` for that sum.
-- The plan that is drawn and printed has just the file's used joints, in the file's order.
-- A decoded file is accepted exactly when its names are known and not repeated, each member's ends are
-  apart, no used joint lies on a member that it isn't an end of, its supports are used joints, and its
-  props follow the rules above. So an order is accepted only if it removes known members, each at most
-  once, alone or in a list, and installs only props, each at most once and before it's removed.
+**The proofs cover the plan and the steps that the command works out. Turning those into tables, messages
+and pictures is only tested.** They are about floating-point numbers, which may differ in their last digits
+from the same sums done on paper. It isn't proved that the command never crashes.
+
+**Proved of the plan,** once its JSON has been decoded:
+- **The plan is the file's.** It has the file's supports and order, and just its used joints. Each member
+  and prop has the name, ends, stiffness and capacity that the file gives it. A member starts with the sum
+  of its own loads, without the sign. That sum relies on Stet's `math.exact_sum`.
+- **A plan is accepted exactly when** its names are known and not repeated, each member's ends are apart,
+  no joint only looks joined, its supports are used joints, and its props and order follow the rules above.
+  So an order removes only known members, each at most once, alone or in a list. It installs only props,
+  each at most once and before it's removed.
 - **The search for a joint that only looks joined misses none,** and finds the first such member and
   joint in the file. A joint at the very point of a member's end always counts as lying on it. That the
-  formula for "lies on" measures a thousandth of the length is only tested, against exact arithmetic.
-- **No step that is handed over to be drawn or printed has a member above capacity,** a negative force,
-  or a load on a member that has been removed or on a prop that isn't yet installed. The steps are those
-  of the plan that was read, in order and once each, and a run exits with 0 only after the last.
-- **A list is taken whole or not at all.** In such a step, every member of that step and of the earlier
-  ones is out, and no other has been removed.
-- **In a plan with supports, every standing member of such a step has a path to the ground.** The search
-  relies on the claims of Stet's `graph.reachable`.
-- **A prop goes in exactly when both of its ends have something to bear on,** and that changes no load.
-- **A removed load goes to the neighbors that stay standing, and to no other member.** Each has one share
-  in the handover that is printed: the load before the step times its part of those neighbors' total
-  stiffness. It gains just its shares, and the other standing members are unchanged. None of them ever
-  carries less than before.
-- **The order of a list's names changes no share,** but only the order in which a member's shares are added
-  to its load. That this makes no more difference than rounding is only tested.
-- **The ground takes a load** exactly when the plan has supports and no neighbor stays. It then takes all
-  of it, and the removed member did end at a support, or at another member of the same list.
-- **Otherwise the shares add up** to each force that the removed member carried, within 1e-9 of it,
-  however many neighbors there are. For a force under 1e-10, the proof only gives an error of at most
-  1e-19. Shares and stiffnesses are added up by halves, in floats, which is proved exact for whole
-  numbers whose total is at most 2^52.
-- **A step is refused only if** it would overload a member, leave one with no path to the ground, install
-  a prop with nothing to bear on, or, with no supports, leave a load with no neighbor. The refusal has
-  that step's number. It lists every member that would be overloaded, every one that wouldn't be held,
-  or each failing end of the prop, and no other. But if any loads have nothing to take them, it lists just
-  those, in the list's order. A run halts only for such a refusal, and that is the one that it hands over
-  to be printed.
-- A member's utilization in a step is the largest of its three ratios, is from 0 to 100%, and is put
-  down to the force that has that ratio.
+  limit is a thousandth of the member's length is only tested.
 
-These are about calls that return: it isn't proved that the command never panics.
+**Proved of every step that is shown:**
+- The steps are the plan's, in order and once each, and a run exits with 0 only after the last.
+- **No member is above capacity,** and no force is negative.
+- **A removed member carries no load,** and nor does a prop that isn't yet installed.
+- **A list is taken whole or not at all.** Every member that this step or an earlier one removes is out,
+  and no other has been removed.
+- **In a plan with supports, every standing member has a path to the ground.**
+- A member's utilization is the largest of its three ratios, is from 0 to 100%, and names the force that
+  sets it.
+
+**Proved of each removed load:**
+- **It goes to the neighbors that stay standing, and to no other member.** Each one's share is the load
+  before the step, times its part of their total stiffness. A member that stays gains just its shares, so
+  it never carries less than before.
+- **The shares add up** to each force that the member carried, within a billionth (1e-9) of that force,
+  however many neighbors there are. For a force under 1e-10, the proof allows an error of 1e-19.
+- **The ground takes it instead** exactly when the plan has supports and no neighbor stays, and then takes
+  all of it. A member that comes out alone then did end at a support. **One in a list may have been
+  nowhere near the ground.**
+- **The order of a list's names changes no share in that step.** It does change the order in which a
+  member's shares are added to its load. That this only changes the rounding is tested, not proved. At a
+  tie with capacity, that can be enough for one order of the names to halt and another to pass.
+
+**Proved of props and halts:**
+- **A prop goes in exactly when both of its ends have something to bear on,** and that changes no load.
+- **A run halts only for a step that would** overload a member, leave one with no path to the ground,
+  install a prop with nothing to bear on, or, with no supports, leave a load with no neighbor.
+- **A halt has that step's number, and lists just what is at fault:** every member that would be
+  overloaded or have no path to the ground, or each end of the prop that has nothing to bear on. But if any
+  loads have nothing to take them, it lists only those, in the list's order.
 
 **Checked at every step, as it runs:** for each force that is shared out, however small, the exact sum of
-the shares is within 1e-9 of that force (plus 1e-300, for underflow). If it weren't, the command would
-panic before showing the step.
+the shares is within a billionth of that force (plus 1e-300, for underflow). If it weren't, the command
+would crash before showing the step.
 
-**Only tested:** decoding the JSON, which is what refuses empty supports, and a list that is empty or holds
-anything but names; turning steps and refusals into tables, messages and pictures, with their headings,
-colors, labels and marks, and leaving out the props that aren't yet installed; the report's closing lines;
-the exit codes 1, 2 and 3; saving and replacing the pictures; and that a frame of 80,000 members takes only
-seconds to read, and seconds a step. Whole runs on generated plans, with and without supports, props and
-lists, are compared with a plain model, down to each printed number and each member's line, color and label.
+**Only tested:**
+- Decoding the JSON. That is what refuses an unknown field, a number out of range, empty supports, and a
+  list that is empty or holds anything but names.
+- All that is printed and drawn: numbers, messages, closing lines, headings, colors, labels and marks, and
+  leaving out the props that aren't yet installed. Whole runs on generated plans, with and without
+  supports, props and lists, are compared with a plain model, down to each printed number and each
+  member's line, color and label. That doesn't show that a line can be seen: **a very short member is
+  hidden behind its joints,** so go by the table.
+- The exit codes 1, 2 and 3, and saving and replacing the pictures.
+- That a frame of 80,000 members takes only seconds to read, and seconds a step.
