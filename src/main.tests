@@ -15,8 +15,8 @@ import ./model {
 import ./plan { Signed }
 import ./printed { expect_report, expected_stderr }
 import ./samples {
-  bar_json, braced_portal_json, frame_json, loaded_portal_json, portal_json, propped_json,
-  site_json, stout_bar_json, two_bays_json, with_props, with_supports,
+  bar_json, braced_portal_json, frame_json, in_one_step, loaded_portal_json, portal_json,
+  propped_json, site_json, stout_bar_json, two_bays_json, with_props, with_supports,
 }
 
 fn with_plans(scene: fn()) {
@@ -985,6 +985,121 @@ test "a list's halt names each member whose load nothing can take" with scenario
     expect run_plan(two_posts_json(`["west", "post"]`)).stdout
       .ends_with("post\n\nNo standing neighbor can take post's axial load of 5.000.\n")
   })
+}
+
+test "a list can't drop a load from mid-air" with scenarios {
+  cantilever = frame_json(
+    [("A", 0, 0), ("B", 0, 4), ("C", 3, 4), ("D", 6, 4)],
+    [("post", "A", "B", 50, 100), ("arm", "B", "C", 10, 100), ("tip", "C", "D", 80, 100)],
+    ["tip", "arm"],
+  )
+  source = with_supports(cantilever, ["A"])
+  with_plans(() => {
+    expect run_plan(source).stdout.contains("post would be at 140.0% of its axial capacity")
+    expect_steps(in_one_step(source), 1, """
+      == Step 0 of 1: intact frame
+
+      member   axial  shear  moment  utilization  set by
+      post    50.000  0.000   0.000        50.0%  axial
+      arm     10.000  0.000   0.000        10.0%  axial
+      tip     80.000  0.000   0.000        80.0%  axial
+
+      == HALTED before step 1 of 1: remove tip, arm
+
+      No standing neighbor can take tip's axial load of 80.000.
+
+      """)
+    expect run_command("plan out").stderr
+      == "stress-frames: halted before step 1: removing tip, arm would "
+        + "leave the load of tip with no neighbor to take it\n"
+  })
+}
+
+test "a list that clears a frame halts for its loaded beams, and not for its columns"
+    with scenarios {
+  members = [
+    stout_bar_json("west", "A", "B", 1, 100),
+    stout_bar_json("beam-1", "B", "C", 1, 100),
+    stout_bar_json("middle", "D", "C", 1, 100),
+    stout_bar_json("beam-2", "C", "H", 1, 100),
+    stout_bar_json("east", "G", "H", 1, 100),
+  ]
+
+  loads = `
+    {"member": "west", "axial": -40}, {"member": "middle", "axial": -70},
+    {"member": "east", "axial": -30}, {"member": "beam-1", "shear": 20, "moment": -35},
+    {"member": "beam-2", "shear": 15}
+    `
+  order = `["east", "beam-2", "middle", "beam-1", "west"]`
+  source = with_supports(site_json(members, loads, order), ["A", "D", "G"])
+  with_plans(() => expect_steps(source, 1, """
+    == Step 0 of 1: intact frame
+
+    member   axial   shear  moment  utilization  set by
+    west    40.000   0.000   0.000        40.0%  axial
+    beam-1   0.000  20.000  35.000        35.0%  moment
+    middle  70.000   0.000   0.000        70.0%  axial
+    beam-2   0.000  15.000   0.000        15.0%  shear
+    east    30.000   0.000   0.000        30.0%  axial
+
+    == HALTED before step 1 of 1: remove east, beam-2, middle, beam-1, west
+
+    No standing neighbor can take beam-2's shear load of 15.000.
+    No standing neighbor can take beam-1's shear load of 20.000.
+    No standing neighbor can take beam-1's moment load of 35.000.
+
+    """))
+}
+
+// A portal on its two feet, whose members can all take 100 of each force.
+fn footed_portal_json(more_members: [Text], loads: Str, order: Str) -> Text {
+  members: List<Text> = [
+    stout_bar_json("west", "A", "B", 3, 100),
+    stout_bar_json("beam", "B", "C", 2, 100),
+    stout_bar_json("east", "C", "D", 3, 100),
+  ]
+
+  with_supports(site_json(members + more_members, loads, order), ["A", "D"])
+}
+
+test "a beam with no load may go with its columns, and hands the ground nothing" with scenarios {
+  loads = `{"member": "west", "axial": -40}, {"member": "east", "axial": -30, "moment": 10}`
+  with_plans(() => expect_steps(footed_portal_json([], loads, `["west", "beam", "east"]`), 0, """
+    == Step 0 of 1: intact frame
+
+    member   axial  shear  moment  utilization  set by
+    west    40.000  0.000   0.000        40.0%  axial
+    beam     0.000  0.000   0.000         0.0%
+    east    30.000  0.000  10.000        30.0%  axial
+
+    == Step 1 of 1: remove west, beam, east
+
+    From west:
+    handed to         share   axial  shear  moment
+    (ground)         100.0%  40.000  0.000   0.000
+    (sum of shares)          40.000  0.000   0.000
+    (removed load)           40.000  0.000   0.000
+
+    From beam:
+    handed to        share  axial  shear  moment
+    (sum of shares)         0.000  0.000   0.000
+    (removed load)          0.000  0.000   0.000
+
+    From east:
+    handed to         share   axial  shear  moment
+    (ground)         100.0%  30.000  0.000  10.000
+    (sum of shares)          30.000  0.000  10.000
+    (removed load)           30.000  0.000  10.000
+
+    member  axial  shear  moment  utilization  set by
+    west    0.000  0.000   0.000      removed
+    beam    0.000  0.000   0.000      removed
+    east    0.000  0.000   0.000      removed
+
+    Done. No member is above capacity at any step.
+    Every standing member has a path to the ground at every step.
+
+    """))
 }
 
 test "a bad list is refused before anything is shown" with scenarios {
