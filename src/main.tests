@@ -1219,6 +1219,7 @@ fn list_events_of(frame: Frame) -> List<Text> {
 
   step = outcome.refused else return events
   if step.removals.size < 2 { return events }
+  if step.is_stranded() and not frame.supports.is_empty() { events.push("in mid-air") }
   if step.is_stranded() { return events + ["{min(step.stranded().size, 2)} stranded"] }
   events + [if step.unheld(frame).is_empty() { "overloaded" } else { "unheld" }]
 }
@@ -1236,6 +1237,7 @@ test "longer runs with lists agree with the model, whatever happens" with scenar
     "prop out",
     "1 stranded",
     "2 stranded",
+    "in mid-air",
     "overloaded",
     "unheld",
   ])

@@ -243,7 +243,7 @@ fn after_removing(frame: Frame, before: Step, listed: [Int], title: Str) -> Step
       for force in 0..3 { loads[at][force] += carried[force] * fractions[at] }
     }
 
-    is_grounded = near.is_empty() and not frame.supports.is_empty()
+    is_grounded = near.is_empty() and bars[member].ends().any(end => frame.supports.has(end))
     removals.push(Removal { member, carried, fractions, is_grounded })
   }
 

@@ -448,14 +448,10 @@ pub fn Stage.advance(edit self) -> List<Handover> {
     }
   }
 
-  // A member that hands its load to the ground stood on it, or on another that comes out with it.
+  // No load drops from mid-air: the ground takes one only from a member that ends at a support.
   claim if succeeds {
     every made in result {
-      if made.to_ground is not none {
-        ends_at_support(@plan, @plan.members[made.removed]) or any other in listed {
-          other != made.removed and shares_joint(@plan.members[made.removed], @plan.members[other])
-        }
-      }
+      if made.to_ground is not none { ends_at_support(@plan, @plan.members[made.removed]) }
     }
   }
 
