@@ -1,21 +1,13 @@
 # Notes
 
-## Open question
-**Should the ground take the load of a listed member that doesn't end at a support?** A list can take out
-all of a member's neighbors along with it, as when both lengths of a cantilever go in one step. In a plan
-with supports, the rule is that a removed member with no standing neighbor hands its load to the ground,
-so that's what happens, and its table says `(ground)`. But then none of that load reaches the members that
-stay, so **the list can pass where the same members, taken out one by one, would halt.** The other choice
-is to halt there, as a plan with no supports does, which would also refuse a list that clears a whole frame.
-
 ## Rules that must always hold
 A prop that has been installed counts as a member in all of these. In 7 and 8, every prop does.
 
 1. No step that I'm shown has a member above capacity.
-2. If a step would overload a member, leave one with no path to the ground, or install a prop with
-   nothing to bear on, the command stops before that step, and names the step and the member. It doesn't
-   stop a plan that is safe, except that rounding may decide a tie: capacity has no tolerance, and a sum
-   of loads isn't rounded to zero.
+2. If a step would overload a member, leave one with no path to the ground, leave a load with nothing to
+   take it, or install a prop with nothing to bear on, the command stops before that step, and names the
+   step and the member. It doesn't stop a plan that is safe, except that rounding may decide a tie:
+   capacity has no tolerance, and a sum of loads isn't rounded to zero.
 3. My order is accepted only if it removes known members, each at most once, and installs only props,
    each at most once and before it's removed. That holds whether a name is alone or in a list.
 4. A member that has been removed carries no load in any later step, and a prop carries none before it's
@@ -23,8 +15,8 @@ A prop that has been installed counts as a member in all of these. In 7 and 8, e
 5. No load is lost or made up: a removed member's shares, with the ground's, add up to what it carried
    before the step, within the stated tolerance. Installing a prop changes no load.
 6. A removed member's load goes to its standing neighbors alone, in proportion to their stiffness. The
-   ground takes it only if the plan has supports and there's no such neighbor. A member that comes out in
-   the same step isn't standing, and takes no share.
+   ground takes it only if the member ends at a support and there's no such neighbor. A member that comes
+   out in the same step isn't standing, and takes no share.
 7. A joint that no member uses changes nothing that is printed or drawn.
 8. In a plan that is accepted, no member's end lies on another member unless they share that joint.
 9. In a plan with supports, no step that I'm shown has a standing member without a path to the ground.
@@ -35,7 +27,8 @@ A prop that has been installed counts as a member in all of these. In 7 and 8, e
 
 ## Other rules
 - A frame that is above capacity before any removal halts at step 0, with no picture.
-- Even with no supports, a member with no load may be removed if it has no neighbor.
+- A member with no load and no neighbor may always be removed. Its table has a `(ground)` row, of zeros,
+  only if it ends at a support.
 - A neighbor that meets the removed member at both ends takes one share, not two.
 - The report and standard error name all of a list's members, however many there are. Only a picture
   counts them.

@@ -112,8 +112,8 @@ The optional `supports` names the joints that stand on the ground, which are dra
 name at least one, each just once, and only joints that a member or a prop uses.
 - A standing member is *held* if it ends at a support, or shares a joint with a held one. The run halts
   before any step, step 0 included, that would leave a standing member not held, loaded or not.
-- A removed member with no standing neighbor hands its whole load to the ground, in a row named
-  `(ground)`. Otherwise the ground takes nothing, even from a member that ends at a support.
+- A removed member that ends at a support, and has no neighbor that stays, hands its whole load to the
+  ground, in a row named `(ground)`. The ground takes nothing from any other member.
 
 ### Props
 The optional `props` lists temporary members, which are written as members are, and drawn with rungs.
@@ -132,9 +132,9 @@ An entry in the order may be a list of members or installed props, which come ou
 - Each one's load, as it was before the step, goes to its neighbors that stay. **Members of one list hand
   nothing to one another,** so the loads can differ from those after taking the same members out one by
   one. The order of the names changes no load, apart from rounding.
-- **If all of a member's neighbors are in the list, it has none.** With supports, the ground then takes its
-  load, even if it doesn't end at a support, and the members that stay take none of it. Without supports,
-  the run halts if it has a load.
+- **If all of a member's neighbors are in the list, it has none.** Unless it ends at a support, the run
+  then halts if it has a load, as when both lengths of a cantilever are listed. **Take such a member out in
+  an earlier step,** while it still has a neighbor. With no load, it may go with the rest.
 - Only the frame that the whole list leaves is checked, and a halt comes before the whole step. If some
   loads have nothing to take them, the halt lists just those, by member.
 - The picture draws them all as removed now. Its heading names up to three, and counts any more.
@@ -176,9 +176,8 @@ from the same sums done on paper. It isn't proved that the command never crashes
   it never carries less than before.
 - **The shares add up** to each force that the member carried, within a billionth (1e-9) of that force,
   however many neighbors there are. For a force under 1e-10, the proof allows an error of 1e-19.
-- **The ground takes it instead** exactly when the plan has supports and no neighbor stays, and then takes
-  all of it. A member that comes out alone then did end at a support. **One in a list may have been
-  nowhere near the ground.**
+- **The ground takes a load only from a member that ends at a support,** alone or in a list. It does so
+  exactly when no neighbor of that member stays, and then takes all of it.
 - **The order of a list's names changes no share in that step.** It does change the order in which a
   member's shares are added to its load. That this only changes the rounding is tested, not proved. At a
   tie with capacity, that can be enough for one order of the names to halt and another to pass.
@@ -186,7 +185,8 @@ from the same sums done on paper. It isn't proved that the command never crashes
 **Proved of props and halts:**
 - **A prop goes in exactly when both of its ends have something to bear on,** and that changes no load.
 - **A run halts only for a step that would** overload a member, leave one with no path to the ground,
-  install a prop with nothing to bear on, or, with no supports, leave a load with no neighbor.
+  install a prop with nothing to bear on, or remove a loaded member that has no neighbor left and doesn't
+  end at a support.
 - **A halt has that step's number, and lists just what is at fault:** every member that would be
   overloaded or have no path to the ground, or each end of the prop that has nothing to bear on. But if any
   loads have nothing to take them, it lists only those, in the list's order.

@@ -5,7 +5,7 @@ import ./layout { Label, Layout, Point, bold_text_width, text_width }
 import ./plan { Plan }
 import ./ramp { css_color }
 import ./report { percent, step_title }
-import ./stage { Stage }
+import ./stage { Stage, reached_joints }
 
 const header_height: F64 = 92
 const legend_height: F64 = 76
@@ -154,14 +154,7 @@ fn support_mark(tip: Point, tooltip: Str) -> Html {
 
 // A joint fades once no standing member reaches it.
 fn joints(stage: Stage, layout: Layout) -> List<Html> {
-  var is_used = List.filled(layout.joints.size, false)
-  for at, member in stage.plan.members {
-    if stage.is_standing[at] {
-      is_used[member.from] = true
-      is_used[member.to] = true
-    }
-  }
-
+  is_used = reached_joints(stage.plan, stage.is_standing)
   var drawn = List<Html>()
   for at, point in layout.joints {
     color = if is_used[at] { "#1c2430" } else { "#c3c9d2" }

@@ -1,7 +1,6 @@
 // Takes a plan's steps one at a time, for as long as the frame stays safe.
 import ./grounding {
-  adding_keeps_held, alone_is_on_support, are_unheld, ends_at_support, find_unheld, is_held,
-  shares_joint,
+  adding_keeps_held, are_unheld, ends_at_support, find_unheld, is_held, shares_joint,
 }
 import ./load { Load, Utilization, no_load, share_never_relieves }
 import ./names { has_no_repeats }
@@ -250,8 +249,8 @@ spec fn Stage.load_without(self, listed: [Size], at: Size) -> Load {
 }
 
 // Whether a handover is of its member's load before the step, and has one share for each neighbor,
-// which is the one that `load_with_shares` gives it. The ground takes the load just when there are
-// supports, and no neighbor takes a share.
+// which is the one that `load_with_shares` gives it. The ground takes the load just when the member
+// ends at a support, and no neighbor takes a share.
 spec fn Stage.is_by_stiffness(self, handover: Handover, stays: [Bool]) -> Bool {
   handover.removed < @loads.size
     and identical(handover.carried, @loads[handover.removed])
@@ -260,11 +259,15 @@ spec fn Stage.is_by_stiffness(self, handover: Handover, stays: [Bool]) -> Bool {
       identical(share.fraction, @fraction_for(share.member, handover.removed, stays))
         and identical(share.load, handover.carried * share.fraction)
     })
-    and (handover.to_ground is not none) == (@plan.has_supports() and handover.shares.is_empty())
+    and (handover.to_ground is not none)
+      == (ends_at_support(@plan, @plan.members[handover.removed]) and handover.shares.is_empty())
 }
 
 spec fn Stage.is_stranded(self, at: Size, stays: [Bool]) -> Bool {
-  at < @loads.size and @loads[at] != no_load and not @plan.has_supports() and @is_alone(at, stays)
+  at < @loads.size
+    and @loads[at] != no_load
+    and not ends_at_support(@plan, @plan.members[at])
+    and @is_alone(at, stays)
 }
 
 // Whether `found` has the listed members whose loads nothing can take, in that order, and no other.
@@ -275,16 +278,52 @@ spec fn Stage.are_stranded(self, found: [Stranded], listed: [Size], stays: [Bool
     }
 }
 
+fn Stage.is_on_support(self, at: Size) -> Bool {
+  proved require at < @loads.size
+
+  @plan.supports.has(@plan.members[at].from) or @plan.supports.has(@plan.members[at].to)
+}
+
+// For each joint, whether one of the members that stay ends there.
+pub fn reached_joints(plan: Plan, stays: [Bool]) -> List<Bool> {
+  proved require stays.size == plan.members.size
+  claim result.size == plan.joints.size
+  claim every joint, is_reached in result {
+    is_reached == any at, member in plan.members {
+      stays[at] and (member.from == joint or member.to == joint)
+    }
+  }
+
+  var reached = List.filled(plan.joints.size, false)
+  for done, member in plan.members {
+    invariant reached.size == plan.joints.size
+    invariant every joint, is_reached in reached {
+      is_reached == any at in 0..done {
+        stays[at] and (plan.members[at].from == joint or plan.members[at].to == joint)
+      }
+    }
+
+    if stays[done] {
+      reached[member.from] = true
+      reached[member.to] = true
+    }
+  }
+
+  reached
+}
+
 fn Stage.find_stranded(self, listed: [Size], stays: [Bool]) -> List<Stranded> {
   proved require stays.size == @loads.size, every at in listed { at < @loads.size }
   claim @are_stranded(result, listed, stays)
 
+  reached = reached_joints(@plan, stays)
   var found = List<Stranded>()
   for done, member in listed {
     invariant @are_stranded(found, listed[..done], stays)
 
     load = @loads[member]
-    if load != no_load and not @plan.has_supports() and @neighbors(member, stays).is_empty() {
+    has_neighbor = reached[@plan.members[member].from] or reached[@plan.members[member].to]
+    if load != no_load and not has_neighbor and not @is_on_support(member) {
       found.push(Stranded { member, load })
     }
   }
@@ -299,7 +338,7 @@ fn Stage.hand_over(self, removed: Size, stays: [Bool]) -> Handover {
 
   carried = @loads[removed]
   neighbors = @neighbors(removed, stays)
-  if neighbors.is_empty() and @plan.has_supports() {
+  if neighbors.is_empty() and @is_on_support(removed) {
     return Handover { removed, carried, shares: [], to_ground: carried }
   }
 
@@ -516,25 +555,7 @@ fn Stage.remove(edit self, listed: [Size]) -> List<Handover> {
   if not stranded.is_empty() { fail Halt { step, danger: :stranded(stranded) } }
 
   prove every at in listed { @is_standing[at] }
-  prove every at in listed {
-    if @plan.has_supports()
-        and @is_alone(at, stays)
-        and not (any other in listed {
-          other != at and shares_joint(@plan.members[at], @plan.members[other])
-        }) {
-      ends_at_support(@plan, @plan.members[at])
-    }
-  } by {
-    alone_is_on_support(@plan, @is_standing, at)
-  }
-
   (handovers, loads) = @try_removal(listed, stays)
-  prove every made in handovers {
-    if made.to_ground is not none {
-      listed.has(made.removed) and @plan.has_supports() and @is_alone(made.removed, stays)
-    }
-  }
-
   refuse_unsafe(@plan, step, loads, stays)
   prove every at, load in loads { stays[at] or identical(load, no_load) } by {
     @only_standing_gain(at, listed, stays)

@@ -174,8 +174,12 @@ test "a load is stranded if all of its member's neighbors are in the list" {
   expect stage == before
 }
 
-test "with supports, the ground takes a load if all of its member's neighbors are in the list" {
-  var stage = intact(loaded_portal_json(200, ["A", "D"], `["west", "beam", "east"]`))
+test "if all of a member's neighbors are in the list, the ground takes its load only at a support" {
+  order = `["west", "beam", "east"]`
+  var stage = intact(loaded_portal_json(200, ["A", "D"], order))
+  expect halt_of(edit stage).danger == :stranded([Stranded { member: 1, load: load(0, 20, 40) }])
+
+  stage = intact(loaded_portal_json(200, ["A", "D", each("B", "C")], order))
   before = stage.loads
   expect stage.advance().map(made => made.to_ground) == before.map(carried => some(carried))
   expect stage.is_standing == [false, false, false]

@@ -59,12 +59,15 @@ beams = random.Random(1).sample(range(0, COUNT, 2), LISTED)
 check_taken(run("grid", grid, beams, {}), beams)
 check_taken(run("grid on supports", grid, beams, feet), beams)
 
-# Only the lowest of a chain's top links has a neighbor that stays.
+# Only the lowest of a chain's top links has a neighbor that stays, and none ends at a support.
 chain = [((0, at), (0, at + 1)) for at in range(COUNT)]
 top = list(reversed(range(COUNT - LISTED, COUNT)))
-check_taken(run("chain on a support", chain, top, {"supports": ["0,0"]}), top)
-
-result = run("chain", chain, top, {})
 lines = "".join(f"No standing neighbor can take m{at}'s axial load of 10.000.\n" for at in top[:-1])
-assert result.returncode == 1 and result.stdout.endswith(f"m{top[-1]}\n\n{lines}")
-assert os.listdir("steps") == ["step-000.svg"]
+for shape, more in (("chain", {}), ("chain on a support", {"supports": ["0,0"]})):
+    result = run(shape, chain, top, more)
+    assert result.returncode == 1 and result.stdout.endswith(f"m{top[-1]}\n\n{lines}")
+    assert os.listdir("steps") == ["step-000.svg"]
+
+# With every joint a support, the ground takes those loads.
+everywhere = {"supports": [f"0,{at}" for at in range(COUNT + 1)]}
+check_taken(run("chain on the ground", chain, top, everywhere), top)

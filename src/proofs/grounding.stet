@@ -162,35 +162,3 @@ pub proof fn adding_keeps_held(plan: Plan, before: [Bool], after: [Bool], added:
     }
   }
 }
-
-// A member that is held, but by no other, ends at a support.
-pub proof fn alone_is_on_support(plan: Plan, is_standing: [Bool], at: Size) {
-  require at < plan.members.size, is_held(plan, is_standing, at)
-  require every next, other in plan.members {
-    next == at or is_standing.get(next) != true or not shares_joint(plan.members[at], other)
-  }
-
-  claim ends_at_support(plan, plan.members[at])
-
-  prove every links: Links {
-    if is_held_within(plan, is_standing, at, links.count) {
-      ends_at_support(plan, plan.members[at])
-    }
-  } by {
-    alone_within(plan, is_standing, at, links.count)
-  }
-}
-
-proof fn alone_within(plan: Plan, is_standing: [Bool], at: Size, links: Int) {
-  require at < plan.members.size, is_held_within(plan, is_standing, at, links)
-  require every next, other in plan.members {
-    next == at or is_standing.get(next) != true or not shares_joint(plan.members[at], other)
-  }
-
-  claim ends_at_support(plan, plan.members[at])
-  decreases links
-
-  if links > 0 and is_held_within(plan, is_standing, at, links - 1) {
-    alone_within(plan, is_standing, at, links - 1)
-  }
-}
