@@ -16,7 +16,7 @@ import ./plan { Signed }
 import ./printed { expect_report, expected_stderr }
 import ./samples {
   bar_json, braced_portal_json, frame_json, in_one_step, loaded_portal_json, portal_json,
-  propped_json, site_json, stout_bar_json, two_bays_json, with_props, with_supports,
+  propped_annex, propped_json, site_json, stout_bar_json, two_bays_json, with_props, with_supports,
 }
 
 fn with_plans(scene: fn()) {
@@ -1095,6 +1095,52 @@ test "a beam with no load may go with its columns, and hands the ground nothing"
     west    0.000  0.000   0.000      removed
     beam    0.000  0.000   0.000      removed
     east    0.000  0.000   0.000      removed
+
+    Done. No member is above capacity at any step.
+    Every standing member has a path to the ground at every step.
+
+    """))
+}
+
+fn flat_prop_refusal(prop: Str) -> CommandResult {
+  fault = "prop \"{prop}\" has a support at both ends, so it holds nothing up"
+  CommandResult { exit_code: 2, stderr: "stress-frames: props: {fault}\n" }
+}
+
+test "a prop that lies between two supports is refused, installed or not" with scenarios {
+  source = propped_annex.replace(`"from": "D0", "to": "C1"`, `"from": "D0", "to": "C0"`)
+  with_plans(() => {
+    expect run_plan(source) == flat_prop_refusal("P1")
+    expect run_plan(source.replace(`{"install": "P1"}, `, "")) == flat_prop_refusal("P1")
+    expect saved_steps() == []
+  })
+}
+
+test "a member between two supports is allowed, and takes its share" with scenarios {
+  loads = `{"member": "west", "axial": -40}, {"member": "sill", "shear": 10}`
+  source = footed_portal_json([stout_bar_json("sill", "A", "D", 6, 100)], loads, `"west"`)
+  with_plans(() => expect_steps(source, 0, """
+    == Step 0 of 1: intact frame
+
+    member   axial   shear  moment  utilization  set by
+    west    40.000   0.000   0.000        40.0%  axial
+    beam     0.000   0.000   0.000         0.0%
+    east     0.000   0.000   0.000         0.0%
+    sill     0.000  10.000   0.000        10.0%  shear
+
+    == Step 1 of 1: remove west
+
+    handed to        share   axial  shear  moment
+    beam             25.0%  10.000  0.000   0.000
+    sill             75.0%  30.000  0.000   0.000
+    (sum of shares)         40.000  0.000   0.000
+    (removed load)          40.000  0.000   0.000
+
+    member   axial   shear  moment  utilization  set by
+    west     0.000   0.000   0.000      removed
+    beam    10.000   0.000   0.000        10.0%  axial
+    east     0.000   0.000   0.000         0.0%
+    sill    30.000  10.000   0.000        30.0%  axial
 
     Done. No member is above capacity at any step.
     Every standing member has a path to the ground at every step.

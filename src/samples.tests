@@ -183,3 +183,6 @@ pub fn propped_json(beam: [MemberRow]) -> Text {
 
   frame_json(joints, west + beam + rest, ["post"])
 }
+
+// The annex on its four feet, where P1 runs from D0 to C1 so that col-C1 can come out.
+pub const propped_annex: Str = embed "../examples/annex-propped.json"
