@@ -1163,7 +1163,12 @@ test "a bad list is refused before anything is shown" with scenarios {
 
 fn saved_picture(step: Int) -> Text? { read_file("out/step-{step.zero_pad(3)}.svg") }
 
-fn expect_as_modeled(frame: Frame) {
+fn expect_as_modeled(draft: Frame) {
+  if draft.bars.find_where(bar => draft.is_flat_prop(bar)) is some(first) {
+    expect run_plan(plan_json(draft)) == flat_prop_refusal("m{first}")
+  }
+
+  frame = draft.accepted()
   outcome = demolition(frame)
   write_file("plan", plan_json(frame))
   result = run_command("plan out")
@@ -1239,7 +1244,7 @@ test "longer runs with supports and props agree with the model, whatever happens
   frames = List.filled_by(300, _ => random_propped_frame(edit rng))
   scenarios.run(main, autostart: false, () => for frame in frames { expect_as_modeled(frame) })
 
-  expect Set.of(frames.flat_map(frame => events_of(frame))) == Set.of<Text>([
+  expect Set.of(frames.flat_map(frame => events_of(frame.accepted()))) == Set.of<Text>([
     "done",
     "to the ground",
     "prop shares",
@@ -1276,7 +1281,7 @@ test "longer runs with lists agree with the model, whatever happens" with scenar
   frames = List.filled_by(300, _ => random_listed_frame(edit rng))
   scenarios.run(main, autostart: false, () => for frame in frames { expect_as_modeled(frame) })
 
-  expect Set.of(frames.flat_map(frame => list_events_of(frame))) == Set.of<Text>([
+  expect Set.of(frames.flat_map(frame => list_events_of(frame.accepted()))) == Set.of<Text>([
     "named",
     "counted",
     "to the ground",

@@ -29,8 +29,8 @@ pub type Bars = List<Bar> where 1 <= it.size <= 8
 // The members come before the props.
 pub data Frame { bars: List<Bar>, supports: List<Int> }
 
-// Makes a frame that is accepted, by leaving out unused supports and the loads on props. The first
-// bar is a member, and so are all the rest if there are no supports.
+// Makes a frame that is accepted unless it has a flat prop, by leaving out unused supports and the
+// loads on props. The first bar is a member, and so are all the rest if there are no supports.
 pub fn Frame.of(drafts: [Bar], on_ground: [Int]) -> Frame {
   supports = on_ground.filter(joint => drafts.any(bar => bar.ends().has(joint)))
   var members = List<Bar>(), props = List<Bar>()
@@ -43,6 +43,18 @@ pub fn Frame.of(drafts: [Bar], on_ground: [Int]) -> Frame {
   }
 
   Frame { bars: members + props, supports: Set.of(supports).keys() }
+}
+
+pub fn Frame.is_flat_prop(self, bar: Bar) -> Bool {
+  bar.prop is not none and bar.ends().all(end => @supports.has(end))
+}
+
+// The same frame, with a member in place of each flat prop.
+pub fn Frame.accepted(self) -> Frame {
+  Frame.of(
+    @bars.map(bar => Bar { ..bar, prop: if @is_flat_prop(bar) { none } else { bar.prop } }),
+    @supports,
+  )
 }
 
 pub fn random_propped_frame(edit rng: random.Rng) -> Frame {

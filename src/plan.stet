@@ -90,6 +90,10 @@ pub type Plan {
       not @supports.is_empty() and identical(member.initial_load, no_load)
     }
   }
+  // No prop lies on the ground, where it would take shares and hold nothing up.
+  claim every member in @members {
+    not (member.is_prop and @supports.has(member.from) and @supports.has(member.to))
+  }
   claim every at in 0..@joints.size {
     any member in @members { member.from == at or member.to == at }
   }
