@@ -1,7 +1,7 @@
 # Notes
 
 ## Rules that must always hold
-A prop that has been installed counts as a member in all of these. In 7 and 8, every prop does.
+A prop that has been installed counts as a member in all of these. In 7, 8 and 14, every prop does.
 
 1. No step that I'm shown has a member above capacity.
 2. If a step would overload a member, leave one with no path to the ground, leave a load with nothing to
@@ -24,6 +24,7 @@ A prop that has been installed counts as a member in all of these. In 7 and 8, e
 11. A list is taken whole or not at all: no step that I'm shown has only part of it removed.
 12. The order of the names in a list changes no load, apart from rounding.
 13. A plan with no list of two or more is printed and drawn with no sign of lists.
+14. No plan that is accepted has a prop with a support at both ends.
 
 ## Other rules
 - A frame that is above capacity before any removal halts at step 0, with no picture.
@@ -38,7 +39,7 @@ A prop that has been installed counts as a member in all of these. In 7 and 8, e
 - A plan that is itself one of the folder's step-NNN.svg files is refused, so that it isn't deleted.
 - A plan with a joint that only looks joined is refused for that only if nothing else refuses it. The
   message names the first such member in the file, and the first joint in the file that lies on it.
-  Props come after the members.
+  Props come after the members. A prop between two supports comes just before that, after any other fault.
 - `"props": []` is the same as no props, and needs no supports. A null for either is refused.
 - A link named step-NNN.svg is deleted like a picture, and what it leads to is left alone. If
   something of that name can't be deleted, the rest still are, and the run exits with 3.

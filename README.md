@@ -114,6 +114,9 @@ name at least one, each just once, and only joints that a member or a prop uses.
   before any step, step 0 included, that would leave a standing member not held, loaded or not.
 - A removed member that ends at a support, and has no neighbor that stays, hands its whole load to the
   ground, in a row named `(ground)`. The ground takes nothing from any other member.
+- **A neighbor takes a share even if it meets a column only at its foot.** So a member between two
+  supports, such as a ground beam, takes part of that column's load, though it holds nothing up. The members
+  above then get less, and may look safer than they are.
 
 ### Props
 The optional `props` lists temporary members, which are written as members are, and drawn with rungs.
@@ -121,6 +124,8 @@ They need supports, and can't have entries in `loads`.
 - `{"install": "P1"}` in the order puts one in, as a numbered step. It starts with no load, and no other
   load changes. Until then it takes no share, holds nothing, and isn't listed or drawn. It need never be
   installed.
+- **A plan is refused if a prop has a support at both ends,** installed or not, since that prop would take
+  shares and hold nothing up. The message names the first one.
 - As it goes in, each end must be a support or an end of a standing member, or the run halts.
 - Once in, it's a standing member like any other, and is listed after the members. A later `"P1"` in the
   order removes it. It can go in once, and come out once.
@@ -155,7 +160,7 @@ from the same sums done on paper. It isn't proved that the command never crashes
 - **A plan is accepted exactly when** its names are known and not repeated, each member's ends are apart,
   no joint only looks joined, its supports are used joints, and its props and order follow the rules above.
   So an order removes only known members, each at most once, alone or in a list. It installs only props,
-  each at most once and before it's removed.
+  each at most once and before it's removed. **No prop has a support at both ends.**
 - **The search for a joint that only looks joined misses none,** and finds the first such member and
   joint in the file. A joint at the very point of a member's end always counts as lying on it. That the
   limit is a thousandth of the member's length is only tested.

@@ -1241,7 +1241,7 @@ fn events_of(frame: Frame) -> List<Text> {
 test "longer runs with supports and props agree with the model, whatever happens" with scenarios {
   set_time_limit(120s)
   var rng = random.new(1)
-  frames = List.filled_by(300, _ => random_propped_frame(edit rng))
+  frames = List.filled_by(400, _ => random_propped_frame(edit rng))
   scenarios.run(main, autostart: false, () => for frame in frames { expect_as_modeled(frame) })
 
   expect Set.of(frames.flat_map(frame => events_of(frame.accepted()))) == Set.of<Text>([

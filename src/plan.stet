@@ -139,6 +139,12 @@ spec fn PlanFile.allows_props(self) -> Bool {
   }
 }
 
+spec fn PlanFile.has_flat_prop(self) -> Bool {
+  any prop in @props {
+    @support_names().has(prop.from) and @support_names().has(prop.to)
+  }
+}
+
 spec fn PlanFile.is_used(self, joint: Joint) -> Bool {
   any member in @entries() { member.from == joint.name or member.to == joint.name }
 }
@@ -163,6 +169,7 @@ spec fn PlanFile.is_consistent(self) -> Bool {
     })
     and (every entry in @entries() { has_two_ends(entry, @joints) })
     and @allows_props()
+    and not @has_flat_prop()
     and (every entry in @loads { @has_member(entry.member) })
     and order.is_acceptable(@order, @names(), @members.size)
 }
@@ -302,6 +309,7 @@ fn resolve(file: PlanFile) -> Plan {
     fail support_error(file.joints, e)
   }
 
+  refuse_flat_props(file)
   refuse_loose_joints(entries, members, joints)
   Plan { title: file.title, joints, supports, members, order: actions }
 }
@@ -317,6 +325,16 @@ fn check_props(file: PlanFile) {
   if file.loads.first_where(entry => props.has(entry.member)) is some(entry) {
     fail PlanError { message: "loads: \"{entry.member}\" is a prop, which starts with no load" }
   }
+}
+
+fn refuse_flat_props(file: PlanFile) {
+  claim fails == file.has_flat_prop()
+
+  supports = Set.of(file.support_names())
+  flat =
+    file.props.first_where(prop => supports.has(prop.from) and supports.has(prop.to)) else return
+  fault = "prop \"{flat.name}\" has a support at both ends, so it holds nothing up"
+  fail PlanError { message: "props: {fault}" }
 }
 
 fn refuse_loose_joints(entries: [MemberEntry], members: [Member], joints: [Joint]) {

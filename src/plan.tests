@@ -140,6 +140,13 @@ test "a prop needs supports, and can't be given a load" {
   expect parse(with_props(two_bays_json([]), [])) == parse(two_bays_json([]))
 }
 
+test "a prop between two supports is refused after any other fault, but before a loose joint" {
+  fault = `props: prop "P1" has a support at both ends, so it holds nothing up`
+  expect refusal(with_prop("P1", "A", "D").replace(`"x": 0, "y": 3`, `"x": 2, "y": 0`)) == fault
+  expect refusal(with_prop("P1", "D", "A", `"roof"`)) == `order: there is no member named "roof"`
+  expect refusal(with_prop("P1", "A", "A")) == `member "P1": both ends are at the same point`
+}
+
 test "an order may install a prop, and later remove it" {
   plan = parse(with_prop("P1", "F", "C", `"west", {"install": "P1"}, "east", "P1"`))
   expect plan.order == [:remove([0]), :install(3), :remove([2]), :remove([3])]
