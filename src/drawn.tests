@@ -5,12 +5,12 @@ import ./model { Bar, Frame, Step, expect_percent, expect_worst_force, largest }
 type Point = vectors.Vec2<F64>
 
 // The text that lies between the first `start` and the next `end`.
-fn between(text: Str, start: Str, end: Str) -> Text {
+pub fn between(text: Str, start: Str, end: Str) -> Text {
   (_, some(rest)) = text.cut_text(start) else panic("there's no {start} in {text}")
   rest.cut_text(end).0
 }
 
-fn attribute(element: Str, name: Str) -> Text { between(element, " {name}=\"", "\"") }
+pub fn attribute(element: Str, name: Str) -> Text { between(element, " {name}=\"", "\"") }
 
 fn number(text: Str) -> F64 { text.to_float() else panic("{text} isn't a number") }
 

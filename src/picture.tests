@@ -1,7 +1,8 @@
-import ./drawn { expect_color }
+import ./drawn { attribute, between, expect_color }
 import ./plan { parse }
 import ./samples {
-  bar_json, in_one_step, loaded_portal_json, two_bays_json, with_props, with_supports,
+  bar_json, in_one_step, loaded_portal_json, propped_annex, two_bays_json, with_props,
+  with_supports,
 }
 
 fn last_picture(source: Str) -> Text {
@@ -134,11 +135,8 @@ test "each support is marked, even once nothing stands on it, and the key explai
   expect not last_picture(two_bays_json(["east"])).contains("support")
 }
 
-// Each step's picture of the loaded portal, with a prop that reaches well outside it.
-fn propped_pictures(order: Str) -> List<Text> {
-  portal =
-    loaded_portal_json(200, ["A", "D", "F"], order).replace(`"x": 4, "y": 0`, `"x": 9, "y": -2`)
-  var stage = Stage.intact(parse(with_props(portal, [bar_json("P1", "F", "C", 3, 150)])))
+fn pictures_of(source: Str) -> List<Text> {
+  var stage = Stage.intact(parse(source))
   layout = Layout(stage.plan)
   var pictures: List<Text> = [svg(stage, layout)]
   while not stage.is_last() {
@@ -147,6 +145,13 @@ fn propped_pictures(order: Str) -> List<Text> {
   }
 
   pictures
+}
+
+// Each step's picture of the loaded portal, with a prop that reaches well outside it.
+fn propped_pictures(order: Str) -> List<Text> {
+  portal =
+    loaded_portal_json(200, ["A", "D", "F"], order).replace(`"x": 4, "y": 0`, `"x": 9, "y": -2`)
+  pictures_of(with_props(portal, [bar_json("P1", "F", "C", 3, 150)]))
 }
 
 test "a prop is drawn once it's in, with rungs and the color of its utilization" {
@@ -183,4 +188,36 @@ test "a prop's coming and going changes neither the scale nor the position" {
 
 test "the key doesn't explain props in a plan that has none" {
   expect not last_picture(with_supports(two_bays_json([]), ["A"])).contains("prop")
+}
+
+// The propped annex, where P1 is much stronger, and has a weak twin that comes out again.
+fn twin_pictures(twin: Str) -> List<Text> {
+  capacity = `"shear": 100, "moment": 100}}`
+  second = "\{\"name\": \"{twin}\", \"from\": \"D0\", \"to\": \"C1\", \"stiffness\": 50"
+  props = "3000, {capacity}, {second}, \"capacity\": \{\"axial\": 200, {capacity}"
+  order = "\{\"install\": \"{twin}\"}, \"col-C1\", \"{twin}\", \"beam-CD2\"]"
+  pictures_of(propped_annex.replace("600, {capacity}", props).replace(`"col-C1"]`, order))
+}
+
+// What the props' labels say.
+fn prop_labels(picture: Str) -> List<Text> {
+  picture.lines().filter(line => line.contains(`y="-3">P`)).map(line => {
+    "{between(line, `y="-3">`, "<")} {between(line, `"bold">`, "<")}"
+  })
+}
+
+fn rung_colors(picture: Str) -> List<Text> {
+  picture.lines().filter(line => line.contains(": prop<")).map(line => attribute(line, "stroke"))
+}
+
+test "a shared line has the label and the rungs of its most used standing prop" {
+  pictures = twin_pictures("P2")
+  expect prop_labels(pictures[5]) == ["P1 0.0%"]
+  expect prop_labels(pictures[6]) == ["P2 73.7%"]
+  expect strokes(pictures[6]).has("{rung_colors(pictures[6]).join(" and ")} P2: 73.7%")
+  for picture in pictures[7..] {
+    [label] = prop_labels(picture) else panic("the line has room for one label")
+    expect strokes(picture).has("{rung_colors(picture).join(" and ")} {label.replace(" ", ": ")}")
+    expect label.starts_with("P1 ")
+  }
 }
