@@ -49,6 +49,14 @@ fn ratio_of(bars: [Bar], step: Step, at: Int) -> F64? {
   largest(bars[at].ratios(try step.loads.get(at)))
 }
 
+// The listed members that share a line with this one, from the one with the first right to its
+// marks: standing ones by their use, then those removed now, and then those removed earlier.
+fn sharers_of(bars: [Bar], step: Step, at: Int) -> List<Int> {
+  step.listed(bars)
+    .filter(other => bars[other].ends().sorted() == bars[at].ends().sorted())
+    .sorted_by(other => (-(ratio_of(bars, step, other) else -1.0), not step.removed().has(other)))
+}
+
 fn expect_state(state: Str, color: Str, bars: [Bar], step: Step, at: Int) {
   if ratio_of(bars, step, at) is some(ratio) {
     expect_percent(state, ratio)
@@ -94,6 +102,12 @@ fn expect_members(lines: [Str], bars: [Bar], step: Step) {
   }
 
   expect drawn.sorted() == step.listed(bars)
+
+  // A line's color and tooltip come from the last member that is drawn on it.
+  for at in step.standing() {
+    sharers = sharers_of(bars, step, at)
+    expect drawn.last_where(other => sharers.has(other)) == sharers[0]
+  }
 }
 
 // The marks of one class on the frame itself, without the one in the key.
@@ -101,14 +115,17 @@ fn marks_of(lines: [Str], class: Str) -> List<Str> {
   lines.filter(line => line.starts_with("<path class=\"{class}\"") and line.contains(": {class}<"))
 }
 
-// Each support is marked at its joint, and each listed prop has rungs along it, in its own color.
+// Each support is marked at its joint, and a line with props has the rungs of just the foremost.
 fn expect_marks(lines: [Str], frame: Frame, step: Step) {
   joints = joints_of(lines)
   tips = frame.supports.map(joint => joints["j{joint}"])
   expect marks_of(lines, "support").map(mark => between(mark, `d="M`, "l"))
     == tips.map(tip => "{tip.x} {tip.y}")
 
-  props = step.listed(frame.bars).filter(at => frame.bars[at].prop is not none)
+  props = step.listed(frame.bars).filter(at => {
+    sharers_of(frame.bars, step, at).first_where(other => frame.bars[other].prop is not none) == at
+  })
+
   marks = marks_of(lines, "prop")
   expect marks.map(mark => member_named(between(mark, "<title>", ":"))) == props
   for index, at in props {
@@ -168,8 +185,8 @@ fn expect_peak(picture: Str, bars: [Bar], step: Step) {
   expect_worst_force(between(peak, " of its ", " capacity"), bars[at].ratios(step.loads[at]))
 }
 
-// `has_room` says which members the layout has a label for.
-pub fn expect_picture(picture: Str, frame: Frame, step: Step, has_room: [Bool]) {
+// `room` says how many labels the layout has room for, on each member's line.
+pub fn expect_picture(picture: Str, frame: Frame, step: Step, room: [Size]) {
   bars = frame.bars
   lines = picture.lines()
   counted = "{step.title.cut(':').0}: remove {step.removals.size} members"
@@ -178,7 +195,8 @@ pub fn expect_picture(picture: Str, frame: Frame, step: Step, has_room: [Bool]) 
   expect_members(lines, bars, step)
   expect_marks(lines, frame, step)
   expect_joints(lines, bars, step)
-  expect expect_labels(lines, bars, step) == List
-    .filled_by(bars.size, at => Int(at))
-    .filter(at => has_room[at] and (step.loads.has(at) or step.removed().has(at)))
+  expect expect_labels(lines, bars, step) == step.listed(bars).filter(at => {
+    (step.loads.has(at) or step.removed().has(at))
+      and sharers_of(bars, step, at).first_items(room[at]).has(at)
+  })
 }

@@ -1176,10 +1176,14 @@ fn expect_as_modeled(draft: Frame) {
   expect result.stderr == expected_stderr(frame, outcome)
   expect_report(result.stdout, frame, outcome)
 
-  has_room = Layout(plan.parse(plan_json(frame))).labels.map(label => label is not none)
+  labels = Layout(plan.parse(plan_json(frame))).labels
+  labeled = List.filled_by(labels.size, at => Int(at)).filter(at => labels[at] is not none)
+  room = frame.bars.map(
+    bar => Size(labeled.count(at => frame.bars[at].ends().sorted() == bar.ends().sorted()))
+  )
   for number, step in outcome.shown {
     picture = saved_picture(number) else panic("step {number} wasn't saved")
-    expect_picture(picture, frame, step, has_room)
+    expect_picture(picture, frame, step, room)
   }
 
   for number in outcome.shown.size..17 { expect saved_picture(number) is none }
