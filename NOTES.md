@@ -46,9 +46,9 @@ A prop that has been installed counts as a member in all of these. In 7, 8 and 1
 - A run waits for any other run that is using the same folder.
 - Forces are printed to three places, or to three digits if they're under 0.001, so only no force
   reads as 0.000. Utilizations have one place. Limits are checked before that rounding.
-- Members between the same two joints are drawn on one line, which has the color of the most used.
-  A prop among them still has its rungs, in its own color. A removed prop keeps its rungs, in gray or
-  black.
+- On a shared line, members removed now get any labels that the standing ones leave. If the name of the
+  one with the first right doesn't fit, the line has no label at all.
+- Where no prop stands, a removed prop keeps its rungs: black if one was removed now, and otherwise gray.
 - A member's label is left out of the pictures where there's no room for it. Its tooltip remains.
 - A joint that only a prop uses is in every picture, and is faint while no standing prop reaches it.
 - The key explains supports only if the plan has some, and likewise props.

@@ -148,6 +148,11 @@ An entry in the order may be a list of members or installed props, which come ou
 - A list of 1,000 in a frame of 80,000 members takes about two seconds. But each neighbor of each one has a
   row, so if all 80,000 met at one joint, that step's tables would run to gigabytes.
 
+## The pictures
+- **Members between the same two joints share one line,** which has the color and the tooltip of the most
+  used standing one. That one also has the first right to a label. If any prop stands there, the rungs have
+  the color of the most used standing prop. Ties go to the first in the table.
+
 ## What's proved, checked and tested
 **The proofs cover the plan and the steps that the command works out. Turning those into tables, messages
 and pictures is only tested.** They are about floating-point numbers, which may differ in their last digits

@@ -23,8 +23,10 @@ pub data Layout {
   joints: List<Point>,
   // The middle of each joint's name.
   joint_names: List<Point>,
-  // One for each member, which is none if there's no room for it.
-  labels: List<Label?>,
+  // Members between the same two joints share a line. This has each member's line.
+  line_of: List<Size>,
+  // For each line, the places where there's room for a label.
+  label_places: List<List<Label>>,
 }
 
 // A generous guess, since the viewer chooses the font.
@@ -52,12 +54,47 @@ pub fn Layout.new(plan: Plan) -> Layout {
   for joint in unit_joints { extent = extent.max(joint * scale) }
 
   joints = unit_joints.map(joint => joint * scale + margin)
+  (line_of, lines) = find_lines(plan)
   Layout {
     size: extent + margin * 2,
     joints,
     joint_names: place_joint_names(plan, joints),
-    labels: place_labels(plan, joints),
+    line_of,
+    label_places: place_labels(plan, joints, line_of, lines),
   }
+}
+
+// Returns each member's line, and each line's members.
+fn find_lines(plan: Plan) -> (List<Size>, List<List<Size>>) {
+  var found = Map<(Size, Size), Size>(), line_of = List<Size>(), lines = List<List<Size>>()
+  for at, member in plan.members {
+    ends = (min(member.from, member.to), max(member.from, member.to))
+    line = found.get_or_insert(ends, lines.size)
+    if line == lines.size { lines.push([]) }
+    lines[line].push(at)
+    line_of.push(line)
+  }
+
+  (line_of, lines)
+}
+
+// Gives out each line's places to these members, in turn. Returns a label or none for every member.
+pub fn Layout.labels(self, plan: Plan, ranked: [Size]) -> List<Label?> {
+  var free = copy @label_places, labels = List<Label?>.filled(plan.members.size, none)
+  for at in ranked {
+    line = @line_of[at]
+    size = label_size(plan.members[at].name)
+    edit places = free[line]
+    snuggest = places.find_min_by(place => (place.size.x < size.x, place.size.x)) else continue
+    if places[snuggest].size.x >= size.x {
+      labels[at] = Label { center: places.remove(snuggest).center, size }
+    } else if places.size == @label_places[line].size {
+      // The line has this member's color, so another's label alone would mislead.
+      places.clear()
+    }
+  }
+
+  labels
 }
 
 // The joints with y turned downward, and scaled so that the frame's longer side is 1.
@@ -100,8 +137,14 @@ fn crowding(corner: Point, directions: [Point]) -> F64 {
   most
 }
 
-// Puts each label on its member, as near to the middle as it fits.
-fn place_labels(plan: Plan, joints: [Point]) -> List<Label?> {
+// Each member in turn finds one place on its line, as near to the middle as it fits. A line's
+// widest labels are tried first, since any of its members may come to have the first right to one.
+fn place_labels(
+  plan: Plan,
+  joints: [Point],
+  line_of: [Size],
+  lines: [List<Size>],
+) -> List<List<Label>> {
   var taken = Set<Cell>(), middles = Map<Cell, Int>()
   for joint in joints {
     taken.extend(cells_under(Label { center: joint, size: vec2(12.0, 12.0) }))
@@ -116,21 +159,26 @@ fn place_labels(plan: Plan, joints: [Point]) -> List<Label?> {
     middles.increment(cell_of(joints[member.from].mix(joints[member.to], 0.5)))
   }
 
-  var labels = List<Label?>()
-  for member in plan.members {
+  var untried =
+    lines.map(line => line.map(at => label_size(plan.members[at].name)).sorted_by(size => size.x))
+  var places = List.filled(lines.size, List<Label>())
+  for at, member in plan.members {
     (from, to) = (joints[member.from], joints[member.to])
 
     // Where two braces cross, a label could belong to either.
     is_crossed = middles[cell_of(from.mix(to, 0.5))] > 1
     spots: List<F64> = if is_crossed { [0.68, 0.32, 0.5] } else { [0.5, 0.28, 0.72] }
-    choices =
-      spots.map(along => Label { center: from.mix(to, along), size: label_size(member.name) })
-    label = choices.first_where(choice => not cells_under(choice).any(cell => taken.has(cell)))
-    if label is some(placed) { taken.extend(cells_under(placed)) }
-    labels.push(label)
+    while untried[line_of[at]].pop() is some(size) {
+      choices = spots.map(along => Label { center: from.mix(to, along), size })
+      place = choices.first_where(choice => not cells_under(choice).any(cell => taken.has(cell)))
+        else continue
+      taken.extend(cells_under(place))
+      places[line_of[at]].push(place)
+      break
+    }
   }
 
-  labels
+  places
 }
 
 // Space is given out on a grid, so that a label needn't be compared with every other.

@@ -24,7 +24,7 @@ fn expect_tidy(layout: Layout) {
     expect 0 < joint.x < layout.size.x and 0 < joint.y < layout.size.y
   }
 
-  labels = layout.labels.filter_map(label => label)
+  labels = layout.label_places.flat_map(places => places)
   for at, label in labels {
     expect label.size.x / 2 < label.center.x < layout.size.x - label.size.x / 2
     for other in labels[..at] {
@@ -38,13 +38,13 @@ test "a frame keeps its proportions, and up is up" {
   layout = Layout(parse(two_bays_json([])))
   expect (layout.joints[2] - layout.joints[0] - vec2(8.0, 0.0) * 200 / 3).length() < 1e-9
   expect (layout.joints[3] - layout.joints[0] - vec2(0.0, -200.0)).length() < 1e-9
-  expect layout.labels.all(label => label is not none)
+  expect layout.label_places.all(places => places.size == 1)
   expect_tidy(layout)
 }
 
 test "braces that cross are labeled away from the crossing" {
   layout = layout_of([(vec2(0.0, 0.0), vec2(4.0, 3.0)), (vec2(4.0, 0.0), vec2(0.0, 3.0))])
-  [some(first), some(second)] = layout.labels else panic("there's room for both")
+  [[first], [second]] = layout.label_places else panic("there's room for both")
   expect first.center.x > layout.size.x / 2 + 50 and second.center.x < layout.size.x / 2 - 50
 }
 
@@ -57,8 +57,8 @@ test "a joint's name keeps clear of a brace" {
 test "a label keeps clear of a support's mark" {
   joints: List<JointRow> = [("A", 0, 0), ("B", 0, 20), ("C", -2, -1.4), ("D", 2, -1.4)]
   source = frame_json(joints, [("post", "A", "B", 0, 1), ("pipe", "C", "D", 0, 1)], [])
-  expect Layout(parse(source)).labels[1] is not none
-  expect Layout(parse(with_supports(source, ["A"]))).labels[1] is none
+  expect Layout(parse(source)).label_places[1].size == 1
+  expect Layout(parse(with_supports(source, ["A"]))).label_places[1].is_empty()
 }
 
 test "the smallest and the largest frames fit" {

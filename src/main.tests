@@ -1176,11 +1176,8 @@ fn expect_as_modeled(draft: Frame) {
   expect result.stderr == expected_stderr(frame, outcome)
   expect_report(result.stdout, frame, outcome)
 
-  labels = Layout(plan.parse(plan_json(frame))).labels
-  labeled = List.filled_by(labels.size, at => Int(at)).filter(at => labels[at] is not none)
-  room = frame.bars.map(
-    bar => Size(labeled.count(at => frame.bars[at].ends().sorted() == bar.ends().sorted()))
-  )
+  layout = Layout(plan.parse(plan_json(frame)))
+  room = layout.line_of.map(line => Size(layout.label_places[line].size))
   for number, step in outcome.shown {
     picture = saved_picture(number) else panic("step {number} wasn't saved")
     expect_picture(picture, frame, step, room)

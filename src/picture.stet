@@ -16,6 +16,7 @@ const most_names_in_heading = 3
 
 pub fn svg(stage: Stage, layout: Layout) -> Text {
   ratios = List.filled_by(stage.loads.size, at => stage.utilization(at).ratio)
+  ranks = Ranks.of(stage, ratios)
   width = page_width(stage, layout)
   key_height = legend_height + if stage.plan.has_supports() { key_row_height } else { 0 }
   height = header_height + layout.size.y + key_height
@@ -27,10 +28,10 @@ pub fn svg(stage: Stage, layout: Layout) -> Text {
     <g transform="translate({px(margin)} 0)">
     <text y="28" font-size="13" fill="#5b6675">{stage.plan.title}</text>
     <text y="54" font-size="20" font-weight="bold">{step}</text>
-    <text y="76" font-size="13">{peak(stage, ratios)}</text>
+    <text y="76" font-size="13">{peak(stage, ratios, ranks)}</text>
     </g>
     <g transform="translate({px((width - layout.size.x) / 2)} {px(header_height)})">
-    {props(stage, layout, ratios)}{members(stage, layout, ratios)}{supports(stage.plan, layout)}{joints(stage, layout)}{labels(stage, layout, ratios)}</g>
+    {props(stage, layout, ratios, ranks)}{members(stage, layout, ratios, ranks)}{supports(stage.plan, layout)}{joints(stage, layout)}{labels(stage, layout, ratios, ranks)}</g>
     <g transform="translate({px((width - legend_width) / 2)} {px(height - key_height)})">
     {legend()}{ground_key(stage.plan)}</g>
     </svg>
@@ -65,16 +66,26 @@ fn page_width(stage: Stage, layout: Layout) -> F64 {
   max(widest + 2 * margin, layout.size.x).ceil()
 }
 
-// The standing members, from the least used to the most.
-fn standing_by_use(stage: Stage, ratios: [F64]) -> List<Int> {
-  List
-    .filled_by(ratios.size, at => Int(at))
-    .filter(at => stage.is_standing[at])
-    .sorted_by(at => ratios[at])
+// The members that are drawn. Where they share a line, the earlier one here has the first right to
+// its marks. Standing members go from the most used to the least, and ties are in the table's
+// order.
+data Ranks { standing: List<Size>, removed_now: List<Size>, removed_earlier: List<Size> }
+
+fn Ranks.of(stage: Stage, ratios: [F64]) -> Ranks {
+  done = stage.plan.order[..stage.step]
+  Ranks {
+    standing: List
+      .filled_by(ratios.size, at => Size(at))
+      .filter(at => stage.is_standing[at])
+      .sorted_by(at => -ratios[at]),
+    removed_now: done.last_items(1).flat_map(action => action.removed()).sorted(),
+    removed_earlier: done[..max(done.size - 1, 0)].flat_map(action => action.removed()).sorted(),
+  }
 }
 
-fn peak(stage: Stage, ratios: [F64]) -> Text {
-  at = standing_by_use(stage, ratios).last() else return "No member is left."
+fn peak(stage: Stage, ratios: [F64], ranks: Ranks) -> Text {
+  at = ranks.standing.last_where(other => ratios[other] == ratios[ranks.standing[0]])
+    else return "No member is left."
   member = stage.plan.members[at]
   if ratios[at] == 0 { return "No member carries a load." }
 
@@ -92,17 +103,18 @@ fn color_of(stage: Stage, ratios: [F64], at: Size) -> Text {
 }
 
 // A prop has a line as a member does, and rungs across it. They're wider than any line, so they
-// still show if a member runs between the same two joints.
-fn props(stage: Stage, layout: Layout, ratios: [F64]) -> List<Html> {
-  var drawn = List<Html>()
-  for at, member in stage.plan.members {
-    if member.is_prop and not stage.is_waiting[at] {
-      (from, to) = (layout.joints[member.from], layout.joints[member.to])
-      drawn.push(rungs(from, to, color_of(stage, ratios, at), "{member.name}: prop"))
-    }
+// still show if a member runs between the same two joints. A line has only its foremost prop's.
+fn props(stage: Stage, layout: Layout, ratios: [F64], ranks: Ranks) -> List<Html> {
+  var foremost = Map<Size, Size>()
+  for at in ranks.standing + ranks.removed_now + ranks.removed_earlier {
+    if stage.plan.members[at].is_prop { _ = foremost.get_or_insert(layout.line_of[at], at) }
   }
 
-  drawn
+  foremost.values().sorted().map(at => {
+    member = stage.plan.members[at]
+    (from, to) = (layout.joints[member.from], layout.joints[member.to])
+    rungs(from, to, color_of(stage, ratios, at), "{member.name}: prop")
+  })
 }
 
 fn rungs(from: Point, to: Point, color: Str, tooltip: Str) -> Html {
@@ -113,12 +125,12 @@ fn rungs(from: Point, to: Point, color: Str, tooltip: Str) -> Html {
 }
 
 // The most used members are drawn last, so that others can't hide them.
-fn members(stage: Stage, layout: Layout, ratios: [F64]) -> Html {
+fn members(stage: Stage, layout: Layout, ratios: [F64], ranks: Ranks) -> Html {
   removed = stage.plan.order[..stage.step].flat_map(action => {
     action.removed().map(at => line(stage, layout, at, color_of(stage, ratios, at), "removed"))
   })
 
-  standing = standing_by_use(stage, ratios).map(at => {
+  standing = ranks.standing.reversed().map(at => {
     line(stage, layout, at, css_color(ratios[at]), percent(ratios[at]))
   })
 
@@ -169,13 +181,14 @@ fn joints(stage: Stage, layout: Layout) -> List<Html> {
   drawn
 }
 
-fn labels(stage: Stage, layout: Layout, ratios: [F64]) -> List<Html> {
+fn labels(stage: Stage, layout: Layout, ratios: [F64], ranks: Ranks) -> List<Html> {
+  places = layout.labels(stage.plan, ranks.standing + ranks.removed_now)
   var drawn = List<Html>()
   for at, member in stage.plan.members {
-    place = layout.labels[at] else continue
+    place = places[at] else continue
     if stage.is_standing[at] {
       drawn.push(label(place, member.name, percent(ratios[at]), css_color(ratios[at])))
-    } else if is_just_removed(stage, at) {
+    } else {
       drawn.push(label(place, member.name, "removed", "#1c2430"))
     }
   }

@@ -23,9 +23,9 @@ test "each member has the color of its utilization, and the most used is on top"
   picture = last_picture(two_bays_json(["east"]))
   expect strokes(picture) == [
     "#1c2430 east: removed",
-    "#e9c400 west: 50.0%",
-    "#e9c400 middle: 50.0%",
     "#e9c400 left: 50.0%",
+    "#e9c400 middle: 50.0%",
+    "#e9c400 west: 50.0%",
     "#b3001b right: 100.0%",
   ]
 
@@ -220,4 +220,17 @@ test "a shared line has the label and the rungs of its most used standing prop" 
     expect strokes(picture).has("{rung_colors(picture).join(" and ")} {label.replace(" ", ": ")}")
     expect label.starts_with("P1 ")
   }
+}
+
+test "a longer name has the same right to the label, and no other stands in if it can't fit" {
+  expect prop_labels(twin_pictures("P2-the-spare")[6]) == ["P2-the-spare 73.7%"]
+
+  pictures = twin_pictures("P2" + "-far-too-long".repeat(4))
+  expect prop_labels(pictures[5]) == ["P1 0.0%"]
+  expect prop_labels(pictures[6]) == []
+}
+
+test "of members that tie for the highest, the heading names the last" {
+  expect last_picture(two_bays_json([]).replace(`"axial": 160`, `"axial": 200`))
+    .contains(">Highest: right, at 50.0%")
 }
