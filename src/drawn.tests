@@ -12,9 +12,9 @@ pub fn between(text: Str, start: Str, end: Str) -> Text {
 
 pub fn attribute(element: Str, name: Str) -> Text { between(element, " {name}=\"", "\"") }
 
-fn number(text: Str) -> F64 { text.to_float() else panic("{text} isn't a number") }
+pub fn number(text: Str) -> F64 { text.to_float() else panic("{text} isn't a number") }
 
-fn point(element: Str, x: Str, y: Str) -> Point {
+pub fn point(element: Str, x: Str, y: Str) -> Point {
   vec2(number(attribute(element, x)), number(attribute(element, y)))
 }
 

@@ -1,9 +1,10 @@
 import ./drawn { attribute, between, expect_color }
 import ./plan { parse }
 import ./samples {
-  bar_json, in_one_step, loaded_portal_json, propped_annex, two_bays_json, with_props,
+  bar_json, corbel_json, in_one_step, loaded_portal_json, propped_annex, two_bays_json, with_props,
   with_supports,
 }
+import ./seen { pixels_of }
 
 fn last_picture(source: Str) -> Text {
   var stage = Stage.intact(parse(source))
@@ -233,4 +234,19 @@ test "a longer name has the same right to the label, and no other stands in if i
 test "of members that tie for the highest, the heading names the last" {
   expect last_picture(two_bays_json([]).replace(`"axial": 160`, `"axial": 200`))
     .contains(">Highest: right, at 50.0%")
+}
+
+// A square of this many pixels is as wide as a member's line.
+const plain_to_see = 81
+
+const black = "#1c2430"
+
+test "a corbel that its joints would cover shows in its color, and in black as it comes out" {
+  [before, after] = pictures_of(corbel_json()) else panic("there's one step")
+  expect pixels_of(before, "corbel: 90.0%", css_color(0.9)) >= plain_to_see
+  expect pixels_of(after, "corbel: removed", black) >= plain_to_see
+  for picture in [before, after] {
+    expect picture.contains(`<circle cx="903.2" cy="211" `)
+    expect picture.contains(`<circle cx="913.2" cy="211" `)
+  }
 }

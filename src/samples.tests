@@ -186,3 +186,14 @@ pub fn propped_json(beam: [MemberRow]) -> Text {
 
 // The annex on its four feet, where P1 runs from D0 to C1 so that col-C1 can come out.
 pub const propped_annex: Str = embed "../examples/annex-propped.json"
+
+const annex: Str = embed "../examples/annex.json"
+
+// The annex with a corbel at 90%, which runs 0.2 from D1 to K, and is all that comes out.
+pub fn corbel_json() -> Text {
+  changed = annex
+    .replace(`"y": 7.5}` + "\n", `"y": 7.5}, {"name": "K", "x": 17.2, "y": 4}`)
+    .replace(`"members": [`, "\"members\": [{stout_bar_json("corbel", "D1", "K", 1, 100)},")
+    .replace(`"loads": [`, `"loads": [{"member": "corbel", "shear": 90},`)
+  changed.cut_text(`"order"`).0 + `"order": ["corbel"]}`
+}
