@@ -1,8 +1,8 @@
 import ./drawn { attribute, between, expect_color }
-import ./plan { parse }
+import ./plan { LooseJoint, parse }
 import ./samples {
-  bar_json, corbel_json, in_one_step, loaded_portal_json, propped_annex, two_bays_json, with_props,
-  with_supports,
+  JointRow, MemberRow, bar_json, corbel_json, frame_json, in_one_step, loaded_portal_json,
+  propped_annex, two_bays_json, with_props, with_supports,
 }
 import ./seen { pixels_of }
 
@@ -249,4 +249,102 @@ test "a corbel that its joints would cover shows in its color, and in black as i
     expect picture.contains(`<circle cx="903.2" cy="211" `)
     expect picture.contains(`<circle cx="913.2" cy="211" `)
   }
+}
+
+// A member from joint "J" to a joint of its own, in pixels and degrees, and its percent of use.
+data Stub { name: Text, length: F64, angle: F64, used: Int }
+
+// Stubs at the end of a girder, which has enough spans to keep the scale at one pixel to a unit.
+fn stubs_json(stubs: [Stub], order: [Str]) -> Text {
+  var joints: List<JointRow> = [("J", 0, 0)], members = List<MemberRow>()
+  for span in 0..stubs.size + 3 {
+    joints.push(("G{span}", -200 * F64(span + 1), 0))
+    members.push(("span{span}", joints[span].0, "G{span}", 0, 1000))
+  }
+
+  for at, stub in stubs {
+    turn = stub.angle.to_radians()
+    joints.push(("K{at}", stub.length * turn.cos(), stub.length * turn.sin()))
+    members.push((stub.name, "J", "K{at}", F64(stub.used), 100))
+  }
+
+  frame_json(joints, members, order)
+}
+
+fn pixels_standing(picture: Str, stub: Stub) -> Int {
+  pixels_of(picture, "{stub.name}: {stub.used}.0%", css_color(F64(stub.used) / 100))
+}
+
+test "a member of any length and slope shows past its joints, its support and its label" {
+  set_time_limit(120s)
+  (name, angle) = (each("stub", "a-longer-name"), each(0.0, 30.0, 90.0, 135.0, 270.0, 290.0))
+  for step in 0..50 {
+    stub = Stub { name, length: 0.3 + 3 * F64(step), angle, used: 90 }
+    source = stubs_json([stub], [name])
+    for pictures in [pictures_of(source), pictures_of(with_supports(source, ["J"]))] {
+      expect pixels_standing(pictures[0], stub) >= plain_to_see
+      expect pixels_of(pictures[1], "{name}: removed", black) >= 20  // Dashes are 2 pixels wide.
+    }
+  }
+}
+
+test "a member shows though its ends are drawn at one point" {
+  joints: List<JointRow> = [("A", 0, 0), ("B", 1e30, 0), ("C", 0, 1e29), ("D", 1e-30, 1e29)]
+  source = frame_json(joints, [("long", "A", "B", 0, 1), ("speck", "C", "D", 0, 1)], ["speck"])
+  pictures = pictures_of(source)
+  expect pixels_of(pictures[0], "speck: 0.0%", css_color(0)) >= plain_to_see
+  expect pixels_of(pictures[1], "speck: removed", black) >= plain_to_see
+}
+
+test "another member's label doesn't hide a short one beside it" {
+  (low, high) = (each(66.0, 70.0, 74.0, 78.0), each(120.0, 123.0, 126.0, 129.0))
+  joints: List<JointRow> = [
+    ("A", 0, 0),
+    ("B", 0, 200),
+    ("C", 200, 200),
+    ("D", 400, 200),
+    ("E", 600, 200),
+    ("F", 15, low),
+    ("G", 15, high),
+  ]
+  members: List<MemberRow> = [
+    ("post", "A", "B", 0, 1),
+    ("b1", "B", "C", 0, 1),
+    ("b2", "C", "D", 0, 1),
+    ("b3", "D", "E", 0, 1),
+    ("pipe", "F", "G", 90, 100),
+  ]
+  picture = last_picture(frame_json(joints, members, []))
+  expect pixels_of(picture, "pipe: 90.0%", css_color(0.9)) >= plain_to_see
+}
+
+type Tenths = Int where 5 <= it <= 300
+type Degrees = Int where -150 <= it <= 150
+type Percent = Int where 0 <= it <= 100
+type Crowd = List<(Tenths, Degrees, Percent)> where 1 <= it.size <= 12
+
+// A plan refuses a loose joint, so the crowd grows by the stubs that don't make one.
+fn stubs_of(crowd: Crowd) -> List<Stub> {
+  var stubs = List<Stub>()
+  for at, (tenths, angle, used) in crowd {
+    stub = Stub { name: "stub{at}", length: F64(tenths) / 10, angle: F64(angle), used }
+    _ = parse(stubs_json(stubs + [stub], [])) catch LooseJoint(_) { continue }
+    stubs.push(stub)
+  }
+
+  stubs
+}
+
+test "where short members crowd one spot, the most used shows on top" (crowd: Crowd) {
+  stubs = stubs_of(crowd)
+  most_used = stubs.sorted_by(stub => -stub.used)[0]
+  expect pixels_standing(last_picture(stubs_json(stubs, [])), most_used) >= plain_to_see
+}
+
+test "a short member shows in black as it comes out, though a twin stays" {
+  stubs = stubs_json([Stub { name: "stub", length: 5, angle: 0, used: 0 }], ["stub"])
+  twin = bar_json("twin", "K0", "J", 1, 100)
+  picture = last_picture(stubs.replace(`"members": [`, "\"members\": [{twin},"))
+  expect pixels_of(picture, "twin: 0.0%", css_color(0)) >= plain_to_see
+  expect pixels_of(picture, "stub: removed", black) >= plain_to_see
 }
