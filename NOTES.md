@@ -25,6 +25,7 @@ A prop that has been installed counts as a member in all of these. In 7, 8 and 1
 12. The order of the names in a list changes no load, apart from rounding.
 13. A plan with no list of two or more is printed and drawn with no sign of lists.
 14. No plan that is accepted has a prop with a support at both ends.
+15. No picture hides a standing member behind its joints.
 
 ## Other rules
 - A frame that is above capacity before any removal halts at step 0, with no picture.
@@ -49,6 +50,7 @@ A prop that has been installed counts as a member in all of these. In 7, 8 and 1
 - On a shared line, members removed now get any labels that the standing ones leave. If the name of the
   one with the first right doesn't fit, the line has no label at all.
 - Where no prop stands, a removed prop keeps its rungs: black if one was removed now, and otherwise gray.
-- A member's label is left out of the pictures where there's no room for it. Its tooltip remains.
+- A member's label is left out of the pictures where there's no room for it, or where it would hide
+  nearly all of a member's line. Its tooltip remains.
 - A joint that only a prop uses is in every picture, and is faint while no standing prop reaches it.
-- The key explains supports only if the plan has some, and likewise props.
+- The key explains supports only if the plan has some, and likewise props and short members.

@@ -149,6 +149,11 @@ An entry in the order may be a list of members or installed props, which come ou
   row, so if all 80,000 met at one joint, that step's tables would run to gigabytes.
 
 ## The pictures
+- **A short member has a bow tie across its middle,** above the joints, with its color and its tooltip.
+  That's a member drawn under 40 pixels long, or a little more if it hangs from a support or meets another
+  short one. One that's removed now has a larger bow tie, in black. Joints stay where they are.
+- **Where short members crowd one spot, the most used shows on top,** and may hide the others. Go by the
+  table for those.
 - **Members between the same two joints share one line,** which has the color and the tooltip of the most
   used standing one. That one also has the first right to a label. If any prop stands there, the rungs have
   the color of the most used standing prop. Ties go to the first in the table.
@@ -211,7 +216,8 @@ would crash before showing the step.
 - All that is printed and drawn: numbers, messages, closing lines, headings, colors, labels and marks, and
   leaving out the props that aren't yet installed. Whole runs on generated plans, with and without
   supports, props and lists, are compared with a plain model, down to each printed number and each
-  member's line, color and label. That doesn't show that a line can be seen: **a very short member is
-  hidden behind its joints,** so go by the table.
+  member's line, color and label.
+- That a member can be seen, however short it is. The tests paint a picture's shapes in order, and count
+  the pixels that have its color and tooltip.
 - The exit codes 1, 2 and 3, and saving and replacing the pictures.
 - That a frame of 80,000 members takes only seconds to read, and seconds a step.

@@ -16,7 +16,36 @@ const label_height: F64 = 32
 // The space for a support's mark, which hangs below its joint.
 const support_size = vec2(32.0, 22.0)
 
+// A joint's circle reaches this far, with its outline.
+const joint_radius: F64 = 7
+
+// A line gets a mark if less than this much of it shows between its joints. It needs more if it
+// meets such a line, whose mark and far joint may cover part of it.
+const shortest_unmarked: F64 = 26
+const shortest_in_crowd: F64 = 46
+
+// A label has to leave this much of a line showing.
+const least_showing: F64 = 12
+
 pub data Label { center: Point, size: Point }
+
+// A bow tie across the middle of a short line. Its waist is narrow, so that the joints still show.
+pub data Mark { center: Point, along: Point }
+
+// A removed member's mark is larger, so that it shows from behind a standing one's.
+pub fn Mark.corners(self, is_removed: Bool) -> List<Point> {
+  (width, reach) = if is_removed { (9.0, 24.0) } else { (7.0, 16.0) }
+  half = [vec2(width, reach), vec2(2.5, 0.0), vec2(width, -reach)]
+  (half.map(corner => corner) + half.map(corner => -corner)).map(
+    corner => @center + corner.rotate(@along)
+  )
+}
+
+fn Mark.space(self) -> Label {
+  var reach = Point.zero()
+  for corner in @corners(true) { reach = reach.max(corner - @center) }
+  Label { center: @center, size: reach * 2 }
+}
 
 pub data Layout {
   size: Point,
@@ -27,6 +56,8 @@ pub data Layout {
   line_of: List<Size>,
   // For each line, the places where there's room for a label.
   label_places: List<List<Label>>,
+  // For each line, its mark if it's short.
+  marks: List<Mark?>,
 }
 
 // A generous guess, since the viewer chooses the font.
@@ -54,28 +85,69 @@ pub fn Layout.new(plan: Plan) -> Layout {
   for joint in unit_joints { extent = extent.max(joint * scale) }
 
   joints = unit_joints.map(joint => joint * scale + margin)
-  (line_of, lines) = find_lines(plan)
+  (line_of, lines) = find_lines(plan, joints)
+  marks = place_marks(lines)
   Layout {
     size: extent + margin * 2,
     joints,
     joint_names: place_joint_names(plan, joints),
     line_of,
-    label_places: place_labels(plan, joints, line_of, lines),
+    label_places: place_labels(plan, joints, line_of, lines, marks),
+    marks,
   }
 }
 
-// Returns each member's line, and each line's members.
-fn find_lines(plan: Plan) -> (List<Size>, List<List<Size>>) {
-  var found = Map<(Size, Size), Size>(), line_of = List<Size>(), lines = List<List<Size>>()
+// `bare_length` is what its joints leave showing, and a support that hangs over it.
+data Line {
+  ends: [Size; 2],
+  direction: Point,
+  middle: Point,
+  bare_length: F64,
+  members: List<Size> = [],
+}
+
+// Returns each member's line, and the lines.
+fn find_lines(plan: Plan, joints: [Point]) -> (List<Size>, List<Line>) {
+  supports = Set.of(plan.supports)
+  var found = Map<(Size, Size), Size>(), line_of = List<Size>(), lines = List<Line>()
   for at, member in plan.members {
     ends = (min(member.from, member.to), max(member.from, member.to))
     line = found.get_or_insert(ends, lines.size)
-    if line == lines.size { lines.push([]) }
-    lines[line].push(at)
+    if line == lines.size {
+      (from, to) = (joints[member.from], joints[member.to])
+      upper = if from.y < to.y { member.from } else { member.to }
+      covered = if from.y != to.y and supports.has(upper) { support_size.y } else { joint_radius }
+      lines.push(Line {
+        ends: [member.from, member.to],
+        // At the picture's scale, both ends may be at one point.
+        direction: (to - from).normalize() else vec2(1.0, 0.0),
+        middle: from.mix(to, 0.5),
+        bare_length: (to - from).length() - covered - joint_radius,
+      })
+    }
+
+    lines[line].members.push(at)
     line_of.push(line)
   }
 
   (line_of, lines)
+}
+
+fn Line.shows_past(self, label: Point) -> Bool {
+  covered = 1 / @direction.over(label).max_abs_component()
+  @bare_length - covered >= least_showing
+}
+
+fn place_marks(lines: [Line]) -> List<Mark?> {
+  var crowded = Set<Size>()
+  for line in lines {
+    if line.bare_length < shortest_unmarked { crowded.extend(line.ends) }
+  }
+
+  lines.map(line => {
+    is_short = line.bare_length < shortest_in_crowd and line.ends.any(end => crowded.has(end))
+    if is_short { some(Mark { center: line.middle, along: line.direction }) } else { none }
+  })
 }
 
 // Gives out each line's places to these members, in turn. Returns a label or none for every member.
@@ -143,7 +215,8 @@ fn place_labels(
   plan: Plan,
   joints: [Point],
   line_of: [Size],
-  lines: [List<Size>],
+  lines: [Line],
+  marks: [Mark?],
 ) -> List<List<Label>> {
   var taken = Set<Cell>(), middles = Map<Cell, Int>()
   for joint in joints {
@@ -155,12 +228,25 @@ fn place_labels(
     taken.extend(cells_under(Label { center, size: support_size }))
   }
 
+  // No label may cover a mark, or the middle of a line that even the smallest would hide.
+  for at, line in lines {
+    if marks[at] is some(mark) {
+      taken.extend(cells_under(mark.space()))
+    } else if not line.shows_past(label_size("")) {
+      taken.extend(cells_under(Label {
+        center: line.middle,
+        size: vec2(least_showing, least_showing),
+      }))
+    }
+  }
+
   for member in plan.members {
     middles.increment(cell_of(joints[member.from].mix(joints[member.to], 0.5)))
   }
 
-  var untried =
-    lines.map(line => line.map(at => label_size(plan.members[at].name)).sorted_by(size => size.x))
+  var untried = lines.map(
+    line => line.members.map(at => label_size(plan.members[at].name)).sorted_by(size => size.x)
+  )
   var places = List.filled(lines.size, List<Label>())
   for at, member in plan.members {
     (from, to) = (joints[member.from], joints[member.to])
@@ -169,6 +255,8 @@ fn place_labels(
     is_crossed = middles[cell_of(from.mix(to, 0.5))] > 1
     spots: List<F64> = if is_crossed { [0.68, 0.32, 0.5] } else { [0.5, 0.28, 0.72] }
     while untried[line_of[at]].pop() is some(size) {
+      if not lines[line_of[at]].shows_past(size) { continue }
+
       choices = spots.map(along => Label { center: from.mix(to, along), size })
       place = choices.first_where(choice => not cells_under(choice).any(cell => taken.has(cell)))
         else continue

@@ -1,7 +1,7 @@
 // Draws one step as an SVG picture.
 import markup
 import vectors { vec2 }
-import ./layout { Label, Layout, Point, bold_text_width, text_width }
+import ./layout { Label, Layout, Mark, Point, bold_text_width, text_width }
 import ./plan { Plan }
 import ./ramp { css_color }
 import ./report { percent, step_title }
@@ -18,7 +18,10 @@ pub fn svg(stage: Stage, layout: Layout) -> Text {
   ratios = List.filled_by(stage.loads.size, at => stage.utilization(at).ratio)
   ranks = Ranks.of(stage, ratios)
   width = page_width(stage, layout)
-  key_height = legend_height + if stage.plan.has_supports() { key_row_height } else { 0 }
+  has_marks = layout.marks.any(mark => mark is not none)
+  mark_row = legend_height + if stage.plan.has_supports() { key_row_height } else { 0 }
+  key_height = mark_row + if has_marks { key_row_height } else { 0 }
+  last_row: Html = if has_marks { mark_key(mark_row) } else { "" }
   height = header_height + layout.size.y + key_height
   step = heading(stage.plan, stage.step)
   page: Html = """
@@ -31,9 +34,9 @@ pub fn svg(stage: Stage, layout: Layout) -> Text {
     <text y="76" font-size="13">{peak(stage, ratios, ranks)}</text>
     </g>
     <g transform="translate({px((width - layout.size.x) / 2)} {px(header_height)})">
-    {props(stage, layout, ratios, ranks)}{members(stage, layout, ratios, ranks)}{supports(stage.plan, layout)}{joints(stage, layout)}{labels(stage, layout, ratios, ranks)}</g>
+    {props(stage, layout, ratios, ranks)}{members(stage, layout, ratios, ranks)}{supports(stage.plan, layout)}{joints(stage, layout)}{labels(stage, layout, ratios, ranks)}{short_marks(stage, layout, ratios, ranks)}</g>
     <g transform="translate({px((width - legend_width) / 2)} {px(height - key_height)})">
-    {legend()}{ground_key(stage.plan)}</g>
+    {legend()}{ground_key(stage.plan)}{last_row}</g>
     </svg>
 
     """
@@ -204,6 +207,27 @@ fn label(place: Label, name: Str, state: Str, color: Str) -> Html {
     """
 }
 
+// These go above all else, so that no joint can hide a short member, and the most used goes last.
+fn short_marks(stage: Stage, layout: Layout, ratios: [F64], ranks: Ranks) -> List<Html> {
+  (ranks.standing + ranks.removed_now).reversed().filter_map(at => {
+    mark = try layout.marks[layout.line_of[at]]
+    name = stage.plan.members[at].name
+    if stage.is_standing[at] {
+      short_mark(mark.corners(false), css_color(ratios[at]), "{name}: {percent(ratios[at])}")
+    } else {
+      short_mark(mark.corners(true), "#1c2430", "{name}: removed")
+    }
+  })
+}
+
+fn short_mark(corners: [Point], color: Str, tooltip: Str) -> Html {
+  points = corners.map(corner => "{px(corner.x)},{px(corner.y)}").join(" ")
+  """
+    <polygon points="{points}" fill="{color}" stroke="#fff" stroke-width="2" paint-order="stroke"><title>{tooltip}</title></polygon>
+
+    """
+}
+
 fn legend() -> Html {
   // SVG blends in sRGB and the ramp in linear light, so the bar needs many stops to match it.
   var stops = List<Html>(), ticks = List<Html>()
@@ -243,6 +267,15 @@ fn prop_key() -> Html {
   """
     {rungs(vec2(210.0, 83.0), vec2(252.0, 83.0), "#5b6675", "prop")}<path d="M206 83h50" stroke="#5b6675" stroke-width="9" stroke-linecap="round"/>
     <text x="270" y="87">temporary prop, colored as a member is</text>
+
+    """
+}
+
+// The key's last row, which only a plan with a short member has.
+fn mark_key(top: F64) -> Html {
+  mark = Mark { center: vec2(26.0, top + 8), along: vec2(0.0, 1.0) }
+  """
+    {short_mark(mark.corners(false), "#5b6675", "short member")}<text x="50" y="{px(top + 12)}">a short member, in its color, or in black if it's removed now</text>
 
     """
 }

@@ -318,7 +318,7 @@ test "another member's label doesn't hide a short one beside it" {
   expect pixels_of(picture, "pipe: 90.0%", css_color(0.9)) >= plain_to_see
 }
 
-type Tenths = Int where 5 <= it <= 300
+type Tenths = Int where 5 <= it <= 590
 type Degrees = Int where -150 <= it <= 150
 type Percent = Int where 0 <= it <= 100
 type Crowd = List<(Tenths, Degrees, Percent)> where 1 <= it.size <= 12
@@ -341,10 +341,21 @@ test "where short members crowd one spot, the most used shows on top" (crowd: Cr
   expect pixels_standing(last_picture(stubs_json(stubs, [])), most_used) >= plain_to_see
 }
 
+test "the most used shows in a fan of shorter members" {
+  stubs = stubs_of([(each(410, 500, 590), 0, 90), (380, 6, 10), (280, -9, 10), (180, 20, 10)])
+  expect pixels_standing(last_picture(stubs_json(stubs, [])), stubs[0]) >= plain_to_see
+}
+
 test "a short member shows in black as it comes out, though a twin stays" {
   stubs = stubs_json([Stub { name: "stub", length: 5, angle: 0, used: 0 }], ["stub"])
   twin = bar_json("twin", "K0", "J", 1, 100)
   picture = last_picture(stubs.replace(`"members": [`, "\"members\": [{twin},"))
   expect pixels_of(picture, "twin: 0.0%", css_color(0)) >= plain_to_see
   expect pixels_of(picture, "stub: removed", black) >= plain_to_see
+}
+
+test "the key explains the mark only in a plan that has a short member" {
+  expect last_picture(corbel_json()).contains(">a short member, in its color")
+  picture = last_picture(two_bays_json([]))
+  expect not picture.contains("short") and not picture.contains("<polygon")
 }
