@@ -4,7 +4,7 @@ import ./samples {
   JointRow, MemberRow, bar_json, corbel_json, frame_json, in_one_step, loaded_portal_json,
   propped_annex, two_bays_json, with_props, with_supports,
 }
-import ./seen { pixels_of }
+import ./seen { names_left_out, pixels_of }
 
 fn last_picture(source: Str) -> Text {
   var stage = Stage.intact(parse(source))
@@ -358,4 +358,26 @@ test "the key explains the mark only in a plan that has a short member" {
   expect last_picture(corbel_json()).contains(">a short member, in its color")
   picture = last_picture(two_bays_json([]))
   expect not picture.contains("short") and not picture.contains("<polygon")
+}
+
+// Two portals on their feet, whose inner columns are this far apart.
+fn expansion_json(gap: F64) -> Text {
+  var joints = List<JointRow>(), members = List<MemberRow>()
+  for (column, x) in [("A", 0.0), ("B", 6.0), ("C", 6 + gap), ("D", 12.0)] {
+    joints.extend([("{column}0", x, 0), ("{column}1", x, 4)])
+    members.push(("col-{column}", "{column}0", "{column}1", 0, 100))
+  }
+
+  members.extend([("beam-AB", "A1", "B1", 40, 100), ("beam-CD", "C1", "D1", 0, 100)])
+  with_supports(frame_json(joints, members, ["beam-AB"]), ["A0", "B0", "C0", "D0"])
+}
+
+test "at an expansion joint, each name is on its own side" {
+  for picture in pictures_of(expansion_json(each(0.3, 0.05, 0.007))) {
+    expect names_left_out(picture) == []
+  }
+}
+
+test "both ends of a corbel are named, and neither name covers the other" {
+  for picture in pictures_of(corbel_json()) { expect names_left_out(picture) == [] }
 }

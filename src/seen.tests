@@ -125,3 +125,41 @@ pub fn pixels_of(picture: Str, tooltip: Str, color: Str) -> Int {
 
   count
 }
+
+// How far a spot is from the nearest part of a rectangle.
+fn distance(spot: Point, bounds: (Point, Point)) -> F64 {
+  (spot - spot.max(bounds.0).min(bounds.1)).length()
+}
+
+// Expects each name to be nearer its own joint than any other, whether that's measured from its
+// middle, its baseline or its edge, and to touch no other name. Returns the names that are left
+// out, which have to be their joints' tooltips.
+pub fn names_left_out(picture: Str) -> List<Text> {
+  lines = frame_lines(picture)
+  joints = lines.filter(line => line.starts_with("<circle ")).map(line => point(line, "cx", "cy"))
+  var own = -1, names = List<Outline>(), left_out = List<Text>()
+  for at, line in lines {
+    if not line.starts_with("<circle ") { continue }
+
+    own += 1
+    text = lines[at + 1]
+    if not text.starts_with("<text ") {
+      left_out.push(between(line, "<title>", "<"))
+      continue
+    }
+
+    name = (shape_of(text) else panic("a name is a shape")).outline
+    baseline = point(text, "x", "y")
+    middle = baseline - vec2(0.0, 4.0)
+    for part in [(middle, middle), (baseline, baseline), name.bounds()] {
+      for other, joint in joints {
+        expect other == own or distance(joints[own], part) < distance(joint, part)
+      }
+    }
+
+    expect not names.any(other => other.is_near(name))
+    names.push(name)
+  }
+
+  left_out
+}
