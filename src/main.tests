@@ -18,6 +18,7 @@ import ./samples {
   bar_json, braced_portal_json, frame_json, in_one_step, loaded_portal_json, portal_json,
   propped_annex, propped_json, site_json, stout_bar_json, two_bays_json, with_props, with_supports,
 }
+import ./seen { names_left_out }
 
 fn with_plans(scene: fn()) {
   safe = two_bays_json(["left"])
@@ -1181,6 +1182,7 @@ fn expect_as_modeled(draft: Frame) {
   for number, step in outcome.shown {
     picture = saved_picture(number) else panic("step {number} wasn't saved")
     expect_picture(picture, frame, step, room)
+    expect names_left_out(picture) == []
   }
 
   for number in outcome.shown.size..17 { expect saved_picture(number) is none }

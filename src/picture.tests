@@ -381,3 +381,35 @@ test "at an expansion joint, each name is on its own side" {
 test "both ends of a corbel are named, and neither name covers the other" {
   for picture in pictures_of(corbel_json()) { expect names_left_out(picture) == [] }
 }
+
+type Letters = Int where 0 <= it < 15
+
+test "however joints crowd, no name is nearer another joint, or is covered" (
+  crowd: Crowd,
+  letters: List<Letters>,
+) {
+  var source = stubs_json(stubs_of(crowd), [])
+  for at, count in letters {
+    source = source.replace("\"K{at}\"", "\"K{at}{["W", "D", "e"][count % 3].repeat(count)}\"")
+  }
+
+  // The girder's own joints are far from the crowd.
+  expect not names_left_out(last_picture(source)).any(name => name.starts_with("G"))
+}
+
+test "two joints both have room for their names, however they lie" {
+  (length, turn) = (each(1.0, 5.0, 10.0, 20.0, 39.0, 60.0), each(-6..=6))
+  source = stubs_json([Stub { name: "stub", length, angle: 25 * F64(turn), used: 0 }], ["stub"])
+  for picture in pictures_of(source) { expect names_left_out(picture) == [] }
+}
+
+test "a long name isn't put nearer the next joint" {
+  name = "the-corner-of-the-roof-by-the-stair"
+  expect names_left_out(last_picture(two_bays_json([]).replace(each(`"D"`, `"E"`), "\"{name}\"")))
+    == []
+}
+
+test "a joint that is hemmed in has its name as a tooltip" {
+  stubs = stubs_of([(100, 0, 0), (100, 70, 0), (100, 140, 0), (100, -70, 0), (100, -140, 0)])
+  expect names_left_out(last_picture(stubs_json(stubs, []))) == ["J"]
+}

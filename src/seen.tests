@@ -132,12 +132,15 @@ fn distance(spot: Point, bounds: (Point, Point)) -> F64 {
 }
 
 // Expects each name to be nearer its own joint than any other, whether that's measured from its
-// middle, its baseline or its edge, and to touch no other name. Returns the names that are left
-// out, which have to be their joints' tooltips.
+// middle, its baseline or its edge, and to touch no other name, label or short member's mark.
+// Returns the names that are left out, which have to be their joints' tooltips.
 pub fn names_left_out(picture: Str) -> List<Text> {
   lines = frame_lines(picture)
   joints = lines.filter(line => line.starts_with("<circle ")).map(line => point(line, "cx", "cy"))
-  var own = -1, names = List<Outline>(), left_out = List<Text>()
+  var own = -1, left_out = List<Text>()
+  var taken = lines
+    .filter(line => line.starts_with("<g ") or line.starts_with("<polygon "))
+    .filter_map(line => shape_of(line).map(shape => shape.outline))
   for at, line in lines {
     if not line.starts_with("<circle ") { continue }
 
@@ -157,8 +160,8 @@ pub fn names_left_out(picture: Str) -> List<Text> {
       }
     }
 
-    expect not names.any(other => other.is_near(name))
-    names.push(name)
+    expect not taken.any(other => other.is_near(name))
+    taken.push(name)
   }
 
   left_out
