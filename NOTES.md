@@ -26,6 +26,7 @@ A prop that has been installed counts as a member in all of these. In 7, 8 and 1
 13. A plan with no list of two or more is printed and drawn with no sign of lists.
 14. No plan that is accepted has a prop with a support at both ends.
 15. No picture hides a standing member behind its joints.
+16. No picture puts a joint's name nearer another joint than its own, or over another joint's name.
 
 ## Other rules
 - A frame that is above capacity before any removal halts at step 0, with no picture.

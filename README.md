@@ -154,6 +154,9 @@ An entry in the order may be a list of members or installed props, which come ou
   short one. One that's removed now has a larger bow tie, in black. Joints stay where they are.
 - **Where short members crowd one spot, the most used shows on top,** and may hide the others. Go by the
   table for those.
+- **A joint's name is nearer that joint than any other,** and clear of other names, labels and bow ties. It
+  is tried in eight directions, up to 50 pixels away. **Where there's no such place, the name is left out,
+  and is the joint's tooltip instead.** In a tight crowd, other joints and bow ties may cover that joint.
 - **Members between the same two joints share one line,** which has the color and the tooltip of the most
   used standing one. That one also has the first right to a label. If any prop stands there, the rungs have
   the color of the most used standing prop. Ties go to the first in the table.
@@ -219,5 +222,7 @@ would crash before showing the step.
   member's line, color and label.
 - That a member can be seen, however short it is. The tests paint a picture's shapes in order, and count
   the pixels that have its color and tooltip.
+- That each joint's name is nearest its own joint, and clear of the others. Widths of text are guessed,
+  since the viewer chooses the font.
 - The exit codes 1, 2 and 3, and saving and replacing the pictures.
 - That a frame of 80,000 members takes only seconds to read, and seconds a step.

@@ -100,3 +100,10 @@ pub fn Bounds.may_touch(self, segment: Segment) -> Bool {
   across = dot_range(low, high, run.perpendicular())
   is_in_reach(run, nearest_zero(along), nearest_zero(across))
 }
+
+// How far apart the nearest points of two rectangles are.
+pub fn Bounds.distance_to(self, other: Bounds) -> F64 {
+  across = max(max(@low.x - other.high.x, other.low.x - @high.x), 0)
+  up = max(max(@low.y - other.high.y, other.low.y - @high.y), 0)
+  (across * across + up * up).sqrt()
+}

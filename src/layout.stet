@@ -2,6 +2,7 @@
 // all of a plan's steps, so that nothing moves between them.
 import unicode
 import vectors { vec2 }
+import ./joint_names
 import ./plan { Plan }
 
 pub type Point = vectors.Vec2<F64>
@@ -50,8 +51,8 @@ fn Mark.space(self) -> Label {
 pub data Layout {
   size: Point,
   joints: List<Point>,
-  // The middle of each joint's name.
-  joint_names: List<Point>,
+  // The middle of each joint's name, which is none if there's no room for it.
+  joint_names: List<Point?>,
   // Members between the same two joints share a line. This has each member's line.
   line_of: List<Size>,
   // For each line, the places where there's room for a label.
@@ -87,12 +88,15 @@ pub fn Layout.new(plan: Plan) -> Layout {
   joints = unit_joints.map(joint => joint * scale + margin)
   (line_of, lines) = find_lines(plan, joints)
   marks = place_marks(lines)
+  label_places = place_labels(plan, joints, line_of, lines, marks)
+  occupied = label_places.flat_map(places => places) + marks.filter_map(mark => mark?.space())
+  size = extent + margin * 2
   Layout {
-    size: extent + margin * 2,
+    size,
     joints,
-    joint_names: place_joint_names(plan, joints),
+    joint_names: joint_names.place(plan, joints, occupied, size),
     line_of,
-    label_places: place_labels(plan, joints, line_of, lines, marks),
+    label_places,
     marks,
   }
 }
@@ -183,32 +187,6 @@ fn in_unit_square(plan: Plan) -> List<Point> {
   points.map(point => (point - low) / longer_side)
 }
 
-// Puts each joint's name at the corner that is farthest from its members, and from a support's
-// mark.
-fn place_joint_names(plan: Plan, joints: [Point]) -> List<Point> {
-  var directions = List.filled(joints.size, List<Point>())
-  for member in plan.members {
-    direction = (joints[member.to] - joints[member.from]).normalize_or_zero()
-    directions[member.from].push(direction)
-    directions[member.to].push(-direction)
-  }
-
-  for support in plan.supports { directions[support].push(vec2(0.0, 1.0)) }
-
-  corners = [vec2(1.0, -1.0), vec2(-1.0, -1.0), vec2(1.0, 1.0), vec2(-1.0, 1.0)]
-  List.filled_by(joints.size, at => {
-    corner = corners.min_by(choice => crowding(choice, directions[at])) else panic("there are four")
-    joints[at] + corner * vec2(text_width(plan.joints[at].name, 11) / 2 + 9, 15.0)
-  })
-}
-
-// How closely the nearest of these members points at a corner.
-fn crowding(corner: Point, directions: [Point]) -> F64 {
-  var most = 0.0
-  for direction in directions { most = max(most, direction.dot(corner)) }
-  most
-}
-
 // Each member in turn finds one place on its line, as near to the middle as it fits. A line's
 // widest labels are tried first, since any of its members may come to have the first right to one.
 fn place_labels(
@@ -270,20 +248,20 @@ fn place_labels(
 }
 
 // Space is given out on a grid, so that a label needn't be compared with every other.
-data Cell { column: Int, row: Int }
+pub data Cell { column: Int, row: Int }
 
 const cell_size: F64 = 8
 
-fn cell_of(point: Point) -> Cell {
+fn cell_of(point: Point, side: F64 = cell_size) -> Cell {
   Cell {
-    column: (point.x / cell_size).floor().to_int() else panic("a layout is finite"),
-    row: (point.y / cell_size).floor().to_int() else panic("a layout is finite"),
+    column: (point.x / side).floor().to_int() else panic("a layout is finite"),
+    row: (point.y / side).floor().to_int() else panic("a layout is finite"),
   }
 }
 
-fn cells_under(label: Label) -> List<Cell> {
-  first = cell_of(label.center - label.size / 2)
-  last = cell_of(label.center + label.size / 2)
+pub fn cells_under(label: Label, side: F64 = cell_size) -> List<Cell> {
+  first = cell_of(label.center - label.size / 2, side)
+  last = cell_of(label.center + label.size / 2, side)
   var cells = List<Cell>()
   for column in first.column..=last.column {
     for row in first.row..=last.row { cells.push(Cell { column, row }) }

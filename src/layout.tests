@@ -50,8 +50,8 @@ test "braces that cross are labeled away from the crossing" {
 
 test "a joint's name keeps clear of a brace" {
   layout = layout_of([(vec2(0.0, 0.0), vec2(4.0, 3.0))])
-  expect layout.joint_names[0].x < layout.joints[0].x
-  expect layout.joint_names[1].x > layout.joints[1].x
+  [some(first), some(second)] = layout.joint_names else panic("there's room for both")
+  expect first.x < layout.joints[0].x and second.x > layout.joints[1].x
 }
 
 test "a label keeps clear of a support's mark" {

@@ -173,15 +173,24 @@ fn joints(stage: Stage, layout: Layout) -> List<Html> {
   var drawn = List<Html>()
   for at, point in layout.joints {
     color = if is_used[at] { "#1c2430" } else { "#c3c9d2" }
-    name = layout.joint_names[at]
-    drawn.push("""
-      <circle cx="{px(point.x)}" cy="{px(point.y)}" r="6" fill="#fff" stroke="{color}" stroke-width="2"/>
-      <text x="{px(name.x)}" y="{px(name.y + 4)}" text-anchor="middle" fill="#5b6675" stroke="#fff" stroke-width="3" paint-order="stroke">{stage.plan.joints[at].name}</text>
-
-      """)
+    drawn.push(joint(point, color, stage.plan.joints[at].name, layout.joint_names[at]))
   }
 
   drawn
+}
+
+// A name that has no place is the joint's tooltip instead.
+fn joint(point: Point, color: Str, name: Str, name_place: Point?) -> Html {
+  place = name_place else return """
+    <circle cx="{px(point.x)}" cy="{px(point.y)}" r="6" fill="#fff" stroke="{color}" stroke-width="2"><title>{name}</title></circle>
+
+    """
+
+  """
+    <circle cx="{px(point.x)}" cy="{px(point.y)}" r="6" fill="#fff" stroke="{color}" stroke-width="2"/>
+    <text x="{px(place.x)}" y="{px(place.y + 4)}" text-anchor="middle" fill="#5b6675" stroke="#fff" stroke-width="3" paint-order="stroke">{name}</text>
+
+    """
 }
 
 fn labels(stage: Stage, layout: Layout, ratios: [F64], ranks: Ranks) -> List<Html> {

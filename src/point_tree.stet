@@ -1,5 +1,6 @@
-// Finds the points that lie on a segment, without trying them all. It's a k-d tree, so it stays
-// fast however the points are clustered, and whatever the segments' lengths and slopes.
+// Finds the points that lie on a segment or near a rectangle, without trying them all. It's a k-d
+// tree, so it stays fast however the points are clustered, and whatever the segments' lengths and
+// slopes.
 import ./geometry { Bounds, Point, Segment }
 
 // A leaf has positions in the list of points.
@@ -95,5 +96,24 @@ fn Node.collect(self, points: [Point], segment: Segment, edit found: List<Size>)
         half.collect(points, segment, edit found)
       }
     }
+  }
+}
+
+// Distances this close count as a tie, so that rounding can't decide which point is nearer.
+const tie: F64 = 1e-6
+
+// Whether the point at `own` is nearer to a rectangle than any other point is.
+pub fn PointTree.is_nearest(self, own: Size, area: Bounds) -> Bool {
+  reach = area.distance_to(Bounds { low: @points[own], high: @points[own] }) + tie
+  not @root.has_other_within(@points, own, area, reach)
+}
+
+fn Node.has_other_within(self, points: [Point], own: Size, area: Bounds, reach: F64) -> Bool {
+  match self {
+    :leaf(positions) => positions.any(at => {
+      at != own and area.distance_to(Bounds { low: points[at], high: points[at] }) <= reach
+    })
+    :split(bounds, halves) => area.distance_to(bounds) <= reach
+      and halves.any(half => half.has_other_within(points, own, area, reach))
   }
 }

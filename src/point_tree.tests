@@ -21,6 +21,28 @@ test "it does so among thousands of points, in clusters of very different sizes"
   expect found > 3000
 }
 
+test "the tree says which point is nearest a rectangle, as trying each one does" {
+  var rng = random.new(1), nearest_count = 0
+  points = List.filled_by(300, _ => Point { x: F64(rng.below(60)), y: F64(rng.below(60)) })
+  tree = PointTree(points)
+  for _ in 0..200 {
+    low = Point { x: F64(rng.between(-9, 60)), y: F64(rng.between(-9, 60)) }
+    high = Point { x: low.x + F64(rng.below(4)), y: low.y + F64(rng.below(4)) }
+    squares = points.map(point => {
+      (point.x - point.x.clamp(low.x, high.x)).powi(2)
+        + (point.y - point.y.clamp(low.y, high.y)).powi(2)
+    })
+
+    for at, square in squares {
+      is_nearest = squares.count(other => other <= square) == 1
+      expect tree.is_nearest(at, Bounds { low, high }) == is_nearest
+      if is_nearest { nearest_count += 1 }
+    }
+  }
+
+  expect 100 < nearest_count < 200  // The rest are ties.
+}
+
 fn expect_as_plain(tree: PointTree, segment: Segment) {
   all = List.filled_by(tree.points.size, at => Size(at))
   expect tree.points_on(segment).sorted() == all.filter(at => tree.points[at].lies_on(segment))
