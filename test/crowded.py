@@ -1,12 +1,13 @@
 #!/usr/bin/env python3
-"""Checks that frames of 80,000 members are read in seconds, in shapes that are hard to search."""
+"""Checks that frames of 80,000 members are read and drawn in seconds, in hard shapes."""
 import json
 import os
+import re
 import subprocess
 import time
 
 COUNT = 80_000
-TIME_LIMIT = 20  # Each takes under a second, and comparing every pair takes far longer than this.
+TIME_LIMIT = 20  # Each takes a few seconds at most, and comparing every pair takes far longer.
 
 
 def grid(count, size):
@@ -37,9 +38,9 @@ shapes = {
     "alongside": alongside(),
 }
 
-for shape, bars in shapes.items():
-    # The only loose joint is on the last member, so the whole frame has to be searched.
-    bars = bars + [((-9e7, -1), (-9e7, -2)), ((-8e7, -2), (-1e8, -2))]
+
+def run(shape, bars):
+    """Returns the result, and the name of the joint at each point."""
     points = dict.fromkeys(end for bar in bars for end in bar)
     names = {point: f"j{at}" for at, point in enumerate(points)}
     strength = {"stiffness": 1, "capacity": {"axial": 1, "shear": 1, "moment": 1}}
@@ -53,8 +54,20 @@ for shape, bars in shapes.items():
         }))
 
     started = time.monotonic()
-    run = subprocess.run([os.environ["PROGRAM"], "plan.json", "steps"], capture_output=True,
-                         text=True, timeout=TIME_LIMIT)
+    result = subprocess.run([os.environ["PROGRAM"], "plan.json", "steps"], capture_output=True,
+                            text=True, timeout=TIME_LIMIT)
     print(f"{shape}: {time.monotonic() - started:.1f} s")
-    expected = f'member "m{len(bars) - 1}": joint "{names[-9e7, -1]}" lies on it'
-    assert run.returncode == 2 and expected in run.stderr, (shape, run.returncode, run.stderr)
+    return result, names
+
+
+for shape, bars in shapes.items():
+    # The only loose joint is on the last member, so the whole frame has to be searched.
+    result, names = run(shape, bars + [((-9e7, -1), (-9e7, -2)), ((-8e7, -2), (-1e8, -2))])
+    expected = f'member "m{len(bars) + 1}": joint "{names[-9e7, -1]}" lies on it'
+    assert result.returncode == 2 and expected in result.stderr, (shape, result.stderr)
+
+    # However the joints crowd, each is named once, beside it or in its tooltip.
+    result, names = run(f"{shape}, drawn", bars)
+    assert result.returncode == 0, (shape, result.stderr)
+    with open("steps/step-000.svg") as file:
+        assert re.findall(r">(j\d+)<", file.read()) == list(names.values()), shape
