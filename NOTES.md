@@ -30,8 +30,8 @@ A prop that has been installed counts as a member in all of these. In 7, 8 and 1
 
 ## Other rules
 - A frame that is above capacity before any removal halts at step 0, with no picture.
-- A member with no load and no neighbor may always be removed. Its table has a `(ground)` row, of zeros,
-  only if it ends at a support.
+- Even with no supports, a member with no load may be removed if it has no neighbor. Its table has a
+  `(ground)` row, of zeros, only if it ends at a support.
 - A neighbor that meets the removed member at both ends takes one share, not two.
 - The report and standard error name all of a list's members, however many there are. Only a picture
   counts them.
@@ -41,7 +41,8 @@ A prop that has been installed counts as a member in all of these. In 7, 8 and 1
 - A plan that is itself one of the folder's step-NNN.svg files is refused, so that it isn't deleted.
 - A plan with a joint that only looks joined is refused for that only if nothing else refuses it. The
   message names the first such member in the file, and the first joint in the file that lies on it.
-  Props come after the members. A prop between two supports comes just before that, after any other fault.
+  Props come after the members.
+- A prop with a support at both ends is reported after any other fault but a joint that only looks joined.
 - `"props": []` is the same as no props, and needs no supports. A null for either is refused.
 - A link named step-NNN.svg is deleted like a picture, and what it leads to is left alone. If
   something of that name can't be deleted, the rest still are, and the run exits with 3.
@@ -50,7 +51,9 @@ A prop that has been installed counts as a member in all of these. In 7, 8 and 1
   reads as 0.000. Utilizations have one place. Limits are checked before that rounding.
 - On a shared line, members removed now get any labels that the standing ones leave. If the name of the
   one with the first right doesn't fit, the line has no label at all.
+- A long member that's removed now is hidden by one that still stands on its line, apart from any label.
 - Where no prop stands, a removed prop keeps its rungs: black if one was removed now, and otherwise gray.
+- A very short prop's bow tie may cover its rungs. A short member removed earlier has no bow tie.
 - A member's label is left out of the pictures where there's no room for it, or where it would hide
   nearly all of a member's line. Its tooltip remains.
 - A joint that only a prop uses is in every picture, and is faint while no standing prop reaches it.

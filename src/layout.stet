@@ -36,10 +36,8 @@ pub data Mark { center: Point, along: Point }
 // A removed member's mark is larger, so that it shows from behind a standing one's.
 pub fn Mark.corners(self, is_removed: Bool) -> List<Point> {
   (width, reach) = if is_removed { (9.0, 24.0) } else { (7.0, 16.0) }
-  half = [vec2(width, reach), vec2(2.5, 0.0), vec2(width, -reach)]
-  (half.map(corner => corner) + half.map(corner => -corner)).map(
-    corner => @center + corner.rotate(@along)
-  )
+  half: List<Point> = [vec2(width, reach), vec2(2.5, 0.0), vec2(width, -reach)]
+  (half + half.map(corner => -corner)).map(corner => @center + corner.rotate(@along))
 }
 
 fn Mark.space(self) -> Label {
@@ -101,11 +99,11 @@ pub fn Layout.new(plan: Plan) -> Layout {
   }
 }
 
-// `bare_length` is what its joints leave showing, and a support that hangs over it.
 data Line {
   ends: [Size; 2],
   direction: Point,
   middle: Point,
+  // How much of it shows past its joints, and past a support that hangs over it.
   bare_length: F64,
   members: List<Size> = [],
 }
@@ -137,6 +135,7 @@ fn find_lines(plan: Plan, joints: [Point]) -> (List<Size>, List<Line>) {
   (line_of, lines)
 }
 
+// Whether enough of the line would show past a label of this size.
 fn Line.shows_past(self, label: Point) -> Bool {
   covered = 1 / @direction.over(label).max_abs_component()
   @bare_length - covered >= least_showing

@@ -70,8 +70,8 @@ fn page_width(stage: Stage, layout: Layout) -> F64 {
 }
 
 // The members that are drawn. Where they share a line, the earlier one here has the first right to
-// its marks. Standing members go from the most used to the least, and ties are in the table's
-// order.
+// a label or to rungs. Standing members go from the most used to the least, and ties are in the
+// table's order.
 data Ranks { standing: List<Size>, removed_now: List<Size>, removed_earlier: List<Size> }
 
 fn Ranks.of(stage: Stage, ratios: [F64]) -> Ranks {
