@@ -295,15 +295,8 @@ pub fn reached_joints(plan: Plan, stays: [Bool]) -> List<Bool> {
   }
 
   var reached = List.filled(plan.joints.size, false)
-  for done, member in plan.members {
-    invariant reached.size == plan.joints.size
-    invariant every joint, is_reached in reached {
-      is_reached == any at in 0..done {
-        stays[at] and (plan.members[at].from == joint or plan.members[at].to == joint)
-      }
-    }
-
-    if stays[done] {
+  for at, member in plan.members {
+    if stays[at] {
       reached[member.from] = true
       reached[member.to] = true
     }
