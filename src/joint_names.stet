@@ -5,7 +5,9 @@ import ./layout { Cell, Label, Point, cells_under, text_width }
 import ./plan { Plan }
 import ./point_tree { PointTree }
 
+// The space that a name gets, and the height of its capitals.
 const name_height: F64 = 14
+const letter_height: F64 = 8
 
 const corners = [vec2(1.0, -1.0), vec2(-1.0, -1.0), vec2(1.0, 1.0), vec2(-1.0, 1.0)]
 const sides = [vec2(0.0, -1.0), vec2(1.0, 0.0), vec2(-1.0, 0.0), vec2(0.0, 1.0)]
@@ -85,12 +87,20 @@ fn is_on_page(space: Label, page: Point) -> Bool {
   room.x >= 0 and room.y >= 0
 }
 
-// Whether a name is nearer its own joint than any other, from its edge and from its middle. The
-// middle is tried at the top and the foot of the letters, which covers all that's between.
+// Whether a name is nearer its own joint than any other, from its edge and from its middle. Another
+// font may draw it smaller, so each side is tried at its least and its most, which covers every
+// size between. The top and the foot of its middle stand for the least of both.
 fn is_nearest(joints: PointTree, own: Size, name: Label) -> Bool {
-  top = Label { center: name.center - vec2(0.0, 4.0), size: Point.zero() }
-  foot = Label { center: name.center + vec2(0.0, 4.0), size: Point.zero() }
-  [name, top, foot].all(part => joints.is_nearest(own, bounds_of(part)))
+  rise = vec2(0.0, letter_height / 2)
+  parts = [
+    name,
+    Label { ..name, size: vec2(name.size.x, letter_height) },
+    Label { ..name, size: vec2(0.0, name.size.y) },
+    Label { center: name.center - rise, size: Point.zero() },
+    Label { center: name.center + rise, size: Point.zero() },
+  ]
+
+  parts.all(part => joints.is_nearest(own, bounds_of(part)))
 }
 
 // The picture rounds each place to a tenth of a pixel, and that is the place that counts.

@@ -397,6 +397,12 @@ test "however joints crowd, no name is nearer another joint, or is covered" (
   expect not names_left_out(last_picture(source)).any(name => name.starts_with("G"))
 }
 
+test "a name is nearest its own joint even if the font draws it smaller than was guessed" {
+  stubs = stubs_of([(6, -1, 0), (5, 0, 0), (549, 141, 0)])
+  picture = last_picture(stubs_json(stubs, []).replace(`"K0"`, `"K0D"`))
+  expect names_left_out(picture) == ["K1"]
+}
+
 test "two joints both have room for their names, however they lie" {
   (length, turn) = (each(1.0, 5.0, 10.0, 20.0, 39.0, 60.0), each(-6..=6))
   source = stubs_json([Stub { name: "stub", length, angle: 25 * F64(turn), used: 0 }], ["stub"])
