@@ -15,7 +15,7 @@ import ./model {
 import ./plan { Signed }
 import ./printed { expect_report, expected_stderr }
 import ./samples {
-  bar_json, braced_portal_json, frame_json, in_one_step, loaded_portal_json, portal_json,
+  JointRow, bar_json, braced_portal_json, frame_json, in_one_step, loaded_portal_json, portal_json,
   propped_annex, propped_json, site_json, stout_bar_json, two_bays_json, with_props, with_supports,
 }
 import ./seen { names_left_out }
@@ -243,6 +243,15 @@ test "the plan itself is never removed" with scenarios {
   })
 }
 
+test "a folder that is a file is reported, and left as it was" with scenarios {
+  with_plans(() => {
+    write_file("notes.txt", "mine\n")
+    result = run_command("safe notes.txt")
+    expect result.exit_code == 3 and result.stdout == "" and result.stderr.contains("notes.txt")
+    expect read_file("notes.txt") == "mine\n"
+  })
+}
+
 test "a folder that can't be used is reported" with scenarios {
   with_plans(() => {
     result = run_command("safe twice")
@@ -274,6 +283,173 @@ fn expect_steps(source: Str, exit_code: Int, steps: Str) {
   result = run_plan(source)
   expect result.exit_code == exit_code
   expect result.stdout == "Demolition sequence\n{heading}\n\n{steps}"
+}
+
+// A portal whose members have stiffnesses of 3, 2 and 1, and can all take 100 of each force.
+fn uneven_portal_json(loads: Str, order: Str) -> Text {
+  members = [
+    stout_bar_json("west", "A", "B", 3, 100),
+    stout_bar_json("beam", "B", "C", 2, 100),
+    stout_bar_json("east", "C", "D", 1, 100),
+  ]
+
+  site_json(members, loads, order)
+}
+
+test "a frame that is overloaded from the start has a line for each force that is over"
+    with scenarios {
+  loads = `
+    {"member": "west", "axial": -100.0001},
+    {"member": "beam", "axial": 100, "shear": -130, "moment": 250}
+    `
+  with_plans(() => {
+    expect_steps(uneven_portal_json(loads, `"east"`), 1, """
+      == HALTED before step 0 of 1: intact frame
+
+      west would be at just over 100% of its axial capacity: 100.0001 > 100
+      beam would be at 130.0% of its shear capacity: 130.000 > 100.000
+      beam would be at 250.0% of its moment capacity: 250.000 > 100.000
+
+      """)
+    expect run_command("plan out").stderr
+      == "stress-frames: halted before step 0: the intact frame's loads would overload west, beam\n"
+  })
+}
+
+test "entries add up with their signs, a tie goes to the first force, and 100% is allowed"
+    with scenarios {
+  loads = `
+    {"member": "west", "axial": -90, "shear": 10},
+    {"member": "beam", "axial": 80, "shear": 80, "moment": -40},
+    {"member": "west", "axial": 50, "moment": -10}, {"member": "west", "shear": 20, "moment": -60}
+    `
+  with_plans(() => expect_steps(uneven_portal_json(loads, `"beam"`), 0, """
+    == Step 0 of 1: intact frame
+
+    member   axial   shear  moment  utilization  set by
+    west    40.000  30.000  70.000        70.0%  moment
+    beam    80.000  80.000  40.000        80.0%  axial
+    east     0.000   0.000   0.000         0.0%
+
+    == Step 1 of 1: remove beam
+
+    handed to        share   axial   shear  moment
+    west             75.0%  60.000  60.000  30.000
+    east             25.0%  20.000  20.000  10.000
+    (sum of shares)         80.000  80.000  40.000
+    (removed load)          80.000  80.000  40.000
+
+    member    axial   shear   moment  utilization  set by
+    west    100.000  90.000  100.000       100.0%  axial
+    beam      0.000   0.000    0.000      removed
+    east     20.000  20.000   10.000        20.0%  axial
+
+    Done. No member is above capacity at any step.
+
+    """))
+}
+
+test "small forces keep their digits in every table" with scenarios {
+  loads = `{"member": "beam", "axial": 0.0008, "shear": 1.2e-05, "moment": 0.004}`
+  with_plans(() => expect_steps(uneven_portal_json(loads, `"beam"`), 0, """
+    == Step 0 of 1: intact frame
+
+    member   axial     shear  moment  utilization  set by
+    west     0.000     0.000   0.000         0.0%
+    beam    0.0008  0.000012   0.004         0.0%  moment
+    east     0.000     0.000   0.000         0.0%
+
+    == Step 1 of 1: remove beam
+
+    handed to        share   axial     shear  moment
+    west             75.0%  0.0006  0.000009   0.003
+    east             25.0%  0.0002  0.000003   0.001
+    (sum of shares)         0.0008  0.000012   0.004
+    (removed load)          0.0008  0.000012   0.004
+
+    member   axial     shear  moment  utilization  set by
+    west    0.0006  0.000009   0.003         0.0%  moment
+    beam     0.000     0.000   0.000      removed
+    east    0.0002  0.000003   0.001         0.0%  moment
+
+    Done. No member is above capacity at any step.
+
+    """))
+}
+
+test "a lone member may come out if it has no load, and halts the run if it has one"
+    with scenarios {
+  loads = `{"member": "west", "axial": -60, "moment": 8}`
+  with_plans(() => {
+    expect_steps(uneven_portal_json(loads, `"beam", "east", "west"`), 1, """
+      == Step 0 of 3: intact frame
+
+      member   axial  shear  moment  utilization  set by
+      west    60.000  0.000   8.000        60.0%  axial
+      beam     0.000  0.000   0.000         0.0%
+      east     0.000  0.000   0.000         0.0%
+
+      == Step 1 of 3: remove beam
+
+      handed to        share  axial  shear  moment
+      west             75.0%  0.000  0.000   0.000
+      east             25.0%  0.000  0.000   0.000
+      (sum of shares)         0.000  0.000   0.000
+      (removed load)          0.000  0.000   0.000
+
+      member   axial  shear  moment  utilization  set by
+      west    60.000  0.000   8.000        60.0%  axial
+      beam     0.000  0.000   0.000      removed
+      east     0.000  0.000   0.000         0.0%
+
+      == Step 2 of 3: remove east
+
+      handed to        share  axial  shear  moment
+      (sum of shares)         0.000  0.000   0.000
+      (removed load)          0.000  0.000   0.000
+
+      member   axial  shear  moment  utilization  set by
+      west    60.000  0.000   8.000        60.0%  axial
+      beam     0.000  0.000   0.000      removed
+      east     0.000  0.000   0.000      removed
+
+      == HALTED before step 3 of 3: remove west
+
+      No standing neighbor can take its axial load of 60.000.
+      No standing neighbor can take its moment load of 8.000.
+
+      """)
+    expect run_command("plan out").stderr
+      == "stress-frames: halted before step 3: "
+        + "removing west would leave its load with no neighbor to take it\n"
+  })
+}
+
+test "a bad order is reported first, then a flat prop, a plan in the way and a loose joint"
+    with scenarios {
+  joints: List<JointRow> = [("M", 2, 3), ("N", 2, 5)]
+  loose = with_supports(
+    portal_json(joints, [("east", "C", "D", 0, 100), ("mast", "M", "N", 0, 100)]),
+    ["A", "D"],
+  )
+  flat = with_props(loose, [stout_bar_json("P1", "A", "D", 1, 100)])
+  with_plans(() => {
+    expect run_plan(flat.replace(`["beam"]`, `["roof"]`)) == CommandResult {
+      exit_code: 2,
+      stderr: "stress-frames: order: there is no member named \"roof\"\n",
+    }
+
+    expect run_plan(flat) == flat_prop_refusal("P1")
+    write_file("out/step-001.svg", flat)
+    expect run_command("out/step-001.svg out") == flat_prop_refusal("P1")
+    write_file("out/step-001.svg", loose)
+    expect run_command("out/step-001.svg out") == CommandResult {
+      exit_code: 2,
+      stderr: "stress-frames: the plan would be replaced by a picture\n",
+    }
+
+    expect run_plan(loose) == loose_joint_refusal("beam", "M")
+  })
 }
 
 fn loose_joint_refusal(member: Str, joint: Str) -> CommandResult {
