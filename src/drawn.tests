@@ -2,7 +2,7 @@
 import vectors { vec2 }
 import ./model { Bar, Frame, Step, expect_percent, expect_worst_force, largest }
 
-type Point = vectors.Vec2<F64>
+type Vector = vectors.Vec2<F64>
 
 // The text that lies between the first `start` and the next `end`.
 pub fn between(text: Str, start: Str, end: Str) -> Text {
@@ -14,7 +14,7 @@ pub fn attribute(element: Str, name: Str) -> Text { between(element, " {name}=\"
 
 pub fn number(text: Str) -> F64 { text.to_float() else panic("{text} isn't a number") }
 
-pub fn point(element: Str, x: Str, y: Str) -> Point {
+pub fn point(element: Str, x: Str, y: Str) -> Vector {
   vec2(number(attribute(element, x)), number(attribute(element, y)))
 }
 
@@ -72,8 +72,8 @@ fn member_named(name: Str) -> Int {
 }
 
 // Each joint's center, found by the name that is drawn after it.
-fn joints_of(lines: [Str]) -> Map<Text, Point> {
-  var joints = Map<Text, Point>()
+fn joints_of(lines: [Str]) -> Map<Text, Vector> {
+  var joints = Map<Text, Vector>()
   for at, line in lines {
     if line.starts_with("<circle ") {
       joints[between(lines[at + 1], ">", "<")] = point(line, "cx", "cy")
@@ -83,7 +83,7 @@ fn joints_of(lines: [Str]) -> Map<Text, Point> {
   joints
 }
 
-fn ends_of(bar: Bar, joints: Map<Text, Point>) -> (Point, Point) {
+fn ends_of(bar: Bar, joints: Map<Text, Vector>) -> (Vector, Vector) {
   (joints["j{bar.ends()[0]}"], joints["j{bar.ends()[1]}"])
 }
 

@@ -4,7 +4,9 @@ part proofs/geometry
 import vectors { vec2 }
 
 type Coordinate = F64 where -1e30 <= it <= 1e30
-type Vector = vectors.Vec2<F64>
+
+// An offset, a size or a direction, or a place in a picture.
+pub type Vector = vectors.Vec2<F64>
 
 pub data Point { x: Coordinate, y: Coordinate }
 pub data Segment { from: Point, to: Point }

@@ -1,9 +1,10 @@
 // Finds a place for each joint's name, where it can't be taken for another joint's.
 import vectors { vec2 }
-import ./geometry { Bounds }
-import ./layout { Cell, Label, Point, cells_under, text_width }
+import ./geometry { Bounds, Point, Vector }
 import ./plan { Plan }
 import ./point_tree { PointTree }
+import ./space { Cell, Rect, cells_under }
+import ./text_width
 
 // The space that a name gets, and the height of its capitals.
 const name_height: F64 = 14
@@ -17,40 +18,30 @@ const gaps: [F64; 7] = [14, 20, 26, 32, 38, 44, 50]
 
 // Returns the middle of each joint's name, or none if there's no room for it. Names keep within
 // `page`, and out of the `occupied` spaces.
-pub fn place(plan: Plan, joints: [Point], occupied: [Label], page: Point) -> List<Point?> {
-  tree = PointTree(joints.map(joint => bounds_of(Label { center: joint, size: Point.zero() }).low))
-  var taken = Spaces {}, places = List<Point?>()
-  for space in occupied { taken.add(space) }
+pub fn place(plan: Plan, joints: [Vector], occupied: [Rect], page: Vector) -> List<Vector?> {
+  tree = PointTree(joints.map(joint => bounds_of(Rect { center: joint, size: Vector.zero() }).low))
+  var taken = Spaces {}, places = List<Vector?>()
+  for rect in occupied { taken.add(rect) }
   for at, directions in directions_at(plan, joints) {
     name = plan.joints[at].name
-    size = vec2(name_width(name), name_height)
+    size = vec2(text_width.by_letter(name, 11), name_height)
     center = offsets(name, size, directions)
       .map(offset => joints[at] + offset)
       .first_where(center => {
-        space = Label { center, size }
-        is_on_page(space, page) and is_nearest(tree, at, space) and not taken.touches(space)
+        rect = Rect { center, size }
+        is_on_page(rect, page) and is_nearest(tree, at, rect) and not taken.touches(rect)
       })
 
-    if center is some(found) { taken.add(Label { center: found, size }) }
+    if center is some(found) { taken.add(Rect { center: found, size }) }
     places.push(center)
   }
 
   places
 }
 
-// A closer guess than `text_width`, which is too narrow for capitals.
-fn name_width(name: Str) -> F64 {
-  11 * name.char_list().sum(c => match c {
-    'M' | 'W' | 'm' | 'w' => 1.0
-    'A'..='Z' => 0.8
-    'a'..='z' | ' ' | '\''..=';' | '_' => 0.64
-    else => 1.1
-  })
-}
-
 // For each joint, the ways that its members point, and its support's mark.
-fn directions_at(plan: Plan, joints: [Point]) -> List<List<Point>> {
-  var directions = List.filled(joints.size, List<Point>())
+fn directions_at(plan: Plan, joints: [Vector]) -> List<List<Vector>> {
+  var directions = List.filled(joints.size, List<Vector>())
   for member in plan.members {
     direction = (joints[member.to] - joints[member.from]).normalize_or_zero()
     directions[member.from].push(direction)
@@ -63,10 +54,10 @@ fn directions_at(plan: Plan, joints: [Point]) -> List<List<Point>> {
 
 // Where a name could go from its joint, best first: the nearer places, and of those, the farthest
 // from its members.
-fn offsets(name: Str, size: Point, directions: [Point]) -> List<Point> {
+fn offsets(name: Str, size: Vector, directions: [Vector]) -> List<Vector> {
   var found = corners
     .sorted_by(corner => crowding(corner, directions))
-    .map(corner => corner * vec2(text_width(name, 11) / 2 + 9, 15.0))
+    .map(corner => corner * vec2(text_width.ordinary(name, 11) / 2 + 9, 15.0))
   ways = (corners[..] + sides[..]).sorted_by(way => crowding(way.normalize_or_zero(), directions))
   for gap in gaps {
     for way in ways { found.push(way * size / 2 + way.normalize_or_zero() * gap) }
@@ -76,60 +67,57 @@ fn offsets(name: Str, size: Point, directions: [Point]) -> List<Point> {
 }
 
 // How closely the nearest of these members points a certain way.
-fn crowding(way: Point, directions: [Point]) -> F64 {
+fn crowding(way: Vector, directions: [Vector]) -> F64 {
   var most = 0.0
   for direction in directions { most = max(most, direction.dot(way)) }
   most
 }
 
-fn is_on_page(space: Label, page: Point) -> Bool {
-  room = (page - space.size) / 2 - (space.center - page / 2).abs()
+fn is_on_page(rect: Rect, page: Vector) -> Bool {
+  room = (page - rect.size) / 2 - (rect.center - page / 2).abs()
   room.x >= 0 and room.y >= 0
 }
 
 // Whether a name is nearer its own joint than any other, from its edge and from its middle. Another
 // font may draw it smaller, so each side is tried at its least and its most, which covers every
 // size between. The top and the foot of its middle stand for the least of both.
-fn is_nearest(joints: PointTree, own: Size, name: Label) -> Bool {
+fn is_nearest(joints: PointTree, own: Size, name: Rect) -> Bool {
   rise = vec2(0.0, letter_height / 2)
   parts = [
     name,
-    Label { ..name, size: vec2(name.size.x, letter_height) },
-    Label { ..name, size: vec2(0.0, name.size.y) },
-    Label { center: name.center - rise, size: Point.zero() },
-    Label { center: name.center + rise, size: Point.zero() },
+    Rect { ..name, size: vec2(name.size.x, letter_height) },
+    Rect { ..name, size: vec2(0.0, name.size.y) },
+    Rect { center: name.center - rise, size: Vector.zero() },
+    Rect { center: name.center + rise, size: Vector.zero() },
   ]
 
   parts.all(part => joints.is_nearest(own, bounds_of(part)))
 }
 
 // The picture rounds each place to a tenth of a pixel, and that is the place that counts.
-fn bounds_of(space: Label) -> Bounds {
-  center = space.center.map(length => length.round_to(1))
-  (low, high) = (center - space.size / 2, center + space.size / 2)
-  Bounds {
-    low: geometry.Point { x: low.x, y: low.y },
-    high: geometry.Point { x: high.x, y: high.y },
-  }
+fn bounds_of(rect: Rect) -> Bounds {
+  center = rect.center.map(length => length.round_to(1))
+  (low, high) = (center - rect.size / 2, center + rect.size / 2)
+  Bounds { low: Point { x: low.x, y: low.y }, high: Point { x: high.x, y: high.y } }
 }
 
 // Each space is listed in the cells under it, so that a name needn't be compared with them all.
-type Spaces { by_cell: Map<Cell, List<Label>> = Map() }
+type Spaces { by_cell: Map<Cell, List<Rect>> = Map() }
 
 const cell_size: F64 = 64
 
 // Spaces are kept this far apart, so that rounding can't make them touch.
 const clearance = vec2(0.5, 0.5)
 
-fn Spaces.add(edit self, space: Label) {
-  padded = Label { ..space, size: space.size + clearance * 2 }
+fn Spaces.add(edit self, rect: Rect) {
+  padded = Rect { ..rect, size: rect.size + clearance * 2 }
   for cell in cells_under(padded, cell_size) { @by_cell.get_or_insert(cell, []).push(padded) }
 }
 
-fn Spaces.touches(self, space: Label) -> Bool {
-  cells_under(space, cell_size).any(cell => {
+fn Spaces.touches(self, rect: Rect) -> Bool {
+  cells_under(rect, cell_size).any(cell => {
     @by_cell.get(cell) is some(others) and others.any(other => {
-      gap = (space.center - other.center).abs() - (space.size + other.size) / 2
+      gap = (rect.center - other.center).abs() - (rect.size + other.size) / 2
       gap.x < 0 and gap.y < 0
     })
   })

@@ -1,11 +1,11 @@
 // Where a frame's joints and labels go in a picture, in pixels from its top left. One layout serves
 // all of a plan's steps, so that nothing moves between them.
-import unicode
 import vectors { vec2 }
+import ./geometry { Vector }
 import ./joint_names
 import ./plan { Plan }
-
-pub type Point = vectors.Vec2<F64>
+import ./space { Cell, Rect, cell_of, cells_under }
+import ./text_width
 
 // The frame is scaled to give a typical member this length, within these bounds on its longer side.
 const typical_member: F64 = 200
@@ -20,57 +20,46 @@ const support_size = vec2(32.0, 22.0)
 // A joint's circle reaches this far, with its outline.
 const joint_radius: F64 = 7
 
-// A line gets a mark if less than this much of it shows between its joints. It needs more if it
-// meets such a line, whose mark and far joint may cover part of it.
-const shortest_unmarked: F64 = 26
+// A line gets a bow tie if less than this much of it shows between its joints. It needs more if it
+// meets such a line, whose bow tie and far joint may cover part of it.
+const shortest_without_bow_tie: F64 = 26
 const shortest_in_crowd: F64 = 46
 
 // A label has to leave this much of a line showing.
 const least_showing: F64 = 12
 
-pub data Label { center: Point, size: Point }
-
 // A bow tie across the middle of a short line. Its waist is narrow, so that the joints still show.
-pub data Mark { center: Point, along: Point }
+pub data BowTie { center: Vector, along: Vector }
 
-// A removed member's mark is larger, so that it shows from behind a standing one's.
-pub fn Mark.corners(self, is_removed: Bool) -> List<Point> {
+// A removed member's bow tie is larger, so that it shows from behind a standing one's.
+pub fn BowTie.corners(self, is_removed: Bool) -> List<Vector> {
   (width, reach) = if is_removed { (9.0, 24.0) } else { (7.0, 16.0) }
-  half: List<Point> = [vec2(width, reach), vec2(2.5, 0.0), vec2(width, -reach)]
+  half: List<Vector> = [vec2(width, reach), vec2(2.5, 0.0), vec2(width, -reach)]
   (half + half.map(corner => -corner)).map(corner => @center + corner.rotate(@along))
 }
 
-fn Mark.space(self) -> Label {
-  var reach = Point.zero()
+fn BowTie.space(self) -> Rect {
+  var reach = Vector.zero()
   for corner in @corners(true) { reach = reach.max(corner - @center) }
-  Label { center: @center, size: reach * 2 }
+  Rect { center: @center, size: reach * 2 }
 }
 
 pub data Layout {
-  size: Point,
-  joints: List<Point>,
+  size: Vector,
+  joints: List<Vector>,
   // The middle of each joint's name, which is none if there's no room for it.
-  joint_names: List<Point?>,
+  joint_names: List<Vector?>,
   // Members between the same two joints share a line. This has each member's line.
   line_of: List<Size>,
   // For each line, the places where there's room for a label.
-  label_places: List<List<Label>>,
-  // For each line, its mark if it's short.
-  marks: List<Mark?>,
+  label_places: List<List<Rect>>,
+  // For each line, its bow tie if it's short.
+  bow_ties: List<BowTie?>,
 }
 
-// A generous guess, since the viewer chooses the font.
-pub fn text_width(text: Str, font_size: F64) -> F64 {
-  F64(unicode.display_width(text)) * font_size * 0.64
+fn label_size(name: Str) -> Vector {
+  vec2(max(text_width.ordinary(name, 11), 52) + 10, label_height)
 }
-
-// A wider guess, for a long line in bold, which would outgrow `text_width` if it had many capitals.
-pub fn bold_text_width(text: Str, font_size: F64) -> F64 {
-  broad = text.char_list().count(c => c is 'm' | 'w' or c is not 'a'..='z' | ' ' | ','..=':')
-  (F64(unicode.display_width(text)) * 0.72 + F64(broad) * 0.4) * font_size
-}
-
-fn label_size(name: Str) -> Point { vec2(max(text_width(name, 11), 52) + 10, label_height) }
 
 pub fn Layout.new(plan: Plan) -> Layout {
   unit_joints = in_unit_square(plan)
@@ -78,16 +67,20 @@ pub fn Layout.new(plan: Plan) -> Layout {
   median = lengths.sorted_by(length => length)[lengths.size / 2]
   scale = (typical_member / median).clamp(smallest_frame, largest_frame)
 
-  var margin = vec2(50.0, 36.0), extent = Point.zero()
+  var margin = vec2(50.0, 36.0), extent = Vector.zero()
   for member in plan.members { margin = margin.max(label_size(member.name) / 2 + 20) }
-  for joint in plan.joints { margin.x = max(margin.x, text_width(joint.name, 11) + 20) }
+  for joint in plan.joints {
+    margin.x = max(margin.x, text_width.ordinary(joint.name, 11) + 20)
+  }
+
   for joint in unit_joints { extent = extent.max(joint * scale) }
 
   joints = unit_joints.map(joint => joint * scale + margin)
   (line_of, lines) = find_lines(plan, joints)
-  marks = place_marks(lines)
-  label_places = place_labels(plan, joints, line_of, lines, marks)
-  occupied = label_places.flat_map(places => places) + marks.filter_map(mark => mark?.space())
+  bow_ties = place_bow_ties(lines)
+  label_places = place_labels(plan, joints, line_of, lines, bow_ties)
+  occupied =
+    label_places.flat_map(places => places) + bow_ties.filter_map(bow_tie => bow_tie?.space())
   size = extent + margin * 2
   Layout {
     size,
@@ -95,21 +88,21 @@ pub fn Layout.new(plan: Plan) -> Layout {
     joint_names: joint_names.place(plan, joints, occupied, size),
     line_of,
     label_places,
-    marks,
+    bow_ties,
   }
 }
 
 data Line {
   ends: [Size; 2],
-  direction: Point,
-  middle: Point,
+  direction: Vector,
+  middle: Vector,
   // How much of it shows past its joints, and past a support that hangs over it.
   bare_length: F64,
   members: List<Size> = [],
 }
 
 // Returns each member's line, and the lines.
-fn find_lines(plan: Plan, joints: [Point]) -> (List<Size>, List<Line>) {
+fn find_lines(plan: Plan, joints: [Vector]) -> (List<Size>, List<Line>) {
   supports = Set.of(plan.supports)
   var found = Map<(Size, Size), Size>(), line_of = List<Size>(), lines = List<Line>()
   for at, member in plan.members {
@@ -136,33 +129,33 @@ fn find_lines(plan: Plan, joints: [Point]) -> (List<Size>, List<Line>) {
 }
 
 // Whether enough of the line would show past a label of this size.
-fn Line.shows_past(self, label: Point) -> Bool {
+fn Line.shows_past(self, label: Vector) -> Bool {
   covered = 1 / @direction.over(label).max_abs_component()
   @bare_length - covered >= least_showing
 }
 
-fn place_marks(lines: [Line]) -> List<Mark?> {
+fn place_bow_ties(lines: [Line]) -> List<BowTie?> {
   var crowded = Set<Size>()
   for line in lines {
-    if line.bare_length < shortest_unmarked { crowded.extend(line.ends) }
+    if line.bare_length < shortest_without_bow_tie { crowded.extend(line.ends) }
   }
 
   lines.map(line => {
     is_short = line.bare_length < shortest_in_crowd and line.ends.any(end => crowded.has(end))
-    if is_short { some(Mark { center: line.middle, along: line.direction }) } else { none }
+    if is_short { some(BowTie { center: line.middle, along: line.direction }) } else { none }
   })
 }
 
 // Gives out each line's places to these members, in turn. Returns a label or none for every member.
-pub fn Layout.labels(self, plan: Plan, ranked: [Size]) -> List<Label?> {
-  var free = copy @label_places, labels = List<Label?>.filled(plan.members.size, none)
+pub fn Layout.labels(self, plan: Plan, ranked: [Size]) -> List<Rect?> {
+  var free = copy @label_places, labels = List<Rect?>.filled(plan.members.size, none)
   for at in ranked {
     line = @line_of[at]
     size = label_size(plan.members[at].name)
     edit places = free[line]
     snuggest = places.find_min_by(place => (place.size.x < size.x, place.size.x)) else continue
     if places[snuggest].size.x >= size.x {
-      labels[at] = Label { center: places.remove(snuggest).center, size }
+      labels[at] = Rect { center: places.remove(snuggest).center, size }
     } else if places.size == @label_places[line].size {
       // The line has this member's color, so another's label alone would mislead.
       places.clear()
@@ -173,7 +166,7 @@ pub fn Layout.labels(self, plan: Plan, ranked: [Size]) -> List<Label?> {
 }
 
 // The joints with y turned downward, and scaled so that the frame's longer side is 1.
-fn in_unit_square(plan: Plan) -> List<Point> {
+fn in_unit_square(plan: Plan) -> List<Vector> {
   points = plan.joints.map(joint => vec2(F64(joint.x), -F64(joint.y)))
   var low = points[0], high = points[0]
   for point in points {
@@ -190,54 +183,57 @@ fn in_unit_square(plan: Plan) -> List<Point> {
 // widest labels are tried first, since any of its members may come to have the first right to one.
 fn place_labels(
   plan: Plan,
-  joints: [Point],
+  joints: [Vector],
   line_of: [Size],
   lines: [Line],
-  marks: [Mark?],
-) -> List<List<Label>> {
+  bow_ties: [BowTie?],
+) -> List<List<Rect>> {
   var taken = Set<Cell>(), middles = Map<Cell, Int>()
   for joint in joints {
-    taken.extend(cells_under(Label { center: joint, size: vec2(12.0, 12.0) }))
+    taken.extend(cells_under(Rect { center: joint, size: vec2(12.0, 12.0) }, cell_size))
   }
 
   for support in plan.supports {
     center = joints[support] + vec2(0.0, support_size.y / 2)
-    taken.extend(cells_under(Label { center, size: support_size }))
+    taken.extend(cells_under(Rect { center, size: support_size }, cell_size))
   }
 
-  // No label may cover a mark, or the middle of a line that even the smallest would hide.
+  // No label may cover a bow tie, or the middle of a line that even the smallest would hide.
   for at, line in lines {
-    if marks[at] is some(mark) {
-      taken.extend(cells_under(mark.space()))
+    if bow_ties[at] is some(bow_tie) {
+      taken.extend(cells_under(bow_tie.space(), cell_size))
     } else if not line.shows_past(label_size("")) {
-      taken.extend(cells_under(Label {
-        center: line.middle,
-        size: vec2(least_showing, least_showing),
-      }))
+      taken.extend(
+        cells_under(
+          Rect { center: line.middle, size: vec2(least_showing, least_showing) },
+          cell_size,
+        )
+      )
     }
   }
 
   for member in plan.members {
-    middles.increment(cell_of(joints[member.from].mix(joints[member.to], 0.5)))
+    middles.increment(cell_of(joints[member.from].mix(joints[member.to], 0.5), cell_size))
   }
 
   var untried = lines.map(
     line => line.members.map(at => label_size(plan.members[at].name)).sorted_by(size => size.x)
   )
-  var places = List.filled(lines.size, List<Label>())
+  var places = List.filled(lines.size, List<Rect>())
   for at, member in plan.members {
     (from, to) = (joints[member.from], joints[member.to])
 
     // Where two braces cross, a label could belong to either.
-    is_crossed = middles[cell_of(from.mix(to, 0.5))] > 1
+    is_crossed = middles[cell_of(from.mix(to, 0.5), cell_size)] > 1
     spots: List<F64> = if is_crossed { [0.68, 0.32, 0.5] } else { [0.5, 0.28, 0.72] }
     while untried[line_of[at]].pop() is some(size) {
       if not lines[line_of[at]].shows_past(size) { continue }
 
-      choices = spots.map(along => Label { center: from.mix(to, along), size })
-      place = choices.first_where(choice => not cells_under(choice).any(cell => taken.has(cell)))
-        else continue
-      taken.extend(cells_under(place))
+      choices = spots.map(along => Rect { center: from.mix(to, along), size })
+      place = choices.first_where(
+        choice => not cells_under(choice, cell_size).any(cell => taken.has(cell))
+      ) else continue
+      taken.extend(cells_under(place, cell_size))
       places[line_of[at]].push(place)
       break
     }
@@ -246,25 +242,4 @@ fn place_labels(
   places
 }
 
-// Space is given out on a grid, so that a label needn't be compared with every other.
-pub data Cell { column: Int, row: Int }
-
 const cell_size: F64 = 8
-
-fn cell_of(point: Point, side: F64 = cell_size) -> Cell {
-  Cell {
-    column: (point.x / side).floor().to_int() else panic("a layout is finite"),
-    row: (point.y / side).floor().to_int() else panic("a layout is finite"),
-  }
-}
-
-pub fn cells_under(label: Label, side: F64 = cell_size) -> List<Cell> {
-  first = cell_of(label.center - label.size / 2, side)
-  last = cell_of(label.center + label.size / 2, side)
-  var cells = List<Cell>()
-  for column in first.column..=last.column {
-    for row in first.row..=last.row { cells.push(Cell { column, row }) }
-  }
-
-  cells
-}

@@ -2,8 +2,8 @@ import ./plan { LooseJoint, Signed, parse }
 import ./samples { JointRow, MemberRow, frame_json, two_bays_json, with_supports }
 
 // Lays out members that each go from one point to another, and are joined where their ends meet.
-fn layout_of(bars: [(Point, Point)]) -> Layout {
-  var points = List<Point>()
+fn layout_of(bars: [(Vector, Vector)]) -> Layout {
+  var points = List<Vector>()
   for (from, to) in bars {
     points.push_unique(from)
     points.push_unique(to)
@@ -74,7 +74,7 @@ test "any frame fits, and no labels overlap" (ends: List<[Signed; 4]>) {
   bars = ends
     .map(end => (vec2(F64(end[0]), F64(end[1])), vec2(F64(end[2]), F64(end[3]))))
     .filter(((from, to)) => from != to)  // A plan refuses a member with no length.
-  var frame = List<(Point, Point)>()
+  var frame = List<(Vector, Vector)>()
   for bar in bars {
     // It also refuses a loose joint, so the frame grows by the members that don't make one.
     layout = layout_of(frame + [bar]) catch LooseJoint(_) { continue }

@@ -1,11 +1,14 @@
 // Draws one step as an SVG picture.
 import markup
 import vectors { vec2 }
-import ./layout { Label, Layout, Mark, Point, bold_text_width, text_width }
+import ./geometry { Vector }
+import ./layout { BowTie, Layout }
 import ./plan { Plan }
 import ./ramp { css_color }
 import ./report { percent, step_title }
+import ./space { Rect }
 import ./stage { Stage, reached_joints }
+import ./text_width
 
 const header_height: F64 = 92
 const legend_height: F64 = 76
@@ -18,10 +21,10 @@ pub fn svg(stage: Stage, layout: Layout) -> Text {
   ratios = List.filled_by(stage.loads.size, at => stage.utilization(at).ratio)
   ranks = Ranks.of(stage, ratios)
   width = page_width(stage, layout)
-  has_marks = layout.marks.any(mark => mark is not none)
-  mark_row = legend_height + if stage.plan.has_supports() { key_row_height } else { 0 }
-  key_height = mark_row + if has_marks { key_row_height } else { 0 }
-  last_row: Html = if has_marks { mark_key(mark_row) } else { "" }
+  has_bow_ties = layout.bow_ties.any(tie => tie is not none)
+  bow_tie_row = legend_height + if stage.plan.has_supports() { key_row_height } else { 0 }
+  key_height = bow_tie_row + if has_bow_ties { key_row_height } else { 0 }
+  last_row: Html = if has_bow_ties { bow_tie_key(bow_tie_row) } else { "" }
   height = header_height + layout.size.y + key_height
   step = heading(stage.plan, stage.step)
   page: Html = """
@@ -34,7 +37,7 @@ pub fn svg(stage: Stage, layout: Layout) -> Text {
     <text y="76" font-size="13">{peak(stage, ratios, ranks)}</text>
     </g>
     <g transform="translate({px((width - layout.size.x) / 2)} {px(header_height)})">
-    {props(stage, layout, ratios, ranks)}{members(stage, layout, ratios, ranks)}{supports(stage.plan, layout)}{joints(stage, layout)}{labels(stage, layout, ratios, ranks)}{short_marks(stage, layout, ratios, ranks)}</g>
+    {props(stage, layout, ratios, ranks)}{members(stage, layout, ratios, ranks)}{supports(stage.plan, layout)}{joints(stage, layout)}{labels(stage, layout, ratios, ranks)}{bow_ties(stage, layout, ratios, ranks)}</g>
     <g transform="translate({px((width - legend_width) / 2)} {px(height - key_height)})">
     {legend()}{ground_key(stage.plan)}{last_row}</g>
     </svg>
@@ -54,15 +57,15 @@ fn heading(plan: Plan, step: Size) -> Text {
 
 // Every step of a plan gets the same width, with room for its longest heading.
 fn page_width(stage: Stage, layout: Layout) -> F64 {
-  var widest = max(legend_width, text_width(stage.plan.title, 13))
+  var widest = max(legend_width, text_width.ordinary(stage.plan.title, 13))
   for member in stage.plan.members {
     verb = if member.is_prop { "install" } else { "remove" }
-    widest = max(widest, text_width("Step 1000 of 1000: {verb} {member.name}", 20))
+    widest = max(widest, text_width.ordinary("Step 1000 of 1000: {verb} {member.name}", 20))
   }
 
   for done, action in stage.plan.order {
     if action.removed().size > 1 {
-      widest = max(widest, bold_text_width(heading(stage.plan, done + 1), 20))
+      widest = max(widest, text_width.bold(heading(stage.plan, done + 1), 20))
     }
   }
 
@@ -120,7 +123,7 @@ fn props(stage: Stage, layout: Layout, ratios: [F64], ranks: Ranks) -> List<Html
   })
 }
 
-fn rungs(from: Point, to: Point, color: Str, tooltip: Str) -> Html {
+fn rungs(from: Vector, to: Vector, color: Str, tooltip: Str) -> Html {
   """
     <path class="prop" d="M{px(from.x)} {px(from.y)}L{px(to.x)} {px(to.y)}" stroke="{color}" stroke-width="23" stroke-dasharray="3 10"><title>{tooltip}</title></path>
 
@@ -160,7 +163,7 @@ fn supports(plan: Plan, layout: Layout) -> List<Html> {
 }
 
 // A triangle that stands on the ground.
-fn support_mark(tip: Point, tooltip: Str) -> Html {
+fn support_mark(tip: Vector, tooltip: Str) -> Html {
   """
     <path class="support" d="M{px(tip.x)} {px(tip.y)}l11 20h-22zm-16 20h32" fill="#5b6675" stroke="#1c2430" stroke-width="2" stroke-linejoin="round"><title>{tooltip}</title></path>
 
@@ -180,7 +183,7 @@ fn joints(stage: Stage, layout: Layout) -> List<Html> {
 }
 
 // A name that has no place is the joint's tooltip instead.
-fn joint(point: Point, color: Str, name: Str, name_place: Point?) -> Html {
+fn joint(point: Vector, color: Str, name: Str, name_place: Vector?) -> Html {
   place = name_place else return """
     <circle cx="{px(point.x)}" cy="{px(point.y)}" r="6" fill="#fff" stroke="{color}" stroke-width="2"><title>{name}</title></circle>
 
@@ -208,7 +211,7 @@ fn labels(stage: Stage, layout: Layout, ratios: [F64], ranks: Ranks) -> List<Htm
   drawn
 }
 
-fn label(place: Label, name: Str, state: Str, color: Str) -> Html {
+fn label(place: Rect, name: Str, state: Str, color: Str) -> Html {
   corner = -place.size / 2
   """
     <g transform="translate({px(place.center.x)} {px(place.center.y)})" text-anchor="middle"><rect x="{px(corner.x)}" y="{px(corner.y)}" width="{px(place.size.x)}" height="{px(place.size.y)}" rx="5" fill="#fff" stroke="{color}" stroke-width="1.5"/><text y="-3">{name}</text><text y="11" font-weight="bold">{state}</text></g>
@@ -217,19 +220,19 @@ fn label(place: Label, name: Str, state: Str, color: Str) -> Html {
 }
 
 // These go above all else, so that no joint can hide a short member, and the most used goes last.
-fn short_marks(stage: Stage, layout: Layout, ratios: [F64], ranks: Ranks) -> List<Html> {
+fn bow_ties(stage: Stage, layout: Layout, ratios: [F64], ranks: Ranks) -> List<Html> {
   (ranks.standing + ranks.removed_now).reversed().filter_map(at => {
-    mark = try layout.marks[layout.line_of[at]]
+    tie = try layout.bow_ties[layout.line_of[at]]
     name = stage.plan.members[at].name
     if stage.is_standing[at] {
-      short_mark(mark.corners(false), css_color(ratios[at]), "{name}: {percent(ratios[at])}")
+      bow_tie(tie.corners(false), css_color(ratios[at]), "{name}: {percent(ratios[at])}")
     } else {
-      short_mark(mark.corners(true), "#1c2430", "{name}: removed")
+      bow_tie(tie.corners(true), "#1c2430", "{name}: removed")
     }
   })
 }
 
-fn short_mark(corners: [Point], color: Str, tooltip: Str) -> Html {
+fn bow_tie(corners: [Vector], color: Str, tooltip: Str) -> Html {
   points = corners.map(corner => "{px(corner.x)},{px(corner.y)}").join(" ")
   """
     <polygon points="{points}" fill="{color}" stroke="#fff" stroke-width="2" paint-order="stroke"><title>{tooltip}</title></polygon>
@@ -281,10 +284,10 @@ fn prop_key() -> Html {
 }
 
 // The key's last row, which only a plan with a short member has.
-fn mark_key(top: F64) -> Html {
-  mark = Mark { center: vec2(26.0, top + 8), along: vec2(0.0, 1.0) }
+fn bow_tie_key(top: F64) -> Html {
+  tie = BowTie { center: vec2(26.0, top + 8), along: vec2(0.0, 1.0) }
   """
-    {short_mark(mark.corners(false), "#5b6675", "short member")}<text x="50" y="{px(top + 12)}">a short member, in its color, or in black if it's removed now</text>
+    {bow_tie(tie.corners(false), "#5b6675", "short member")}<text x="50" y="{px(top + 12)}">a short member, in its color, or in black if it's removed now</text>
 
     """
 }

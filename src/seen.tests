@@ -2,13 +2,13 @@
 import vectors { vec2 }
 import ./drawn { attribute, between, number, point }
 
-type Point = vectors.Vec2<F64>
+type Vector = vectors.Vec2<F64>
 
-type Outline = stroke(Point, Point, radius: F64) | polygon(List<Point>)
+type Outline = stroke(Vector, Vector, radius: F64) | polygon(List<Vector>)
 
 data Shape { outline: Outline, color: Text = "", tooltip: Text = "" }
 
-fn Outline.covers(self, spot: Point) -> Bool {
+fn Outline.covers(self, spot: Vector) -> Bool {
   match self {
     :stroke(from, to, radius) => {
       run = to - from
@@ -30,7 +30,7 @@ fn Outline.covers(self, spot: Point) -> Bool {
 }
 
 // The corners of a rectangle around the outline.
-fn Outline.bounds(self) -> (Point, Point) {
+fn Outline.bounds(self) -> (Vector, Vector) {
   match self {
     :stroke(from, to, radius) =>
       (from.min(to) - vec2(radius, radius), from.max(to) + vec2(radius, radius))
@@ -52,12 +52,12 @@ fn Outline.is_near(self, other: Outline) -> Bool {
   gap.x <= 0 and gap.y <= 0
 }
 
-fn rectangle(center: Point, size: Point) -> Outline {
+fn rectangle(center: Vector, size: Vector) -> Outline {
   signs = [vec2(-1.0, -1.0), vec2(1.0, -1.0), vec2(1.0, 1.0), vec2(-1.0, 1.0)]
   :polygon(signs.map(sign => center + sign * size / 2))
 }
 
-fn pair(text: Str, separator: Str) -> Point {
+fn pair(text: Str, separator: Str) -> Vector {
   (x, some(y)) = text.cut_text(separator) else panic("{text} isn't a point")
   vec2(number(x), number(y))
 }
@@ -127,7 +127,7 @@ pub fn pixels_of(picture: Str, tooltip: Str, color: Str) -> Int {
 }
 
 // How far a spot is from the nearest part of a rectangle.
-fn distance(spot: Point, bounds: (Point, Point)) -> F64 {
+fn distance(spot: Vector, bounds: (Vector, Vector)) -> F64 {
   (spot - spot.max(bounds.0).min(bounds.1)).length()
 }
 
