@@ -3,12 +3,15 @@ import vectors { vec2 }
 import ./geometry { Bounds, Point, Vector }
 import ./plan { Plan }
 import ./point_tree { PointTree }
-import ./space { Cell, Rect, cells_under }
+import ./space { Rect, TakenSpace }
 import ./text_width
 
 // The space that a name gets, and the height of its capitals.
 const name_height: F64 = 14
 const letter_height: F64 = 8
+
+// A name keeps this far from all else, so that rounding can't make them touch.
+const clearance: F64 = 0.5
 
 const corners = [vec2(1.0, -1.0), vec2(-1.0, -1.0), vec2(1.0, 1.0), vec2(-1.0, 1.0)]
 const sides = [vec2(0.0, -1.0), vec2(1.0, 0.0), vec2(-1.0, 0.0), vec2(0.0, 1.0)]
@@ -20,8 +23,8 @@ const gaps: [F64; 7] = [14, 20, 26, 32, 38, 44, 50]
 // `page`, and out of the `occupied` spaces.
 pub fn place(plan: Plan, joints: [Vector], occupied: [Rect], page: Vector) -> List<Vector?> {
   tree = PointTree(joints.map(joint => bounds_of(Rect { center: joint, size: Vector.zero() }).low))
-  var taken = Spaces {}, places = List<Vector?>()
-  for rect in occupied { taken.add(rect) }
+  var taken = TakenSpace(), places = List<Vector?>()
+  for rect in occupied { taken.add(rect.padded(clearance)) }
   for at, directions in directions_at(plan, joints) {
     name = plan.joints[at].name
     size = vec2(text_width.by_letter(name, 11), name_height)
@@ -29,10 +32,10 @@ pub fn place(plan: Plan, joints: [Vector], occupied: [Rect], page: Vector) -> Li
       .map(offset => joints[at] + offset)
       .first_where(center => {
         rect = Rect { center, size }
-        is_on_page(rect, page) and is_nearest(tree, at, rect) and not taken.touches(rect)
+        is_on_page(rect, page) and is_nearest(tree, at, rect) and not taken.overlaps(rect)
       })
 
-    if center is some(found) { taken.add(Rect { center: found, size }) }
+    if center is some(found) { taken.add(Rect { center: found, size }.padded(clearance)) }
     places.push(center)
   }
 
@@ -99,26 +102,4 @@ fn bounds_of(rect: Rect) -> Bounds {
   center = rect.center.map(length => length.round_to(1))
   (low, high) = (center - rect.size / 2, center + rect.size / 2)
   Bounds { low: Point { x: low.x, y: low.y }, high: Point { x: high.x, y: high.y } }
-}
-
-// Each space is listed in the cells under it, so that a name needn't be compared with them all.
-type Spaces { by_cell: Map<Cell, List<Rect>> = Map() }
-
-const cell_size: F64 = 64
-
-// Spaces are kept this far apart, so that rounding can't make them touch.
-const clearance = vec2(0.5, 0.5)
-
-fn Spaces.add(edit self, rect: Rect) {
-  padded = Rect { ..rect, size: rect.size + clearance * 2 }
-  for cell in cells_under(padded, cell_size) { @by_cell.get_or_insert(cell, []).push(padded) }
-}
-
-fn Spaces.touches(self, rect: Rect) -> Bool {
-  cells_under(rect, cell_size).any(cell => {
-    @by_cell.get(cell) is some(others) and others.any(other => {
-      gap = (rect.center - other.center).abs() - (rect.size + other.size) / 2
-      gap.x < 0 and gap.y < 0
-    })
-  })
 }

@@ -4,7 +4,7 @@ import vectors { vec2 }
 import ./geometry { Vector }
 import ./joint_names
 import ./plan { Plan }
-import ./space { Cell, Rect, cell_of, cells_under }
+import ./space { Block, Cell, Rect, TakenSpace }
 import ./text_width
 
 // The frame is scaled to give a typical member this length, within these bounds on its longer side.
@@ -27,6 +27,13 @@ const shortest_in_crowd: F64 = 46
 
 // A label has to leave this much of a line showing.
 const least_showing: F64 = 12
+
+// Labels take up space in whole squares of this side, which leaves some room around them.
+const snap: F64 = 8
+
+// How far along its member a label is tried, in turn. At a crossing, it could belong to either.
+const usual_spots: [F64; 3] = [0.5, 0.28, 0.72]
+const spots_if_crossed: [F64; 3] = [0.68, 0.32, 0.5]
 
 // A bow tie across the middle of a short line. Its waist is narrow, so that the joints still show.
 pub data BowTie { center: Vector, along: Vector }
@@ -188,52 +195,21 @@ fn place_labels(
   lines: [Line],
   bow_ties: [BowTie?],
 ) -> List<List<Rect>> {
-  var taken = Set<Cell>(), middles = Map<Cell, Int>()
-  for joint in joints {
-    taken.extend(cells_under(Rect { center: joint, size: vec2(12.0, 12.0) }, cell_size))
-  }
-
-  for support in plan.supports {
-    center = joints[support] + vec2(0.0, support_size.y / 2)
-    taken.extend(cells_under(Rect { center, size: support_size }, cell_size))
-  }
-
-  // No label may cover a bow tie, or the middle of a line that even the smallest would hide.
-  for at, line in lines {
-    if bow_ties[at] is some(bow_tie) {
-      taken.extend(cells_under(bow_tie.space(), cell_size))
-    } else if not line.shows_past(label_size("")) {
-      taken.extend(
-        cells_under(
-          Rect { center: line.middle, size: vec2(least_showing, least_showing) },
-          cell_size,
-        )
-      )
-    }
-  }
-
-  for member in plan.members {
-    middles.increment(cell_of(joints[member.from].mix(joints[member.to], 0.5), cell_size))
-  }
-
+  var taken = reserved_space(plan, joints, lines, bow_ties)
+  crossed = crossed_members(plan, joints)
   var untried = lines.map(
     line => line.members.map(at => label_size(plan.members[at].name)).sorted_by(size => size.x)
   )
   var places = List.filled(lines.size, List<Rect>())
   for at, member in plan.members {
     (from, to) = (joints[member.from], joints[member.to])
-
-    // Where two braces cross, a label could belong to either.
-    is_crossed = middles[cell_of(from.mix(to, 0.5), cell_size)] > 1
-    spots: List<F64> = if is_crossed { [0.68, 0.32, 0.5] } else { [0.5, 0.28, 0.72] }
+    spots = if crossed[at] { spots_if_crossed } else { usual_spots }
     while untried[line_of[at]].pop() is some(size) {
       if not lines[line_of[at]].shows_past(size) { continue }
 
       choices = spots.map(along => Rect { center: from.mix(to, along), size })
-      place = choices.first_where(
-        choice => not cells_under(choice, cell_size).any(cell => taken.has(cell))
-      ) else continue
-      taken.extend(cells_under(place, cell_size))
+      place = choices.first_where(choice => not taken.overlaps(snapped(choice))) else continue
+      taken.add(snapped(place))
       places[line_of[at]].push(place)
       break
     }
@@ -242,4 +218,38 @@ fn place_labels(
   places
 }
 
-const cell_size: F64 = 8
+fn snapped(rect: Rect) -> Rect { Block.under(rect, snap).rect(snap) }
+
+// No label may cover a joint, a support, a bow tie, or the middle of a line that even the smallest
+// label would hide.
+fn reserved_space(plan: Plan, joints: [Vector], lines: [Line], bow_ties: [BowTie?]) -> TakenSpace {
+  var reserved = joints.map(joint => Rect { center: joint, size: vec2(12.0, 12.0) })
+  for support in plan.supports {
+    center = joints[support] + vec2(0.0, support_size.y / 2)
+    reserved.push(Rect { center, size: support_size })
+  }
+
+  for at, line in lines {
+    if bow_ties[at] is some(bow_tie) {
+      reserved.push(bow_tie.space())
+    } else if not line.shows_past(label_size("")) {
+      reserved.push(Rect { center: line.middle, size: vec2(least_showing, least_showing) })
+    }
+  }
+
+  // Thousands of these may crowd one spot, so each block is added only once.
+  var taken = TakenSpace()
+  for block in Set.of(reserved.map(rect => Block.under(rect, snap))) { taken.add(block.rect(snap)) }
+  taken
+}
+
+// For each member, whether another has its middle at the same spot, as when two braces cross.
+fn crossed_members(plan: Plan, joints: [Vector]) -> List<Bool> {
+  middles = plan.members.map(member => {
+    Cell.at(joints[member.from].mix(joints[member.to], 0.5), snap)
+  })
+
+  var counts = Map<Cell, Int>()
+  for middle in middles { counts.increment(middle) }
+  middles.map(middle => counts[middle] > 1)
+}
