@@ -17,7 +17,7 @@ const corners = [vec2(1.0, -1.0), vec2(-1.0, -1.0), vec2(1.0, 1.0), vec2(-1.0, 1
 const sides = [vec2(0.0, -1.0), vec2(1.0, 0.0), vec2(-1.0, 0.0), vec2(0.0, 1.0)]
 
 // How far from its joint a name is tried, if none of the joint's corners will do.
-const gaps: [F64; 7] = [14, 20, 26, 32, 38, 44, 50]
+const ring_gaps: [F64; 7] = [14, 20, 26, 32, 38, 44, 50]
 
 // Returns the middle of each joint's name, or none if there's no room for it. Names keep within
 // `page`, and out of the `occupied` spaces.
@@ -28,7 +28,7 @@ pub fn place(plan: Plan, joints: [Vector], occupied: [Rect], page: Vector) -> Li
   for at, directions in directions_at(plan, joints) {
     name = plan.joints[at].name
     size = vec2(text_width.by_letter(name, 11), name_height)
-    center = offsets(name, size, directions)
+    center = (corner_offsets(name, directions) + ring_offsets(size, directions))
       .map(offset => joints[at] + offset)
       .first_where(center => {
         rect = Rect { center, size }
@@ -55,21 +55,26 @@ fn directions_at(plan: Plan, joints: [Vector]) -> List<List<Vector>> {
   directions
 }
 
-// Where a name could go from its joint, best first: the nearer places, and of those, the farthest
-// from its members.
-fn offsets(name: Str, size: Vector, directions: [Vector]) -> List<Vector> {
-  var found = corners
-    .sorted_by(corner => crowding(corner, directions))
-    .map(corner => corner * vec2(text_width.ordinary(name, 11) / 2 + 9, 15.0))
+// A name is first tried in its joint's corners, which are nearer than any ring. These are measured
+// by the ordinary guess, as the page's margin is, so names of one length sit alike at every joint.
+fn corner_offsets(name: Str, directions: [Vector]) -> List<Vector> {
+  reach = vec2(text_width.ordinary(name, 11) / 2 + 9, 15.0)
+  corners.sorted_by(corner => crowding(corner, directions)).map(corner => corner * reach)
+}
+
+// It's then tried in rings that grow wider, each of which leaves the same gap on every side between
+// the joint and the name's own edge.
+fn ring_offsets(size: Vector, directions: [Vector]) -> List<Vector> {
   ways = (corners[..] + sides[..]).sorted_by(way => crowding(way.normalize_or_zero(), directions))
-  for gap in gaps {
+  var found = List<Vector>()
+  for gap in ring_gaps {
     for way in ways { found.push(way * size / 2 + way.normalize_or_zero() * gap) }
   }
 
   found
 }
 
-// How closely the nearest of these members points a certain way.
+// How closely the nearest of these members points a certain way. The clearest is tried first.
 fn crowding(way: Vector, directions: [Vector]) -> F64 {
   var most = 0.0
   for direction in directions { most = max(most, direction.dot(way)) }

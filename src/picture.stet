@@ -2,7 +2,8 @@
 import markup
 import vectors { vec2 }
 import ./geometry { Vector }
-import ./layout { BowTie, Layout }
+import ./layout { Layout }
+import ./lines { BowTie }
 import ./plan { Plan }
 import ./ramp { css_color }
 import ./report { percent, step_title }
