@@ -1,5 +1,6 @@
 // Draws one step as an SVG picture.
 import markup
+import ./geometry { Vector }
 import ./key { Key, key_width }
 import ./layout { Layout }
 import ./plan { Plan }
@@ -14,10 +15,9 @@ const margin: F64 = 24
 const most_names_in_heading = 3
 
 pub fn svg(stage: Stage, layout: Layout) -> Text {
-  ratios = List.filled_by(stage.loads.size, at => stage.utilization(at).ratio)
-  ranks = Ranks.of(stage, ratios)
-  width = page_width(stage, layout)
+  scene = Scene(stage, layout)
   key = Key(stage.plan, layout)
+  width = page_width(stage.plan, layout)
   height = header_height + layout.size.y + key.height()
   step = heading(stage.plan, stage.step)
   page: Html = """
@@ -27,10 +27,10 @@ pub fn svg(stage: Stage, layout: Layout) -> Text {
     <g transform="translate({px(margin)} 0)">
     <text y="28" font-size="13" fill="{soft_ink}">{stage.plan.title}</text>
     <text y="54" font-size="20" font-weight="bold">{step}</text>
-    <text y="76" font-size="13">{peak(stage, ratios, ranks)}</text>
+    <text y="76" font-size="13">{scene.peak()}</text>
     </g>
     <g transform="translate({px((width - layout.size.x) / 2)} {px(header_height)})">
-    {props(stage, layout, ratios, ranks)}{members(stage, layout, ratios, ranks)}{supports(stage.plan, layout)}{joints(stage, layout)}{labels(stage, layout, ratios, ranks)}{bow_ties(stage, layout, ratios, ranks)}</g>
+    {scene.rungs()}{scene.members()}{scene.supports()}{scene.joints()}{scene.labels()}{scene.bow_ties()}</g>
     <g transform="translate({px((width - key_width) / 2)} {px(height - key.height())})">
     {key.svg()}</g>
     </svg>
@@ -41,22 +41,20 @@ pub fn svg(stage: Stage, layout: Layout) -> Text {
 }
 
 fn heading(plan: Plan, step: Size) -> Text {
-  count = if step == 0 { 0 } else { plan.order[step - 1].removed().size }
-  if count <= most_names_in_heading { return "Step {step_title(plan, step)}" }
-  "Step {step} of {plan.order.size}: remove {count} members"
+  "Step {step_title(plan, step, most_names: most_names_in_heading)}"
 }
 
 // Every step of a plan gets the same width, with room for its longest heading.
-fn page_width(stage: Stage, layout: Layout) -> F64 {
-  var widest = max(key_width, text_width.ordinary(stage.plan.title, 13))
-  for member in stage.plan.members {
+fn page_width(plan: Plan, layout: Layout) -> F64 {
+  var widest = max(key_width, text_width.ordinary(plan.title, 13))
+  for member in plan.members {
     verb = if member.is_prop { "install" } else { "remove" }
     widest = max(widest, text_width.ordinary("Step 1000 of 1000: {verb} {member.name}", 20))
   }
 
-  for done, action in stage.plan.order {
+  for done, action in plan.order {
     if action.removed().size > 1 {
-      widest = max(widest, text_width.bold(heading(stage.plan, done + 1), 20))
+      widest = max(widest, text_width.bold(heading(plan, done + 1), 20))
     }
   }
 
@@ -66,7 +64,7 @@ fn page_width(stage: Stage, layout: Layout) -> F64 {
 // The members that are drawn. Where they share a line, the earlier one here has the first right to
 // a label or to rungs. Standing members go from the most used to the least, and ties are in the
 // table's order.
-data Ranks { standing: List<Size>, removed_now: List<Size>, removed_earlier: List<Size> }
+data Ranks { standing: List<Size>, removed_now: Set<Size>, removed_earlier: List<Size> }
 
 fn Ranks.of(stage: Stage, ratios: [F64]) -> Ranks {
   done = stage.plan.order[..stage.step]
@@ -75,55 +73,73 @@ fn Ranks.of(stage: Stage, ratios: [F64]) -> Ranks {
       .filled_by(ratios.size, at => Size(at))
       .filter(at => stage.is_standing[at])
       .sorted_by(at => -ratios[at]),
-    removed_now: done.last_items(1).flat_map(action => action.removed()).sorted(),
+    removed_now: Set.of(done.last_items(1).flat_map(action => action.removed()).sorted()),
     removed_earlier: done[..max(done.size - 1, 0)].flat_map(action => action.removed()).sorted(),
   }
 }
 
-fn peak(stage: Stage, ratios: [F64], ranks: Ranks) -> Text {
-  at = ranks.standing.last_where(other => ratios[other] == ratios[ranks.standing[0]])
+// The members that stood before this step or stand after it, which get labels and bow ties.
+fn Ranks.current(self) -> List<Size> { @standing + @removed_now.keys() }
+
+// All that the frame is drawn from. `ratios` has each member's utilization.
+type Scene { stage: read Stage, layout: read Layout, ratios: List<F64>, ranks: Ranks }
+
+fn Scene.new(stage: Stage, layout: Layout) -> Scene {
+  ratios = List.filled_by(stage.loads.size, at => stage.utilization(at).ratio)
+  Scene { stage, layout, ranks: Ranks.of(stage, ratios), ratios }
+}
+
+// A member's color and wording, which its line, rungs, label and bow tie all share.
+data Look { name: Str, color: Text, state: Text }
+
+fn Look.tooltip(self) -> Text { "{@name}: {@state}" }
+
+fn Scene.look(self, at: Size) -> Look {
+  name = @stage.plan.members[at].name[..]
+  if @stage.is_standing[at] {
+    return Look { name, color: css_color(@ratios[at]), state: percent(@ratios[at]) }
+  }
+
+  color = if @ranks.removed_now.has(at) { removed_now_color } else { removed_earlier_color }
+  Look { name, color, state: "removed" }
+}
+
+fn Scene.ends(self, at: Size) -> (Vector, Vector) {
+  member = @stage.plan.members[at]
+  (@layout.joints[member.from], @layout.joints[member.to])
+}
+
+// Of members that tie for the highest, this names the last in the table, though every other tie
+// goes to the first. Either would be true, but to change it would change the pictures of old plans.
+fn Scene.peak(self) -> Text {
+  at = @ranks.standing.last_where(other => @ratios[other] == @ratios[@ranks.standing[0]])
     else return "No member is left."
-  member = stage.plan.members[at]
-  if ratios[at] == 0 { return "No member carries a load." }
+  if @ratios[at] == 0 { return "No member carries a load." }
 
-  force = stage.utilization(at).force
-  "Highest: {member.name}, at {percent(ratios[at])} of its {force.name} capacity"
-}
-
-fn is_just_removed(stage: Stage, at: Size) -> Bool {
-  stage.step > 0 and stage.plan.order[stage.step - 1].removed().has(at)
-}
-
-fn color_of(stage: Stage, ratios: [F64], at: Size) -> Text {
-  if stage.is_standing[at] { return css_color(ratios[at]) }
-  if is_just_removed(stage, at) { removed_now_color } else { removed_earlier_color }
+  look = @look(at)
+  "Highest: {look.name}, at {look.state} of its {@stage.utilization(at).force.name} capacity"
 }
 
 // A prop has a line as a member does, and rungs across it. They're wider than any line, so they
 // still show if a member runs between the same two joints. A line has only its foremost prop's.
-fn props(stage: Stage, layout: Layout, ratios: [F64], ranks: Ranks) -> List<Html> {
+fn Scene.rungs(self) -> List<Html> {
   var foremost = Map<Size, Size>()
-  for at in ranks.standing + ranks.removed_now + ranks.removed_earlier {
-    if stage.plan.members[at].is_prop { _ = foremost.get_or_insert(layout.line_of[at], at) }
+  for at in @ranks.current() + @ranks.removed_earlier {
+    if @stage.plan.members[at].is_prop { _ = foremost.get_or_insert(@layout.line_of[at], at) }
   }
 
   foremost.values().sorted().map(at => {
-    member = stage.plan.members[at]
-    (from, to) = (layout.joints[member.from], layout.joints[member.to])
-    shapes.rungs(from, to, color_of(stage, ratios, at), "{member.name}: prop")
+    (from, to) = @ends(at)
+    look = @look(at)
+    shapes.rungs(from, to, look.color, "{look.name}: prop")
   })
 }
 
 // The most used members are drawn last, so that others can't hide them.
-fn members(stage: Stage, layout: Layout, ratios: [F64], ranks: Ranks) -> Html {
-  removed = stage.plan.order[..stage.step].flat_map(action => {
-    action.removed().map(at => line(stage, layout, at, color_of(stage, ratios, at), "removed"))
-  })
-
-  standing = ranks.standing.reversed().map(at => {
-    line(stage, layout, at, css_color(ratios[at]), percent(ratios[at]))
-  })
-
+fn Scene.members(self) -> Html {
+  done = @stage.plan.order[..@stage.step]
+  removed = done.flat_map(action => action.removed()).map(at => @line(at))
+  standing = @ranks.standing.reversed().map(at => @line(at))
   """
     <g stroke-width="2" stroke-dasharray="7 6">
     {removed}</g>
@@ -133,52 +149,45 @@ fn members(stage: Stage, layout: Layout, ratios: [F64], ranks: Ranks) -> Html {
     """
 }
 
-fn line(stage: Stage, layout: Layout, at: Int, color: Str, state: Str) -> Html {
-  member = stage.plan.members[at]
-  (from, to) = (layout.joints[member.from], layout.joints[member.to])
-  shapes.line(from, to, color, "{member.name}: {state}")
+fn Scene.line(self, at: Size) -> Html {
+  (from, to) = @ends(at)
+  look = @look(at)
+  shapes.line(from, to, look.color, look.tooltip())
 }
 
-fn supports(plan: Plan, layout: Layout) -> List<Html> {
-  plan.supports.map(at => shapes.support(layout.joints[at], "{plan.joints[at].name}: support"))
+fn Scene.supports(self) -> List<Html> {
+  plan = @stage.plan
+  plan.supports.map(at => shapes.support(@layout.joints[at], "{plan.joints[at].name}: support"))
 }
 
 // A joint fades once no standing member reaches it.
-fn joints(stage: Stage, layout: Layout) -> List<Html> {
-  is_used = reached_joints(stage.plan, stage.is_standing)
+fn Scene.joints(self) -> List<Html> {
+  is_reached = reached_joints(@stage.plan, @stage.is_standing)
   var drawn = List<Html>()
-  for at, point in layout.joints {
-    color = if is_used[at] { ink } else { faint_ink }
-    drawn.push(shapes.joint(point, color, stage.plan.joints[at].name, layout.joint_names[at]))
+  for at, joint in @stage.plan.joints {
+    color = if is_reached[at] { ink } else { faint_ink }
+    drawn.push(shapes.joint(@layout.joints[at], color, joint.name, @layout.joint_names[at]))
   }
 
   drawn
 }
 
-fn labels(stage: Stage, layout: Layout, ratios: [F64], ranks: Ranks) -> List<Html> {
-  places = layout.labels(stage.plan, ranks.standing + ranks.removed_now)
+fn Scene.labels(self) -> List<Html> {
   var drawn = List<Html>()
-  for at, member in stage.plan.members {
-    place = places[at] else continue
-    if stage.is_standing[at] {
-      drawn.push(shapes.label(place, member.name, percent(ratios[at]), css_color(ratios[at])))
-    } else {
-      drawn.push(shapes.label(place, member.name, "removed", removed_now_color))
-    }
+  for at, label in @layout.labels(@stage.plan, @ranks.current()) {
+    place = label else continue
+    look = @look(at)
+    drawn.push(shapes.label(place, look.name, look.state, look.color))
   }
 
   drawn
 }
 
 // These go above all else, so that no joint can hide a short member, and the most used goes last.
-fn bow_ties(stage: Stage, layout: Layout, ratios: [F64], ranks: Ranks) -> List<Html> {
-  (ranks.standing + ranks.removed_now).reversed().filter_map(at => {
-    tie = try layout.bow_ties[layout.line_of[at]]
-    name = stage.plan.members[at].name
-    if stage.is_standing[at] {
-      shapes.bow_tie(tie.corners(false), css_color(ratios[at]), "{name}: {percent(ratios[at])}")
-    } else {
-      shapes.bow_tie(tie.corners(true), removed_now_color, "{name}: removed")
-    }
+fn Scene.bow_ties(self) -> List<Html> {
+  @ranks.current().reversed().filter_map(at => {
+    bow_tie = try @layout.bow_ties[@layout.line_of[at]]
+    look = @look(at)
+    shapes.bow_tie(bow_tie.corners(@ranks.removed_now.has(at)), look.color, look.tooltip())
   })
 }

@@ -27,10 +27,15 @@ pub fn heading(plan: Plan) -> Text {
     """
 }
 
-// As in "2 of 5: remove B1".
-pub fn step_title(plan: Plan, step: Size) -> Text {
-  action = if step == 0 { "intact frame" } else { "{verb(plan, step)} {subject(plan, step)}" }
-  "{step} of {plan.order.size}: {action}"
+// As in "2 of 5: remove B1". A list with more than `most_names` is only counted.
+pub fn step_title(plan: Plan, step: Size, most_names: Size? = none) -> Text {
+  number = "{step} of {plan.order.size}"
+  if step == 0 { return "{number}: intact frame" }
+
+  count = plan.order[step - 1].removed().size
+  is_counted = most_names is some(most) and count > most
+  what = if is_counted { "{count} members" } else { subject(plan, step) }
+  "{number}: {verb(plan, step)} {what}"
 }
 
 fn verb(plan: Plan, step: Size) -> Str {
