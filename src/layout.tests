@@ -1,4 +1,4 @@
-import ./plan { LooseJoint, Signed, parse }
+import ./plan { Signed, parse }
 import ./samples { JointRow, MemberRow, frame_json, two_bays_json, with_supports }
 
 // Lays out members that each go from one point to another, and are joined where their ends meet.
@@ -77,7 +77,7 @@ test "any frame fits, and no labels overlap" (ends: List<[Signed; 4]>) {
   var frame = List<(Vector, Vector)>()
   for bar in bars {
     // It also refuses a loose joint, so the frame grows by the members that don't make one.
-    layout = layout_of(frame + [bar]) catch LooseJoint(_) { continue }
+    layout = layout_of(frame + [bar]) catch :loose_joint(_, _) { continue }
     expect_tidy(layout)
     frame.push(bar)
   }

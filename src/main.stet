@@ -5,7 +5,8 @@ import cli
 import io
 import system
 import ./gallery { Gallery }
-import ./plan { LooseJoint, Plan, PlanError }
+import ./plan { Plan }
+import ./refusal { Refusal }
 import ./report
 import ./stage { Halt, Handover, Stage }
 
@@ -95,7 +96,7 @@ fn stop(exit: Exit, message: Str) -> u8 {
   io.report(exit.code, "stress-frames: {system.unquoted_line(message)}")
 }
 
-const plan_in_the_way = "the plan would be replaced by a picture"
+type Reading = accepted(Plan) | refused(Refusal)
 
 fn main() -> u8 {
   // The plan that is followed is the one that was read, and only one that's finished exits with 0.
@@ -109,23 +110,24 @@ fn main() -> u8 {
 
   options = cli.read<Options>("stress-frames") catch e { return cli.report(e) }
   source = io.read(options.plan.path()) catch e { return stop(:bad_input, "{e}") }
+  reading = Reading.accepted(plan.parse(source)) catch refusal { :refused(refusal) }
+  if reading is :refused(:invalid(message)) { return stop(:bad_input, message) }
+
   folder = options.folder.path()
-  planned = plan.parse(source) catch e {
-    return match e {
-      PlanError(error) => stop(:bad_input, error.message)
-      LooseJoint(loose) => {
-        // Every other refusal comes first. A folder that can't be read doesn't hide a bad plan.
-        is_in_the_way = gallery.would_remove(folder, options.plan.path()) catch _ { false }
-        stop(:bad_input, if is_in_the_way { plan_in_the_way } else { loose.message() })
-      }
-    }
-  }
-
   is_in_the_way = gallery.would_remove(folder, options.plan.path()) catch e {
-    return stop(:lost_output, "{e}")
+    if reading is :accepted(_) { return stop(:lost_output, "{e}") }
+    false  // A folder that can't be read doesn't hide a bad plan.
   }
 
-  if is_in_the_way { return stop(:bad_input, plan_in_the_way) }
+  if is_in_the_way {
+    return stop(:bad_input, "the plan would be replaced by a picture")
+  }
+
+  // Only a loose joint is left to report, since every other refusal comes before it.
+  planned = match take reading {
+    :accepted(parsed) => parsed
+    :refused(refusal) => return stop(:bad_input, refusal.message())
+  }
 
   outcome = demolish(planned, folder) catch e {
     return stop(:lost_output, "the output is incomplete: {e}")

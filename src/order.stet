@@ -1,6 +1,7 @@
 // Reads a plan's order, in which members are removed, and props are installed and removed.
 import json { Json }
 import ./names { Directory, Name, has_no_repeats }
+import ./refusal { Refusal }
 
 // An entry as the engineer writes it, which is "west", ["west", "east"] or {"install": "P1"}.
 pub type Entry = remove(Name) | remove_together(Names) | install(Installation)
@@ -27,8 +28,6 @@ fn Entry.removed(self) -> List<Text> {
 
 // What a step does, and to which of the plan's members.
 pub type Action = remove(List<Size>) | install(Size)
-
-pub data OrderError { message: Text }
 
 // The members that a step takes out, in the order that it lists them.
 pub fn Action.removed(self) -> [Size] {
@@ -106,6 +105,7 @@ pub spec fn is_in_sequence(actions: [Action], first_prop: Int) -> Bool {
 pub fn resolve(entries: [Entry], members: Directory, first_prop: Size) -> List<Action> {
   require first_prop <= members.names.size
   claim succeeds == is_acceptable(entries, members.names, first_prop)
+  claim succeeds or fails :invalid(_)
   claim if succeeds {
     result.size == entries.size
       and (every step, action in result { action.is_as_written(entries[step], members.names) })
@@ -129,9 +129,9 @@ pub fn resolve(entries: [Entry], members: Directory, first_prop: Size) -> List<A
         actions.push(:remove(find_removable(entry.removed(), members, first_prop, installed)))
       }
       :install(Installation { install: name }) => {
-        at = members.find(name) catch _ { fail refusal("there is no prop named \"{name}\"") }
+        at = members.find(name) catch _ { fail bad_order("there is no prop named \"{name}\"") }
         if at < first_prop {
-          fail refusal("member \"{name}\" is installed, but is not a prop")
+          fail bad_order("member \"{name}\" is installed, but is not a prop")
         }
 
         installed.add(at)
@@ -160,9 +160,9 @@ fn find_removable(
 
   var listed = List<Size>()
   for name in written {
-    at = members.find(name) catch _ { fail refusal("there is no member named \"{name}\"") }
+    at = members.find(name) catch _ { fail bad_order("there is no member named \"{name}\"") }
     if at >= first_prop and not installed.has(at) {
-      fail refusal("prop \"{name}\" is removed before it is installed")
+      fail bad_order("prop \"{name}\" is removed before it is installed")
     }
 
     listed.push(at)
@@ -173,6 +173,7 @@ fn find_removable(
 
 fn refuse_repeats(entries: [Entry], props: [Text]) {
   claim succeeds == does_nothing_twice(entries)
+  claim succeeds or fails :invalid(_)
 
   var removed = Set<Text>(), installed = Set<Text>()
   for step, entry in entries {
@@ -182,7 +183,7 @@ fn refuse_repeats(entries: [Entry], props: [Text]) {
 
     add_removed(edit removed, entry.removed(), props)
     if entry is :install(Installation { install: name }) {
-      if installed.has(name) { fail refusal("\"{name}\" is installed more than once") }
+      if installed.has(name) { fail bad_order("\"{name}\" is installed more than once") }
       installed.add(name)
     }
   }
@@ -191,6 +192,7 @@ fn refuse_repeats(entries: [Entry], props: [Text]) {
 fn add_removed(edit removed: Set<Text>, written: [Text], props: [Text]) {
   claim succeeds
     == (has_no_repeats(written) and every name in written { not (old removed).has(name) })
+  claim succeeds or fails :invalid(_)
   claim if succeeds {
     every name: Text {
       removed.has(name) == ((old removed).has(name) or written.has(name))
@@ -202,7 +204,7 @@ fn add_removed(edit removed: Set<Text>, written: [Text], props: [Text]) {
       removed.has(known) == ((old removed).has(known) or written[..done].has(known))
     }
 
-    if removed.has(name) { fail refusal(repeat_fault(name, props)) }
+    if removed.has(name) { fail bad_order(repeat_fault(name, props)) }
     removed.add(name)
   }
 }
@@ -212,4 +214,4 @@ fn repeat_fault(name: Text, props: [Text]) -> Text {
   "member \"{name}\" is named more than once"
 }
 
-fn refusal(fault: Str) -> OrderError { OrderError { message: "order: {fault}" } }
+fn bad_order(fault: Str) -> Refusal { :invalid("order: {fault}") }

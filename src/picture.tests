@@ -1,5 +1,5 @@
 import ./drawn { attribute, between, expect_color }
-import ./plan { LooseJoint, parse }
+import ./plan { parse }
 import ./samples {
   JointRow, MemberRow, bar_json, corbel_json, frame_json, in_one_step, loaded_portal_json,
   propped_annex, two_bays_json, with_props, with_supports,
@@ -328,7 +328,7 @@ fn stubs_of(crowd: Crowd) -> List<Stub> {
   var stubs = List<Stub>()
   for at, (tenths, angle, used) in crowd {
     stub = Stub { name: "stub{at}", length: F64(tenths) / 10, angle: F64(angle), used }
-    _ = parse(stubs_json(stubs + [stub], [])) catch LooseJoint(_) { continue }
+    _ = parse(stubs_json(stubs + [stub], [])) catch :loose_joint(_, _) { continue }
     stubs.push(stub)
   }
 

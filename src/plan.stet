@@ -6,6 +6,7 @@ import ./load { Load, no_load }
 import ./names { Directory, Name, NameError, has_no_repeats }
 import ./order { Action, takes_out }
 import ./point_tree { PointTree }
+import ./refusal { Refusal }
 
 // These ranges suit any system of units, and keep every sum, product and ratio finite.
 pub type Signed = F64 where -1e30 <= it <= 1e30, "must be from -1e30 to 1e30"
@@ -113,16 +114,6 @@ pub type Plan {
 // A plan with no supports says nothing about the ground, so no rule about the ground applies to it.
 pub fn Plan.has_supports(self) -> Bool { not @supports.is_empty() }
 
-pub data PlanError { message: Text }
-
-// A used joint that lies on a member without being one of its ends, so it only looks joined to it.
-pub data LooseJoint { member: Text, joint: Text }
-
-pub fn LooseJoint.message(self) -> Text {
-  fault = "member \"{@member}\": joint \"{@joint}\" lies on it but is not one of its ends"
-  "{fault}; join them at one named joint, or move them apart"
-}
-
 // The rules on names, ends and joints count every prop as a member.
 spec fn PlanFile.entries(self) -> [MemberEntry] { @members + @props }
 
@@ -187,13 +178,18 @@ spec fn has_none_loose(entry: MemberEntry, joints: [Joint]) -> Bool {
   every joint in joints { not is_loose(joint, entry, joints) }
 }
 
-// Whether `loose` names the first member that has a loose joint, and the first such joint.
-spec fn is_first_loose(loose: LooseJoint, entries: [MemberEntry], joints: [Joint]) -> Bool {
+// Whether these name the first member that has a loose joint, and the first such joint.
+spec fn is_first_loose(
+  member_name: Text,
+  joint_name: Text,
+  entries: [MemberEntry],
+  joints: [Joint],
+) -> Bool {
   any at, entry in entries {
-    entry.name == loose.member
+    entry.name == member_name
       and (every earlier in 0..at { has_none_loose(entries[earlier], joints) })
       and any place, joint in joints {
-        joint.name == loose.joint
+        joint.name == joint_name
           and is_loose(joint, entry, joints)
           and every earlier in 0..place { not is_loose(joints[earlier], entry, joints) }
       }
@@ -250,23 +246,27 @@ pub fn parse(source: [u8]) -> Plan {
   // then the one it gives. Any other fault is reported before a loose joint.
   claim if json.decode_strict<PlanFile>(source) returns file {
     if not file.is_consistent() {
-      fails PlanError
+      fails :invalid(_)
     } else if every entry in file.entries() { has_none_loose(entry, file.used()) } {
       succeeds and file.describes(result)
     } else {
-      fails LooseJoint(loose) and is_first_loose(loose, file.entries(), file.used())
+      fails :loose_joint(member, joint)
+        and is_first_loose(member, joint, file.entries(), file.used())
     }
   } else {
-    fails PlanError
+    fails :invalid(_)
   }
 
-  file = json.decode_strict<PlanFile>(source) catch e { fail PlanError { message: "{e}" } }
+  file = json.decode_strict<PlanFile>(source) catch e { fail Refusal.invalid("{e}") }
   resolve(file)
 }
 
 fn resolve(file: PlanFile) -> Plan {
-  claim (fails PlanError) == not file.is_consistent()
-  claim if fails LooseJoint(loose) { is_first_loose(loose, file.entries(), file.used()) }
+  claim (fails :invalid(_)) == not file.is_consistent()
+  claim if fails :loose_joint(member, joint) {
+    is_first_loose(member, joint, file.entries(), file.used())
+  }
+
   claim if succeeds {
     every entry in file.entries() { has_none_loose(entry, file.used()) }
   }
@@ -301,10 +301,7 @@ fn resolve(file: PlanFile) -> Plan {
     members.push(resolve_member(entry, is_prop, loads[at], joints, joint_names))
   }
 
-  actions = order.resolve(file.order, member_names, file.members.size) catch e {
-    fail PlanError { message: e.message }
-  }
-
+  actions = order.resolve(file.order, member_names, file.members.size)
   supports = joint_names.find_each_once(file.support_names()) catch e {
     fail support_error(file.joints, e)
   }
@@ -318,12 +315,12 @@ fn check_props(file: PlanFile) {
   claim succeeds == file.allows_props()
 
   if file.supports is none and file.props.first() is some(prop) {
-    fail PlanError { message: "props: prop \"{prop.name}\" is in a plan with no supports" }
+    fail Refusal.invalid("props: prop \"{prop.name}\" is in a plan with no supports")
   }
 
   props = Set.of(file.props.map(prop => Text(prop.name)))
   if file.loads.first_where(entry => props.has(entry.member)) is some(entry) {
-    fail PlanError { message: "loads: \"{entry.member}\" is a prop, which starts with no load" }
+    fail Refusal.invalid("loads: \"{entry.member}\" is a prop, which starts with no load")
   }
 }
 
@@ -334,7 +331,7 @@ fn refuse_flat_props(file: PlanFile) {
   flat =
     file.props.first_where(prop => supports.has(prop.from) and supports.has(prop.to)) else return
   fault = "prop \"{flat.name}\" has a support at both ends, so it holds nothing up"
-  fail PlanError { message: "props: {fault}" }
+  fail Refusal.invalid("props: {fault}")
 }
 
 fn refuse_loose_joints(entries: [MemberEntry], members: [Member], joints: [Joint]) {
@@ -348,7 +345,7 @@ fn refuse_loose_joints(entries: [MemberEntry], members: [Member], joints: [Joint
     every entry in entries { has_none_loose(entry, joints) }
   }
 
-  claim if fails LooseJoint(loose) { is_first_loose(loose, entries, joints) }
+  claim if fails :loose_joint(member, joint) { is_first_loose(member, joint, entries, joints) }
 
   prove every at, member in members {
     is_clear(member, joints) == has_none_loose(entries[at], joints)
@@ -358,7 +355,7 @@ fn refuse_loose_joints(entries: [MemberEntry], members: [Member], joints: [Joint
 
   (at, joint) = first_loose_joint(joints, members) else return
   proof loose_as_written(members[at], entries[at], joints)
-  fail LooseJoint { member: members[at].name, joint: joints[joint].name }
+  fail Refusal.loose_joint(members[at].name, joints[joint].name)
 }
 
 proof fn loose_as_written(member: Member, entry: MemberEntry, joints: [Joint]) {
@@ -491,7 +488,7 @@ fn resolve_member(
   }
 
   if joints[from].x == joints[to].x and joints[from].y == joints[to].y {
-    fail PlanError { message: "{place}: both ends are at the same point" }
+    fail Refusal.invalid("{place}: both ends are at the same point")
   }
 
   Capacity { axial, shear, moment } = entry.capacity
@@ -507,19 +504,19 @@ fn resolve_member(
   }
 }
 
-fn name_error(place: Str, noun: Str, error: NameError) -> PlanError {
+fn name_error(place: Str, noun: Str, error: NameError) -> Refusal {
   message = match error {
     :unknown(name) => "{place}: there is no {noun} named \"{name}\""
     :repeated(name) => "{place}: {noun} \"{name}\" is named more than once"
   }
 
-  PlanError { message }
+  :invalid(message)
 }
 
 // Supports are looked up among the used joints, so one that isn't found may still be in the file.
-fn support_error(file_joints: [Joint], error: NameError) -> PlanError {
+fn support_error(file_joints: [Joint], error: NameError) -> Refusal {
   if error is :unknown(name) and file_joints.any(joint => joint.name == name) {
-    return PlanError { message: "supports: joint \"{name}\" is not used by any member" }
+    return Refusal.invalid("supports: joint \"{name}\" is not used by any member")
   }
 
   name_error("supports", "joint", error)

@@ -6,13 +6,7 @@ import ./samples {
 }
 
 fn refusal(source: [u8]) -> Text {
-  _ = parse(source) catch e {
-    return match e {
-      PlanError(error) => error.message
-      LooseJoint(loose) => loose.message()
-    }
-  }
-
+  _ = parse(source) catch e { return e.message() }
   "accepted"
 }
 
