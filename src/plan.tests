@@ -141,6 +141,28 @@ test "a prop between two supports is refused after any other fault, but before a
   expect refusal(with_prop("P1", "A", "A")) == `member "P1": both ends are at the same point`
 }
 
+test "of all the faults in a plan, the same one is always reported first" {
+  faults = [
+    (`"name": "G"`, `"name": "A"`, "joints: "),
+    (`"name": "P2"`, `"name": "west"`, "members: "),
+    (`"member": "east"`, `"member": "roof"`, "loads: there is no member"),
+    (`"member": "beam"`, `"member": "P1"`, `loads: "P1" is a prop`),
+    (`"from": "B"`, `"from": "Z"`, `member "beam": there is no joint`),
+    (`"order": [`, `"order": ["roof"`, "order: "),
+    (`"supports": [`, `"supports": ["Z", `, "supports: "),
+    (`"from": "F", "to": "C"`, `"from": "A", "to": "D"`, `props: prop "P1" has a support`),
+    (`"x": 4, "y": 0`, `"x": 4, "y": 3`, `member "beam": joint "F" lies on it`),
+  ]
+
+  props = [bar_json("P1", "F", "C", 4, 300), bar_json("P2", "F", "A", 4, 300)]
+  var source = with_props(loaded_portal_json(200, ["A", "D"], ""), props)
+  expect refusal(source) == "accepted"
+  for (before, after, start) in faults.reversed() {
+    source = source.replace(before, after)
+    expect refusal(source).starts_with(start)
+  }
+}
+
 test "an order may install a prop, and later remove it" {
   plan = parse(with_prop("P1", "F", "C", `"west", {"install": "P1"}, "east", "P1"`))
   expect plan.order == [:remove([0]), :install(3), :remove([2]), :remove([3])]
