@@ -7,7 +7,7 @@ import ./plan { Plan }
 import ./ramp { css_color }
 import ./report { percent, step_title }
 import ./shapes { faint_ink, ink, paper, px, removed_earlier_color, removed_now_color, soft_ink }
-import ./stage { Stage, reached_joints }
+import ./stage { Stage }
 import ./text_width
 
 const header_height: F64 = 92
@@ -162,7 +162,7 @@ fn Scene.supports(self) -> List<Html> {
 
 // A joint fades once no standing member reaches it.
 fn Scene.joints(self) -> List<Html> {
-  is_reached = reached_joints(@stage.plan, @stage.is_standing)
+  is_reached = @stage.plan.reached_joints(@stage.is_standing)
   var drawn = List<Html>()
   for at, joint in @stage.plan.joints {
     color = if is_reached[at] { ink } else { faint_ink }

@@ -85,6 +85,27 @@ pub type Plan {
 // A plan with no supports says nothing about the ground, so no rule about the ground applies to it.
 pub fn Plan.has_supports(self) -> Bool { not @supports.is_empty() }
 
+// For each joint, whether a standing member ends there.
+pub fn Plan.reached_joints(self, is_standing: [Bool]) -> List<Bool> {
+  proved require is_standing.size == @members.size
+  claim result.size == @joints.size
+  claim every joint, is_reached in result {
+    is_reached == any at, member in @members {
+      is_standing[at] and (member.from == joint or member.to == joint)
+    }
+  }
+
+  var reached = List.filled(@joints.size, false)
+  for at, member in @members {
+    if is_standing[at] {
+      reached[member.from] = true
+      reached[member.to] = true
+    }
+  }
+
+  reached
+}
+
 pub fn parse(source: [u8]) -> Plan {
   // A file is accepted exactly when its parts fit together and no joint is loose, and the plan is
   // then the one it gives. Any other fault is reported before a loose joint.

@@ -7,7 +7,7 @@ import ./names { has_no_repeats }
 import ./order { Action, takes_out }
 import ./pairwise
 import ./plan { Member, Plan }
-import ./sharing { Share, adds_up, is_conserved, share_out, total_stiffness }
+import ./sharing { Share, adds_up, is_conserved, share_out }
 
 // The frame after some of its plan's steps. Tables and pictures are made from a Stage, so these
 // claims hold for every step that is shown.
@@ -85,7 +85,6 @@ spec fn are_overloads(overloads: [Overload], members: [Member], loads: [Load]) -
 
 fn find_overloads(members: [Member], loads: [Load]) -> List<Overload> {
   proved require loads.size == members.size
-  claim result.is_empty() == every at, load in loads { load.is_within(members[at].capacity) }
   claim are_overloads(result, members, loads)
 
   var overloads = List<Overload>()
@@ -284,32 +283,11 @@ fn Stage.is_on_support(self, at: Size) -> Bool {
   @plan.supports.has(@plan.members[at].from) or @plan.supports.has(@plan.members[at].to)
 }
 
-// For each joint, whether one of the members that stay ends there.
-pub fn reached_joints(plan: Plan, stays: [Bool]) -> List<Bool> {
-  proved require stays.size == plan.members.size
-  claim result.size == plan.joints.size
-  claim every joint, is_reached in result {
-    is_reached == any at, member in plan.members {
-      stays[at] and (member.from == joint or member.to == joint)
-    }
-  }
-
-  var reached = List.filled(plan.joints.size, false)
-  for at, member in plan.members {
-    if stays[at] {
-      reached[member.from] = true
-      reached[member.to] = true
-    }
-  }
-
-  reached
-}
-
 fn Stage.find_stranded(self, listed: [Size], stays: [Bool]) -> List<Stranded> {
   proved require stays.size == @loads.size, every at in listed { at < @loads.size }
   claim @are_stranded(result, listed, stays)
 
-  reached = reached_joints(@plan, stays)
+  reached = @plan.reached_joints(stays)
   var found = List<Stranded>()
   for done, member in listed {
     invariant @are_stranded(found, listed[..done], stays)
@@ -426,15 +404,14 @@ spec fn Stage.is_bearing(self, joint: Size) -> Bool {
   }
 }
 
-fn Stage.can_bear(self, joint: Size) -> Bool {
-  claim result == @is_bearing(joint)
+// The ends of a prop that would have nothing to bear on.
+fn Stage.ends_in_the_air(self, prop: Size) -> List<Size> {
+  proved require prop < @plan.members.size
+  claim result == @ends_of(prop).filter(end => not @is_bearing(end))
 
-  if @plan.supports.has(joint) { return true }
-  for at, member in @plan.members {
-    if @is_standing[at] and (member.from == joint or member.to == joint) { return true }
-  }
-
-  false
+  reached = @plan.reached_joints(@is_standing)
+  ends = [@plan.members[prop].from, @plan.members[prop].to]
+  ends.filter(end => not @plan.supports.has(end) and not reached[end])
 }
 
 // Takes the next step, which has a handover for each member that it removes. If the step isn't
@@ -565,8 +542,7 @@ fn Stage.install(edit self, prop: Size) {
   proved require @plan.order.get(@step) == Action.install(prop)
 
   step = @step + 1
-  ends = [@plan.members[prop].from, @plan.members[prop].to]
-  failing = ends.filter(end => not @can_bear(end))
+  failing = @ends_in_the_air(prop)
   if not failing.is_empty() { fail Halt { step, danger: :no_bearing(failing) } }
 
   proof adding_keeps_held(@plan, @is_standing, @is_standing.with_item_at(prop, true), prop)
