@@ -71,7 +71,7 @@ fn Ranks.of(stage: Stage, ratios: [F64]) -> Ranks {
   Ranks {
     standing: List
       .filled_by(ratios.size, at => Size(at))
-      .filter(at => stage.is_standing[at])
+      .filter(at => stage.statuses[at] is :standing)
       .sorted_by(at => -ratios[at]),
     removed_now: Set.of(done.last_items(1).flat_map(action => action.removed()).sorted()),
     removed_earlier: done[..max(done.size - 1, 0)].flat_map(action => action.removed()).sorted(),
@@ -96,7 +96,7 @@ fn Look.tooltip(self) -> Text { "{@name}: {@state}" }
 
 fn Scene.look(self, at: Size) -> Look {
   name = @stage.plan.members[at].name[..]
-  if @stage.is_standing[at] {
+  if @stage.statuses[at] is :standing {
     return Look { name, color: css_color(@ratios[at]), state: percent(@ratios[at]) }
   }
 
@@ -162,7 +162,7 @@ fn Scene.supports(self) -> List<Html> {
 
 // A joint fades once no standing member reaches it.
 fn Scene.joints(self) -> List<Html> {
-  is_reached = @stage.plan.reached_joints(@stage.is_standing)
+  is_reached = @stage.plan.reached_joints(@stage.standing())
   var drawn = List<Html>()
   for at, joint in @stage.plan.joints {
     color = if is_reached[at] { ink } else { faint_ink }

@@ -84,10 +84,10 @@ fn handover_table(plan: Plan, handover: Handover) -> Text {
 fn utilization_table(stage: Stage) -> Text {
   var rows: List<List<Text>> = [["member", "axial", "shear", "moment", "utilization", "set by"]]
   for at, member in stage.plan.members {
-    if stage.is_waiting[at] { continue }
+    if stage.statuses[at] is :waiting { continue }
 
     used = stage.utilization(at)
-    verdict: List<Text> = if not stage.is_standing[at] {
+    verdict: List<Text> = if stage.statuses[at] is :removed {
       ["removed"]
     } else if used.ratio == 0 {
       [percent(0)]
@@ -111,7 +111,7 @@ pub fn finished(last: Stage) -> Text {
 
   props = List
     .filled_by(plan.members.size, at => Size(at))
-    .filter(at => plan.members[at].is_prop and last.is_standing[at])
+    .filter(at => plan.members[at].is_prop and last.statuses[at] is :standing)
   if not props.is_empty() { text += "Props left standing: {name_list(plan, props)}.\n" }
   text
 }

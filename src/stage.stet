@@ -9,40 +9,43 @@ import ./pairwise
 import ./plan { Member, Plan }
 import ./sharing { Share, adds_up, is_conserved, share_out }
 
+// Only a prop waits, until it's installed.
+pub type Status = waiting | standing | removed
+
+spec fn which_stand(statuses: [Status]) -> [Bool] { statuses.map(status => status is :standing) }
+
 // The frame after some of its plan's steps. Tables and pictures are made from a Stage, so these
 // claims hold for every step that is shown.
 pub type Stage {
   pub readonly plan: Plan,
   // How many steps have been taken. Step 0 is the intact frame.
   pub readonly step: Size,
-  // These three have an item for each of the plan's members.
+  // These two have an item for each of the plan's members.
   pub readonly loads: List<Load>,
-  pub readonly is_standing: List<Bool>,
-  // True of a prop that hasn't been installed, which is neither standing nor removed.
-  pub readonly is_waiting: List<Bool>,
+  pub readonly statuses: List<Status>,
 }
   claim @step <= @plan.order.size
-  claim @loads.size == @plan.members.size and @is_standing.size == @plan.members.size
-  claim @is_waiting.size == @plan.members.size
-  claim every at, waits in @is_waiting {
-    waits == (@plan.members[at].is_prop and not @plan.order[..@step].has(:install(at)))
+  claim @loads.size == @plan.members.size and @statuses.size == @plan.members.size
+  claim every at, status in @statuses {
+    (status is :waiting)
+      == (@plan.members[at].is_prop and not @plan.order[..@step].has(:install(at)))
   }
   // Each step so far has taken out all of its members, and no later step has taken out any.
-  claim every at, stands in @is_standing {
-    stands == not (@is_waiting[at] or takes_out(@plan.order[..@step], at))
+  claim every at, status in @statuses {
+    (status is :removed) == takes_out(@plan.order[..@step], at)
   }
   // No member is above capacity.
   claim every at, load in @loads { load.is_within(@plan.members[at].capacity) }
   // If the plan has supports, every standing member has a path to the ground.
   claim if @plan.supports.size > 0 {
-    every at, stands in @is_standing {
-      if stands { is_held(@plan, @is_standing, at) }
+    every at, status in @statuses {
+      if status is :standing { is_held(@plan, which_stand(@statuses), at) }
     }
   }
   // No force is negative, so no share can cancel a load.
   claim every load in @loads { load.is_in_range() }
   // A removed member carries nothing, and nor does a prop that hasn't been installed.
-  claim every at, stands in @is_standing { stands or identical(@loads[at], no_load) }
+  claim every at, status in @statuses { status is :standing or identical(@loads[at], no_load) }
 
 // What a step did with the load of one member that it removed.
 pub data Handover { removed: Size, carried: Load, shares: List<Share>, to_ground: Load? = none }
@@ -127,13 +130,19 @@ pub fn Stage.intact(take plan: Plan) -> Stage {
   }
 
   loads = plan.members.map(member => member.initial_load)
-  is_standing = plan.members.map(member => not member.is_prop)
-  is_waiting = plan.members.map(member => member.is_prop)
-  refuse_unsafe(plan, 0, loads, is_standing)
-  Stage { plan, step: 0, loads, is_standing, is_waiting }
+  refuse_unsafe(plan, 0, loads, plan.members.map(member => not member.is_prop))
+  statuses = plan.members.map(member => if member.is_prop { Status.waiting } else { :standing })
+  Stage { plan, step: 0, loads, statuses }
 }
 
 pub fn Stage.is_last(self) -> Bool { @step == @plan.order.size }
+
+// For each member, whether it's standing.
+pub fn Stage.standing(self) -> List<Bool> {
+  claim result == which_stand(@statuses)
+
+  @statuses.map(status => status is :standing)
+}
 
 // How close a member is to its capacity. Tables and pictures both take it from here.
 pub fn Stage.utilization(self, at: Size) -> Utilization {
@@ -148,7 +157,8 @@ pub fn Stage.utilization(self, at: Size) -> Utilization {
 
 // Which members would be standing once the listed ones are out.
 spec fn Stage.left_by(self, listed: [Size]) -> [Bool] {
-  range_list(0, @is_standing.size).map(at => @is_standing[at] and not listed.any(out => out == at))
+  range_list(0, @statuses.size)
+    .map(at => @statuses[at] is :standing and not listed.any(out => out == at))
 }
 
 // A removed member's neighbors are those that share a joint with it, and stay standing. So members
@@ -400,7 +410,7 @@ spec fn Stage.ends_of(self, at: Size) -> [Size] {
 // Whether a joint is a support, or an end of a standing member.
 spec fn Stage.is_bearing(self, joint: Size) -> Bool {
   @plan.supports.has(joint) or any at, member in @plan.members {
-    @is_standing[at] and (member.from == joint or member.to == joint)
+    @statuses[at] is :standing and (member.from == joint or member.to == joint)
   }
 }
 
@@ -409,7 +419,7 @@ fn Stage.ends_in_the_air(self, prop: Size) -> List<Size> {
   proved require prop < @plan.members.size
   claim result == @ends_of(prop).filter(end => not @is_bearing(end))
 
-  reached = @plan.reached_joints(@is_standing)
+  reached = @plan.reached_joints(@standing())
   ends = [@plan.members[prop].from, @plan.members[prop].to]
   ends.filter(end => not @plan.supports.has(end) and not reached[end])
 }
@@ -453,7 +463,7 @@ pub fn Stage.advance(edit self) -> List<Handover> {
   // No share is lost on a member that the same step takes out.
   claim if succeeds {
     every made in result {
-      every share in made.shares { @is_standing.get(share.member) == true }
+      every share in made.shares { @statuses.get(share.member) == Status.standing }
     }
   }
 
@@ -511,10 +521,10 @@ fn Stage.remove(edit self, listed: [Size]) -> List<Handover> {
   proved require @step < @plan.order.size and @plan.order[@step] is :remove(next) and next == listed
 
   step = @step + 1
-  var stays = copy @is_standing
+  var stays = @standing()
   for done, removed in listed {
     invariant every at, stands in stays {
-      stands == (@is_standing[at] and not listed[..done].has(at))
+      stands == (@statuses[at] is :standing and not listed[..done].has(at))
     }
 
     stays[removed] = false
@@ -524,15 +534,23 @@ fn Stage.remove(edit self, listed: [Size]) -> List<Handover> {
   stranded = @find_stranded(listed, stays)
   if not stranded.is_empty() { fail Halt { step, danger: :stranded(stranded) } }
 
-  prove every at in listed { @is_standing[at] }
+  prove every at in listed { @statuses[at] is :standing }
   (handovers, loads) = @try_removal(listed, stays)
   refuse_unsafe(@plan, step, loads, stays)
   prove every at, load in loads { stays[at] or identical(load, no_load) } by {
     @only_standing_gain(at, listed, stays)
   }
 
+  for done, removed in listed {
+    invariant every at, status in @statuses {
+      status == if listed[..done].has(at) { :removed } else { (old @statuses)[at] }
+    }
+
+    @statuses[removed] = :removed
+  }
+
+  prove which_stand(@statuses) == stays
   @loads = loads
-  @is_standing = stays
   @step = step
   handovers
 }
@@ -545,8 +563,9 @@ fn Stage.install(edit self, prop: Size) {
   failing = @ends_in_the_air(prop)
   if not failing.is_empty() { fail Halt { step, danger: :no_bearing(failing) } }
 
-  proof adding_keeps_held(@plan, @is_standing, @is_standing.with_item_at(prop, true), prop)
-  @is_waiting[prop] = false
-  @is_standing[prop] = true
+  spec before = which_stand(@statuses)
+  spec after = which_stand(@statuses.with_item_at(prop, :standing))
+  proof adding_keeps_held(@plan, before, after, prop)
+  @statuses[prop] = :standing
   @step = step
 }

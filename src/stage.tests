@@ -36,7 +36,7 @@ test "a removed member takes no share later, and what a member received is hande
   expect handover.carried == load(2, 25, 50)
   expect handover.shares.map(share => share.member) == [1, 2]
   expect stage.loads[3] == no_load and stage.loads[4] == no_load
-  expect stage.is_standing == [true, true, true, false, false]
+  expect stage.statuses == [:standing, :standing, :standing, :removed, :removed]
 }
 
 test "a member may reach its capacity exactly" {
@@ -83,7 +83,7 @@ test "a member with no load needs no neighbor" {
      "loads": [], "order": ["post"]}
     `)
   expect removal(edit stage).shares == []
-  expect stage.is_standing == [false]
+  expect stage.statuses == [:removed]
 }
 
 test "a removal that would leave members in the air halts the step and changes nothing" {
@@ -115,7 +115,7 @@ test "a prop goes in with no load, and then takes a share and holds the frame" {
   var stage = propped(["D", "F"], `{"install": "P1"}, "east", "P1"`)
   before = stage.loads
   expect stage.advance() == []
-  expect stage.loads == before and stage.is_standing[3] and not stage.is_waiting[3]
+  expect stage.loads == before and stage.statuses[3] == :standing
   _ = stage.advance()
   expect stage.loads[3] == load(75, 0, 0)
   expect halt_of(edit stage) == Halt { step: 3, danger: :unsafe([], [0, 1]) }
@@ -138,7 +138,7 @@ test "a member takes a share from each listed member that it meets" {
   handovers = stage.advance()
   expect handovers.map(made => (made.removed, made.carried.axial)) == [(1, 200.0), (0, 100.0)]
   expect stage.loads == [no_load, no_load, load(100, 0, 0), load(258, 20, 40), load(50, 20, 40)]
-  expect stage.is_standing == [false, false, true, true, true] and stage.is_last()
+  expect stage.statuses == [:removed, :removed, :standing, :standing, :standing] and stage.is_last()
 }
 
 test "members that come out together hand nothing to one another" {
@@ -182,7 +182,7 @@ test "if all of a member's neighbors are in the list, the ground takes its load 
   stage = intact(loaded_portal_json(200, ["A", "D", each("B", "C")], order))
   before = stage.loads
   expect stage.advance().map(made => made.to_ground) == before.map(carried => some(carried))
-  expect stage.is_standing == [false, false, false]
+  expect stage.statuses == [:removed, :removed, :removed]
 }
 
 // The frames below have five joints, so that members often meet, and sometimes at both ends.
