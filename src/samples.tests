@@ -133,6 +133,17 @@ pub fn braced_portal_json(beam_capacity: Int, order: Str) -> Text {
   site_json(members, loads, order)
 }
 
+// A portal on its two feet, whose members can all take 100 of each force.
+pub fn footed_portal_json(more_members: [Text], loads: Str, order: Str) -> Text {
+  members: List<Text> = [
+    stout_bar_json("west", "A", "B", 3, 100),
+    stout_bar_json("beam", "B", "C", 2, 100),
+    stout_bar_json("east", "C", "D", 3, 100),
+  ]
+
+  with_supports(site_json(members + more_members, loads, order), ["A", "D"])
+}
+
 // A joint's name, x and y.
 pub type JointRow = (Text, F64, F64)
 
