@@ -1,9 +1,10 @@
+import ./builder { Sample }
 import ./plan { parse }
-import ./samples { JointRow, MemberRow, frame_json, two_bays_json, with_supports }
+import ./samples { two_bays }
 
 // The members of the two bays that aren't held, once some are out.
 fn unheld_names(supports: [Str], removed: [Str]) -> List<Text> {
-  plan = parse(with_supports(two_bays_json([]), supports))
+  plan = parse(two_bays().with_supports(supports).json())
   is_standing = plan.members.map(member => not removed.has(member.name))
   find_unheld(plan, is_standing).map(at => plan.members[at].name)
 }
@@ -20,18 +21,16 @@ test "a removed member holds nothing" {
 }
 
 test "members that only hold one another aren't held" {
-  joints: List<JointRow> = [("A", 0, 0), ("B", 0, 3), ("C", 4, 3), ("D", 2, 5)]
-  members: List<MemberRow> = [
-    ("tie", "B", "C", 0, 1),
-    ("post", "A", "B", 0, 1),
-    ("east", "C", "D", 0, 1),
-    ("west", "D", "B", 0, 1),
-  ]
-
-  plan = parse(with_supports(frame_json(joints, members, []), ["A"]))
+  sample = Sample {}.with_joints([("A", 0, 0), ("B", 0, 3), ("C", 4, 3), ("D", 2, 5)])
+    .with_member("tie", "B", "C")
+    .with_member("post", "A", "B")
+    .with_member("east", "C", "D")
+    .with_member("west", "D", "B")
+    .with_supports(["A"])
+  plan = parse(sample.json())
   expect find_unheld(plan, [true, false, true, true]) == [0, 2, 3]
 }
 
 test "a plan with no supports needs no path to the ground" {
-  expect find_unheld(parse(two_bays_json([])), [false, false, false, true, true]) == []
+  expect find_unheld(parse(two_bays().json()), [false, false, false, true, true]) == []
 }

@@ -1,5 +1,6 @@
+import ./builder { Sample }
 import ./plan { Signed, parse }
-import ./samples { JointRow, MemberRow, frame_json, two_bays_json, with_supports }
+import ./samples { two_bays }
 
 // Lays out members that each go from one point to another, and are joined where their ends meet.
 fn layout_of(bars: [(Vector, Vector)]) -> Layout {
@@ -9,14 +10,14 @@ fn layout_of(bars: [(Vector, Vector)]) -> Layout {
     points.push_unique(to)
   }
 
-  var joints = List<JointRow>(), members = List<MemberRow>()
-  for at, point in points { joints.push(("j{at}", point.x, point.y)) }
+  var sample = Sample {}
+  for at, point in points { sample = sample.with_joint("j{at}", point.x, point.y) }
   for at, (from, to) in bars {
     ends = [from, to].map(end => points.find(end) else panic("it was added"))
-    members.push(("m{at}", "j{ends[0]}", "j{ends[1]}", 0, 1))
+    sample = sample.with_member("m{at}", "j{ends[0]}", "j{ends[1]}")
   }
 
-  Layout(parse(frame_json(joints, members, [])))
+  Layout(parse(sample.json()))
 }
 
 fn expect_tidy(layout: Layout) {
@@ -35,7 +36,7 @@ fn expect_tidy(layout: Layout) {
 }
 
 test "a frame keeps its proportions, and up is up" {
-  layout = Layout(parse(two_bays_json([])))
+  layout = Layout(parse(two_bays().json()))
   expect (layout.joints[2] - layout.joints[0] - vec2(8.0, 0.0) * 200 / 3).length() < 1e-9
   expect (layout.joints[3] - layout.joints[0] - vec2(0.0, -200.0)).length() < 1e-9
   expect layout.label_places.all(places => places.size == 1)
@@ -55,10 +56,11 @@ test "a joint's name keeps clear of a brace" {
 }
 
 test "a label keeps clear of a support's mark" {
-  joints: List<JointRow> = [("A", 0, 0), ("B", 0, 20), ("C", -2, -1.4), ("D", 2, -1.4)]
-  source = frame_json(joints, [("post", "A", "B", 0, 1), ("pipe", "C", "D", 0, 1)], [])
-  expect Layout(parse(source)).label_places[1].size == 1
-  expect Layout(parse(with_supports(source, ["A"]))).label_places[1].is_empty()
+  sample = Sample {}.with_joints([("A", 0, 0), ("B", 0, 20), ("C", -2, -1.4), ("D", 2, -1.4)])
+    .with_member("post", "A", "B")
+    .with_member("pipe", "C", "D")
+  expect Layout(parse(sample.json())).label_places[1].size == 1
+  expect Layout(parse(sample.with_supports(["A"]).json())).label_places[1].is_empty()
 }
 
 test "the smallest and the largest frames fit" {

@@ -1,10 +1,16 @@
+import ./builder { Sample }
 import ./plan { parse }
-import ./samples { two_bays_json, with_supports }
+import ./samples { post, two_bays }
 import ./sharing { Share }
 
+// A post that carries an axial force, and is to be removed.
+fn loaded_post(force: F64, capacity: F64) -> Sample {
+  post(capacity).with_load("post", axial: force).removing(["post"])
+}
+
 // The end of the report, and its summary, for a plan that halts.
-fn halt_messages(source: Str) -> (Text, Text) {
-  plan = parse(source)
+fn halt_messages(sample: Sample) -> (Text, Text) {
+  plan = parse(sample.json())
   {
     var stage = Stage.intact(plan)
     while not stage.is_last() { _ = stage.advance() }
@@ -16,7 +22,7 @@ fn halt_messages(source: Str) -> (Text, Text) {
 }
 
 test "a step shows where the load went, and each member's utilization" {
-  var stage = Stage.intact(parse(two_bays_json(["left"])))
+  var stage = Stage.intact(parse(two_bays().removing(["left"]).json()))
   handovers = stage.advance()
   expect step_text(stage, handovers) == """
 
@@ -40,7 +46,7 @@ test "a step shows where the load went, and each member's utilization" {
 }
 
 test "the ground has a row even for no load" {
-  var stage = Stage.intact(parse(with_supports(post_json(0, 1), ["A"])))
+  var stage = Stage.intact(parse(loaded_post(0, 1).with_supports(["A"]).json()))
   handovers = stage.advance()
   expect step_text(stage, handovers).contains("""
     handed to         share  axial  shear  moment
@@ -51,7 +57,7 @@ test "the ground has a row even for no load" {
 }
 
 test "a halt names the step and every overloaded member" {
-  (text, summary) = halt_messages(two_bays_json(["middle"]))
+  (text, summary) = halt_messages(two_bays().removing(["middle"]))
   expect summary == "halted before step 1: removing middle would overload left"
   expect text == """
 
@@ -61,15 +67,16 @@ test "a halt names the step and every overloaded member" {
 
     """
 
-  expect halt_messages(two_bays_json([]).replace(`"shear": 20`, `"shear": 41`)).1
+  sheared = two_bays().with_load("left", shear: 21).with_load("right", shear: 21)
+  expect halt_messages(sheared).1
     == "halted before step 0: the intact frame's loads would overload left, right"
 }
 
 test "a halt names the members that would be in the air, after any that would be overloaded" {
-  expect halt_messages(with_supports(two_bays_json(["left"]), ["C"])).1
+  expect halt_messages(two_bays().removing(["left"]).with_supports(["C"])).1
     == "halted before step 1: removing left would leave west with no path to the ground"
 
-  (text, summary) = halt_messages(with_supports(two_bays_json(["middle"]), ["B"]))
+  (text, summary) = halt_messages(two_bays().removing(["middle"]).with_supports(["B"]))
   expect summary
     == "halted before step 1: removing middle would overload left"
       + " and leave west, east, left, right with no path to the ground"
@@ -87,36 +94,27 @@ test "a halt names the members that would be in the air, after any that would be
 }
 
 test "the smallest overload still reads as one" {
-  (text, _) = halt_messages(two_bays_json([]).replace("-200", "400.00001"))
+  (text, _) = halt_messages(two_bays().without_load("middle").with_load("middle", axial: 400.00001))
   expect text.contains("middle would be at just over 100% of its axial capacity: 400.00001 > 400\n")
 }
 
 test "a force that is just at its capacity isn't listed with the overloads" {
-  source = two_bays_json([]).replace(`"axial": -200`, `"axial": -400, "shear": 51`)
-  expect halt_messages(source).0
+  sample = two_bays().without_load("middle").with_load("middle", axial: -400, shear: 51)
+  expect halt_messages(sample).0
     .ends_with("frame\n\nmiddle would be at 102.0% of its shear capacity: 51.000 > 50.000\n")
 }
 
 test "a load that has nowhere to go is reported" {
-  (text, summary) = halt_messages(two_bays_json(["left", "west"]))
+  (text, summary) = halt_messages(two_bays().removing(["left", "west"]))
   expect summary
     == "halted before step 2: removing west would leave its load with no neighbor to take it"
   expect text.contains("No standing neighbor can take its axial load of 102.000.\n")
 }
 
-// A post that carries an axial force, and is to be removed.
-fn post_json(force: F64, capacity: F64) -> Text {
-  """
-    \{"joints": [\{"name": "A", "x": 0, "y": 0}, \{"name": "B", "x": 0, "y": 1}],
-     "members": [\{"name": "post", "from": "A", "to": "B", "stiffness": 1,
-                   "capacity": \{"axial": {capacity}, "shear": 1, "moment": 1}}],
-     "loads": [\{"member": "post", "axial": {force}}], "order": ["post"]}
-    """
-}
-
 test "a small load that halts the run doesn't read as no load" {
-  expect halt_messages(post_json(0.0003, 0.0004)).0.contains("can take its axial load of 0.0003.\n")
-  expect halt_messages(post_json(0.002, 0.0004)).0
+  expect halt_messages(loaded_post(0.0003, 0.0004)).0
+    .contains("can take its axial load of 0.0003.\n")
+  expect halt_messages(loaded_post(0.002, 0.0004)).0
     .contains("500.0% of its axial capacity: 0.002 > 0.0004\n")
 }
 
@@ -138,10 +136,10 @@ fn expect_force_after(text: Str, start: Str, force: F64) {
 
 test "a force of any size can be read from the report" (digits: Digits, exponent: Exponent) {
   force = F64.from_decimal(digits, exponent)
-  source = post_json(force, 1e30)
-  stage = Stage.intact(parse(source))
+  sample = loaded_post(force, 1e30)
+  stage = Stage.intact(parse(sample.json()))
   expect_force_after(step_text(stage, []), "\npost", force)
-  expect_force_after(halt_messages(source).0, "load of", force)
+  expect_force_after(halt_messages(sample).0, "load of", force)
 
   share = Share { member: 0, fraction: 1, load: stage.loads[0] }
   handover = Handover { removed: 0, carried: share.load, shares: [share] }
@@ -151,7 +149,7 @@ test "a force of any size can be read from the report" (digits: Digits, exponent
 
   capacity = force / 3
   if capacity >= 1e-30 {  // A plan refuses a smaller one.
-    (text, _) = halt_messages(post_json(force, capacity))
+    (text, _) = halt_messages(loaded_post(force, capacity))
     expect_force_after(text, "capacity:", force)
     expect_force_after(text, ">", capacity)
   }

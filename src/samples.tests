@@ -1,4 +1,11 @@
-// Plans that several modules' tests share.
+// Plans that several modules' tests share. Each has an empty order, unless it says otherwise.
+import ./builder { Sample }
+
+// A lone post, from A up to B, with no load.
+pub fn post(capacity: F64 = 1) -> Sample {
+  Sample {}.with_joints([("A", 0, 0), ("B", 0, 1)])
+    .with_member("post", "A", "B", capacity: capacity)
+}
 
 // Two bays, whose numbers make every share exact.
 //
@@ -7,7 +14,33 @@
 //    west      middle       east
 //     |          |           |
 //     A          B           C
-const two_bays = `
+pub fn two_bays() -> Sample {
+  Sample { title: "Two bays" }.with_joints([
+    ("A", 0, 0),
+    ("B", 4, 0),
+    ("C", 8, 0),
+    ("D", 0, 3),
+    ("E", 4, 3),
+    ("F", 8, 3),
+  ])
+    .with_member("west", "A", "D", stiffness: 1)
+    .with_member("middle", "B", "E", stiffness: 2)
+    .with_member("east", "C", "F", stiffness: 1)
+    .with_member("left", "D", "E", stiffness: 3)
+    .with_member("right", "E", "F", stiffness: 1)
+    .with_capacity("west", axial: 200, shear: 50, moment: 50)
+    .with_capacity("middle", axial: 400, shear: 50, moment: 50)
+    .with_capacity("east", axial: 160, shear: 50, moment: 50)
+    .with_capacity("left", axial: 100, shear: 40, moment: 80)
+    .with_capacity("right", axial: 100, shear: 40, moment: 80)
+    .with_load("west", axial: -100)
+    .with_load("middle", axial: -200)
+    .with_load("east", axial: -100)
+    .with_load("left", axial: 8, shear: 20, moment: 40)
+    .with_load("right", shear: 20, moment: -40)
+}
+
+const two_bays_text = `
   {
     "title": "Two bays",
     "joints": [
@@ -38,7 +71,7 @@ const two_bays = `
   `
 
 pub fn two_bays_json(order: [Str]) -> Text {
-  two_bays.replace("ORDER", order.map(name => "\"{name}\"").join(", "))
+  two_bays_text.replace("ORDER", order.map(name => "\"{name}\"").join(", "))
 }
 
 // Makes one list of all the names in a sample's order, which has to be its last field.
