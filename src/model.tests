@@ -1,5 +1,6 @@
 // A plain model of the whole command, written from README.md. It calls none of the program's code.
 import random
+import ./builder { Sample }
 
 // There are five joints, so that members often meet, and sometimes at both ends.
 pub type Corner = Int where 0 <= it < 5
@@ -131,29 +132,33 @@ fn order_of(bars: [Bar]) -> List<Move> {
   order
 }
 
-fn forces_json(amounts: [F64]) -> Text {
-  List.filled_by(3, force => "\"{forces[force]}\": {amounts[force]}").join(", ")
-}
-
 // Member n is named "mn", and joint n "jn". The members' loads are mixed together.
-pub fn plan_json(frame: Frame) -> Text {
-  bars = frame.bars
-  joints = List.filled_by(5, at => "\{\"name\": \"j{at}\", \"x\": {at}, \"y\": {at * at % 5}}")
-  var members = List<Text>(), props = List<Text>(), loads = List<Text>()
+pub fn Frame.sample(self) -> Sample {
+  bars = @bars
+  var sample = Sample {}
+  for at in 0..5 {
+    sample = sample.with_joint("j{at}", F64(at), F64(at * at % 5))
+  }
+
   for at, bar in bars {
-    ends = "\"from\": \"j{bar.ends()[0]}\", \"to\": \"j{bar.ends()[1]}\""
-    capacity = forces_json(List.filled_by(3, force => bar.capacity(force)))
-    strength = "\"stiffness\": {bar.stiffness}, \"capacity\": \{{capacity}}"
-    edit list = if bar.prop is none { members } else { props }
-    list.push("\{\"name\": \"m{at}\", {ends}, {strength}}")
+    (name, from, to) = ("m{at}", "j{bar.ends()[0]}", "j{bar.ends()[1]}")
+    sample = if bar.prop is none {
+      sample.with_member(name, from, to, F64(bar.stiffness))
+    } else {
+      sample.with_prop(name, from, to, F64(bar.stiffness))
+    }
+
+    sample = sample.with_capacity(name, bar.capacity(0), bar.capacity(1), bar.capacity(2))
   }
 
   for round in 0..3 {
     for at, bar in reverse bars {
       entry = bar.loads.get(round) else continue
-      loads.push("\{\"member\": \"m{at}\", {forces_json(entry.map(amount => F64(amount)))}}")
+      sample = sample.with_load("m{at}", F64(entry[0]), F64(entry[1]), F64(entry[2]))
     }
   }
+
+  if not @supports.is_empty() { sample.supports = @supports.map(joint => "j{joint}") }
 
   order = order_of(bars).map(move => match move {
     :remove([at]) if not bars[at].is_listed => "\"m{at}\""
@@ -161,14 +166,7 @@ pub fn plan_json(frame: Frame) -> Text {
     :install(at) => "\{\"install\": \"m{at}\"}"
   })
 
-  supports = frame.supports.map(joint => "\"j{joint}\"")
-  var optional = ""
-  if not supports.is_empty() { optional += "\"supports\": [{supports.join(",")}]," }
-  if not props.is_empty() { optional += "\"props\": [{props.join(",")}]," }
-  """
-    \{"joints": [{joints.join(",")}], "members": [{members.join(",")}], {optional}
-     "loads": [{loads.join(",")}], "order": [{order.join(",")}]}
-    """
+  sample.with_order(order.join(","))
 }
 
 pub fn names_of(members: [Int]) -> Text { members.map(at => "m{at}").join(", ") }

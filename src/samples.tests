@@ -40,6 +40,39 @@ pub fn two_bays() -> Sample {
     .with_load("right", shear: 20, moment: -40)
 }
 
+// The corners of the portal below, with no members yet.
+pub fn portal_corners() -> Sample {
+  Sample {}.with_joints([("A", 0, 0), ("B", 0, 3), ("C", 5, 3), ("D", 5, 0)])
+}
+
+// A portal with no loads. The stiffnesses and axial capacities are those of west, beam and east.
+//
+//     B ----beam---- C
+//     |              |
+//    west           east
+//     |              |
+//     A              D
+pub fn portal(stiffness: [F64; 3] = [1, 1, 1], capacity: [F64; 3] = [100, 100, 100]) -> Sample {
+  portal_corners()
+    .with_member("west", "A", "B", stiffness[0], capacity[0])
+    .with_member("beam", "B", "C", stiffness[1], capacity[1])
+    .with_member("east", "C", "D", stiffness[2], capacity[2])
+}
+
+// The portal on A and D, with a load in each member. F and G lie between its feet, for props.
+pub fn loaded_portal(beam_capacity: F64 = 200) -> Sample {
+  var sample = portal([3, 1, 1], [400, beam_capacity, 500])
+  for name in ["west", "beam", "east"] {
+    sample = sample.with_capacity(name, shear: 50, moment: 80)
+  }
+
+  sample.with_joints([("F", 4, 0), ("G", 1, 0)])
+    .with_supports(["A", "D"])
+    .with_load("west", axial: -120)
+    .with_load("beam", shear: 20, moment: 40)
+    .with_load("east", axial: -100)
+}
+
 const two_bays_text = `
   {
     "title": "Two bays",

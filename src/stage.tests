@@ -1,10 +1,24 @@
+import ./builder { Sample }
 import ./load { Force }
+import ./model { Bar, Frame }
 import ./plan { parse }
-import ./samples {
-  bar_json, in_one_step, loaded_portal_json, two_bays_json, with_props, with_supports,
+import ./samples { loaded_portal, post, two_bays }
+
+fn intact(sample: Sample) -> Stage { Stage.intact(parse(sample.json())) }
+
+// The two bays, with this axial capacity in both beams.
+fn bays_with_beams(capacity: F64) -> Sample {
+  two_bays().with_capacity("left", axial: capacity).with_capacity("right", axial: capacity)
 }
 
-fn intact(source: Str) -> Stage { Stage.intact(parse(source)) }
+// The two bays with stronger beams, and one step that takes out all of these.
+fn listing(names: [Str]) -> Sample { bays_with_beams(300).removing_together(names) }
+
+// The loaded portal, with a prop from F to C.
+fn propped(supports: [Str], order: Str) -> Stage {
+  sample = loaded_portal(400).with_prop("P1", "F", "C", stiffness: 3, capacity: 300)
+  intact(sample.with_supports(supports).with_order(order))
+}
 
 fn load(axial: F64, shear: F64, moment: F64) -> Load { Load { axial, shear, moment } }
 
@@ -19,7 +33,7 @@ fn halt_of(edit stage: Stage) -> Halt {
 }
 
 test "a removed member's load goes to the members at both of its ends" {
-  var stage = intact(two_bays_json(["left"]))
+  var stage = intact(two_bays().removing(["left"]))
   handover = removal(edit stage)
   expect handover.carried == load(8, 20, 40)
   expect handover.shares.map(share => (share.member, share.fraction))
@@ -30,7 +44,7 @@ test "a removed member's load goes to the members at both of its ends" {
 }
 
 test "a removed member takes no share later, and what a member received is handed on" {
-  var stage = intact(two_bays_json(["left", "right"]).replace(`"moment": 50`, `"moment": 60`))
+  var stage = intact(two_bays().removing(["left", "right"]).with_capacity("middle", moment: 60))
   _ = stage.advance()
   handover = removal(edit stage)
   expect handover.carried == load(2, 25, 50)
@@ -40,13 +54,13 @@ test "a removed member takes no share later, and what a member received is hande
 }
 
 test "a member may reach its capacity exactly" {
-  var stage = intact(two_bays_json(["east"]))
+  var stage = intact(two_bays().removing(["east"]))
   _ = stage.advance()
   expect stage.loads[4] == load(100, 20, 40)
 }
 
 test "an overload halts the step, names the member and changes nothing" {
-  var stage = intact(two_bays_json(["west"]))
+  var stage = intact(two_bays().removing(["west"]))
   before = stage
   expect halt_of(edit stage)
     == Halt { step: 1, danger: :unsafe([Overload { member: 3, load: load(108, 20, 40) }], []) }
@@ -54,7 +68,7 @@ test "an overload halts the step, names the member and changes nothing" {
 }
 
 test "every member that would be overloaded is named" {
-  var stage = intact(two_bays_json(["middle"]).replace(`{"axial": 100,`, `{"axial": 40,`))
+  var stage = intact(bays_with_beams(40).removing(["middle"]))
   expect stage.advance() fails Halt {
     step: 1,
     danger: :unsafe([Overload { member: 3, .. }, Overload { member: 4, .. }], []),
@@ -62,53 +76,41 @@ test "every member that would be overloaded is named" {
 }
 
 test "a frame that starts above capacity halts at step 0" {
-  expect intact(two_bays_json([]).replace("-200", "-401")) fails Halt {
+  expect intact(two_bays().with_load("middle", axial: -201)) fails Halt {
     step: 0,
     danger: :unsafe([Overload { member: 1, .. }], []),
   }
 }
 
 test "a load with no neighbor to take it halts the step" {
-  var stage = intact(two_bays_json(["left", "west"]))
+  var stage = intact(two_bays().removing(["left", "west"]))
   _ = stage.advance()
   expect halt_of(edit stage)
     == Halt { step: 2, danger: :stranded([Stranded { member: 0, load: load(102, 5, 10) }]) }
 }
 
 test "a member with no load needs no neighbor" {
-  var stage = intact(`
-    {"joints": [{"name": "A", "x": 0, "y": 0}, {"name": "B", "x": 0, "y": 1}],
-     "members": [{"name": "post", "from": "A", "to": "B", "stiffness": 1,
-                  "capacity": {"axial": 1, "shear": 1, "moment": 1}}],
-     "loads": [], "order": ["post"]}
-    `)
+  var stage = intact(post().removing(["post"]))
   expect removal(edit stage).shares == []
   expect stage.statuses == [:removed]
 }
 
 test "a removal that would leave members in the air halts the step and changes nothing" {
-  var stage = intact(with_supports(two_bays_json(["left"]), ["A"]))
+  var stage = intact(two_bays().removing(["left"]).with_supports(["A"]))
   before = stage
   expect halt_of(edit stage) == Halt { step: 1, danger: :unsafe([], [1, 2, 4]) }
   expect stage == before
 }
 
 test "the ground takes a load only when no neighbor is left, even from a member on a support" {
-  var stage = intact(
-    with_supports(two_bays_json(["left", "west", "middle"]), ["A", "B", "C"])
-      .replace(`{"axial": 100,`, `{"axial": 300,`)
-  )
+  var stage =
+    intact(bays_with_beams(300).with_supports(["A", "B", "C"]).removing(["left", "west", "middle"]))
   expect removal(edit stage).to_ground is none
   before = stage.loads
   carried = load(102, 5, 10)
   expect removal(edit stage) == Handover { removed: 0, carried, shares: [], to_ground: carried }
   expect stage.loads == [no_load] + before[1..]
   expect removal(edit stage) is Handover { shares: [_], to_ground: none, .. }
-}
-
-// The loaded portal, with a prop from F to C.
-fn propped(supports: [Str], order: Str) -> Stage {
-  intact(with_props(loaded_portal_json(400, supports, order), [bar_json("P1", "F", "C", 3, 300)]))
 }
 
 test "a prop goes in with no load, and then takes a share and holds the frame" {
@@ -128,11 +130,6 @@ test "a prop with an end in the air halts the step and changes nothing" {
   expect stage == before
 }
 
-// The two bays with stronger beams, and one step that takes out all of these.
-fn listing(names: [Str]) -> Text {
-  in_one_step(two_bays_json(names)).replace(`{"axial": 100,`, `{"axial": 300,`)
-}
-
 test "a member takes a share from each listed member that it meets" {
   var stage = intact(listing(["middle", "west"]))
   handovers = stage.advance()
@@ -148,16 +145,16 @@ test "members that come out together hand nothing to one another" {
 }
 
 test "a list is judged by the frame that it leaves, and not by one partway through" {
-  var stage = intact(loaded_portal_json(100, ["A", "D"], `"west", "beam"`))
+  var stage = intact(loaded_portal(100).removing(["west", "beam"]))
   expect halt_of(edit stage).danger is :unsafe([Overload { member: 1, .. }], [])
 
-  stage = intact(loaded_portal_json(100, ["A", "D"], `["west", "beam"]`))
+  stage = intact(loaded_portal(100).removing_together(["west", "beam"]))
   _ = stage.advance()
   expect stage.loads == [no_load, no_load, load(100, 20, 40)]
 }
 
 test "a list that isn't safe halts with none of it removed" {
-  var stage = intact(with_supports(listing(["east", "middle"]), ["B", "C"]))
+  var stage = intact(listing(["east", "middle"]).with_supports(["B", "C"]))
   before = stage
   expect halt_of(edit stage) == Halt { step: 1, danger: :unsafe([], [0, 3, 4]) }
   expect stage == before
@@ -175,60 +172,54 @@ test "a load is stranded if all of its member's neighbors are in the list" {
 }
 
 test "if all of a member's neighbors are in the list, the ground takes its load only at a support" {
-  order = `["west", "beam", "east"]`
-  var stage = intact(loaded_portal_json(200, ["A", "D"], order))
+  sample = loaded_portal().removing_together(["west", "beam", "east"])
+  var stage = intact(sample)
   expect halt_of(edit stage).danger == :stranded([Stranded { member: 1, load: load(0, 20, 40) }])
 
-  stage = intact(loaded_portal_json(200, ["A", "D", each("B", "C")], order))
+  stage = intact(sample.with_supports(["A", "D", each("B", "C")]))
   before = stage.loads
   expect stage.advance().map(made => made.to_ground) == before.map(carried => some(carried))
   expect stage.statuses == [:removed, :removed, :removed]
 }
 
-// The frames below have five joints, so that members often meet, and sometimes at both ends.
-type Corner = Int where 0 <= it < 5
-type Offset = Int where 1 <= it < 5
-type Small = Int where 1 <= it <= 9
-type Amount = Int where -60 <= it <= 60
+type Count = Int where 1 <= it <= 9
 
-data Bar { from: Corner, offset: Offset, stiffness: Small, forces: [Amount; 3], rank: u8 }
-type Bars = List<Bar> where 1 <= it.size <= 9
+// A generated list of bars is seldom long, so a frame's size is drawn apart from its bars.
+data Bars { drafts: [Bar; 9], size: Count }
 
-// No sum of shares comes within rounding of these, so the model and the code have to agree.
-const limits: [F64; 3] = [100.00001234, 90.00001234, 80.00001234]
+// The model's bars as plain members, which all start within their capacities of 105, 90 and 90.
+fn Bars.frame(self) -> Frame {
+  bars = @drafts[..@size].map(bar => {
+    Bar { ..bar, strengths: [5, 4, 4], loads: copy bar.loads.first_items(2) }
+  })
 
-fn Bar.ends(self) -> [Int; 2] { [@from, (@from + @offset) % 5] }
-
-fn plan_json(bars: [Bar], order: [Int]) -> Text {
-  joints = List.filled_by(5, at => "\{\"name\": \"j{at}\", \"x\": {at}, \"y\": {at * at}}")
-  capacity = "\{\"axial\": {limits[0]}, \"shear\": {limits[1]}, \"moment\": {limits[2]}}"
-  var members = List<Text>(), loads = List<Text>()
-  for at, bar in bars {
-    ends = "\"from\": \"j{bar.ends()[0]}\", \"to\": \"j{bar.ends()[1]}\""
-    strength = "\"stiffness\": {bar.stiffness}, \"capacity\": {capacity}"
-    members.push("\{\"name\": \"m{at}\", {ends}, {strength}}")
-    forces = "\"axial\": {bar.forces[0]}, \"shear\": {bar.forces[1]}, \"moment\": {bar.forces[2]}"
-    loads.push("\{\"member\": \"m{at}\", {forces}}")
-  }
-
-  removals = order.map(at => "\"m{at}\"")
-  """
-    \{"joints": [{joints.join(",")}], "members": [{members.join(",")}],
-     "loads": [{loads.join(",")}], "order": [{removals.join(",")}]}
-    """
+  Frame.of(bars, [])
 }
 
+fn first_load(bar: Bar) -> List<F64> {
+  List.filled_by(3, force => F64(bar.loads.sum(entry => entry[force]).abs()))
+}
+
+// Every one of these members comes out, so those with no rank go last.
+fn by_rank(bars: [Bar], members: [Int]) -> List<Int> {
+  members.sorted_by(at => bars[at].rank else 255)
+}
+
+fn order_json(members: [Int]) -> Text { members.map(at => "\"m{at}\"").join(", ") }
+
 // The loads after one step that takes out all of these, or none if it halts.
-fn loads_after(bars: [Bar], listed: [Int]) -> List<Load>? {
-  var stage = intact(in_one_step(plan_json(bars, listed)))
+fn loads_after(frame: Frame, listed: [Int]) -> List<Load>? {
+  var stage = intact(frame.sample().with_order("[{order_json(listed)}]"))
   _ = stage.advance() catch _ { return none }
   stage.loads
 }
 
-test "a list loses no load, and the order of its names changes none" (bars: Bars, count: Small) {
+test "a list loses no load, and the order of its names changes none" (drawn: Bars, count: Count) {
+  frame = drawn.frame()
+  bars = frame.bars
   listed = List.filled_by(min(count, bars.size), at => Int(at))
-  shuffled = loads_after(bars, listed.sorted_by(at => bars[at].rank))
-  loads = loads_after(bars, listed) else {
+  shuffled = loads_after(frame, by_rank(bars, listed))
+  loads = loads_after(frame, listed) else {
     expect shuffled is none
     return
   }
@@ -239,18 +230,20 @@ test "a list loses no load, and the order of its names changes none" (bars: Bars
       expect (load.force(force) - others[at].force(force)).abs() <= 1e-10
     }
 
-    at_first = bars.sum(bar => bar.forces[index].abs())
-    expect (loads.sum(load => load.force(force)) - F64(at_first)).abs() <= 1e-10
+    at_first = bars.sum(bar => first_load(bar)[index])
+    expect (loads.sum(load => load.force(force)) - at_first).abs() <= 1e-10
   }
 }
 
-test "a demolition agrees with a plain model" (bars: Bars) {
-  order = List.filled_by(bars.size, at => Int(at)).sorted_by(at => bars[at].rank)
-  var stage = intact(plan_json(bars, order))
+test "a demolition agrees with a plain model" (drawn: Bars) {
+  frame = drawn.frame()
+  bars = frame.bars
+  order = by_rank(bars, List.filled_by(bars.size, at => Int(at)))
+  var stage = intact(frame.sample().with_order(order_json(order)))
 
   // The model has the forces of each member that is standing.
   var model = Map<Int, List<F64>>()
-  for at, bar in bars { model[at] = bar.forces.map(force => F64(force.abs())) }
+  for at, bar in bars { model[at] = first_load(bar) }
 
   for done, removed in order {
     carried = model.swap_remove(removed) else panic("each member comes out once")
@@ -266,7 +259,7 @@ test "a demolition agrees with a plain model" (bars: Bars) {
     for at in near {
       for force in 0..3 {
         model[at][force] += carried[force] * F64(bars[at].stiffness) / F64(total)
-        if model[at][force] > limits[force] { over.add(at) }
+        if model[at][force] > bars[at].capacity(force) { over.add(at) }
       }
     }
 

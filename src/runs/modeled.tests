@@ -5,8 +5,7 @@ import ../drawn { expect_picture }
 import ../layout { Layout }
 import ../main { flat_prop_refusal, run_plan, with_command }
 import ../model {
-  Bars, Corner, Frame, demolition, plan_json, random_bars, random_listed_frame,
-  random_propped_frame,
+  Bars, Corner, Frame, demolition, random_bars, random_listed_frame, random_propped_frame,
 }
 import ../plan
 import ../printed { expect_report, expected_stderr }
@@ -16,18 +15,18 @@ fn saved_picture(step: Int) -> Text? { read_file("out/step-{step.zero_pad(3)}.sv
 
 fn expect_as_modeled(draft: Frame) {
   if draft.bars.find_where(bar => draft.is_flat_prop(bar)) is some(first) {
-    expect run_plan(plan_json(draft)) == flat_prop_refusal("m{first}")
+    expect run_plan(draft.sample().json()) == flat_prop_refusal("m{first}")
   }
 
   frame = draft.accepted()
   outcome = demolition(frame)
-  write_file("plan", plan_json(frame))
+  write_file("plan", frame.sample().json())
   result = run_command("plan out")
   expect result.exit_code == if outcome.refused is none { 0 } else { 1 }
   expect result.stderr == expected_stderr(frame, outcome)
   expect_report(result.stdout, frame, outcome)
 
-  layout = Layout(plan.parse(plan_json(frame)))
+  layout = Layout(plan.parse(frame.sample().json()))
   room = layout.line_of.map(line => Size(layout.label_places[line].size))
   for number, step in outcome.shown {
     picture = saved_picture(number) else panic("step {number} wasn't saved")
