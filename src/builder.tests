@@ -95,6 +95,38 @@ pub fn Sample.removing_together(take self, names: [Str]) -> Sample {
   Sample { ..self, order: [json.encode_raw(names.map(name => Text(name)))] }
 }
 
+pub fn Sample.with_joint_before(take self, next: Str, name: Str, x: F64, y: F64) -> Sample {
+  @joints.insert(@joint_at(next), JointEntry { name, x, y })
+  self
+}
+
+pub fn Sample.with_member_first(take self, name: Str) -> Sample {
+  member = @members.remove(@member_at(name))
+  @members.insert(0, member)
+  self
+}
+
+// This changes the ends of members too. Supports and props have to be added after it.
+pub fn Sample.with_joint_renamed(take self, before: Str, after: Str) -> Sample {
+  @joints[@joint_at(before)].name = after
+  for edit member in @members {
+    if member.from == before { member.from = after }
+    if member.to == before { member.to = after }
+  }
+
+  self
+}
+
+// This changes its loads too. The order has to be given after it.
+pub fn Sample.with_member_renamed(take self, before: Str, after: Str) -> Sample {
+  @member(before).name = after
+  for edit entry in @loads {
+    if entry.member == before { entry.member = after }
+  }
+
+  self
+}
+
 pub fn Sample.with_joint_moved(take self, name: Str, x: F64, y: F64) -> Sample {
   @joints[@joint_at(name)] = JointEntry { name, x, y }
   self
@@ -130,6 +162,10 @@ pub fn Sample.without_load(take self, member: Str) -> Sample {
 
 fn Sample.joint_at(self, name: Str) -> Size {
   @joints.find_where(joint => joint.name == name) else panic("there's no joint {name}")
+}
+
+fn Sample.member_at(self, name: Str) -> Size {
+  @members.find_where(member => member.name == name) else panic("there's no member {name}")
 }
 
 fn Sample.member(self, name: Str) -> edit MemberEntry {

@@ -1,27 +1,87 @@
-import ./drawn { attribute, between, expect_color }
+import ./builder { Capacity, Sample }
+import ./drawn { attribute, between, expect_color, number }
 import ./plan { parse }
-import ./samples {
-  JointRow, MemberRow, bar_json, corbel_json, frame_json, in_one_step, loaded_portal_json,
-  propped_annex, two_bays_json, with_props, with_supports,
-}
+import ./samples { annex_with_corbel, loaded_portal, post, propped_annex, two_bays }
 import ./seen { names_left_out, pixels_of }
 
-fn last_picture(source: Str) -> Text {
-  var stage = Stage.intact(parse(source))
-  while not stage.is_last() { _ = stage.advance() }
-  svg(stage, Layout(stage.plan))
+fn pictures_of(sample: Sample) -> List<Text> {
+  var stage = Stage.intact(parse(sample.json()))
+  layout = Layout(stage.plan)
+  var pictures: List<Text> = [svg(stage, layout)]
+  while not stage.is_last() {
+    _ = stage.advance()
+    pictures.push(svg(stage, layout))
+  }
+
+  pictures
 }
+
+fn last_picture(sample: Sample) -> Text {
+  pictures_of(sample).last() else panic("step 0 is always drawn")
+}
+
+fn elements(picture: Str, start: Str) -> List<Str> {
+  from picture
+
+  picture.lines().filter(line => line.starts_with(start))
+}
+
+fn tooltip(element: Str) -> Text { between(element, "<title>", "</title>") }
 
 // Each member's color and tooltip, in the order that they're drawn.
 fn strokes(picture: Str) -> List<Text> {
-  picture.lines().filter(line => line.starts_with("<line ")).map(line => {
-    (_, some(rest)) = line.cut_text("stroke=\"") else panic("a line has a color")
-    rest.replace("\"><title>", " ").replace("</title></line>", "")
+  elements(picture, "<line ").map(line => "{attribute(line, "stroke")} {tooltip(line)}")
+}
+
+// The tooltips of the marks of one class, in the frame and then in the key.
+fn marks(picture: Str, class: Str) -> List<Text> {
+  elements(picture, "<path class=\"{class}\"").map(mark => tooltip(mark))
+}
+
+// What the props' labels say.
+fn prop_labels(picture: Str) -> List<Text> {
+  picture.lines().filter(line => line.contains(`y="-3">P`)).map(line => {
+    "{between(line, `y="-3">`, "<")} {between(line, `"bold">`, "<")}"
   })
 }
 
+fn rung_colors(picture: Str) -> List<Text> {
+  picture.lines().filter(line => line.contains(": prop<")).map(line => attribute(line, "stroke"))
+}
+
+// The two bays on their feet, with members strong enough for any order.
+fn strong_bays() -> Sample {
+  var sample = two_bays().with_supports(["A", "B", "C"])
+  for edit member in sample.members {
+    member.capacity = Capacity { axial: 9000, shear: 900, moment: 900 }
+  }
+
+  sample
+}
+
+// Each step's picture of the loaded portal, where a prop that reaches well outside it goes in,
+// takes a share of east's load, and comes out.
+fn propped_pictures() -> List<Text> {
+  sample = loaded_portal()
+    .with_joint_moved("F", 9, -2)
+    .with_supports(["A", "D", "F"])
+    .with_prop("P1", "F", "C", stiffness: 3, capacity: 150)
+  pictures_of(sample.with_order(`{"install": "P1"}, "east", "P1"`))
+}
+
+// The propped annex, where P1 is much stronger, and has a weak twin that comes out again.
+fn twin_pictures(twin: Str) -> List<Text> {
+  sample = propped_annex()
+    .with_capacity("P1", axial: 3000)
+    .with_prop(twin, "D0", "C1", stiffness: 50, capacity: 200)
+  pictures_of(sample.with_order("""
+    "brace-1", "brace-2", "col-B1", \{"install": "P1"},
+    \{"install": "{twin}"}, "col-C1", "{twin}", "beam-CD2"
+    """))
+}
+
 test "each member has the color of its utilization, and the most used is on top" {
-  picture = last_picture(two_bays_json(["east"]))
+  picture = last_picture(two_bays().removing(["east"]))
   expect strokes(picture) == [
     "#1c2430 east: removed",
     "#e9c400 left: 50.0%",
@@ -35,79 +95,61 @@ test "each member has the color of its utilization, and the most used is on top"
 }
 
 test "a member that came out earlier is faint" {
-  source = two_bays_json(["left", "right"]).replace(`"moment": 50`, `"moment": 60`)
-  expect strokes(last_picture(source))[..2] == ["#c3c9d2 left: removed", "#1c2430 right: removed"]
-}
-
-// The two bays on their feet, with members strong enough for any order.
-fn strong_bays(order: [Str]) -> Text {
-  with_supports(two_bays_json(order), ["A", "B", "C"])
-    .replace(`"capacity": {"axial": `, `"capacity": {"axial": 9`)
-    .replace(`"moment": 50`, `"moment": 950`)
+  sample = two_bays().removing(["left", "right"]).with_capacity("middle", moment: 60)
+  expect strokes(last_picture(sample))[..2] == ["#c3c9d2 left: removed", "#1c2430 right: removed"]
 }
 
 test "all of a list is drawn as removed now, and as removed earlier after that" {
-  source = in_one_step(strong_bays(["right", "left"]))
-  picture = last_picture(source)
+  picture = last_picture(strong_bays().removing_together(["right", "left"]))
   expect strokes(picture)[..2] == ["#1c2430 right: removed", "#1c2430 left: removed"]
   expect picture.count(">removed</text>") == 2
 
-  later = last_picture(source.replace("]]", `], "west"]`))
+  later = last_picture(strong_bays().with_order(`["right", "left"], "west"`))
   expect strokes(later)[..3]
     == ["#c3c9d2 right: removed", "#c3c9d2 left: removed", "#1c2430 west: removed"]
   expect later.count(">removed</text>") == 1
 }
 
 test "a heading names up to three members, and counts any more" {
-  expect last_picture(in_one_step(strong_bays(["right", "left", "west"])))
+  expect last_picture(strong_bays().removing_together(["right", "left", "west"]))
     .contains(">Step 1 of 1: remove right, left, west<")
-  expect last_picture(in_one_step(strong_bays(["right", "left", "west", "east"])))
+  expect last_picture(strong_bays().removing_together(["right", "left", "west", "east"]))
     .contains(">Step 1 of 1: remove 4 members<")
-}
-
-fn width_of(picture: Str) -> F64 {
-  (_, some(rest)) = picture.cut_text(` width="`) else panic("a picture has a width")
-  rest.cut('"').0.to_float() else panic("a width is a number")
 }
 
 test "every step has room for a list's heading, even in the broadest letters" {
   // Each letter's width in DejaVu Sans Bold, which is among the widest sans-serif fonts.
   (letter, ems) = each(("W", 1.103), ("m", 1.042), ("d", 0.716), ("0", 0.696), ("梁", 1.0))
-  var source = in_one_step(strong_bays(["right", "left", "west"]))
-  for name in ["right", "left", "west"] { source = source.replace(name, name + letter.repeat(40)) }
+  var sample = strong_bays(), listed = List<Text>()
+  for name in ["right", "left", "west"] {
+    listed.push(name + letter.repeat(40))
+    sample = sample.with_member_renamed(name, name + letter.repeat(40))
+  }
 
-  first = Stage.intact(parse(source))
-  width = width_of(last_picture(source))
-  expect width == width_of(svg(first, Layout(first.plan)))
+  pictures = pictures_of(sample.removing_together(listed.map(name => name[..])))
+  [first, width] =
+    pictures.map(picture => number(attribute(picture, "width"))) else panic("there's one step")
+  expect width == first
   expect width >= 24 + 430 + 120 * ems * 20  // That's the margin, the other words and the letters.
 }
 
 test "a survey origin that no member uses leaves the picture as it is" {
-  source = two_bays_json(["left"])
-  origin = `{"name": "origin", "x": -5000, "y": -2000}`
-  expect last_picture(source.replace(`"joints": [`, "\"joints\": [{origin},"))
-    == last_picture(source)
+  sample = two_bays().removing(["left"])
+  expect last_picture(sample.with_joint_before("A", "origin", -5000, -2000)) == last_picture(sample)
 }
 
 test "a name can't add markup" {
-  picture = last_picture(two_bays_json(["left"]).replace("left", "<b>&"))
+  picture = last_picture(two_bays().with_member_renamed("left", "<b>&").removing(["<b>&"]))
   expect picture.contains("&lt;b&gt;&amp;") and not picture.contains("<b>")
 }
 
 test "a frame with no load, or with nothing left, can be drawn" {
-  source = `
-    {"joints": [{"name": "A", "x": 0, "y": 0}, {"name": "B", "x": 0, "y": 1}],
-     "members": [{"name": "post", "from": "A", "to": "B", "stiffness": 1,
-                  "capacity": {"axial": 1, "shear": 1, "moment": 1}}],
-     "loads": [], "order": []}
-    `
-  expect last_picture(source).contains("No member carries a load.")
-  expect last_picture(source.replace(`"order": []`, `"order": ["post"]`))
-    .contains("No member is left.")
+  expect last_picture(post()).contains("No member carries a load.")
+  expect last_picture(post().removing(["post"])).contains("No member is left.")
 }
 
 test "the legend's colors and marks are where their utilizations are" {
-  picture = last_picture(two_bays_json([]))
+  picture = last_picture(two_bays())
   stops = picture.split_text("<stop offset=\"").list()[1..]
   expect stops.size == 51
   for at, stop in stops {
@@ -121,44 +163,15 @@ test "the legend's colors and marks are where their utilizations are" {
   }
 }
 
-// The tooltips of the marks of one class, in the frame and then in the key.
-fn marks(picture: Str, class: Str) -> List<Text> {
-  picture.lines().filter(line => line.starts_with("<path class=\"{class}\"")).map(line => {
-    (_, some(rest)) = line.cut_text("<title>") else panic("a mark has a tooltip")
-    Text(rest.cut('<').0)
-  })
-}
-
 test "each support is marked, even once nothing stands on it, and the key explains the mark" {
-  picture = last_picture(with_supports(two_bays_json(["east"]), ["C", "A"]))
+  picture = last_picture(two_bays().removing(["east"]).with_supports(["C", "A"]))
   expect marks(picture, "support") == ["C: support", "A: support", "support"]
   expect picture.contains(">support, on the ground<")
-  expect not last_picture(two_bays_json(["east"])).contains("support")
-}
-
-fn pictures_of(source: Str) -> List<Text> {
-  var stage = Stage.intact(parse(source))
-  layout = Layout(stage.plan)
-  var pictures: List<Text> = [svg(stage, layout)]
-  while not stage.is_last() {
-    _ = stage.advance()
-    pictures.push(svg(stage, layout))
-  }
-
-  pictures
-}
-
-// Each step's picture of the loaded portal, with a prop that reaches well outside it.
-fn propped_pictures(order: Str) -> List<Text> {
-  portal =
-    loaded_portal_json(200, ["A", "D", "F"], order).replace(`"x": 4, "y": 0`, `"x": 9, "y": -2`)
-  pictures_of(with_props(portal, [bar_json("P1", "F", "C", 3, 150)]))
+  expect not last_picture(two_bays().removing(["east"])).contains("support")
 }
 
 test "a prop is drawn once it's in, with rungs and the color of its utilization" {
-  [before, installed, loaded, removed] = propped_pictures(`{"install": "P1"}, "east", "P1"`) else {
-    panic("there are three steps")
-  }
+  [before, installed, loaded, removed] = propped_pictures() else { panic("there are three steps") }
 
   expect not before.contains("P1") and marks(before, "prop") == ["prop"]
   expect before.contains(">temporary prop, colored as a member is<")
@@ -173,7 +186,7 @@ test "a prop is drawn once it's in, with rungs and the color of its utilization"
 }
 
 test "a prop's coming and going changes neither the scale nor the position" {
-  frames = propped_pictures(`{"install": "P1"}, "east", "P1"`).map(picture => {
+  frames = propped_pictures().map(picture => {
     lines = picture.lines()
     fixed = lines.filter(
       line => line.starts_with("<svg ")
@@ -188,27 +201,7 @@ test "a prop's coming and going changes neither the scale nor the position" {
 }
 
 test "the key doesn't explain props in a plan that has none" {
-  expect not last_picture(with_supports(two_bays_json([]), ["A"])).contains("prop")
-}
-
-// The propped annex, where P1 is much stronger, and has a weak twin that comes out again.
-fn twin_pictures(twin: Str) -> List<Text> {
-  capacity = `"shear": 100, "moment": 100}}`
-  second = "\{\"name\": \"{twin}\", \"from\": \"D0\", \"to\": \"C1\", \"stiffness\": 50"
-  props = "3000, {capacity}, {second}, \"capacity\": \{\"axial\": 200, {capacity}"
-  order = "\{\"install\": \"{twin}\"}, \"col-C1\", \"{twin}\", \"beam-CD2\"]"
-  pictures_of(propped_annex.replace("600, {capacity}", props).replace(`"col-C1"]`, order))
-}
-
-// What the props' labels say.
-fn prop_labels(picture: Str) -> List<Text> {
-  picture.lines().filter(line => line.contains(`y="-3">P`)).map(line => {
-    "{between(line, `y="-3">`, "<")} {between(line, `"bold">`, "<")}"
-  })
-}
-
-fn rung_colors(picture: Str) -> List<Text> {
-  picture.lines().filter(line => line.contains(": prop<")).map(line => attribute(line, "stroke"))
+  expect not last_picture(two_bays().with_supports(["A"])).contains("prop")
 }
 
 test "a shared line has the label and the rungs of its most used standing prop" {
@@ -232,7 +225,7 @@ test "a longer name has the same right to the label, and no other stands in if i
 }
 
 test "of members that tie for the highest, the heading names the last" {
-  expect last_picture(two_bays_json([]).replace(`"axial": 160`, `"axial": 200`))
+  expect last_picture(two_bays().with_capacity("east", axial: 200))
     .contains(">Highest: right, at 50.0%")
 }
 
@@ -242,7 +235,7 @@ const plain_to_see = 81
 const black = "#1c2430"
 
 test "a corbel that its joints would cover shows in its color, and in black as it comes out" {
-  [before, after] = pictures_of(corbel_json()) else panic("there's one step")
+  [before, after] = pictures_of(annex_with_corbel()) else panic("there's one step")
   expect pixels_of(before, "corbel: 90.0%", css_color(0.9)) >= plain_to_see
   expect pixels_of(after, "corbel: removed", black) >= plain_to_see
   for picture in [before, after] {
@@ -255,20 +248,22 @@ test "a corbel that its joints would cover shows in its color, and in black as i
 data Stub { name: Text, length: F64, angle: F64, used: Int }
 
 // Stubs at the end of a girder, which has enough spans to keep the scale at one pixel to a unit.
-fn stubs_json(stubs: [Stub], order: [Str]) -> Text {
-  var joints: List<JointRow> = [("J", 0, 0)], members = List<MemberRow>()
+fn girder_with(stubs: [Stub]) -> Sample {
+  var sample = Sample {}.with_joint("J", 0, 0)
   for span in 0..stubs.size + 3 {
-    joints.push(("G{span}", -200 * F64(span + 1), 0))
-    members.push(("span{span}", joints[span].0, "G{span}", 0, 1000))
+    from: Text = if span == 0 { "J" } else { "G{span - 1}" }
+    sample = sample.with_joint("G{span}", -200 * F64(span + 1), 0)
+      .with_member("span{span}", from, "G{span}")
   }
 
   for at, stub in stubs {
     turn = stub.angle.to_radians()
-    joints.push(("K{at}", stub.length * turn.cos(), stub.length * turn.sin()))
-    members.push((stub.name, "J", "K{at}", F64(stub.used), 100))
+    sample = sample.with_joint("K{at}", stub.length * turn.cos(), stub.length * turn.sin())
+      .with_member(stub.name, "J", "K{at}")
+      .with_load(stub.name, axial: F64(stub.used))
   }
 
-  frame_json(joints, members, order)
+  sample
 }
 
 fn pixels_standing(picture: Str, stub: Stub) -> Int {
@@ -280,8 +275,8 @@ test "a member of any length and slope shows past its joints, its support and it
   (name, angle) = (each("stub", "a-longer-name"), each(0.0, 30.0, 90.0, 135.0, 270.0, 290.0))
   for step in 0..50 {
     stub = Stub { name, length: 0.3 + 3 * F64(step), angle, used: 90 }
-    source = stubs_json([stub], [name])
-    for pictures in [pictures_of(source), pictures_of(with_supports(source, ["J"]))] {
+    sample = girder_with([stub]).removing([name])
+    for pictures in [pictures_of(sample), pictures_of(sample.with_supports(["J"]))] {
       expect pixels_standing(pictures[0], stub) >= plain_to_see
       expect pixels_of(pictures[1], "{name}: removed", black) >= 20  // Dashes are 2 pixels wide.
     }
@@ -289,32 +284,27 @@ test "a member of any length and slope shows past its joints, its support and it
 }
 
 test "a member shows though its ends are drawn at one point" {
-  joints: List<JointRow> = [("A", 0, 0), ("B", 1e30, 0), ("C", 0, 1e29), ("D", 1e-30, 1e29)]
-  source = frame_json(joints, [("long", "A", "B", 0, 1), ("speck", "C", "D", 0, 1)], ["speck"])
-  pictures = pictures_of(source)
+  sample = Sample {}.with_joints([("A", 0, 0), ("B", 1e30, 0), ("C", 0, 1e29), ("D", 1e-30, 1e29)])
+    .with_member("long", "A", "B")
+    .with_member("speck", "C", "D")
+    .removing(["speck"])
+  pictures = pictures_of(sample)
   expect pixels_of(pictures[0], "speck: 0.0%", css_color(0)) >= plain_to_see
   expect pixels_of(pictures[1], "speck: removed", black) >= plain_to_see
 }
 
 test "another member's label doesn't hide a short one beside it" {
   (low, high) = (each(66.0, 70.0, 74.0, 78.0), each(120.0, 123.0, 126.0, 129.0))
-  joints: List<JointRow> = [
-    ("A", 0, 0),
-    ("B", 0, 200),
-    ("C", 200, 200),
-    ("D", 400, 200),
-    ("E", 600, 200),
-    ("F", 15, low),
-    ("G", 15, high),
-  ]
-  members: List<MemberRow> = [
-    ("post", "A", "B", 0, 1),
-    ("b1", "B", "C", 0, 1),
-    ("b2", "C", "D", 0, 1),
-    ("b3", "D", "E", 0, 1),
-    ("pipe", "F", "G", 90, 100),
-  ]
-  picture = last_picture(frame_json(joints, members, []))
+  sample = Sample {}
+    .with_joints([("A", 0, 0), ("B", 0, 200), ("C", 200, 200), ("D", 400, 200), ("E", 600, 200)])
+    .with_joints([("F", 15, low), ("G", 15, high)])
+    .with_member("post", "A", "B")
+    .with_member("b1", "B", "C")
+    .with_member("b2", "C", "D")
+    .with_member("b3", "D", "E")
+    .with_member("pipe", "F", "G")
+    .with_load("pipe", axial: 90)
+  picture = last_picture(sample)
   expect pixels_of(picture, "pipe: 90.0%", css_color(0.9)) >= plain_to_see
 }
 
@@ -328,7 +318,7 @@ fn stubs_of(crowd: Crowd) -> List<Stub> {
   var stubs = List<Stub>()
   for at, (tenths, angle, used) in crowd {
     stub = Stub { name: "stub{at}", length: F64(tenths) / 10, angle: F64(angle), used }
-    _ = parse(stubs_json(stubs + [stub], [])) catch :loose_joint(_, _) { continue }
+    _ = parse(girder_with(stubs + [stub]).json()) catch :loose_joint(_, _) { continue }
     stubs.push(stub)
   }
 
@@ -338,48 +328,53 @@ fn stubs_of(crowd: Crowd) -> List<Stub> {
 test "where short members crowd one spot, the most used shows on top" (crowd: Crowd) {
   stubs = stubs_of(crowd)
   most_used = stubs.sorted_by(stub => -stub.used)[0]
-  expect pixels_standing(last_picture(stubs_json(stubs, [])), most_used) >= plain_to_see
+  expect pixels_standing(last_picture(girder_with(stubs)), most_used) >= plain_to_see
 }
 
 test "the most used shows in a fan of shorter members" {
   stubs = stubs_of([(each(410, 500, 590), 0, 90), (380, 6, 10), (280, -9, 10), (180, 20, 10)])
-  expect pixels_standing(last_picture(stubs_json(stubs, [])), stubs[0]) >= plain_to_see
+  expect pixels_standing(last_picture(girder_with(stubs)), stubs[0]) >= plain_to_see
 }
 
 test "a short member shows in black as it comes out, though a twin stays" {
-  stubs = stubs_json([Stub { name: "stub", length: 5, angle: 0, used: 0 }], ["stub"])
-  twin = bar_json("twin", "K0", "J", 1, 100)
-  picture = last_picture(stubs.replace(`"members": [`, "\"members\": [{twin},"))
+  stubs = girder_with([Stub { name: "stub", length: 5, angle: 0, used: 0 }]).removing(["stub"])
+  picture = last_picture(stubs.with_member("twin", "K0", "J").with_member_first("twin"))
   expect pixels_of(picture, "twin: 0.0%", css_color(0)) >= plain_to_see
   expect pixels_of(picture, "stub: removed", black) >= plain_to_see
 }
 
 test "the key explains the mark only in a plan that has a short member" {
-  expect last_picture(corbel_json()).contains(">a short member, in its color")
-  picture = last_picture(two_bays_json([]))
+  expect last_picture(annex_with_corbel()).contains(">a short member, in its color")
+  picture = last_picture(two_bays())
   expect not picture.contains("short") and not picture.contains("<polygon")
 }
 
 // Two portals on their feet, whose inner columns are this far apart.
-fn expansion_json(gap: F64) -> Text {
-  var joints = List<JointRow>(), members = List<MemberRow>()
+fn parted_portals(gap: F64) -> Sample {
+  var sample = Sample {}
   for (column, x) in [("A", 0.0), ("B", 6.0), ("C", 6 + gap), ("D", 12.0)] {
-    joints.extend([("{column}0", x, 0), ("{column}1", x, 4)])
-    members.push(("col-{column}", "{column}0", "{column}1", 0, 100))
+    sample = sample
+      .with_joint("{column}0", x, 0)
+      .with_joint("{column}1", x, 4)
+      .with_member("col-{column}", "{column}0", "{column}1")
   }
 
-  members.extend([("beam-AB", "A1", "B1", 40, 100), ("beam-CD", "C1", "D1", 0, 100)])
-  with_supports(frame_json(joints, members, ["beam-AB"]), ["A0", "B0", "C0", "D0"])
+  sample
+    .with_member("beam-AB", "A1", "B1")
+    .with_member("beam-CD", "C1", "D1")
+    .with_supports(["A0", "B0", "C0", "D0"])
+    .with_load("beam-AB", axial: 40)
+    .removing(["beam-AB"])
 }
 
 test "at an expansion joint, each name is on its own side" {
-  for picture in pictures_of(expansion_json(each(0.3, 0.05, 0.007))) {
+  for picture in pictures_of(parted_portals(each(0.3, 0.05, 0.007))) {
     expect names_left_out(picture) == []
   }
 }
 
 test "both ends of a corbel are named, and neither name covers the other" {
-  for picture in pictures_of(corbel_json()) { expect names_left_out(picture) == [] }
+  for picture in pictures_of(annex_with_corbel()) { expect names_left_out(picture) == [] }
 }
 
 type Letters = Int where 0 <= it < 15
@@ -388,34 +383,35 @@ test "however joints crowd, no name is nearer another joint, or is covered" (
   crowd: Crowd,
   letters: List<Letters>,
 ) {
-  var source = stubs_json(stubs_of(crowd), [])
-  for at, count in letters {
-    source = source.replace("\"K{at}\"", "\"K{at}{["W", "D", "e"][count % 3].repeat(count)}\"")
+  stubs = stubs_of(crowd)
+  var sample = girder_with(stubs)
+  for at, count in letters.first_items(stubs.size) {
+    sample = sample.with_joint_renamed("K{at}", "K{at}{["W", "D", "e"][count % 3].repeat(count)}")
   }
 
   // The girder's own joints are far from the crowd.
-  expect not names_left_out(last_picture(source)).any(name => name.starts_with("G"))
+  expect not names_left_out(last_picture(sample)).any(name => name.starts_with("G"))
 }
 
 test "a name is nearest its own joint even if the font draws it smaller than was guessed" {
   stubs = stubs_of([(6, -1, 0), (5, 0, 0), (549, 141, 0)])
-  picture = last_picture(stubs_json(stubs, []).replace(`"K0"`, `"K0D"`))
+  picture = last_picture(girder_with(stubs).with_joint_renamed("K0", "K0D"))
   expect names_left_out(picture) == ["K1"]
 }
 
 test "two joints both have room for their names, however they lie" {
   (length, turn) = (each(1.0, 5.0, 10.0, 20.0, 39.0, 60.0), each(-6..=6))
-  source = stubs_json([Stub { name: "stub", length, angle: 25 * F64(turn), used: 0 }], ["stub"])
-  for picture in pictures_of(source) { expect names_left_out(picture) == [] }
+  sample =
+    girder_with([Stub { name: "stub", length, angle: 25 * F64(turn), used: 0 }]).removing(["stub"])
+  for picture in pictures_of(sample) { expect names_left_out(picture) == [] }
 }
 
 test "a long name isn't put nearer the next joint" {
   name = "the-corner-of-the-roof-by-the-stair"
-  expect names_left_out(last_picture(two_bays_json([]).replace(each(`"D"`, `"E"`), "\"{name}\"")))
-    == []
+  expect names_left_out(last_picture(two_bays().with_joint_renamed(each("D", "E"), name))) == []
 }
 
 test "a joint that is hemmed in has its name as a tooltip" {
   stubs = stubs_of([(100, 0, 0), (100, 70, 0), (100, 140, 0), (100, -70, 0), (100, -140, 0)])
-  expect names_left_out(last_picture(stubs_json(stubs, []))) == ["J"]
+  expect names_left_out(last_picture(girder_with(stubs))) == ["J"]
 }

@@ -1,4 +1,5 @@
 // Plans that several modules' tests share. Each has an empty order, unless it says otherwise.
+import json
 import ./builder { Sample }
 
 // A lone post, from A up to B, with no load.
@@ -261,16 +262,22 @@ pub fn propped_json(beam: [MemberRow]) -> Text {
   frame_json(joints, west + beam + rest, ["post"])
 }
 
-// The annex on its four feet, where P1 runs from D0 to C1 so that col-C1 can come out.
-pub const propped_annex: Str = embed "../examples/annex-propped.json"
+const annex_file: Str = embed "../examples/annex.json"
+pub const propped_annex_file: Str = embed "../examples/annex-propped.json"
 
-const annex: Str = embed "../examples/annex.json"
+fn example(source: Str) -> Sample {
+  json.decode_strict<Sample>(source) catch e { panic("an example is a plan: {e}") }
+}
+
+// The annex on its four feet. Its order ends by installing P1, from D0 to C1, and removing col-C1.
+pub fn propped_annex() -> Sample { example(propped_annex_file) }
 
 // The annex with a corbel at 90%, which runs 0.2 from D1 to K, and is all that comes out.
-pub fn corbel_json() -> Text {
-  changed = annex
-    .replace(`"y": 7.5}` + "\n", `"y": 7.5}, {"name": "K", "x": 17.2, "y": 4}`)
-    .replace(`"members": [`, "\"members\": [{stout_bar_json("corbel", "D1", "K", 1, 100)},")
-    .replace(`"loads": [`, `"loads": [{"member": "corbel", "shear": 90},`)
-  changed.cut_text(`"order"`).0 + `"order": ["corbel"]}`
+pub fn annex_with_corbel() -> Sample {
+  example(annex_file)
+    .with_joint("K", 17.2, 4)
+    .with_member("corbel", "D1", "K")
+    .with_member_first("corbel")
+    .with_load("corbel", shear: 90)
+    .removing(["corbel"])
 }

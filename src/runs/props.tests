@@ -1,7 +1,7 @@
 // Runs that install and remove props.
 import server/scenarios { CommandResult, run_command }
 import ../main { expect_steps, flat_prop_refusal, run_plan, saved_steps, with_command }
-import ../samples { bar_json, loaded_portal_json, propped_annex, with_props }
+import ../samples { bar_json, loaded_portal_json, propped_annex_file, with_props }
 
 test "a prop that isn't installed takes no share, holds nothing and isn't listed" with scenarios {
   source = with_props(
@@ -269,7 +269,7 @@ test "an order that removes a prop before installing it is refused" with scenari
 }
 
 test "a prop that lies between two supports is refused, installed or not" with scenarios {
-  source = propped_annex.replace(`"from": "D0", "to": "C1"`, `"from": "D0", "to": "C0"`)
+  source = propped_annex_file.replace(`"from": "D0", "to": "C1"`, `"from": "D0", "to": "C0"`)
   with_command(() => {
     expect run_plan(source) == flat_prop_refusal("P1")
     expect run_plan(source.replace(`{"install": "P1"}, `, "")) == flat_prop_refusal("P1")
