@@ -1,22 +1,29 @@
 import random
+import ./builder { Sample }
 import ./load { Force, no_load }
-import ./samples {
-  JointRow, MemberRow, bar_json, frame_json, loaded_portal_json, two_bays_json, with_props,
-  with_supports,
-}
+import ./samples { loaded_portal, two_bays }
 
-fn refusal(source: [u8]) -> Text {
+fn plan_of(sample: Sample) -> Plan { parse(sample.json()) }
+
+fn refusal_of_file(source: [u8]) -> Text {
   _ = parse(source) catch e { return e.message() }
   "accepted"
 }
 
-// Says why the sample is refused once one piece of it has been replaced.
-fn refusal_with(before: Str, after: Str) -> Text {
-  refusal(two_bays_json(["left"]).replace(before, after))
+fn refusal(sample: Sample) -> Text { refusal_of_file(sample.json()) }
+
+// The two bays, with a first joint that no member uses.
+fn surveyed() -> Sample { two_bays().with_joint_before("A", "origin", -9, 0) }
+
+// The loaded portal, with one prop.
+fn propped(name: Str = "P1", from: Str = "F", to: Str = "C") -> Sample {
+  loaded_portal().with_prop(name, from, to, stiffness: 4, capacity: 300)
 }
 
+fn order_refusal(entries: Str) -> Text { refusal(propped().with_order(entries)) }
+
 test "a plan's names become positions" {
-  plan = parse(two_bays_json(["left", "west"]))
+  plan = plan_of(two_bays().removing(["left", "west"]))
   expect plan.title == "Two bays"
   expect plan.order == [:remove([3]), :remove([0])]
   expect plan.joints[4] == Joint { name: "E", x: 4, y: 3 }
@@ -31,7 +38,7 @@ test "a plan's names become positions" {
 }
 
 test "a member's own loads are added with their signs, and then only the size is kept" {
-  plan = parse(two_bays_json([]).replace(`"member": "west"`, `"member": "left"`))
+  plan = plan_of(two_bays().without_load("west").with_load("left", axial: -100))
   expect plan.members[3].initial_load == Load { axial: 92, shear: 20, moment: 40 }
   expect plan.members[0].initial_load == no_load
 }
@@ -39,68 +46,66 @@ test "a member's own loads are added with their signs, and then only the size is
 test "a load isn't lost between two large ones that cancel" {
   force = each(Force.all)
   amounts = each([1e20, 500.0, -1e20], [500.0, -1e20, 1e20], [1e20, -1e20, 500.0])
-  entries = amounts.map(amount => "\{\"member\": \"west\", \"{force.name}\": {amount}}")
-  source = two_bays_json([]).replace(`{"member": "west", "axial": -100}`, entries.join(", "))
-  expect parse(source).members[0].initial_load.force(force) == 500
+  var sample = two_bays().without_load("west")
+  for amount in amounts {
+    sample = match force {
+      :axial => sample.with_load("west", axial: amount)
+      :shear => sample.with_load("west", shear: amount)
+      :moment => sample.with_load("west", moment: amount)
+    }
+  }
+
+  expect plan_of(sample).members[0].initial_load.force(force) == 500
 }
 
 test "a bad order is refused" {
-  expect refusal(two_bays_json(["left", "west", "left"]))
+  expect refusal(two_bays().removing(["left", "west", "left"]))
     == `order: member "left" is named more than once`
-  expect refusal(two_bays_json(["left", "roof"])) == `order: there is no member named "roof"`
+  expect refusal(two_bays().removing(["left", "roof"])) == `order: there is no member named "roof"`
 }
 
 test "a frame whose parts don't fit together is refused" {
-  expect refusal_with(`"name": "B"`, `"name": "A"`) == `joints: joint "A" is named more than once`
-  expect refusal_with(`"name": "east"`, `"name": "west"`)
+  expect refusal(two_bays().with_joint_renamed("B", "A"))
+    == `joints: joint "A" is named more than once`
+  expect refusal(two_bays().with_member_renamed("east", "west"))
     == `members: member "west" is named more than once`
-  expect refusal_with(`"to": "D"`, `"to": "Z"`) == `member "west": there is no joint named "Z"`
-  expect refusal_with(`"member": "east"`, `"member": "roof"`)
+  expect refusal(two_bays().with_ends("west", "A", "Z"))
+    == `member "west": there is no joint named "Z"`
+  expect refusal(two_bays().with_load("roof", axial: -100))
     == `loads: there is no member named "roof"`
-  expect refusal_with(`"to": "D"`, `"to": "A"`) == `member "west": both ends are at the same point`
-  expect refusal_with(`"x": 0, "y": 3`, `"x": 0, "y": 0`)
+  expect refusal(two_bays().with_ends("west", "A", "A"))
     == `member "west": both ends are at the same point`
-  expect refusal(`{"joints": [], "members": [], "loads": [], "order": []}`)
-    == `"members": must have at least one member`
+  expect refusal(two_bays().with_joint_moved("D", 0, 0))
+    == `member "west": both ends are at the same point`
+  expect refusal(Sample {}) == `"members": must have at least one member`
 }
 
 test "a joint that no member uses is left out, but its name must still be unique" {
-  spare = `{"name": "spare", "x": 2, "y": 3}`
-  source = two_bays_json([])
-  expect parse(source.replace(`"joints": [`, "\"joints\": [{spare},")) == parse(source)
-  expect refusal_with(`"joints": [`, "\"joints\": [{spare}, {spare},")
+  sample = two_bays().with_joint_before("A", "spare", 2, 3)
+  expect plan_of(sample) == plan_of(two_bays())
+  expect refusal(sample.with_joint_before("A", "spare", 2, 3))
     == `joints: joint "spare" is named more than once`
 }
 
-// The sample, with a first joint that no member uses.
-fn surveyed_json() -> Text {
-  two_bays_json([]).replace(`"joints": [`, `"joints": [{"name": "origin", "x": -9, "y": 0},`)
-}
-
 test "supports become positions among the used joints" {
-  expect parse(with_supports(surveyed_json(), ["C", "A"])).supports == [2, 0]
-  expect not parse(surveyed_json()).has_supports()
+  expect plan_of(surveyed().with_supports(["C", "A"])).supports == [2, 0]
+  expect not plan_of(surveyed()).has_supports()
 }
 
 test "supports that are empty, unknown, unused or repeated are refused" {
-  source = surveyed_json()
-  expect refusal(with_supports(source, [])) == `"supports": must name at least one joint`
-  expect refusal(with_supports(source, []).replace(`"supports": []`, `"supports": null`))
+  sample = surveyed()
+  expect refusal(sample.with_supports([])) == `"supports": must name at least one joint`
+  expect refusal_of_file(sample.with_supports([]).json_with(`"supports":[]`, `"supports":null`))
     == `"supports": is null`
-  expect refusal(with_supports(source, ["A", "Z"])) == `supports: there is no joint named "Z"`
-  expect refusal(with_supports(source, ["A", "origin"]))
+  expect refusal(sample.with_supports(["A", "Z"])) == `supports: there is no joint named "Z"`
+  expect refusal(sample.with_supports(["A", "origin"]))
     == `supports: joint "origin" is not used by any member`
-  expect refusal(with_supports(source, ["A", "B", "A"]))
+  expect refusal(sample.with_supports(["A", "B", "A"]))
     == `supports: joint "A" is named more than once`
 }
 
-// The loaded portal, with one prop.
-fn with_prop(name: Str, from: Str, to: Str, order: Str = "") -> Text {
-  with_props(loaded_portal_json(200, ["A", "D"], order), [bar_json(name, from, to, 4, 300)])
-}
-
 test "a prop comes after the members, and its joints count as used" {
-  plan = parse(with_prop("P1", "F", "C").replace(`["A", "D"]`, `["F"]`))
+  plan = plan_of(propped().with_supports(["F"]).with_capacity("P1", shear: 50, moment: 80))
   expect plan.joints.map(joint => Text(joint.name)) == ["A", "B", "C", "D", "F"]
   expect plan.supports == [4]
   expect plan.members.map(member => member.is_prop) == [false, false, false, true]
@@ -116,59 +121,59 @@ test "a prop comes after the members, and its joints count as used" {
 }
 
 test "a prop follows the rules for members, though it's never installed" {
-  expect refusal(with_prop("beam", "F", "C")) == `members: member "beam" is named more than once`
-  expect refusal(with_prop("P1", "F", "Z")) == `member "P1": there is no joint named "Z"`
-  expect refusal(with_prop("P1", "F", "F")) == `member "P1": both ends are at the same point`
-  expect refusal(with_prop("P1", "F", "C").replace(`"x": 4, "y": 0`, `"x": 4, "y": 3`))
+  expect refusal(propped("beam", "F", "C")) == `members: member "beam" is named more than once`
+  expect refusal(propped("P1", "F", "Z")) == `member "P1": there is no joint named "Z"`
+  expect refusal(propped("P1", "F", "F")) == `member "P1": both ends are at the same point`
+  expect refusal(propped().with_joint_moved("F", 4, 3))
     .starts_with(`member "beam": joint "F" lies on it`)
-  expect refusal(with_prop("P1", "A", "F").replace(`"x": 4, "y": 0`, `"x": 8, "y": 0`))
+  expect refusal(propped("P1", "A", "F").with_joint_moved("F", 8, 0))
     .starts_with(`member "P1": joint "D" lies on it`)
 }
 
 test "a prop needs supports, and can't be given a load" {
-  source = with_prop("P1", "F", "C")
-  expect refusal(source.replace(`"supports": ["A", "D"],`, ""))
+  sample = propped()
+  expect refusal(Sample { ..sample, supports: none })
     == `props: prop "P1" is in a plan with no supports`
-  expect refusal(source.replace(`"loads": [`, `"loads": [{"member": "P1"}, `))
-    == `loads: "P1" is a prop, which starts with no load`
-  expect parse(with_props(two_bays_json([]), [])) == parse(two_bays_json([]))
+  expect refusal(sample.with_load("P1")) == `loads: "P1" is a prop, which starts with no load`
+  expect plan_of(Sample { ..two_bays(), props: some([]) }) == plan_of(two_bays())
 }
 
 test "a prop between two supports is refused after any other fault, but before a loose joint" {
   fault = `props: prop "P1" has a support at both ends, so it holds nothing up`
-  expect refusal(with_prop("P1", "A", "D").replace(`"x": 0, "y": 3`, `"x": 2, "y": 0`)) == fault
-  expect refusal(with_prop("P1", "D", "A", `"roof"`)) == `order: there is no member named "roof"`
-  expect refusal(with_prop("P1", "A", "A")) == `member "P1": both ends are at the same point`
+  expect refusal(propped("P1", "A", "D").with_joint_moved("B", 2, 0)) == fault
+  expect refusal(propped("P1", "D", "A").with_order(`"roof"`))
+    == `order: there is no member named "roof"`
+  expect refusal(propped("P1", "A", "A")) == `member "P1": both ends are at the same point`
 }
 
 test "of all the faults in a plan, the same one is always reported first" {
-  faults = [
-    (`"name": "G"`, `"name": "A"`, "joints: "),
-    (`"name": "P2"`, `"name": "west"`, "members: "),
-    (`"member": "east"`, `"member": "roof"`, "loads: there is no member"),
-    (`"member": "beam"`, `"member": "P1"`, `loads: "P1" is a prop`),
-    (`"from": "B"`, `"from": "Z"`, `member "beam": there is no joint`),
-    (`"order": [`, `"order": ["roof"`, "order: "),
-    (`"supports": [`, `"supports": ["Z", `, "supports: "),
-    (`"from": "F", "to": "C"`, `"from": "A", "to": "D"`, `props: prop "P1" has a support`),
-    (`"x": 4, "y": 0`, `"x": 4, "y": 3`, `member "beam": joint "F" lies on it`),
-  ]
-
-  props = [bar_json("P1", "F", "C", 4, 300), bar_json("P2", "F", "A", 4, 300)]
-  var source = with_props(loaded_portal_json(200, ["A", "D"], ""), props)
-  expect refusal(source) == "accepted"
-  for (before, after, start) in faults.reversed() {
-    source = source.replace(before, after)
-    expect refusal(source).starts_with(start)
-  }
+  // Each line adds a fault, which hides all of those before it.
+  var sample = propped().with_prop("P2", "F", "A")
+  expect refusal(sample) == "accepted"
+  sample = sample.with_joint_moved("F", 4, 3)
+  expect refusal(sample).starts_with(`member "beam": joint "F" lies on it`)
+  sample = sample.with_ends("P1", "A", "D")
+  expect refusal(sample).starts_with(`props: prop "P1" has a support`)
+  sample = sample.with_supports(["Z", "A", "D"])
+  expect refusal(sample).starts_with("supports: ")
+  sample = sample.removing(["roof"])
+  expect refusal(sample).starts_with("order: ")
+  sample = sample.with_ends("beam", "Z", "C")
+  expect refusal(sample).starts_with(`member "beam": there is no joint`)
+  sample = sample.with_load("P1")
+  expect refusal(sample).starts_with(`loads: "P1" is a prop`)
+  sample = sample.with_load("roof")
+  expect refusal(sample).starts_with("loads: there is no member")
+  sample = sample.with_member_renamed("P2", "west")
+  expect refusal(sample).starts_with("members: ")
+  sample = sample.with_joint_renamed("G", "A")
+  expect refusal(sample).starts_with("joints: ")
 }
 
 test "an order may install a prop, and later remove it" {
-  plan = parse(with_prop("P1", "F", "C", `"west", {"install": "P1"}, "east", "P1"`))
+  plan = plan_of(propped().with_order(`"west", {"install": "P1"}, "east", "P1"`))
   expect plan.order == [:remove([0]), :install(3), :remove([2]), :remove([3])]
 }
-
-fn order_refusal(entries: Str) -> Text { refusal(with_prop("P1", "F", "C", entries)) }
 
 test "a prop can't be removed before it's installed" {
   expect order_refusal(each(`"P1"`, `"P1", {"install": "P1"}`))
@@ -187,13 +192,13 @@ test "only a prop is installed, and it goes in and comes out at most once" {
 }
 
 test "a list is one step, which keeps the order of its names" {
-  plan = parse(with_prop("P1", "F", "C", `{"install": "P1"}, ["east", "P1", "west"], "beam"`))
+  plan = plan_of(propped().with_order(`{"install": "P1"}, ["east", "P1", "west"], "beam"`))
   expect plan.order == [:install(3), :remove([2, 3, 0]), :remove([1])]
 }
 
 test "a list of one is the same as that name alone" {
-  expect parse(with_prop("P1", "F", "C", `["beam"], "east"`))
-    == parse(with_prop("P1", "F", "C", `"beam", "east"`))
+  expect plan_of(propped().with_order(`["beam"], "east"`))
+    == plan_of(propped().with_order(`"beam", "east"`))
 }
 
 test "a list must have names, and nothing else" {
@@ -220,24 +225,25 @@ test "a name in a list is refused wherever it would be on its own" {
 }
 
 test "a number out of range is refused" {
-  bad = each("0", "-2", "1e-31", "1e31")
-  expect refusal_with(`"stiffness": 2`, "\"stiffness\": {bad}")
-    == `"members[1].stiffness": must be positive, from 1e-30 to 1e30`
-  expect refusal_with(`"axial": 400`, "\"axial\": {bad}")
+  bad = each(0.0, -2.0, 1e-31, 1e31)
+  var sample = two_bays()
+  sample.members[1].stiffness = bad
+  expect refusal(sample) == `"members[1].stiffness": must be positive, from 1e-30 to 1e30`
+  expect refusal(two_bays().with_capacity("middle", axial: bad))
     == `"members[1].capacity.axial": must be positive, from 1e-30 to 1e30`
-  expect refusal_with("-200", each("1e31", `"NaN"`, `"-Infinity"`))
+  expect refusal_of_file(two_bays().json_with("-200", each("1e31", `"NaN"`, `"-Infinity"`)))
     == `"loads[1].axial": must be from -1e30 to 1e30`
 }
 
 test "a misspelled force is refused, and not read as zero" {
-  expect refusal_with(`"axial": -200`, `"axail": -200`).contains("axail")
+  expect refusal_of_file(two_bays().json_with(`"axial":-200`, `"axail":-200`)).contains("axail")
 }
 
 test "a damaged file is read or refused, and never crashes" (position: u16, new_byte: u8?) {
-  var source = two_bays_json(["left"]).into_bytes()
+  var source = two_bays().removing(["left"]).json().into_bytes()
   at = Int(position) % source.size
   if new_byte is some(byte) { source[at] = byte } else { source.truncate(at) }
-  expect not refusal(source).is_empty()
+  expect not refusal_of_file(source).is_empty()
 }
 
 // A frame in whole numbers, so that a model can be exact. Each member is two positions in `places`.
@@ -276,11 +282,14 @@ fn Sketch.verdict(self) -> Text? {
   "accepted"
 }
 
-fn Sketch.json(self, unit: F64) -> Text {
-  var joints = List<JointRow>(), members = List<MemberRow>()
-  for at, (x, y) in @places { joints.push(("j{at}", F64(x) * unit, F64(y) * unit)) }
-  for at, (from, to) in @members { members.push(("m{at}", "j{from}", "j{to}", 0, 1)) }
-  frame_json(joints, members, [])
+fn Sketch.sample(self, unit: F64) -> Sample {
+  var sample = Sample {}
+  for at, (x, y) in @places {
+    sample = sample.with_joint("j{at}", F64(x) * unit, F64(y) * unit)
+  }
+
+  for at, (from, to) in @members { sample = sample.with_member("m{at}", "j{from}", "j{to}") }
+  sample
 }
 
 // The joints are on or near a grid, so that many of them just touch a member, or just miss one.
@@ -306,7 +315,7 @@ test "a frame is refused for its first loose joint, as an exact model says, at a
     if sketch.members.is_empty() { continue }
 
     verdict = sketch.verdict() else continue
-    expect refusal(sketch.json(unit)) == verdict
+    expect refusal(sketch.sample(unit)) == verdict
     verdicts.push(verdict)
   }
 
