@@ -1,23 +1,13 @@
 // Whole runs of plain frames: how they end, what they print, and what they refuse.
 import server/scenarios { CommandResult, read_file, run_command, start_command, write_file }
 import ../main {
-  expect_steps, flat_prop_refusal, loose_joint_refusal, run_plan, saved_steps, with_plans,
+  expect_steps, flat_prop_refusal, loose_joint_refusal, refusal, run_plan, saved_steps,
+  with_command, with_plans,
 }
-import ../samples { JointRow, portal_json, site_json, stout_bar_json, with_props, with_supports }
+import ../samples { portal }
 
 fn headings(result: CommandResult) -> List<Text> {
   result.stdout.lines().filter(line => line.starts_with("== ")).map(line => Text(line))
-}
-
-// A portal whose members have stiffnesses of 3, 2 and 1, and can all take 100 of each force.
-fn uneven_portal_json(loads: Str, order: Str) -> Text {
-  members = [
-    stout_bar_json("west", "A", "B", 3, 100),
-    stout_bar_json("beam", "B", "C", 2, 100),
-    stout_bar_json("east", "C", "D", 1, 100),
-  ]
-
-  site_json(members, loads, order)
 }
 
 test "a safe plan is followed to its end" with scenarios {
@@ -60,13 +50,9 @@ test "a frame that is overloaded from the start isn't shown at all" with scenari
 
 test "bad input is refused before anything is shown" with scenarios {
   with_plans(() => {
-    expect run_command("twice out") == CommandResult {
-      exit_code: 2,
-      stderr: "stress-frames: order: member \"left\" is named more than once\n",
-    }
+    expect run_command("twice out") == refusal(`order: member "left" is named more than once`)
 
-    expect run_command("x out")
-      == CommandResult { exit_code: 2, stderr: "stress-frames: \"x\": no such file or folder\n" }
+    expect run_command("x out") == refusal(`"x": no such file or folder`)
     expect saved_steps() == []
     expect run_command("").exit_code == 2
     expect run_command("--help").stdout.contains("usage")
@@ -83,12 +69,11 @@ test "a report that nobody reads doesn't count as a success" with scenarios {
 
 test "a frame that is overloaded from the start has a line for each force that is over"
     with scenarios {
-  loads = `
-    {"member": "west", "axial": -100.0001},
-    {"member": "beam", "axial": 100, "shear": -130, "moment": 250}
-    `
-  with_plans(() => {
-    expect_steps(uneven_portal_json(loads, `"east"`), 1, """
+  sample = portal(stiffness: [3, 2, 1])
+    .with_load("west", axial: -100.0001)
+    .with_load("beam", axial: 100, shear: -130, moment: 250)
+  with_command(() => {
+    expect_steps(sample.removing(["east"]), 1, """
       == HALTED before step 0 of 1: intact frame
 
       west would be at just over 100% of its axial capacity: 100.0001 > 100
@@ -103,12 +88,12 @@ test "a frame that is overloaded from the start has a line for each force that i
 
 test "entries add up with their signs, a tie goes to the first force, and 100% is allowed"
     with scenarios {
-  loads = `
-    {"member": "west", "axial": -90, "shear": 10},
-    {"member": "beam", "axial": 80, "shear": 80, "moment": -40},
-    {"member": "west", "axial": 50, "moment": -10}, {"member": "west", "shear": 20, "moment": -60}
-    `
-  with_plans(() => expect_steps(uneven_portal_json(loads, `"beam"`), 0, """
+  sample = portal(stiffness: [3, 2, 1])
+    .with_load("west", axial: -90, shear: 10)
+    .with_load("beam", axial: 80, shear: 80, moment: -40)
+    .with_load("west", axial: 50, moment: -10)
+    .with_load("west", shear: 20, moment: -60)
+  with_command(() => expect_steps(sample.removing(["beam"]), 0, """
     == Step 0 of 1: intact frame
 
     member   axial   shear  moment  utilization  set by
@@ -135,8 +120,9 @@ test "entries add up with their signs, a tie goes to the first force, and 100% i
 }
 
 test "small forces keep their digits in every table" with scenarios {
-  loads = `{"member": "beam", "axial": 0.0008, "shear": 1.2e-05, "moment": 0.004}`
-  with_plans(() => expect_steps(uneven_portal_json(loads, `"beam"`), 0, """
+  sample =
+    portal(stiffness: [3, 2, 1]).with_load("beam", axial: 0.0008, shear: 1.2e-05, moment: 0.004)
+  with_command(() => expect_steps(sample.removing(["beam"]), 0, """
     == Step 0 of 1: intact frame
 
     member   axial     shear  moment  utilization  set by
@@ -164,9 +150,9 @@ test "small forces keep their digits in every table" with scenarios {
 
 test "a lone member may come out if it has no load, and halts the run if it has one"
     with scenarios {
-  loads = `{"member": "west", "axial": -60, "moment": 8}`
-  with_plans(() => {
-    expect_steps(uneven_portal_json(loads, `"beam", "east", "west"`), 1, """
+  sample = portal(stiffness: [3, 2, 1]).with_load("west", axial: -60, moment: 8)
+  with_command(() => {
+    expect_steps(sample.removing(["beam", "east", "west"]), 1, """
       == Step 0 of 3: intact frame
 
       member   axial  shear  moment  utilization  set by
@@ -212,26 +198,20 @@ test "a lone member may come out if it has no load, and halts the run if it has 
 
 test "a bad order is reported first, then a flat prop, a plan in the way and a loose joint"
     with scenarios {
-  joints: List<JointRow> = [("M", 2, 3), ("N", 2, 5)]
-  loose = with_supports(
-    portal_json(joints, [("east", "C", "D", 0, 100), ("mast", "M", "N", 0, 100)]),
-    ["A", "D"],
-  )
-  flat = with_props(loose, [stout_bar_json("P1", "A", "D", 1, 100)])
-  with_plans(() => {
-    expect run_plan(flat.replace(`["beam"]`, `["roof"]`)) == CommandResult {
-      exit_code: 2,
-      stderr: "stress-frames: order: there is no member named \"roof\"\n",
-    }
+  loose = portal(stiffness: [3, 2, 1])
+    .with_joints([("M", 2, 3), ("N", 2, 5)])
+    .with_member("mast", "M", "N")
+    .with_supports(["A", "D"])
+    .removing(["beam"])
+  flat = loose.with_prop("P1", "A", "D")
+  with_command(() => {
+    expect run_plan(flat.removing(["roof"])) == refusal(`order: there is no member named "roof"`)
 
     expect run_plan(flat) == flat_prop_refusal("P1")
-    write_file("out/step-001.svg", flat)
+    write_file("out/step-001.svg", flat.json())
     expect run_command("out/step-001.svg out") == flat_prop_refusal("P1")
-    write_file("out/step-001.svg", loose)
-    expect run_command("out/step-001.svg out") == CommandResult {
-      exit_code: 2,
-      stderr: "stress-frames: the plan would be replaced by a picture\n",
-    }
+    write_file("out/step-001.svg", loose.json())
+    expect run_command("out/step-001.svg out") == refusal("the plan would be replaced by a picture")
 
     expect run_plan(loose) == loose_joint_refusal("beam", "M")
   })

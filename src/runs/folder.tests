@@ -2,8 +2,8 @@
 import file_details
 import system
 import server/scenarios { check_concurrent, main_host, read_file, run_command, write_file }
-import ../main { saved_steps, step_names, with_plans }
-import ../samples { two_bays_json }
+import ../main { expect_same_pictures, saved_steps, step_names, with_plans }
+import ../samples { two_bays }
 
 fn make_link(target: Str, at: Str) {
   main_host().edit_disk(disk => with Fs, Disk, FileInfo, FileControl = edit disk {
@@ -91,8 +91,7 @@ test "whatever a folder held, a run leaves only its own pictures, and all of the
     for path in mine { expect read_file(path) == "mine" }
     if blocked.is_empty() {
       expect result == run_command("{plan_name} new")
-      expect step_names("out") == step_names("new")
-      for name in step_names("new") { expect read_file("out/{name}") == read_file("new/{name}") }
+      expect_same_pictures()
     } else {
       expect result.exit_code == 3 and result.stdout == "" and result.stderr.contains(blocked[0])
       expect step_names("out") == blocked
@@ -102,9 +101,9 @@ test "whatever a folder held, a run leaves only its own pictures, and all of the
 
 test "the plan itself is never removed" with scenarios {
   with_plans(() => {
-    write_file("step-000.svg", two_bays_json([]))
+    write_file("step-000.svg", two_bays().json())
     expect run_command("step-000.svg .").exit_code == 2
-    expect read_file("step-000.svg") == two_bays_json([])
+    expect read_file("step-000.svg") == two_bays().json()
   })
 }
 

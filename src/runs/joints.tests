@@ -1,29 +1,53 @@
 // Runs with joints that only look joined, or that no member uses.
-import server/scenarios { CommandResult, read_file, run_command, write_file }
-import ../main { expect_steps, loose_joint_refusal, run_plan, saved_steps, step_names, with_plans }
+import server/scenarios { read_file, run_command, write_file }
+import ../builder { Sample }
+import ../main {
+  expect_same_pictures, expect_steps, loose_joint_refusal, refusal, run_plan, saved_steps,
+  with_command,
+}
 import ../plan { Signed }
-import ../samples { frame_json, portal_json, propped_json }
+import ../samples { portal_corners, portal_losing_beam, two_bays }
 
 // A joint that no member uses, and the sample's joint that it comes before in the file.
 data Spare { x: Signed, y: Signed, name_size: u8, before: u8 }
 
-fn with_spares(source: Str, spares: [Spare]) -> Text {
-  var changed = Text(source)
+fn bays_with(spares: [Spare]) -> Sample {
+  var sample = two_bays()
   for at, spare in spares {
     name = "spare{at}" + "w".repeat(spare.name_size)
-    next = "\{\"name\": \"{Char('A' + spare.before % 6)}\""
-    joint = "\{\"name\": \"{name}\", \"x\": {spare.x}, \"y\": {spare.y}}"
-    changed = changed.replace(next, "{joint}, {next}")
+    sample = sample.with_joint_before("{Char('A' + spare.before % 6)}", name, spare.x, spare.y)
   }
 
-  changed
+  sample
+}
+
+// The portal, whose east column ends at C2, a second joint at the very point of C.
+fn portal_with_corner_twice() -> Sample {
+  portal_losing_beam().with_joint("C2", 5, 3).with_ends("east", "C2", "D")
+}
+
+// A portal whose beam is met at "midspan" by a post, which is to be removed, and by a brace. Each
+// length of the beam has a name and two ends.
+fn portal_with_post(beam: [(Str, Str, Str)]) -> Sample {
+  var sample = portal_corners()
+    .with_joints([("midspan", 2.5, 3), ("N", 2.5, 0)])
+    .with_member("west", "A", "B", capacity: 400)
+  for (name, from, to) in beam {
+    sample = sample.with_member(name, from, to).with_load(name, axial: 80)
+  }
+
+  sample
+    .with_member("east", "C", "D", capacity: 400)
+    .with_member("post", "N", "midspan", capacity: 400)
+    .with_member("brace", "A", "midspan", capacity: 400)
+    .with_load("post", axial: 120)
+    .removing(["post"])
 }
 
 test "a corner that is named twice is refused, and halts once it's joined" with scenarios {
-  with_plans(() => {
-    expect run_plan(portal_json([("C2", 5, 3)], [("east", "C2", "D", 65, 100)]))
-      == loose_joint_refusal("beam", "C2")
-    expect_steps(portal_json([], [("east", "C", "D", 65, 100)]), 1, """
+  with_command(() => {
+    expect run_plan(portal_with_corner_twice()) == loose_joint_refusal("beam", "C2")
+    expect_steps(portal_losing_beam(), 1, """
       == Step 0 of 1: intact frame
 
       member    axial  shear  moment  utilization  set by
@@ -40,10 +64,10 @@ test "a corner that is named twice is refused, and halts once it's joined" with 
 }
 
 test "a joint partway along a beam is refused, and halts once the beam is split" with scenarios {
-  with_plans(() => {
-    expect run_plan(propped_json([("beam", "B", "C", 80, 100)]))
+  with_command(() => {
+    expect run_plan(portal_with_post([("beam", "B", "C")]))
       == loose_joint_refusal("beam", "midspan")
-    split = propped_json([("beam-1", "B", "midspan", 80, 100), ("beam-2", "midspan", "C", 80, 100)])
+    split = portal_with_post([("beam-1", "B", "midspan"), ("beam-2", "midspan", "C")])
     expect_steps(split, 1, """
       == Step 0 of 1: intact frame
 
@@ -65,30 +89,32 @@ test "a joint partway along a beam is refused, and halts once the beam is split"
 }
 
 test "a joint that misses a member by under a thousandth of its length is refused" with scenarios {
-  rafter = frame_json(
-    [("A", 0, 0), ("ridge", 10, 4), ("foot", 3.333, 0), ("third", 3.333, 1.333)],
-    [("rafter", "A", "ridge", 0, 100), ("strut", "foot", "third", 0, 100)],
-    [],
-  )
-  portal = portal_json([("C2", 5.004, 3), ("D2", 5.004, 0)], [("east", "C2", "D2", 65, 100)])
-  with_plans(() => {
+  rafter = Sample {}.with_joints([
+    ("A", 0, 0),
+    ("ridge", 10, 4),
+    ("foot", 3.333, 0),
+    ("third", 3.333, 1.333),
+  ])
+    .with_member("rafter", "A", "ridge")
+    .with_member("strut", "foot", "third")
+  parted = portal_losing_beam()
+    .with_joints([("C2", 5.004, 3), ("D2", 5.004, 0)])
+    .with_ends("east", "C2", "D2")
+  with_command(() => {
     expect run_plan(rafter) == loose_joint_refusal("rafter", "third")
-    expect run_plan(portal) == loose_joint_refusal("beam", "C2")
+    expect run_plan(parted) == loose_joint_refusal("beam", "C2")
   })
 }
 
 test "a wider gap, crossed braces and twin members are accepted" with scenarios {
-  source = portal_json(
-    [("C2", 5.006, 3), ("D2", 5.006, -1)],
-    [
-      ("east", "C2", "D2", 65, 100),
-      ("x1", "A", "C", 0, 100),
-      ("x2", "B", "D", 0, 100),
-      ("tie", "C", "B", 0, 100),
-    ],
-  )
-  with_plans(() => {
-    expect_steps(source, 0, """
+  sample = portal_losing_beam()
+    .with_joints([("C2", 5.006, 3), ("D2", 5.006, -1)])
+    .with_ends("east", "C2", "D2")
+    .with_member("x1", "A", "C")
+    .with_member("x2", "B", "D")
+    .with_member("tie", "C", "B")
+  with_command(() => {
+    expect_steps(sample, 0, """
       == Step 0 of 1: intact frame
 
       member    axial  shear  moment  utilization  set by
@@ -124,12 +150,10 @@ test "a wider gap, crossed braces and twin members are accepted" with scenarios 
 }
 
 test "an unused joint may lie on a member" with scenarios {
-  source = portal_json(
-    [("origin", -5000, -2000), ("mark", 2.5, 3), ("spare", 5, 3)],
-    [("east", "C", "D", 65, 200)],
-  )
-  with_plans(() => {
-    expect_steps(source, 0, """
+  sample = portal_losing_beam(east_capacity: 200)
+    .with_joints([("origin", -5000, -2000), ("mark", 2.5, 3), ("spare", 5, 3)])
+  with_command(() => {
+    expect_steps(sample, 0, """
       == Step 0 of 1: intact frame
 
       member    axial  shear  moment  utilization  set by
@@ -157,33 +181,27 @@ test "an unused joint may lie on a member" with scenarios {
 }
 
 test "a loose joint leaves the folder as it was, and any other refusal comes first" with scenarios {
-  loose = portal_json([("C2", 5, 3)], [("east", "C2", "D", 65, 100)])
-  refusal = loose_joint_refusal("beam", "C2")
-  with_plans(() => {
-    write_file("out/step-000.svg", loose)
-    expect run_plan(loose) == refusal
-    expect run_command("plan safe") == refusal  // That folder can't be used.
-    expect run_command("out/step-000.svg out") == CommandResult {
-      exit_code: 2,
-      stderr: "stress-frames: the plan would be replaced by a picture\n",
-    }
+  loose = portal_with_corner_twice()
+  refused = loose_joint_refusal("beam", "C2")
+  with_command(() => {
+    write_file("out/step-000.svg", loose.json())
+    write_file("notes.txt", "mine")
+    expect run_plan(loose) == refused
+    expect run_command("plan notes.txt") == refused  // That folder can't be used.
+    expect run_command("out/step-000.svg out") == refusal("the plan would be replaced by a picture")
 
-    expect run_plan(loose.replace(`["beam"]`, `["roof"]`)) == CommandResult {
-      exit_code: 2,
-      stderr: "stress-frames: order: there is no member named \"roof\"\n",
-    }
+    expect run_plan(loose.removing(["roof"])) == refusal(`order: there is no member named "roof"`)
 
-    expect saved_steps() == [0] and read_file("out/step-000.svg") == loose
+    expect saved_steps() == [0] and read_file("out/step-000.svg") == loose.json()
   })
 }
 
 test "joints that no member uses change nothing that is printed or drawn" (spares: List<Spare>)
     with scenarios {
-  plan_name = each("safe", "unsafe")
-  with_plans(() => {
-    write_file("spares", with_spares(read_file(plan_name) else panic("it's a plan"), spares))
-    expect run_command("spares out") == run_command("{plan_name} new")
-    expect step_names("out") == step_names("new")
-    for name in step_names("new") { expect read_file("out/{name}") == read_file("new/{name}") }
+  order = each(`"left"`, `"left", "middle", "east"`)  // The second one halts.
+  with_command(() => {
+    write_file("plain", two_bays().with_order(order).json())
+    expect run_plan(bays_with(spares).with_order(order)) == run_command("plain new")
+    expect_same_pictures()
   })
 }

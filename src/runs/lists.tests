@@ -1,32 +1,43 @@
 // Runs that take several members out in one step.
-import server/scenarios { CommandResult, read_file, run_command, write_file }
-import ../main { expect_steps, run_plan, saved_steps, step_names, with_command }
-import ../samples {
-  braced_portal_json, footed_portal_json, frame_json, in_one_step, site_json, stout_bar_json,
-  with_props, with_supports,
+import server/scenarios { run_command, write_file }
+import ../builder { Sample }
+import ../main { expect_same_pictures, expect_steps, refusal, run_plan, saved_steps, with_command }
+import ../samples { portal, portal_corners, post }
+
+// A portal with two braces that cross.
+fn braced_portal(beam_capacity: F64, order: Str) -> Sample {
+  portal([3, 2, 5], [400, beam_capacity, 400])
+    .with_member("brace-1", "A", "C", capacity: 400)
+    .with_member("brace-2", "D", "B", capacity: 400)
+    .with_load("west", axial: -120)
+    .with_load("beam", shear: 20, moment: 10)
+    .with_load("east", axial: -100)
+    .with_load("brace-1", axial: 80)
+    .with_load("brace-2", axial: -40, shear: 10)
+    .with_order(order)
 }
 
-// A portal, with a post that stands apart from it.
-fn portal_and_post(post_capacity: Int) -> List<Text> {
-  [
-    stout_bar_json("west", "A", "B", 3, 400),
-    stout_bar_json("beam", "B", "C", 2, 200),
-    stout_bar_json("east", "C", "D", 3, 400),
-    stout_bar_json("post", "G", "H", 1, post_capacity),
-  ]
+// A portal with no loads, and a post from G up to H that stands apart from it.
+fn portal_and_post(post_capacity: F64) -> Sample {
+  portal([3, 2, 3], [400, 200, 400])
+    .with_joints([("G", 10, 0), ("H", 10, 2)])
+    .with_member("post", "G", "H", capacity: post_capacity)
 }
 
-fn two_posts_json(order: Str) -> Text {
-  loads = `
-    {"member": "west", "axial": -60}, {"member": "post", "axial": -5},
-    {"member": "mast", "axial": -12, "moment": 3}
-    `
-  site_json(portal_and_post(100) + [stout_bar_json("mast", "K", "N", 1, 400)], loads, order)
+// The same with a mast as well, and with loads that only the portal can hand on.
+fn portal_and_two_posts(order: Str) -> Sample {
+  portal_and_post(100)
+    .with_joints([("K", 12, 0), ("N", 12, 2)])
+    .with_member("mast", "K", "N", capacity: 400)
+    .with_load("west", axial: -60)
+    .with_load("post", axial: -5)
+    .with_load("mast", axial: -12, moment: 3)
+    .with_order(order)
 }
 
 test "a list is one step, with a handover for each of its members" with scenarios {
   with_command(() => {
-    expect_steps(braced_portal_json(200, `["brace-1", "brace-2"]`), 0, """
+    expect_steps(braced_portal(200, `["brace-1", "brace-2"]`), 0, """
       == Step 0 of 1: intact frame
 
       member     axial   shear  moment  utilization  set by
@@ -70,8 +81,8 @@ test "a list is one step, with a handover for each of its members" with scenario
 
 test "a list halts as a whole, though either of its members could come out alone" with scenarios {
   with_command(() => {
-    expect run_plan(braced_portal_json(20, each(`"brace-1"`, `"brace-2"`))).exit_code == 0
-    expect_steps(braced_portal_json(20, `["brace-2", "brace-1"]`), 1, """
+    expect run_plan(braced_portal(20, each(`"brace-1"`, `"brace-2"`))).exit_code == 0
+    expect_steps(braced_portal(20, `["brace-2", "brace-1"]`), 1, """
       == Step 0 of 1: intact frame
 
       member     axial   shear  moment  utilization  set by
@@ -94,31 +105,28 @@ test "a list halts as a whole, though either of its members could come out alone
 
 test "a list of one is printed and drawn as that name alone is" with scenarios {
   (listed, alone) = each(
-    (
-      braced_portal_json(200, `["brace-1"], "brace-2"`),
-      braced_portal_json(200, `"brace-1", "brace-2"`),
-    ),
-    (two_posts_json(`"west", ["post"]`), two_posts_json(`"west", "post"`)),
+    (braced_portal(200, `["brace-1"], "brace-2"`), braced_portal(200, `"brace-1", "brace-2"`)),
+    (portal_and_two_posts(`"west", ["post"]`), portal_and_two_posts(`"west", "post"`)),
   )
   with_command(() => {
-    write_file("alone", alone)
+    write_file("alone", alone.json())
     expect run_plan(listed) == run_command("alone new")
-    expect step_names("out") == step_names("new")
-    for name in step_names("new") { expect read_file("out/{name}") == read_file("new/{name}") }
+    expect_same_pictures()
   })
 }
 
 test "a list may hand loads to props and to the ground, and may remove props" with scenarios {
-  loads = `
-    {"member": "west", "axial": -120}, {"member": "beam", "shear": 20},
-    {"member": "east", "axial": -100}, {"member": "post", "axial": -8}
-    `
-  order = `{"install": "P1"}, {"install": "P2"}, ["east", "post", "west"], ["P2", "P1"]`
-  source = with_props(
-    with_supports(site_json(portal_and_post(400), loads, order), ["A", "D", "E", "F", "G"]),
-    [stout_bar_json("P1", "E", "B", 2, 400), stout_bar_json("P2", "F", "C", 8, 400)],
-  )
-  with_command(() => expect_steps(source, 1, """
+  sample = portal_and_post(400)
+    .with_joints([("E", -3, 0), ("F", 8, 0)])
+    .with_supports(["A", "D", "E", "F", "G"])
+    .with_prop("P1", "E", "B", stiffness: 2, capacity: 400)
+    .with_prop("P2", "F", "C", stiffness: 8, capacity: 400)
+    .with_load("west", axial: -120)
+    .with_load("beam", shear: 20)
+    .with_load("east", axial: -100)
+    .with_load("post", axial: -8)
+    .with_order(`{"install": "P1"}, {"install": "P2"}, ["east", "post", "west"], ["P2", "P1"]`)
+  with_command(() => expect_steps(sample, 1, """
     == Step 0 of 4: intact frame
 
     member    axial   shear  moment  utilization  set by
@@ -186,7 +194,7 @@ test "a list may hand loads to props and to the ground, and may remove props" wi
 
 test "a list's halt names each member whose load nothing can take" with scenarios {
   with_command(() => {
-    expect_steps(two_posts_json(`["mast", "west", "post"]`), 1, """
+    expect_steps(portal_and_two_posts(`["mast", "west", "post"]`), 1, """
       == Step 0 of 1: intact frame
 
       member   axial  shear  moment  utilization  set by
@@ -206,21 +214,24 @@ test "a list's halt names each member whose load nothing can take" with scenario
     expect run_command("plan out").stderr
       == "stress-frames: halted before step 1: removing mast, west, post would "
         + "leave the load of mast, post with no neighbor to take it\n"
-    expect run_plan(two_posts_json(`["west", "post"]`)).stdout
+    expect run_plan(portal_and_two_posts(`["west", "post"]`)).stdout
       .ends_with("post\n\nNo standing neighbor can take post's axial load of 5.000.\n")
   })
 }
 
 test "a list can't drop a load from mid-air" with scenarios {
-  cantilever = frame_json(
-    [("A", 0, 0), ("B", 0, 4), ("C", 3, 4), ("D", 6, 4)],
-    [("post", "A", "B", 50, 100), ("arm", "B", "C", 10, 100), ("tip", "C", "D", 80, 100)],
-    ["tip", "arm"],
-  )
-  source = with_supports(cantilever, ["A"])
+  cantilever = post(capacity: 100)
+    .with_joints([("C", 3, 1), ("D", 6, 1)])
+    .with_member("arm", "B", "C")
+    .with_member("tip", "C", "D")
+    .with_supports(["A"])
+    .with_load("post", axial: 50)
+    .with_load("arm", axial: 10)
+    .with_load("tip", axial: 80)
   with_command(() => {
-    expect run_plan(source).stdout.contains("post would be at 140.0% of its axial capacity")
-    expect_steps(in_one_step(source), 1, """
+    expect run_plan(cantilever.removing(["tip", "arm"])).stdout
+      .contains("post would be at 140.0% of its axial capacity")
+    expect_steps(cantilever.removing_together(["tip", "arm"]), 1, """
       == Step 0 of 1: intact frame
 
       member   axial  shear  moment  utilization  set by
@@ -241,22 +252,21 @@ test "a list can't drop a load from mid-air" with scenarios {
 
 test "a list that clears a frame halts for its loaded beams, and not for its columns"
     with scenarios {
-  members = [
-    stout_bar_json("west", "A", "B", 1, 100),
-    stout_bar_json("beam-1", "B", "C", 1, 100),
-    stout_bar_json("middle", "D", "C", 1, 100),
-    stout_bar_json("beam-2", "C", "H", 1, 100),
-    stout_bar_json("east", "G", "H", 1, 100),
-  ]
-
-  loads = `
-    {"member": "west", "axial": -40}, {"member": "middle", "axial": -70},
-    {"member": "east", "axial": -30}, {"member": "beam-1", "shear": 20, "moment": -35},
-    {"member": "beam-2", "shear": 15}
-    `
-  order = `["east", "beam-2", "middle", "beam-1", "west"]`
-  source = with_supports(site_json(members, loads, order), ["A", "D", "G"])
-  with_command(() => expect_steps(source, 1, """
+  sample = portal_corners()
+    .with_joints([("G", 10, 0), ("H", 10, 2)])
+    .with_member("west", "A", "B")
+    .with_member("beam-1", "B", "C")
+    .with_member("middle", "D", "C")
+    .with_member("beam-2", "C", "H")
+    .with_member("east", "G", "H")
+    .with_supports(["A", "D", "G"])
+    .with_load("west", axial: -40)
+    .with_load("middle", axial: -70)
+    .with_load("east", axial: -30)
+    .with_load("beam-1", shear: 20, moment: -35)
+    .with_load("beam-2", shear: 15)
+    .removing_together(["east", "beam-2", "middle", "beam-1", "west"])
+  with_command(() => expect_steps(sample, 1, """
     == Step 0 of 1: intact frame
 
     member   axial   shear  moment  utilization  set by
@@ -276,8 +286,12 @@ test "a list that clears a frame halts for its loaded beams, and not for its col
 }
 
 test "a beam with no load may go with its columns, and hands the ground nothing" with scenarios {
-  loads = `{"member": "west", "axial": -40}, {"member": "east", "axial": -30, "moment": 10}`
-  with_command(() => expect_steps(footed_portal_json([], loads, `["west", "beam", "east"]`), 0, """
+  sample = portal(stiffness: [3, 2, 3])
+    .with_supports(["A", "D"])
+    .with_load("west", axial: -40)
+    .with_load("east", axial: -30, moment: 10)
+    .removing_together(["west", "beam", "east"])
+  with_command(() => expect_steps(sample, 0, """
     == Step 0 of 1: intact frame
 
     member   axial  shear  moment  utilization  set by
@@ -322,8 +336,7 @@ test "a bad list is refused before anything is shown" with scenarios {
     (`["brace-1", {"install": "P1"}]`, `"order[0][1]": must be a string`),
   )
   with_command(() => {
-    expect run_plan(braced_portal_json(200, order))
-      == CommandResult { exit_code: 2, stderr: "stress-frames: {fault}\n" }
+    expect run_plan(braced_portal(200, order)) == refusal("{fault}")
     expect saved_steps() == []
   })
 }

@@ -1,6 +1,6 @@
 // Runs of generated plans, compared with the plain model.
 import random
-import server/scenarios { read_file, run_command, write_file }
+import server/scenarios { read_file }
 import ../drawn { expect_picture }
 import ../layout { Layout }
 import ../main { flat_prop_refusal, run_plan, with_command }
@@ -15,18 +15,18 @@ fn saved_picture(step: Int) -> Text? { read_file("out/step-{step.zero_pad(3)}.sv
 
 fn expect_as_modeled(draft: Frame) {
   if draft.bars.find_where(bar => draft.is_flat_prop(bar)) is some(first) {
-    expect run_plan(draft.sample().json()) == flat_prop_refusal("m{first}")
+    expect run_plan(draft.sample()) == flat_prop_refusal("m{first}")
   }
 
   frame = draft.accepted()
   outcome = demolition(frame)
-  write_file("plan", frame.sample().json())
-  result = run_command("plan out")
+  sample = frame.sample()
+  result = run_plan(sample)
   expect result.exit_code == if outcome.refused is none { 0 } else { 1 }
   expect result.stderr == expected_stderr(frame, outcome)
   expect_report(result.stdout, frame, outcome)
 
-  layout = Layout(plan.parse(frame.sample().json()))
+  layout = Layout(plan.parse(sample.json()))
   room = layout.line_of.map(line => Size(layout.label_places[line].size))
   for number, step in outcome.shown {
     picture = saved_picture(number) else panic("step {number} wasn't saved")

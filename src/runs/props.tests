@@ -1,16 +1,17 @@
 // Runs that install and remove props.
-import server/scenarios { CommandResult, run_command }
-import ../main { expect_steps, flat_prop_refusal, run_plan, saved_steps, with_command }
-import ../samples { bar_json, loaded_portal_json, propped_annex_file, with_props }
+import server/scenarios { run_command }
+import ../main { expect_steps, flat_prop_refusal, refusal, run_plan, saved_steps, with_command }
+import ../samples { loaded_portal, post, propped_annex }
 
 test "a prop that isn't installed takes no share, holds nothing and isn't listed" with scenarios {
-  source = with_props(
-    loaded_portal_json(128, ["A", "D", "F"], `"west", "east"`)
-      .replace(`"joints": [`, `"joints": [{"name": "E", "x": 0, "y": 5}, `)
-      .replace(`"members": [`, "\"members\": [{bar_json("sign", "E", "B", 1, 100)}, "),
-    [bar_json("P1", "F", "C", 4, 500)],
-  )
-  with_command(() => expect_steps(source, 1, """
+  sample = loaded_portal(beam_capacity: 128)
+    .with_joint_before("A", "E", 0, 5)
+    .with_member("sign", "E", "B")
+    .with_member_first("sign")
+    .with_supports(["A", "D", "F"])
+    .with_prop("P1", "F", "C", stiffness: 4, capacity: 500)
+    .removing(["west", "east"])
+  with_command(() => expect_steps(sample, 1, """
     == Step 0 of 2: intact frame
 
     member    axial   shear  moment  utilization  set by
@@ -43,13 +44,13 @@ test "a prop that isn't installed takes no share, holds nothing and isn't listed
 }
 
 test "props share the load once they're in, and are listed in the file's order" with scenarios {
-  order = `{"install": "P2"}, "west", {"install": "P1"}, "east"`
-  source = with_props(loaded_portal_json(70, ["A", "D", "F", "G"], order), [
-    bar_json("P1", "F", "C", 3, 300),
-    bar_json("P2", "G", "B", 4, 200),
-    bar_json("spare", "A", "C", 9, 100),
-  ])
-  with_command(() => expect_steps(source, 0, """
+  sample = loaded_portal(beam_capacity: 70)
+    .with_supports(["A", "D", "F", "G"])
+    .with_prop("P1", "F", "C", stiffness: 3, capacity: 300)
+    .with_prop("P2", "G", "B", stiffness: 4, capacity: 200)
+    .with_prop("spare", "A", "C", stiffness: 9)
+    .with_order(`{"install": "P2"}, "west", {"install": "P1"}, "east"`)
+  with_command(() => expect_steps(sample, 0, """
     == Step 0 of 4: intact frame
 
     member    axial   shear  moment  utilization  set by
@@ -111,11 +112,12 @@ test "props share the load once they're in, and are listed in the file's order" 
 }
 
 test "taking a prop out can overload a member" with scenarios {
-  source = with_props(loaded_portal_json(80, ["A", "D", "G"], `{"install": "P2"}, "west", "P2"`), [
-    bar_json("P2", "G", "B", 4, 200),
-  ])
+  sample = loaded_portal(beam_capacity: 80)
+    .with_supports(["A", "D", "G"])
+    .with_prop("P2", "G", "B", stiffness: 4, capacity: 200)
+    .with_order(`{"install": "P2"}, "west", "P2"`)
   with_command(() => {
-    expect_steps(source, 1, """
+    expect_steps(sample, 1, """
       == Step 0 of 3: intact frame
 
       member    axial   shear  moment  utilization  set by
@@ -156,16 +158,13 @@ test "taking a prop out can overload a member" with scenarios {
 }
 
 test "the last prop hands its load to the ground, and none is left standing" with scenarios {
-  source = """
-    \{"joints": [\{"name": "A", "x": 0, "y": 0}, \{"name": "B", "x": 0, "y": 3},
-                \{"name": "G", "x": 2, "y": 0}],
-     "supports": ["G", "A"],
-     "members": [{bar_json("post", "A", "B", 1, 100)}],
-     "props": [{bar_json("raker", "G", "B", 1, 80)}],
-     "loads": [\{"member": "post", "axial": -60, "moment": 8}],
-     "order": [\{"install": "raker"}, "post", "raker"]}
-    """
-  with_command(() => expect_steps(source, 0, """
+  sample = post(capacity: 100)
+    .with_joint("G", 2, 0)
+    .with_supports(["G", "A"])
+    .with_prop("raker", "G", "B", capacity: 80)
+    .with_load("post", axial: -60, moment: 8)
+    .with_order(`{"install": "raker"}, "post", "raker"`)
+  with_command(() => expect_steps(sample, 0, """
     == Step 0 of 3: intact frame
 
     member   axial  shear  moment  utilization  set by
@@ -206,11 +205,11 @@ test "the last prop hands its load to the ground, and none is left standing" wit
 }
 
 test "a prop with nothing to bear on halts the run, with a line for each such end" with scenarios {
-  source = with_props(loaded_portal_json(200, ["A", "D"], `"beam", "east", {"install": "P1"}`), [
-    bar_json("P1", "F", "C", 3, 300),
-  ])
+  sample = loaded_portal()
+    .with_prop("P1", "F", "C", stiffness: 3, capacity: 300)
+    .with_order(`"beam", "east", {"install": "P1"}`)
   with_command(() => {
-    expect_steps(source, 1, """
+    expect_steps(sample, 1, """
       == Step 0 of 3: intact frame
 
       member    axial   shear  moment  utilization  set by
@@ -257,22 +256,21 @@ test "a prop with nothing to bear on halts the run, with a line for each such en
 }
 
 test "an order that removes a prop before installing it is refused" with scenarios {
-  source = with_props(loaded_portal_json(200, ["A", "D", "F"], `"P1", {"install": "P1"}`), [
-    bar_json("P1", "F", "C", 3, 300),
-  ])
+  sample = loaded_portal()
+    .with_supports(["A", "D", "F"])
+    .with_prop("P1", "F", "C", stiffness: 3, capacity: 300)
+    .with_order(`"P1", {"install": "P1"}`)
   with_command(() => {
-    expect run_plan(source) == CommandResult {
-      exit_code: 2,
-      stderr: "stress-frames: order: prop \"P1\" is removed before it is installed\n",
-    }
+    expect run_plan(sample) == refusal(`order: prop "P1" is removed before it is installed`)
   })
 }
 
 test "a prop that lies between two supports is refused, installed or not" with scenarios {
-  source = propped_annex_file.replace(`"from": "D0", "to": "C1"`, `"from": "D0", "to": "C0"`)
+  sample = propped_annex().with_ends("P1", "D0", "C0")
   with_command(() => {
-    expect run_plan(source) == flat_prop_refusal("P1")
-    expect run_plan(source.replace(`{"install": "P1"}, `, "")) == flat_prop_refusal("P1")
+    expect run_plan(sample) == flat_prop_refusal("P1")
+    expect run_plan(sample.removing(["brace-1", "brace-2", "col-B1", "col-C1"]))
+      == flat_prop_refusal("P1")
     expect saved_steps() == []
   })
 }

@@ -1,18 +1,15 @@
 // Runs of frames that stand on supports.
 import server/scenarios { run_command }
 import ../main { expect_steps, run_plan, saved_steps, with_command }
-import ../samples {
-  footed_portal_json, loaded_portal_json, portal_json, stout_bar_json, with_supports,
-}
+import ../samples { loaded_portal, portal, portal_losing_beam }
 
 test "a member that is in the air from the start halts the run, though it has no load"
     with scenarios {
-  source = portal_json(
-    [("E", 7, 3), ("F", 9, 3)],
-    [("east", "C", "D", 65, 200), ("canopy", "E", "F", 0, 100)],
-  )
+  sample = portal_losing_beam(east_capacity: 200)
+    .with_joints([("E", 7, 3), ("F", 9, 3)])
+    .with_member("canopy", "E", "F")
   with_command(() => {
-    expect_steps(with_supports(source, ["A"]), 1, """
+    expect_steps(sample.with_supports(["A"]), 1, """
       == HALTED before step 0 of 1: intact frame
 
       canopy would have no path to the ground.
@@ -22,7 +19,7 @@ test "a member that is in the air from the start halts the run, though it has no
     expect run_command("plan out").stderr
       == "stress-frames: halted before step 0: "
         + "the intact frame would leave canopy with no path to the ground\n"
-    expect run_plan(with_supports(source, ["A", "D", "F"])).stdout.ends_with("""
+    expect run_plan(sample.with_supports(["A", "D", "F"])).stdout.ends_with("""
       Done. No member is above capacity at any step.
       Every standing member has a path to the ground at every step.
 
@@ -31,8 +28,8 @@ test "a member that is in the air from the start halts the run, though it has no
 }
 
 test "a frame on supports can be cleared, down to the ground" with scenarios {
-  source = loaded_portal_json(200, ["A", "D"], `"beam", "west", "east"`)
-  with_command(() => expect_steps(source, 0, """
+  sample = loaded_portal().removing(["beam", "west", "east"])
+  with_command(() => expect_steps(sample, 0, """
     == Step 0 of 3: intact frame
 
     member    axial   shear  moment  utilization  set by
@@ -84,9 +81,13 @@ test "a frame on supports can be cleared, down to the ground" with scenarios {
 }
 
 test "a member between two supports is allowed, and takes its share" with scenarios {
-  loads = `{"member": "west", "axial": -40}, {"member": "sill", "shear": 10}`
-  source = footed_portal_json([stout_bar_json("sill", "A", "D", 6, 100)], loads, `"west"`)
-  with_command(() => expect_steps(source, 0, """
+  sample = portal(stiffness: [3, 2, 3])
+    .with_member("sill", "A", "D", stiffness: 6)
+    .with_supports(["A", "D"])
+    .with_load("west", axial: -40)
+    .with_load("sill", shear: 10)
+    .removing(["west"])
+  with_command(() => expect_steps(sample, 0, """
     == Step 0 of 1: intact frame
 
     member   axial   shear  moment  utilization  set by
