@@ -1,19 +1,11 @@
 #!/usr/bin/env python3
 """Checks that frames of 80,000 members are read and drawn in seconds, in hard shapes."""
-import json
-import os
 import re
-import subprocess
-import time
+
+from plans import grid, joint, member, run_plan
 
 COUNT = 80_000
 TIME_LIMIT = 20  # Each takes a few seconds at most, and comparing every pair takes far longer.
-
-
-def grid(count, size):
-    cells = [divmod(at, 200) for at in range(count // 2)]
-    return [((size * x, size * y), (size * (x + dx), size * (y + dy)))
-            for x, y in cells for dx, dy in ((1, 0), (0, 1))]
 
 
 def crossing():
@@ -43,21 +35,14 @@ def run(shape, bars):
     """Returns the result, and the name of the joint at each point."""
     points = dict.fromkeys(end for bar in bars for end in bar)
     names = {point: f"j{at}" for at, point in enumerate(points)}
-    strength = {"stiffness": 1, "capacity": {"axial": 1, "shear": 1, "moment": 1}}
-    with open("plan.json", "w") as file:
-        file.write(json.dumps({
-            "joints": [{"name": name, "x": x, "y": y} for (x, y), name in names.items()],
-            "members": [{"name": f"m{at}", "from": names[start], "to": names[end], **strength}
-                        for at, (start, end) in enumerate(bars)],
-            "loads": [],
-            "order": [],
-        }))
-
-    started = time.monotonic()
-    result = subprocess.run([os.environ["PROGRAM"], "plan.json", "steps"], capture_output=True,
-                            text=True, timeout=TIME_LIMIT)
-    print(f"{shape}: {time.monotonic() - started:.1f} s")
-    return result, names
+    plan = {
+        "joints": [joint(name, point) for point, name in names.items()],
+        "members": [member(f"m{at}", names[start], names[end])
+                    for at, (start, end) in enumerate(bars)],
+        "loads": [],
+        "order": [],
+    }
+    return run_plan(shape, plan, TIME_LIMIT), names
 
 
 for shape, bars in shapes.items():

@@ -1,37 +1,27 @@
 #!/usr/bin/env python3
 """Checks that each step of a frame of 80,000 members on a support takes only seconds."""
-import json
 import math
-import os
 import random
-import subprocess
-import time
+
+from plans import joint, member, run_plan
 
 COUNT = 80_000
 TIME_LIMIT = 60  # Each run takes a few seconds, and a pass for each link would take far longer.
 
 
 def bar(name, start, end):
-    return {"name": name, "from": f"j{start}", "to": f"j{end}", "stiffness": 1,
-            "capacity": {"axial": 100, "shear": 1, "moment": 1}}
+    return member(name, f"j{start}", f"j{end}", capacity=(100, 1, 1))
 
 
 def run(shape, points, members, props, order):
-    with open("plan.json", "w") as file:
-        file.write(json.dumps({
-            "joints": [{"name": f"j{at}", "x": x, "y": y} for at, (x, y) in enumerate(points)],
-            "supports": ["j0"],
-            "members": members,
-            "props": props,
-            "loads": [{"member": member["name"], "axial": 10} for member in members],
-            "order": order,
-        }))
-
-    started = time.monotonic()
-    result = subprocess.run([os.environ["PROGRAM"], "plan.json", "steps"], capture_output=True,
-                            text=True, timeout=TIME_LIMIT)
-    print(f"{shape}: {time.monotonic() - started:.1f} s for {len(os.listdir('steps'))} pictures")
-    return result
+    return run_plan(shape, {
+        "joints": [joint(f"j{at}", point) for at, point in enumerate(points)],
+        "supports": ["j0"],
+        "members": members,
+        "props": props,
+        "loads": [{"member": link["name"], "axial": 10} for link in members],
+        "order": order,
+    }, TIME_LIMIT)
 
 
 # A prop stands in for the chain's lowest link, and taking it out would leave the rest in the air.
@@ -40,7 +30,7 @@ chain = [bar(f"m{at}", at, at + 1) for at in range(COUNT)]
 listings = {"upward": chain, "downward": chain[::-1], "mixed": random.Random(1).sample(chain, COUNT)}
 for shape, members in listings.items():
     result = run(shape, column, members, [bar("P", 0, 1)], [{"install": "P"}, "m0", "P"])
-    names = [member["name"] for member in members if member["name"] != "m0"]
+    names = [link["name"] for link in members if link["name"] != "m0"]
     lines = "".join(f"{name} would have no path to the ground.\n" for name in names)
     assert result.returncode == 1, (shape, result.stderr[:200])
     assert result.stdout.endswith(f"== HALTED before step 3 of 3: remove P\n\n{lines}"), shape

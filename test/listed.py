@@ -1,12 +1,11 @@
 #!/usr/bin/env python3
 """Checks that a list of 1,000 in a frame of 80,000 members takes only seconds."""
-import json
 import os
 import random
 import re
-import subprocess
 import sys
-import time
+
+from plans import grid, joint, member, run_plan
 
 COUNT = 80_000
 LISTED = int(sys.argv[1]) if sys.argv[1:] else 1000
@@ -15,24 +14,15 @@ TIME_LIMIT = 60  # Each run takes a second or two, and a whole step for each nam
 
 def run(shape, ends, listed, more):
     """Takes the `listed` positions out of a frame whose members each carry 10."""
-    capacity = {"axial": 1e6, "shear": 1, "moment": 1}
     points = sorted({point for pair in ends for point in pair})
-    with open("plan.json", "w") as file:
-        file.write(json.dumps({
-            "joints": [{"name": f"{x},{y}", "x": x, "y": y} for x, y in points],
-            "members": [{"name": f"m{at}", "from": "%d,%d" % start, "to": "%d,%d" % end,
-                         "stiffness": 1 + at % 3, "capacity": capacity}
-                        for at, (start, end) in enumerate(ends)],
-            "loads": [{"member": f"m{at}", "axial": 10} for at in range(COUNT)],
-            "order": [[f"m{at}" for at in listed]],
-            **more,
-        }))
-
-    started = time.monotonic()
-    result = subprocess.run([os.environ["PROGRAM"], "plan.json", "steps"], capture_output=True,
-                            text=True, timeout=TIME_LIMIT)
-    print(f"{shape}: {time.monotonic() - started:.1f} s")
-    return result
+    return run_plan(shape, {
+        "joints": [joint("%d,%d" % point, point) for point in points],
+        "members": [member(f"m{at}", "%d,%d" % start, "%d,%d" % end, 1 + at % 3, (1e6, 1, 1))
+                    for at, (start, end) in enumerate(ends)],
+        "loads": [{"member": f"m{at}", "axial": 10} for at in range(COUNT)],
+        "order": [[f"m{at}" for at in listed]],
+        **more,
+    }, TIME_LIMIT)
 
 
 def check_taken(result, listed):
@@ -52,12 +42,10 @@ def check_taken(result, listed):
     assert len(re.findall(r'stroke="#1c2430"><title>m\d+: removed<', picture)) == LISTED
 
 
-cells = [divmod(at, 200) for at in range(COUNT // 2)]
-grid = [((x, y), (x + dx, y + dy)) for x, y in cells for dx, dy in ((1, 0), (0, 1))]
 feet = {"supports": [f"{x},0" for x in range(200)]}
 beams = random.Random(1).sample(range(0, COUNT, 2), LISTED)
-check_taken(run("grid", grid, beams, {}), beams)
-check_taken(run("grid on supports", grid, beams, feet), beams)
+check_taken(run("grid", grid(COUNT), beams, {}), beams)
+check_taken(run("grid on supports", grid(COUNT), beams, feet), beams)
 
 # Only the lowest of a chain's top links has a neighbor that stays, and none ends at a support.
 chain = [((0, at), (0, at + 1)) for at in range(COUNT)]
