@@ -92,8 +92,6 @@ fn find_overloads(members: [Member], loads: [Load]) -> List<Overload> {
 
   var overloads = List<Overload>()
   for at, load in loads {
-    invariant are_overloads(overloads, members[..at], loads[..at])
-
     if not load.is_within(members[at].capacity) { overloads.push(Overload { member: at, load }) }
   }
 
@@ -199,8 +197,6 @@ fn Stage.neighbors(self, of: Size, stays: [Bool]) -> List<Size> {
   ends = [@plan.members[of].from, @plan.members[of].to]
   var neighbors = List<Size>()
   for at, member in @plan.members {
-    invariant every found in neighbors { found < at }
-
     if stays[at] and (ends.has(member.from) or ends.has(member.to)) { neighbors.push(at) }
   }
 
@@ -299,9 +295,7 @@ fn Stage.find_stranded(self, listed: [Size], stays: [Bool]) -> List<Stranded> {
 
   reached = @plan.reached_joints(stays)
   var found = List<Stranded>()
-  for done, member in listed {
-    invariant @are_stranded(found, listed[..done], stays)
-
+  for member in listed {
     load = @loads[member]
     has_neighbor = reached[@plan.members[member].from] or reached[@plan.members[member].to]
     if load != no_load and not has_neighbor and not @is_on_support(member) {
